@@ -1,0 +1,31 @@
+// The command: it reads the options and the sweep file, and prints the report.
+import cli
+import io
+import system
+import ./hertz { to_kilohertz }
+import ./sweep
+
+// Lists the bins of a sweep.
+data Options { file: cli.File }
+
+Options is cli.Cli { file as "SWEEP" }
+
+fn report_error(exit_code: u8, message: Str) -> u8 {
+  io.report(exit_code, "spurs: {system.unquoted_line(message)}")
+}
+
+fn main() -> u8 {
+  options = cli.read<Options>("spurs") catch e { return cli.report(e) }
+  recorded = sweep.decode(io.read(options.file.path())) catch e {
+    return match e {
+      io.Error(reason) => report_error(1, "{reason}")
+      sweep.Malformed(reason) => report_error(1, "{options.file}: {reason}")
+    }
+  }
+
+  for bin, level in recorded.levels {
+    Console.print("{to_kilohertz(recorded.frequency(bin))} {level}")
+  }
+
+  0
+}

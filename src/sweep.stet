@@ -1,0 +1,95 @@
+// Reads a sweep file. Every number in it is little-endian:
+//
+//   4 bytes       "SWP1"
+//   8 bytes       the frequency of the first bin, in hertz
+//   8 bytes       the width of a bin, in hertz, which is at least 1
+//   4 bytes       the number of bins
+//   2 bytes each  the bins' levels, as IEEE 754 half-precision floats, none of which is a NaN
+must not panic
+
+import half { F16 }
+import ./hertz { Hertz, PositiveHertz, max_hertz }
+
+const magic = "SWP1"
+const header_size = 24
+
+pub data Sweep { start: Hertz, bin_width: PositiveHertz, levels: List<F32> }
+  where last_frequency(start, bin_width, levels.size) <= max_hertz
+
+fn last_frequency(start: Hertz, bin_width: PositiveHertz, bins: Size) -> i128 {
+  i128(start) + i128(bins - 1) * i128(bin_width)
+}
+
+pub fn Sweep.frequency(self, bin: Size) -> Hertz {
+  require bin < @levels.size
+
+  @start + bin * @bin_width
+}
+
+pub type Malformed =
+  | not_a_sweep
+  | short_header
+  | wrong_size(bins: u32, level_bytes: Size)
+  | zero_bin_width
+  | frequency_too_high
+  | level_is_nan(bin: Int)
+
+pub Malformed is Shown {
+  fn text(self) -> Text {
+    match self {
+      :not_a_sweep => "it isn't a sweep file, since it doesn't start with {magic}"
+      :short_header => "its header is cut short"
+      :wrong_size(bins, level_bytes) =>
+        "its header calls for {2 * Int(bins)} bytes of levels, but it has {level_bytes}"
+      :zero_bin_width => "its bin width is 0"
+      :frequency_too_high => "its frequencies go above 10^15 kHz"
+      :level_is_nan(bin) => "the level of bin {bin} isn't a number"
+    }
+  }
+}
+
+pub fn decode(file: [u8]) -> Sweep fails Malformed {
+  claim succeeds == is_well_formed(file)
+  claim if succeeds {
+    result.start == file.load_le64(4)
+      and result.bin_width == file.load_le64(12)
+      and result.levels.size == file.load_le32(20)
+      and every bin, level in result.levels { identical(level, stored_level(file, bin)) }
+  }
+
+  if not file.starts_with(magic) { fail :not_a_sweep }
+  if file.size < header_size { fail :short_header }
+
+  bins = file.load_le32(20)
+  level_bytes = file[header_size..]
+  if level_bytes.size != 2 * Int(bins) { fail :wrong_size(bins, level_bytes.size) }
+
+  if file.load_le64(12) == 0 { fail :zero_bin_width }
+  start = Hertz.of(file.load_le64(4)) else fail :frequency_too_high
+  bin_width = PositiveHertz.of(file.load_le64(12)) else fail :frequency_too_high
+  if last_frequency(start, bin_width, bins) > max_hertz { fail :frequency_too_high }
+
+  levels = List.filled_by(bins, bin => F16.from_bits(level_bytes.load_le16(2 * bin)).to_f32())
+  if levels.find_where(level => level.is_nan()) is some(bin) { fail :level_is_nan(bin) }
+
+  Sweep { start, bin_width, levels }
+}
+
+spec fn is_well_formed(file: [u8]) -> Bool {
+  if file.size < 24 or file[..4] != "SWP1".bytes { return false }
+
+  start = little_endian(file[4..12])
+  bin_width = little_endian(file[12..20])
+  bins = little_endian(file[20..24])
+  file.size == 24 + 2 * bins
+    and start <= max_hertz
+    and 1 <= bin_width <= max_hertz
+    and start + (bins - 1) * bin_width <= max_hertz
+    and every bin in 0..bins { not stored_level(file, bin).is_nan() }
+}
+
+spec fn stored_level(file: [u8], bin: Int) -> F32 {
+  require 0 <= bin, 24 + 2 * bin + 2 <= file.size
+
+  F16.from_bits(u16(file[24 + 2 * bin] + 256 * file[25 + 2 * bin])).to_f32()
+}
