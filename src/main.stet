@@ -3,12 +3,16 @@ import cli
 import io
 import system
 import ./hertz { to_kilohertz }
+import ./peaks
 import ./sweep
 
-// Lists the bins of a sweep.
-data Options { file: cli.File }
+// Lists the spurs in a sweep.
+data Options {
+  file: cli.File,
+  floor: F64,  // ignore peaks at or below this level
+}
 
-Options is cli.Cli { file as "SWEEP" }
+Options is cli.Cli { file as "SWEEP", floor as "-f --floor LEVEL" }
 
 fn report_error(exit_code: u8, message: Str) -> u8 {
   io.report(exit_code, "spurs: {system.unquoted_line(message)}")
@@ -23,8 +27,9 @@ fn main() -> u8 {
     }
   }
 
-  for bin, level in recorded.levels {
-    Console.print("{to_kilohertz(recorded.frequency(bin))} {level}")
+  for peak in peaks.find(recorded.levels, options.floor) {
+    bin = peak.middle()
+    Console.print("{to_kilohertz(recorded.frequency(bin))} {recorded.levels[bin]}")
   }
 
   0

@@ -19,10 +19,10 @@ expect_text() {
 }
 
 printf 'not a sweep' > in
-expect_exit 1 "$PROGRAM" in
+expect_exit 1 "$PROGRAM" in -f -80
 expect_text err "isn't a sweep file"
 
-expect_exit 1 "$PROGRAM" missing
+expect_exit 1 "$PROGRAM" missing -f -80
 expect_text err 'no such file or folder'
 
 expect_exit 0 "$PROGRAM" --help
