@@ -1,0 +1,39 @@
+fn explained(
+  carriers: List<PositiveHertz>,
+  bound: Bound,
+  tolerance: Hertz,
+  spur: Hertz,
+) -> List<Int>? {
+  mixer = Mixer(carriers, Limits { max_coefficient: bound, tolerance }) catch e {
+    panic("{e.message}")
+  }
+
+  explain(mixer, spur)
+}
+
+test "a third-order intermodulation product" {
+  expect explained([1000, 1010], 3, 0, 990) == [2, -1]
+}
+
+test "the tolerance includes its ends" {
+  expect explained([1000], 3, 5, 2005) == [2] and explained([1000], 3, 5, 1995) == [2]
+  expect explained([1000], 3, 5, 2006) is none and explained([1000], 3, 5, 1994) is none
+}
+
+test "a lower order beats a closer frequency" { expect explained([100, 303], 3, 5, 300) == [0, 1] }
+
+test "the bound limits each coefficient, and not the order" {
+  expect explained([1000, 7], 2, 0, 2014) == [2, 2]
+  expect explained([1000, 7], 2, 0, 3000) is none
+}
+
+test "a tie goes to the larger coefficient of the earlier carrier" {
+  expect explained([500, 500], 3, 0, 500) == [1, 0]
+  expect explained([10, 30, 50], 3, 0, 20) == [2, 0, 0]
+  expect explained([10, 30, 50], 1, 0, 20) == [0, -1, 1]
+}
+
+test "a spur near 0 Hz needs no carriers" {
+  expect explained([3, 4], 3, 5, 4) == [0, 0]
+  expect explained([3, 4], 0, 5, 6) is none
+}

@@ -1,0 +1,114 @@
+// What it means for a combination of carriers to explain a spur. A combination is a list with a
+// coefficient for each carrier.
+import ./hertz { Hertz, PositiveHertz, max_hertz }
+
+// The search recurses once for each carrier, so this keeps it well within the stack.
+pub const max_carriers = 1000
+
+pub type Bound = Int where 0 <= it <= max_hertz
+
+pub data Limits { max_coefficient: Bound, tolerance: Hertz }
+
+// Carriers and limits for which no combination's frequency can overflow.
+pub type Mixer { pub readonly carriers: List<PositiveHertz>, pub readonly limits: Limits }
+  claim @carriers.size <= max_carriers and reach_of(@carriers, @limits) <= max_hertz
+
+pub table Unsearchable | message: Str {
+  too_many_carriers    | "there are more than 1,000 carriers"
+  too_high             | "the carriers' sum times the largest coefficient is above 10^15 kHz"
+}
+
+pub fn Mixer.new(take carriers: List<PositiveHertz>, limits: Limits) -> Mixer fails Unsearchable {
+  claim succeeds == ((old carriers).size <= 1000 and reach_of(old carriers, limits) <= max_hertz)
+  claim if succeeds { result.carriers == old carriers and result.limits == limits }
+
+  if carriers.size > max_carriers { fail :too_many_carriers }
+
+  var reach: i128 = 0
+  for at, carrier in carriers {
+    invariant reach == reach_of(carriers[..at], limits) and reach <= max_hertz
+
+    reach += i128(limits.max_coefficient) * i128(carrier)
+    if reach > max_hertz { fail :too_high }
+  }
+
+  Mixer { carriers, limits }
+}
+
+// The order of the combination that has every coefficient at the bound.
+pub fn Mixer.highest_order(self) -> Bound {
+  claim never panics
+
+  @carriers.size * @limits.max_coefficient
+}
+
+// Whether this is the right answer for a spur: the best combination that fits, or none if none
+// does.
+pub spec fn Mixer.is_answer(self, spur: Hertz, answer: List<Int>?) -> Bool {
+  match answer {
+    none => every other: List<Int> { not fits(@carriers, @limits, spur, other) }
+    some(best) => fits(@carriers, @limits, spur, best) and every other: List<Int> {
+      if fits(@carriers, @limits, spur, other) {
+        order_of(best) < order_of(other)
+          or (order_of(best) == order_of(other) and wins_tie(best, other))
+      }
+    }
+  }
+}
+
+// Whether a combination keeps to the bound, and lands within the tolerance of the target.
+pub spec fn fits(
+  carriers: [PositiveHertz],
+  limits: Limits,
+  target: Int,
+  combination: [Int],
+) -> Bool {
+  combination.size == carriers.size
+    and (every coefficient in combination { magnitude(coefficient) <= limits.max_coefficient })
+    and magnitude(frequency_of(carriers, combination) - target) <= limits.tolerance
+}
+
+pub spec fn frequency_of(carriers: [PositiveHertz], combination: [Int]) -> Int {
+  if carriers.size == 0 or combination.size == 0 { return 0 }
+  combination[0] * carriers[0] + frequency_of(carriers[1..], combination[1..])
+}
+
+pub spec fn order_of(combination: [Int]) -> Int {
+  claim result >= 0
+
+  if combination.size == 0 { return 0 }
+  magnitude(combination[0]) + order_of(combination[1..])
+}
+
+// The fixed order: the larger coefficient wins, at the first carrier where the two differ.
+pub spec fn wins_tie(a: [Int], b: [Int]) -> Bool {
+  if a.size == 0 or b.size == 0 { return true }
+  a[0] > b[0] or (a[0] == b[0] and wins_tie(a[1..], b[1..]))
+}
+
+// The highest frequency that a combination can have.
+pub spec fn reach_of(carriers: [PositiveHertz], limits: Limits) -> Int {
+  limits.max_coefficient * carriers.sum()
+}
+
+pub spec fn magnitude(n: Int) -> Int {
+  if n < 0 { -n } else { n }
+}
+
+// A combination fits if its first coefficient is allowed, and the others fit what that leaves.
+pub proof fn fits_by_first(
+  carriers: [PositiveHertz],
+  limits: Limits,
+  target: Int,
+  combination: [Int],
+) {
+  require carriers.size > 0, combination.size > 0
+  claim fits(carriers, limits, target, combination)
+    == (magnitude(combination[0]) <= limits.max_coefficient
+      and fits(carriers[1..], limits, target - combination[0] * carriers[0], combination[1..]))
+}
+
+pub proof fn order_is_bounded(combination: [Int], bound: Int) {
+  require every coefficient in combination { magnitude(coefficient) <= bound }
+  claim order_of(combination) <= combination.size * bound
+}
