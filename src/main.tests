@@ -10,19 +10,61 @@ fn with_sweep(file: [u8], scene: fn()) {
   })
 }
 
-test "the peaks are listed" with scenarios {
-  with_sweep(file_of(1000, 500, [-90.0, -40.5]), () => {
-    expect run_command("in -f -80") == CommandResult { stdout: "1.500 -40.5\n" }
+// It has peaks at 0, 20, 50 and 80 kHz.
+fn small_sweep() -> List<u8> {
+  file_of(0, 10_000, [-20.0, -99.0, -40.5, -99.0, -99.0, -61.25, -99.0, -99.0, -70.0, -99.0])
+}
+
+test "each spur is explained, or reported as unexplained" with scenarios {
+  expected = """
+    spur kHz   level  order  offset kHz  combination
+       0.000  -20.00      0       0.000  DC
+      20.000  -40.50      2      -0.250  f2 - LO
+      50.000  -61.25      -           -  unexplained
+      80.000  -70.00      3       0.250  2*LO - f2
+    """
+  with_sweep(small_sweep(), () => {
+    expect run_command("in -c LO=100 -c 120.25 -t 0.25 -f -80 -m 3")
+      == CommandResult { stdout: "{expected}\n" }
+  })
+}
+
+test "a quiet sweep says so" with scenarios {
+  with_sweep(small_sweep(), () => {
+    expect run_command("in --carrier 100 --tolerance 1 --floor -20 --max-coefficient 3")
+      == CommandResult { stdout: "No peak is above the floor.\n" }
   })
 }
 
 test "a missing or malformed file is refused" with scenarios {
   with_sweep(file_of(1000, 500, [-90.0, -40.5])[..27], () => {
-    expect run_command("x -f -80")
+    expect run_command("x -c 1 -t 0 -f -80 -m 1")
       == CommandResult { exit_code: 1, stderr: "spurs: \"x\": no such file or folder\n" }
-    expect run_command("in -f -80") == CommandResult {
+    expect run_command("in -c 1 -t 0 -f -80 -m 1") == CommandResult {
       exit_code: 1,
       stderr: "spurs: in: its header calls for 4 bytes of levels, but it has 3\n",
+    }
+  })
+}
+
+test "a wrong option is refused, with a message that names it" with scenarios {
+  cases = [
+    ("-t 1 -f -80 -m 3", "--carrier"),
+    ("-c 0 -t 1 -f -80 -m 3", "--carrier"),
+    ("-c 5 -f -80 -m 3", "--tolerance"),
+    ("-c 5 -t -1 -f -80 -m 3", "--tolerance"),
+    ("-c 5 -t 0.0005 -f -80 -m 3", "--tolerance"),
+    ("-c 5 -t 1 -f nan -m 3", "--floor"),
+    ("-c 5 -t 1 -f -80 -m -1", "--max-coefficient"),
+    ("-c a=5 -c a=6 -t 1 -f -80 -m 3", "two carriers are called a"),
+    ("-c 1000000000 -t 1 -f -80 -m 1000001", "above 10^15 kHz"),
+  ]
+
+  with_sweep(small_sweep(), () => {
+    for (options, message) in cases {
+      outcome = run_command("in {options}")
+      expect outcome.exit_code == 2 and outcome.stdout == ""
+      expect outcome.stderr.contains(message)
     }
   })
 }

@@ -19,10 +19,10 @@ expect_text() {
 }
 
 printf 'not a sweep' > in
-expect_exit 1 "$PROGRAM" in -f -80
+expect_exit 1 "$PROGRAM" in -c 1 -t 0 -f -80 -m 1
 expect_text err "isn't a sweep file"
 
-expect_exit 1 "$PROGRAM" missing -f -80
+expect_exit 1 "$PROGRAM" missing -c 1 -t 0 -f -80 -m 1
 expect_text err 'no such file or folder'
 
 expect_exit 0 "$PROGRAM" --help

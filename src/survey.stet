@@ -1,0 +1,26 @@
+// Puts the peaks and the search together: every spur of a sweep, with its explanation.
+import ./exhaustive
+import ./hertz { Hertz }
+import ./mixing { Mixer }
+import ./peaks
+import ./sweep { Sweep }
+
+// The combination is none if the spur is unexplained.
+pub data Spur { frequency: Hertz, level: F32, combination: List<Int>? }
+
+pub fn find_spurs(sweep: Sweep, floor: F64, mixer: Mixer) -> List<Spur> {
+  // There's a spur for each peak, with that peak's frequency and level.
+  claim result.size == peaks.find(sweep.levels, floor).size
+  claim every at, peak in peaks.find(sweep.levels, floor) {
+    result[at].frequency == sweep.start + peak.middle() * sweep.bin_width
+      and identical(result[at].level, sweep.levels[peak.middle()])
+  }
+
+  claim every spur in result { mixer.is_answer(spur.frequency, spur.combination) }
+
+  peaks.find(sweep.levels, floor).map(peak => {
+    bin = peak.middle()
+    frequency = sweep.frequency(bin)
+    Spur { frequency, level: sweep.levels[bin], combination: exhaustive.explain(mixer, frequency) }
+  })
+}
