@@ -1,9 +1,11 @@
 // Puts the peaks and the search together: every spur of a sweep, with its explanation.
-import ./exhaustive
+import parallel
 import ./hertz { Hertz }
 import ./mixing { Mixer }
 import ./peaks
+import ./search
 import ./sweep { Sweep }
+import ./tail
 
 // The combination is none if the spur is unexplained.
 pub data Spur { frequency: Hertz, level: F32, combination: List<Int>? }
@@ -16,11 +18,14 @@ pub fn find_spurs(sweep: Sweep, floor: F64, mixer: Mixer) -> List<Spur> {
       and identical(result[at].level, sweep.levels[peak.middle()])
   }
 
-  claim every spur in result { mixer.is_answer(spur.frequency, spur.combination) }
+  tested claim every spur in result { mixer.is_answer(spur.frequency, spur.combination) }
 
-  peaks.find(sweep.levels, floor).map(peak => {
+  found = peaks.find(sweep.levels, floor)
+  tails = tail.tails_of(mixer)
+  parallel.map(found, peak => {
     bin = peak.middle()
     frequency = sweep.frequency(bin)
-    Spur { frequency, level: sweep.levels[bin], combination: exhaustive.explain(mixer, frequency) }
+    combination = search.explain(mixer, frequency, tails)
+    Spur { frequency, level: sweep.levels[bin], combination }
   })
 }
