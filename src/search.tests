@@ -5,7 +5,10 @@ fn mixer_of(carriers: List<PositiveHertz>, max_coefficient: Bound, tolerance: He
   Mixer(carriers, Limits { max_coefficient, tolerance }) catch e { panic("{e.message}") }
 }
 
-fn explained(mixer: Mixer, spur: Hertz) -> List<Int>? { explain(mixer, spur, tail.tails_of(mixer)) }
+// The room decides how many of the tails have tables.
+fn explained(mixer: Mixer, spur: Hertz, room: Size = 1000) -> List<Int>? {
+  explain(mixer, spur, tail.tails_of(mixer, 100, room))
+}
 
 // Small carriers tie often, and large ones leave gaps.
 test "it finds what exhaustive enumeration does" (seed: u32) {
@@ -17,7 +20,8 @@ test "it finds what exhaustive enumeration does" (seed: u32) {
   mixer = mixer_of(carriers, rng.below(4), rng.below(4))
   for _ in 0..4 {
     spur = rng.below(5 * highest)
-    expect explained(mixer, spur) == exhaustive.explain(mixer, spur)
+    expected = exhaustive.explain(mixer, spur)
+    for room in [0, 30, 1000] { expect explained(mixer, spur, room) == expected }
   }
 }
 
@@ -38,4 +42,14 @@ test "the largest frequencies don't overflow" {
   halves: List<PositiveHertz> = [max_hertz / 2, max_hertz / 2]
   expect explained(mixer_of(halves, 1, 0), max_hertz) == [1, 1]
   expect explained(mixer_of(halves, 1, max_hertz - 1), max_hertz) == [1, 0]
+}
+
+test "a spur between the multiples of a shared reference is soon found to be unexplained" {
+  mixer = mixer_of(List.filled_by(12, i => 1000 * (i + 1)), 10, 5)
+  expect explained(mixer, 20_006, 100_000) is none
+  expect explained(mixer, 20_005, 100_000) == [0, 0, 0, 0, 0, 0, 0, 1, 0, 0, 0, 1]
+}
+
+test "a bound of 0, with no room for tables" {
+  expect explained(mixer_of([3, 5], 0, 1), 1, 0) == [0, 0]
 }

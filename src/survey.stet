@@ -21,7 +21,7 @@ pub fn find_spurs(sweep: Sweep, floor: F64, mixer: Mixer) -> List<Spur> {
   tested claim every spur in result { mixer.is_answer(spur.frequency, spur.combination) }
 
   found = peaks.find(sweep.levels, floor)
-  tails = tail.tails_of(mixer)
+  tails = tail.tails_of(mixer, found.size, tail.table_room)
   parallel.map(found, peak => {
     bin = peak.middle()
     frequency = sweep.frequency(bin)

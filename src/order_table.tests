@@ -1,0 +1,45 @@
+fn table_of(carriers: [PositiveHertz], max_coefficient: Bound, tolerance: Hertz) -> OrderTable {
+  var built = OrderTable(tolerance)
+  for carrier in carriers {
+    built = built.with_carrier(carrier, max_coefficient, 10_000) else panic("the table is small")
+  }
+
+  built
+}
+
+type SmallCarrier = Int where 1 <= it <= 12
+type Few = Int where 0 <= it <= 6
+
+// The search only needs the table never to be too high, but it's slow if the table is too low.
+test "the table has exactly the lowest order of every target" (
+  a: SmallCarrier,
+  b: SmallCarrier,
+  bound: Few,
+  tolerance: Few,
+) {
+  var expected = Map<Int, Int>()
+  for i in -bound..=bound {
+    for j in -bound..=bound {
+      for offset in -tolerance..=tolerance {
+        edit lowest = expected.get_or_insert(i * a + j * b + offset, no_fit)
+        lowest = min(lowest, i.abs() + j.abs())
+      }
+    }
+  }
+
+  built = table_of([a, b], bound, tolerance)
+  for target in -160..=160 {
+    expect built.lowest_order(target) == (expected.get(target) else no_fit)
+  }
+}
+
+test "combinations that land together share their steps" {
+  // There are 21^8 combinations, on the 161 multiples of 1,000 from -80,000 to 80,000.
+  expect table_of(List.filled(8, 1000), 10, 5).size() == 2 * 161
+}
+
+test "a table that would be too large isn't made" {
+  expect OrderTable(0).with_carrier(10, 3, 14) is not none
+  expect OrderTable(0).with_carrier(10, 3, 13) is none
+  expect OrderTable(0).with_carrier(10, 0, 1) is none
+}
