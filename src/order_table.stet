@@ -14,20 +14,44 @@ type Order = Int where 0 <= it <= no_fit
 // The order holds from this target up to the next step. Before the first step, nothing fits.
 data Step { from: Int, order: Order }
 
-pub type OrderTable { steps: List<Step> }
+// A binary search of a whole table mostly waits for memory. So the targets are cut into buckets of
+// equal width, and `edges` has the number of steps that start at or before each bucket's edge.
+pub type OrderTable { steps: List<Step>, origin: Int, bucket_width: Width, edges: List<Size> }
+
+type Width = Int where it >= 1
+
+const steps_per_bucket = 4
 
 // The table for no carriers, whose only combination lands on 0 Hz.
 pub fn OrderTable.new(tolerance: Hertz) -> OrderTable {
-  OrderTable {
-    steps: [Step { from: -tolerance, order: 0 }, Step { from: tolerance + 1, order: no_fit }],
-  }
+  indexed([Step { from: -tolerance, order: 0 }, Step { from: tolerance + 1, order: no_fit }])
+}
+
+fn indexed(take steps: List<Step>) -> OrderTable {
+  origin = steps[0].from
+  buckets = steps.size.ceil_div(steps_per_bucket)
+  bucket_width = (steps[steps.size - 1].from - origin) / buckets + 1
+  edges = List.filled_by(buckets + 1, edge => steps_up_to(steps, origin + edge * bucket_width))
+  OrderTable { steps, origin, bucket_width, edges }
+}
+
+fn steps_up_to(steps: [Step], target: Int) -> Size {
+  steps.partition_point(step => step.from <= target)
 }
 
 pub fn OrderTable.size(self) -> Size { @steps.size }
 
 pub fn OrderTable.lowest_order(self, target: Int) -> Int {
-  passed = @steps.partition_point(step => step.from <= target)
-  if passed == 0 { no_fit } else { @steps[passed - 1].order }
+  if target < @origin { return no_fit }
+
+  bucket = (target - @origin) / @bucket_width
+  passed = if bucket < @edges.size - 1 {
+    @edges[bucket] + steps_up_to(@steps[@edges[bucket]..@edges[bucket + 1]], target)
+  } else {
+    @steps.size
+  }
+
+  @steps[passed - 1].order
 }
 
 // Returns the table with one more carrier, or none if that would take more than max_size steps.
@@ -52,7 +76,7 @@ pub fn OrderTable.with_carrier(
     covered += stride
   }
 
-  OrderTable { steps }
+  indexed(steps)
 }
 
 // At each target, takes the lower of the table and a copy of it that's moved by `shift` and costs
