@@ -4,7 +4,9 @@
 // changes. Combinations that land on or near one another share their steps. So the table stays
 // small where a search is slowest, as when every carrier is a multiple of one reference.
 import ./hertz { Hertz, PositiveHertz, max_hertz }
-import ./mixing { Bound }
+import ./mixing { Bound, Limits, fits, magnitude, order_of }
+
+part proofs/order_table
 
 // The order of a target that nothing fits. It's above every real one.
 const no_fit = max_hertz + 1
@@ -16,18 +18,52 @@ data Step { from: Int, order: Order }
 
 // A binary search of a whole table mostly waits for memory. So the targets are cut into buckets of
 // equal width, and `edges` has the number of steps that start at or before each bucket's edge.
-pub type OrderTable { steps: List<Step>, origin: Int, bucket_width: Width, edges: List<Size> }
+pub type OrderTable { steps: List<Step>, origin: Origin, bucket_width: Width, edges: List<Size> }
+  claim @steps.size > 0 and is_sorted(@steps) and @origin == @steps[0].from
+  claim every edge, count in @edges { is_split(@steps, @origin + edge * @bucket_width, count) }
+  claim @edges.size > 0 and @edges[@edges.size - 1] == @steps.size
 
+type Origin = Int where -2 * max_hertz <= it <= 0
 type Width = Int where it >= 1
 
 const steps_per_bucket = 4
 
+// The table never asks for a higher order than some combination of these carriers has. That's all
+// that the search needs, in order to skip a target safely.
+pub spec fn OrderTable.covers(self, carriers: [PositiveHertz], limits: Limits) -> Bool {
+  every target: Target {
+    every combination: List<Int> {
+      if fits(carriers, limits, target.hertz, combination) {
+        order_at(@steps, target.hertz) <= order_of(combination)
+      }
+    }
+  }
+}
+
+// Any target at all, even one that 64 bits can't hold.
+spec data Target { hertz: Int }
+
+spec fn order_at(steps: [Step], target: Int) -> Int {
+  claim 0 <= result <= no_fit
+
+  last = steps.last() else return no_fit
+  if last.from <= target { last.order } else { order_at(steps[..steps.size - 1], target) }
+}
+
 // The table for no carriers, whose only combination lands on 0 Hz.
-pub fn OrderTable.new(tolerance: Hertz) -> OrderTable {
-  indexed([Step { from: -tolerance, order: 0 }, Step { from: tolerance + 1, order: no_fit }])
+pub fn OrderTable.new(limits: Limits) -> OrderTable {
+  claim result.covers([], limits)
+
+  indexed([
+    Step { from: -limits.tolerance, order: 0 },
+    Step { from: limits.tolerance + 1, order: no_fit },
+  ])
 }
 
 fn indexed(take steps: List<Step>) -> OrderTable {
+  proved require is_sorted(steps)
+  claim result.steps == old steps
+
   origin = steps[0].from
   buckets = steps.size.ceil_div(steps_per_bucket)
   bucket_width = (steps[steps.size - 1].from - origin) / buckets + 1
@@ -36,13 +72,22 @@ fn indexed(take steps: List<Step>) -> OrderTable {
 }
 
 fn steps_up_to(steps: [Step], target: Int) -> Size {
+  claim is_split(steps, target, result)
+
   steps.partition_point(step => step.from <= target)
 }
 
 pub fn OrderTable.size(self) -> Size { @steps.size }
 
 pub fn OrderTable.lowest_order(self, target: Int) -> Int {
-  if target < @origin { return no_fit }
+  proved require magnitude(target) <= 2 * max_hertz
+  claim result == order_at(@steps, target)
+  claim never panics
+
+  if target < @origin {
+    proof order_at_split(@steps, target, 0)
+    return no_fit
+  }
 
   bucket = (target - @origin) / @bucket_width
   passed = if bucket < @edges.size - 1 {
@@ -51,6 +96,7 @@ pub fn OrderTable.lowest_order(self, target: Int) -> Int {
     @steps.size
   }
 
+  proof order_at_split(@steps, target, passed)
   @steps[passed - 1].order
 }
 
@@ -65,14 +111,20 @@ pub fn OrderTable.with_carrier(
   max_size: Size,
 ) -> OrderTable? {
   claim if result is some(made) { made.size() <= max_size }
+  claim if result is some(made) { made.extends(self, carrier, max_coefficient) }
 
   if @steps.size > max_size { return none }
 
   var steps = copy @steps, covered: Bound = 0
   while covered < max_coefficient {
+    invariant covered <= max_coefficient and is_sorted(steps) and steps.size <= max_size
+    invariant spreads(steps, @steps, carrier, covered)
+
     stride = min(covered + 1, max_coefficient - covered)
+    spec before = steps
     raised = try merge_shifted(steps, stride * carrier, stride, max_size)
     steps = try merge_shifted(raised, -stride * carrier, stride, max_size)
+    proof stride_spreads(@steps, before, raised, steps, carrier, covered, stride)
     covered += stride
   }
 
@@ -82,11 +134,41 @@ pub fn OrderTable.with_carrier(
 // At each target, takes the lower of the table and a copy of it that's moved by `shift` and costs
 // `extra` more orders. Returns none if that has more than max_size steps.
 fn merge_shifted(steps: [Step], shift: Int, extra: Bound, max_size: Size) -> List<Step>? {
+  proved require is_sorted(steps)
+  claim if result is some(made) {
+    made.size <= max_size and is_sorted(made) and is_merge(made, steps, steps, shift, extra)
+  }
+
   var merged = List<Step>(), last_order = no_fit
   var next_own: Size = 0, next_moved: Size = 0, own_order = no_fit, moved_order = no_fit
   merged.reserve(min(2 * steps.size, max_size))
 
   while next_own < steps.size or next_moved < steps.size {
+    invariant next_own <= steps.size and next_moved <= steps.size and merged.size <= max_size
+    invariant own_order == final_order(steps[..next_own])
+    invariant moved_order == final_order(steps[..next_moved])
+    invariant last_order == final_order(merged)
+    invariant is_sorted(merged)
+    invariant is_merge(merged, steps[..next_own], steps[..next_moved], shift, extra)
+
+    // Each step that's been written or read starts before each that's still to be read.
+    invariant if merged.last() is some(step) {
+      is_before(step.from, steps, next_own, next_moved, shift)
+    }
+
+    invariant if next_own > 0 {
+      is_before(steps[next_own - 1].from, steps, next_own, next_moved, shift)
+    }
+
+    invariant if next_moved > 0 {
+      is_before(steps[next_moved - 1].from + shift, steps, next_own, next_moved, shift)
+    }
+
+    invariant last_order == min(own_order, moved_order + extra)
+
+    spec was_merged = merged
+    spec own = steps[..next_own]
+    spec moved = steps[..next_moved]
     own_from = if next_own < steps.size { steps[next_own].from } else { Int.max_value() }
     moved_from = if next_moved < steps.size {
       steps[next_moved].from + shift
@@ -112,7 +194,47 @@ fn merge_shifted(steps: [Step], shift: Int, extra: Bound, max_size: Size) -> Lis
       merged.push(Step { from, order })
       last_order = order
     }
+
+    proof merge_advances(
+      was_merged,
+      own,
+      moved,
+      merged,
+      steps[..next_own],
+      steps[..next_moved],
+      shift,
+      extra,
+      from,
+    )
   }
 
   merged
+}
+
+// Each entry allows for every multiple of one more carrier, at that multiple's cost.
+pub spec fn OrderTable.extends(self, shorter: OrderTable, carrier: Int, bound: Int) -> Bool {
+  spreads(@steps, shorter.steps, carrier, bound)
+}
+
+pub proof fn extension_covers(
+  longer: OrderTable,
+  shorter: OrderTable,
+  carriers: [PositiveHertz],
+  limits: Limits,
+) {
+  require carriers.size > 0, shorter.covers(carriers[1..], limits)
+  require longer.extends(shorter, carriers[0], limits.max_coefficient)
+  claim longer.covers(carriers, limits)
+
+  prove every target: Target {
+    every combination: List<Int> {
+      if fits(carriers, limits, target.hertz, combination) {
+        order_at(longer.steps, target.hertz) <= order_of(combination)
+      }
+    }
+  } by {
+    mixing.fits_by_first(carriers, limits, target.hertz, combination)
+    left = Target { hertz: target.hertz - combination[0] * carriers[0] }
+    prove order_at(shorter.steps, left.hertz) <= order_of(combination[1..])
+  }
 }

@@ -21,7 +21,7 @@ pub fn tails_of(mixer: Mixer, spur_count: Size, room: Size) -> List<Tail> {
   var tails = List<Tail>(), room_left = room
   if mixer.carriers.is_empty() { return tails }
 
-  tails.push(Tail { tolerance, reach: 0, largest: 0, orders: OrderTable(tolerance) })
+  tails.push(Tail { tolerance, reach: 0, largest: 0, orders: OrderTable(mixer.limits) })
   for at in reverse 1..mixer.carriers.size {
     carrier = mixer.carriers[at]
     shorter = tails[tails.size - 1]
