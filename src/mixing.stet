@@ -68,6 +68,18 @@ pub spec fn fits(
     and magnitude(frequency_of(carriers, combination) - target) <= limits.tolerance
 }
 
+// Whether no combination up to this order fits the target.
+pub spec fn nothing_fits(
+  carriers: [PositiveHertz],
+  limits: Limits,
+  target: Int,
+  max_order: Int,
+) -> Bool {
+  every combination: List<Int> {
+    if fits(carriers, limits, target, combination) { order_of(combination) > max_order }
+  }
+}
+
 pub spec fn frequency_of(carriers: [PositiveHertz], combination: [Int]) -> Int {
   if carriers.size == 0 or combination.size == 0 { return 0 }
   combination[0] * carriers[0] + frequency_of(carriers[1..], combination[1..])
@@ -111,4 +123,28 @@ pub proof fn fits_by_first(
 pub proof fn order_is_bounded(combination: [Int], bound: Int) {
   require every coefficient in combination { magnitude(coefficient) <= bound }
   claim order_of(combination) <= combination.size * bound
+}
+
+pub proof fn frequency_is_bounded(
+  carriers: [PositiveHertz],
+  limits: Limits,
+  largest: Hertz,
+  combination: [Int],
+) {
+  require every carrier in carriers { carrier <= largest }
+  require every coefficient in combination { magnitude(coefficient) <= limits.max_coefficient }
+  claim magnitude(frequency_of(carriers, combination)) <= reach_of(carriers, limits)
+  claim magnitude(frequency_of(carriers, combination)) <= order_of(combination) * largest
+
+  if carriers.size > 0 and combination.size > 0 {
+    frequency_is_bounded(carriers[1..], limits, largest, combination[1..])
+  }
+}
+
+// Choosing the first coefficient moves the target by no more than it takes off the reach.
+pub proof fn first_uses_reach(carriers: [PositiveHertz], limits: Limits, coefficient: Int) {
+  require carriers.size > 0, magnitude(coefficient) <= limits.max_coefficient
+  claim 0 <= reach_of(carriers[1..], limits)
+  claim magnitude(coefficient * carriers[0]) + reach_of(carriers[1..], limits)
+    <= reach_of(carriers, limits)
 }

@@ -4,7 +4,7 @@
 // changes. Combinations that land on or near one another share their steps. So the table stays
 // small where a search is slowest, as when every carrier is a multiple of one reference.
 import ./hertz { Hertz, PositiveHertz, max_hertz }
-import ./mixing { Bound, Limits, fits, magnitude, order_of }
+import ./mixing { Bound, Limits, fits, magnitude, nothing_fits, order_of }
 
 part proofs/order_table
 
@@ -32,11 +32,7 @@ const steps_per_bucket = 4
 // that the search needs, in order to skip a target safely.
 pub spec fn OrderTable.covers(self, carriers: [PositiveHertz], limits: Limits) -> Bool {
   every target: Target {
-    every combination: List<Int> {
-      if fits(carriers, limits, target.hertz, combination) {
-        order_at(@steps, target.hertz) <= order_of(combination)
-      }
-    }
+    nothing_fits(carriers, limits, target.hertz, order_at(@steps, target.hertz) - 1)
   }
 }
 
@@ -235,6 +231,19 @@ pub proof fn extension_covers(
   } by {
     mixing.fits_by_first(carriers, limits, target.hertz, combination)
     left = Target { hertz: target.hertz - combination[0] * carriers[0] }
-    prove order_at(shorter.steps, left.hertz) <= order_of(combination[1..])
+    prove nothing_fits(carriers[1..], limits, left.hertz, order_at(shorter.steps, left.hertz) - 1)
   }
+}
+
+pub proof fn lookup_is_safe(
+  orders: OrderTable,
+  carriers: [PositiveHertz],
+  limits: Limits,
+  target: Int,
+) {
+  require orders.covers(carriers, limits), magnitude(target) <= 2 * max_hertz
+  claim nothing_fits(carriers, limits, target, orders.lowest_order(target) - 1)
+
+  wanted = Target { hertz: target }
+  prove nothing_fits(carriers, limits, wanted.hertz, order_at(orders.steps, wanted.hertz) - 1)
 }

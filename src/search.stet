@@ -1,19 +1,29 @@
 // The pruned search. It gives the answers that src/exhaustive.stet does, and skips what can't fit.
 import ./exhaustive
-import ./hertz { Hertz, PositiveHertz }
-import ./mixing { Bound, Limits, Mixer }
-import ./tail { Tail }
+import ./hertz { Hertz, PositiveHertz, max_hertz }
+import ./mixing { Bound, Limits, Mixer, magnitude, reach_of }
+import ./tail { Tail, are_tails }
+
+part proofs/search
 
 // Where the plain search tries each order in turn, this takes growing strides until something
 // fits, and then bisects the last stride. A search costs much more at a higher order, so the
 // strides start short.
 pub fn explain(mixer: Mixer, spur: Hertz, tails: [Tail]) -> List<Int>? {
+  proved require are_tails(tails, mixer.carriers, mixer.limits)
+  claim same as exhaustive.explain except ["deep recursion"]
+
   highest = mixer.highest_order()
 
   // Nothing fits below the order `low`, and `best` is the first fit up to the order `high`.
   var low: Bound = 0, high: Bound = 0
   var best = first_fit(mixer.carriers, mixer.limits, spur, high, tails)
   while best is none {
+    invariant low <= high <= highest and exhaustive.explain.reaches(low)
+    invariant best == exhaustive.first_fit(mixer.carriers, mixer.limits, spur, high)
+    decreases highest - high
+
+    prove every order in low..high + 2 { exhaustive.explain.reaches(order) }
     if high == highest { return none }
     low = high + 1
     high = min(low + high / 4, highest)
@@ -21,8 +31,16 @@ pub fn explain(mixer: Mixer, spur: Hertz, tails: [Tail]) -> List<Int>? {
   }
 
   while low < high {
+    invariant low <= high <= highest and exhaustive.explain.reaches(low)
+    invariant best is not none
+    invariant best == exhaustive.first_fit(mixer.carriers, mixer.limits, spur, high)
+
     middle = (low + high) / 2
     found = first_fit(mixer.carriers, mixer.limits, spur, middle, tails)
+    prove if found is none {
+      every order in low..middle + 2 { exhaustive.explain.reaches(order) }
+    }
+
     if found is none { low = middle + 1 } else { (best, high) = (found, middle) }
   }
 
@@ -36,6 +54,10 @@ fn first_fit(
   max_order: Bound,
   tails: [Tail],
 ) -> List<Int>? {
+  proved require magnitude(target) + reach_of(carriers, limits) <= 2 * max_hertz
+  proved require are_tails(tails, carriers, limits)
+  claim same as exhaustive.first_fit except ["deep recursion"]
+
   if carriers.is_empty() {
     return if target.abs() <= limits.tolerance { List<Int>() } else { none }
   }
@@ -46,14 +68,25 @@ fn first_fit(
   low = max(-most, (target - furthest).ceil_div(carriers[0]))
   high = min(most, (target + furthest).floor_div(carriers[0]))
 
+  // The plain loop's pass p tries the coefficient most - p. It gets past those above the range.
+  spec skipped = min(most - high, 2 * most + 1)
+  proof passes_over(carriers, limits, target, max_order, tails[0], 0, skipped)
+
   for coefficient in reverse low..high + 1 {
+    invariant exhaustive.first_fit.reaches(skipped + high + 1 - coefficient)
+
+    proof mixing.first_uses_reach(carriers, limits, coefficient)
     left = target - coefficient * carriers[0]
     order_left = max_order - coefficient.abs()
+    proof tail.may_fit_is_safe(tails[0], carriers[1..], limits, left, order_left)
     if not tails[0].may_fit(left, order_left) { continue }
     if first_fit(carriers[1..], limits, left, order_left, tails[1..]) is some(rest) {
       return [coefficient] + rest
     }
   }
 
+  // It gets past those below the range too, and so finds nothing either.
+  spec tried = max(high + 1 - low, 0)
+  proof passes_over(carriers, limits, target, max_order, tails[0], skipped + tried, 2 * most + 1)
   none
 }

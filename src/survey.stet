@@ -18,7 +18,7 @@ pub fn find_spurs(sweep: Sweep, floor: F64, mixer: Mixer) -> List<Spur> {
       and identical(result[at].level, sweep.levels[peak.middle()])
   }
 
-  tested claim every spur in result { mixer.is_answer(spur.frequency, spur.combination) }
+  claim every spur in result { mixer.is_answer(spur.frequency, spur.combination) }
 
   found = peaks.find(sweep.levels, floor)
   tails = tail.tails_of(mixer, found.size, tail.table_room)
