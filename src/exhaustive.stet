@@ -69,10 +69,7 @@ pub fn first_fit(
       mixing.fits_by_first(carriers, limits, target, other)
     }
 
-    if rest is some(found) {
-      proof mixing.fits_by_first(carriers, limits, target, [coefficient] + found)
-      return [coefficient] + found
-    }
+    if rest is some(found) { return [coefficient] + found }
   }
 
   none

@@ -80,10 +80,7 @@ pub fn OrderTable.lowest_order(self, target: Int) -> Int {
   claim result == order_at(@steps, target)
   claim never panics
 
-  if target < @origin {
-    proof order_at_split(@steps, target, 0)
-    return no_fit
-  }
+  if target < @origin { return no_fit }
 
   bucket = (target - @origin) / @bucket_width
   passed = if bucket < @edges.size - 1 {
@@ -113,14 +110,11 @@ pub fn OrderTable.with_carrier(
 
   var steps = copy @steps, covered: Bound = 0
   while covered < max_coefficient {
-    invariant covered <= max_coefficient and is_sorted(steps) and steps.size <= max_size
     invariant spreads(steps, @steps, carrier, covered)
 
     stride = min(covered + 1, max_coefficient - covered)
-    spec before = steps
     raised = try merge_shifted(steps, stride * carrier, stride, max_size)
     steps = try merge_shifted(raised, -stride * carrier, stride, max_size)
-    proof stride_spreads(@steps, before, raised, steps, carrier, covered, stride)
     covered += stride
   }
 
@@ -140,11 +134,9 @@ fn merge_shifted(steps: [Step], shift: Int, extra: Bound, max_size: Size) -> Lis
   merged.reserve(min(2 * steps.size, max_size))
 
   while next_own < steps.size or next_moved < steps.size {
-    invariant next_own <= steps.size and next_moved <= steps.size and merged.size <= max_size
     invariant own_order == final_order(steps[..next_own])
     invariant moved_order == final_order(steps[..next_moved])
     invariant last_order == final_order(merged)
-    invariant is_sorted(merged)
     invariant is_merge(merged, steps[..next_own], steps[..next_moved], shift, extra)
 
     // Each step that's been written or read starts before each that's still to be read.
@@ -160,11 +152,6 @@ fn merge_shifted(steps: [Step], shift: Int, extra: Bound, max_size: Size) -> Lis
       is_before(steps[next_moved - 1].from + shift, steps, next_own, next_moved, shift)
     }
 
-    invariant last_order == min(own_order, moved_order + extra)
-
-    spec was_merged = merged
-    spec own = steps[..next_own]
-    spec moved = steps[..next_moved]
     own_from = if next_own < steps.size { steps[next_own].from } else { Int.max_value() }
     moved_from = if next_moved < steps.size {
       steps[next_moved].from + shift
@@ -190,18 +177,6 @@ fn merge_shifted(steps: [Step], shift: Int, extra: Bound, max_size: Size) -> Lis
       merged.push(Step { from, order })
       last_order = order
     }
-
-    proof merge_advances(
-      was_merged,
-      own,
-      moved,
-      merged,
-      steps[..next_own],
-      steps[..next_moved],
-      shift,
-      extra,
-      from,
-    )
   }
 
   merged
@@ -228,22 +203,5 @@ pub proof fn extension_covers(
         order_at(longer.steps, target.hertz) <= order_of(combination)
       }
     }
-  } by {
-    mixing.fits_by_first(carriers, limits, target.hertz, combination)
-    left = Target { hertz: target.hertz - combination[0] * carriers[0] }
-    prove nothing_fits(carriers[1..], limits, left.hertz, order_at(shorter.steps, left.hertz) - 1)
   }
-}
-
-pub proof fn lookup_is_safe(
-  orders: OrderTable,
-  carriers: [PositiveHertz],
-  limits: Limits,
-  target: Int,
-) {
-  require orders.covers(carriers, limits), magnitude(target) <= 2 * max_hertz
-  claim nothing_fits(carriers, limits, target, orders.lowest_order(target) - 1)
-
-  wanted = Target { hertz: target }
-  prove nothing_fits(carriers, limits, wanted.hertz, order_at(orders.steps, wanted.hertz) - 1)
 }

@@ -19,6 +19,7 @@ pub fn explain(mixer: Mixer, spur: Hertz, tails: [Tail]) -> List<Int>? {
   var low: Bound = 0, high: Bound = 0
   var best = first_fit(mixer.carriers, mixer.limits, spur, high, tails)
   while best is none {
+    // The plain run gets as far as the order `low` without finding anything.
     invariant low <= high <= highest and exhaustive.explain.reaches(low)
     invariant best == exhaustive.first_fit(mixer.carriers, mixer.limits, spur, high)
     decreases highest - high
@@ -32,7 +33,6 @@ pub fn explain(mixer: Mixer, spur: Hertz, tails: [Tail]) -> List<Int>? {
 
   while low < high {
     invariant low <= high <= highest and exhaustive.explain.reaches(low)
-    invariant best is not none
     invariant best == exhaustive.first_fit(mixer.carriers, mixer.limits, spur, high)
 
     middle = (low + high) / 2

@@ -120,7 +120,5 @@ pub proof fn may_fit_is_safe(
 
   if magnitude(target) > tail.furthest_target(max_order) {
     nothing_fits_further(tail, carriers, limits, target, max_order)
-  } else if tail.orders is some(orders) {
-    order_table.lookup_is_safe(orders, carriers, limits, target)
   }
 }

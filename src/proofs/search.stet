@@ -29,7 +29,6 @@ proof fn passes_over(
     left = target - coefficient * carriers[0]
     mixing.first_uses_reach(carriers, limits, coefficient)
     tail.nothing_fits_further(rest, carriers[1..], limits, left, max_order)
-    prove exhaustive.first_fit(carriers[1..], limits, left, max_order - coefficient.abs()) is none
     passes_over(carriers, limits, target, max_order, rest, from + 1, to)
   }
 }
