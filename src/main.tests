@@ -1,5 +1,5 @@
 // These tests run the real main on a simulated machine.
-import server/scenarios { CommandResult, run_command, write_file }
+import server/scenarios { CommandResult, run_command, start_command, write_file }
 import ./recorder { file_of }
 
 // Runs a test's commands on a machine that has this sweep in the file "in".
@@ -26,6 +26,13 @@ test "each spur is explained, or reported as unexplained" with scenarios {
   with_sweep(small_sweep(), () => {
     expect run_command("in -c LO=100 -c 120.25 -t 0.25 -f -80 -m 3")
       == CommandResult { stdout: "{expected}\n" }
+  })
+}
+
+test "an overloaded bin is a spur like any other" with scenarios {
+  with_sweep(file_of(5000, 1, [F32.infinity(), -F32.infinity()]), () => {
+    expect run_command("in -c 5 -t 0 -f -80 -m 1").stdout
+      .ends_with("Infinity      1       0.000  f1\n")
   })
 }
 
@@ -66,5 +73,13 @@ test "a wrong option is refused, with a message that names it" with scenarios {
       expect outcome.exit_code == 2 and outcome.stdout == ""
       expect outcome.stderr.contains(message)
     }
+  })
+}
+
+test "a report that can't be written isn't taken for a success" with scenarios {
+  with_sweep(small_sweep(), () => {
+    process = start_command("in -c 100 -t 0 -f -80 -m 3")
+    process.close_output()
+    expect process.wait_for_exit(1m) == 3
   })
 }

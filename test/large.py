@@ -1,0 +1,37 @@
+#!/usr/bin/env python3
+"""Runs the built program on a long sweep, a hard search and the most carriers that it takes."""
+import os
+import struct
+import subprocess
+
+QUIET, LOUD = struct.pack("<e", -110), struct.pack("<e", -50)
+
+
+def explanations(bins, loud_bins, carriers, options):
+    """Returns the combination for each spur of a sweep that has 1 kHz bins from 0 Hz."""
+    levels = bytearray(QUIET * bins)
+    for at in loud_bins:
+        levels[2 * at : 2 * at + 2] = LOUD
+    with open("sweep", "wb") as file:
+        file.write(struct.pack("<4sQQI", b"SWP1", 0, 1000, bins) + levels)
+
+    command = [os.environ["PROGRAM"], "sweep", "-f", "-80", *options.split()]
+    command += [f"--carrier={carrier}" for carrier in carriers]
+    report = subprocess.run(command, check=True, capture_output=True, text=True, timeout=60).stdout
+    return [line.split(maxsplit=4)[4] for line in report.splitlines()[1:]]
+
+
+# 20 million bins, with 200,000 spurs.
+found = explanations(20_000_000, range(0, 20_000_000, 100), [100_000, 1000], "-t 1 -m 200")
+assert len(found) == 200_000 and found.count("unexplained") == 180_000
+assert found[-10] == "200*f1 - f2"
+
+# Twelve carriers have 21^12 combinations, all on whole megahertz, so none is within 3 kHz of these.
+megahertz = [2400, 70, 10, 26, 48, 1575, 125, 433, 100, 25, 27, 900]
+near_misses = range(1004, 1_000_000, 1000)
+found = explanations(1_000_000, near_misses, [1000 * m for m in megahertz], "-t 3 -m 10")
+assert found == ["unexplained"] * 999
+
+# The search goes 1,000 carriers deep.
+found = explanations(3000, [1999, 2999], range(1000, 2000), "-t 0 -m 1")
+assert found == ["f1000", "f1 + f1000"]
