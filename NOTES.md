@@ -14,3 +14,12 @@
 6. A malformed sweep file is refused with a reason. It never crashes the tool or gives half a report.
 
 ## Other rules
+- Neighboring bins that tie at the top of a peak are one spur, at the middle bin, or the lower of two middle ones. A flat stretch with a higher bin beside it isn't a peak.
+- A spur's frequency is its bin's. It isn't interpolated between bins.
+- A combination that's exactly the tolerance away fits.
+- A level is compared with the floor in full precision, and printed to two decimals, which suits dB.
+- An infinite level is an ordinary one. A NaN makes the whole file malformed, as do bytes after the last level. A sweep may have no bins.
+- Carriers and the tolerance are whole hertz. A finer value is refused, and never rounded.
+- A carrier's name is an ASCII letter and then letters, digits or underscores. No two carriers may have the same name, but they may have the same frequency.
+- So that sums are exact in 64 bits, no frequency may be above 10^15 kHz, and nor may the carriers' sum times the largest coefficient.
+- There may be at most 1,000 carriers, since the search recurses once for each.

@@ -1,3 +1,66 @@
 # spurs
 
-Finds the spurs in a recorded sweep, and explains each as a combination of known carriers.
+Finds the spurs in a recorded sweep, and explains each as the lowest-order integer combination of known carriers that lands within a tolerance, or reports it as unexplained.
+
+    stet build -o tmp/spurs
+    python3 demo/record.py tmp/receiver.swp
+    tmp/spurs tmp/receiver.swp -c RF=915000 -c LO=844550 -c REF=26000 -t 10 -f -95 -m 5
+
+That makes up a sweep of a receiver, and prints:
+
+      spur kHz   level  order  offset kHz  combination
+     26000.000  -62.03      1       0.000  REF
+     44450.000  -77.19      3       0.000  RF - LO - REF
+     70450.000  -11.60      2       0.000  RF - LO
+     78000.000  -70.63      3       0.000  3*REF
+     96450.000  -76.75      3       0.000  RF + REF - LO
+     98700.000  -80.94      -           -  unexplained
+    114900.000  -85.06      5       0.000  2*RF - 2*LO - REF
+    140900.000  -47.03      4       0.000  2*RF - 2*LO
+
+| Option | Meaning |
+|-|-|
+| `-c`, `--carrier` | A carrier in kHz, as `LO=844550` or just `32.768`. Give one for each carrier. Those without names are f1, f2 and so on |
+| `-t`, `--tolerance` | How far a combination may be from its spur, in kHz. Allow at least half a bin |
+| `-f`, `--floor` | The noise floor, in the sweep's own unit. A peak has to be above it |
+| `-m`, `--max-coefficient` | The largest multiple of any one carrier, added or subtracted |
+
+The order is the sum of the coefficients' absolute values, and the offset is the spur minus the combination. A tie in order goes to the combination with the larger signed coefficient for the first carrier, then for the second, and so on, even if another is closer.
+
+It exits with 0 after a report, even one with unexplained spurs, with 1 if the sweep is unreadable or malformed, with 2 for a wrong option, and with 3 if the report couldn't be written.
+
+## Sweep files
+Every number is little-endian. Bin i, counting from 0, is at start + i × width.
+
+| Bytes | Field |
+|-|-|
+| 4 | `SWP1` |
+| 8 | The start frequency in Hz, unsigned |
+| 8 | The bin width in Hz, unsigned and at least 1 |
+| 4 | The number of bins, unsigned |
+| 2 for each bin | Its level, as an IEEE 754 half-precision float that isn't a NaN |
+
+## What's proved
+- Each spur's combination lands within the tolerance, and has no coefficient above the bound.
+- No combination of lower order within the bound fits too, and a tie goes as described above.
+- A spur is unexplained only if no combination within the bound fits.
+- The pruned search (src/search.stet) gives the answer that exhaustive enumeration (src/exhaustive.stet) does.
+- Every spur is a local maximum above the floor, and every such peak is listed once, in order, with its bin's frequency and level.
+- No file can crash the decoder. It accepts exactly the well-formed files, and returns the start, width and levels that they store.
+
+Reading the options and printing the table, with its order, offset and formula, are only tested. So is the value of each of the 65,536 half-precision patterns. test/reference.py compares whole reports with an independent brute-force version. Overflow while the search's tables are built is checked at run time, and the stack that 1,000 carriers need is only tested.
+
+## Speed
+The search skips any coefficient that leaves the other carriers more than they can reach, and looks the last carriers up in tables that all the spurs share. These times are for four cores, with a tolerance of 3 kHz.
+
+| Bins | Spurs | Carriers | Bound | Time |
+|-:|-:|-|-:|-:|
+| 1 million | 200 | 8 unrelated | 10 | 0.3 s |
+| 1 million | 200 | 12 on whole MHz | 10 | 0.2 s |
+| 1 million | 290,000 | 6 unrelated | 7 | 0.8 s |
+| 1 million | 290,000 | 8 unrelated | 10 | 25 s |
+| 100 million | 1,000 | 6 unrelated | 7 | 0.7 s |
+
+It needs 6 bytes of memory for each bin, and up to about 200 MB for the tables.
+
+The worst case is still exponential in the number of carriers. With many carriers, list those that share a reference last, since their tables stay small. Two odd carriers and twelve on whole MHz took 0.1 s in that order, and hadn't finished after 40 s with the odd ones last.
