@@ -8,6 +8,9 @@ pub data Peak { first: Size, last: Size } where first <= last
 pub fn Peak.middle(self) -> Size {
   claim @first <= result <= @last
 
+  // As many bins of the top lie above it as below it, or else one more.
+  claim (@last - result) - (result - @first) is 0 | 1
+
   (@first + @last) / 2
 }
 

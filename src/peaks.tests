@@ -17,6 +17,16 @@ test "a flat top is one peak, at its middle" {
   expect middles([-1.0, 0.0, -0.0, 0.0, -1.0], -5.0) == [2]
 }
 
+test "a flat top of any width is reported at its middle, wherever it starts" {
+  for start in 0..3 {
+    for side in 0..20 {
+      slope = List.filled(start, F32(0))
+      expect middles(slope + List.filled(2 * side + 1, F32(5)), 1.0) == [start + side]
+      expect middles(slope + List.filled(2 * side + 2, F32(5)), 1.0) == [start + side]
+    }
+  }
+}
+
 test "a ledge on a slope isn't a peak" {
   expect middles([0.0, 3.0, 3.0, 5.0, 3.0, 3.0, 0.0], 1.0) == [3]
 }
