@@ -22,6 +22,8 @@ pub type OrderTable { steps: List<Step>, origin: Origin, bucket_width: Width, ed
   claim @steps.size > 0 and is_sorted(@steps) and @origin == @steps[0].from
   claim every edge, count in @edges { is_split(@steps, @origin + edge * @bucket_width, count) }
   claim @edges.size > 0 and @edges[@edges.size - 1] == @steps.size
+  // The combination with no carriers always fits 0 Hz, so a merge never leaves a table empty.
+  claim order_at(@steps, 0) == 0
 
 type Origin = Int where -2 * max_hertz <= it <= 0
 type Width = Int where it >= 1
@@ -36,6 +38,9 @@ pub spec fn OrderTable.covers(self, carriers: [PositiveHertz], limits: Limits) -
   }
 }
 
+// How far from 0 Hz the table's targets go. It's what keeps the sums on its steps within 64 bits.
+pub spec fn OrderTable.extent(self) -> Int { extent_of(@steps) }
+
 // Any target at all, even one that 64 bits can't hold.
 spec data Target { hertz: Int }
 
@@ -48,7 +53,8 @@ spec fn order_at(steps: [Step], target: Int) -> Int {
 
 // The table for no carriers, whose only combination lands on 0 Hz.
 pub fn OrderTable.new(limits: Limits) -> OrderTable {
-  claim result.covers([], limits)
+  claim result.covers([], limits) and result.extent() == limits.tolerance
+  claim never panics
 
   indexed([
     Step { from: -limits.tolerance, order: 0 },
@@ -57,8 +63,10 @@ pub fn OrderTable.new(limits: Limits) -> OrderTable {
 }
 
 fn indexed(take steps: List<Step>) -> OrderTable {
-  proved require is_sorted(steps)
+  proved require is_sorted(steps) and order_at(steps, 0) == 0
+  proved require extent_of(steps) <= 2 * max_hertz
   claim result.steps == old steps
+  claim never panics
 
   origin = steps[0].from
   buckets = steps.size.ceil_div(steps_per_bucket)
@@ -103,14 +111,19 @@ pub fn OrderTable.with_carrier(
   max_coefficient: Bound,
   max_size: Size,
 ) -> OrderTable? {
+  proved require @extent() + max_coefficient * carrier <= 2 * max_hertz
+  proved require max_coefficient * carrier <= max_hertz
   claim if result is some(made) { made.size() <= max_size }
+  claim if result is some(made) { made.extent() <= @extent() + max_coefficient * carrier }
   claim if result is some(made) { made.extends(self, carrier, max_coefficient) }
+  claim never panics
 
   if @steps.size > max_size { return none }
 
   var steps = copy @steps, covered: Bound = 0
   while covered < max_coefficient {
     invariant spreads(steps, @steps, carrier, covered)
+    invariant order_at(steps, 0) == 0 and extent_of(steps) <= @extent() + covered * carrier
 
     stride = min(covered + 1, max_coefficient - covered)
     raised = try merge_shifted(steps, stride * carrier, stride, max_size)
@@ -124,10 +137,14 @@ pub fn OrderTable.with_carrier(
 // At each target, takes the lower of the table and a copy of it that's moved by `shift` and costs
 // `extra` more orders. Returns none if that has more than max_size steps.
 fn merge_shifted(steps: [Step], shift: Int, extra: Bound, max_size: Size) -> List<Step>? {
-  proved require is_sorted(steps)
+  proved require is_sorted(steps) and steps.size > 0
+  proved require extent_of(steps) <= 2 * max_hertz and magnitude(shift) <= max_hertz
   claim if result is some(made) {
     made.size <= max_size and is_sorted(made) and is_merge(made, steps, steps, shift, extra)
   }
+
+  claim if result is some(made) { is_in_span(made, steps, shift) }
+  claim never panics
 
   var merged = List<Step>(), last_order = no_fit
   var next_own: Size = 0, next_moved: Size = 0, own_order = no_fit, moved_order = no_fit
@@ -137,6 +154,7 @@ fn merge_shifted(steps: [Step], shift: Int, extra: Bound, max_size: Size) -> Lis
     invariant own_order == final_order(steps[..next_own])
     invariant moved_order == final_order(steps[..next_moved])
     invariant last_order == final_order(merged)
+    invariant is_in_span(merged, steps, shift)
     invariant is_merge(merged, steps[..next_own], steps[..next_moved], shift, extra)
 
     // Each step that's been written or read starts before each that's still to be read.

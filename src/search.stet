@@ -12,6 +12,8 @@ part proofs/search
 pub fn explain(mixer: Mixer, spur: Hertz, tails: [Tail]) -> List<Int>? {
   proved require are_tails(tails, mixer.carriers, mixer.limits)
   claim same as exhaustive.explain except ["deep recursion"]
+  claim never panics except ["deep recursion"]
+  claim terminates
 
   highest = mixer.highest_order()
 

@@ -44,6 +44,18 @@ test "the largest frequencies don't overflow" {
   expect explained(mixer_of(halves, 1, max_hertz - 1), max_hertz) == [1, 0]
 }
 
+test "the tables hold the largest tolerance and the largest reach at once" {
+  mixer = mixer_of([1, max_hertz / 4 - 1, max_hertz / 4], 2, each(0, max_hertz / 2, max_hertz))
+  for spur in [0, 1, max_hertz / 2 + 1, max_hertz - 1, max_hertz] {
+    expect explained(mixer, spur) == exhaustive.explain(mixer, spur)
+  }
+}
+
+test "so many combinations that they can't be counted in 64 bits" {
+  mixer = mixer_of(List.filled(45, 1000), 1, 0)
+  expect explained(mixer, 2000) == [1, 1] + List.filled(43, 0)
+}
+
 test "a spur between the multiples of a shared reference is soon found to be unexplained" {
   mixer = mixer_of(List.filled_by(12, i => 1000 * (i + 1)), 10, 5)
   expect explained(mixer, 20_006, 100_000) is none

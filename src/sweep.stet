@@ -22,6 +22,7 @@ fn last_frequency(start: Hertz, bin_width: PositiveHertz, bins: Size) -> i128 {
 
 pub fn Sweep.frequency(self, bin: Size) -> Hertz {
   require bin < @levels.size
+  proved require bin < @levels.size
 
   @start + bin * @bin_width
 }

@@ -18,7 +18,9 @@ pub spec fn Tail.describes(self, carriers: [PositiveHertz], limits: Limits) -> B
   @tolerance == limits.tolerance
     and @reach == reach_of(carriers, limits)
     and (every carrier in carriers { carrier <= @largest })
-    and if @orders is some(orders) { orders.covers(carriers, limits) }
+    and if @orders is some(orders) {
+      orders.covers(carriers, limits) and orders.extent() <= @tolerance + @reach
+    }
 }
 
 pub spec fn are_tails(tails: [Tail], carriers: [PositiveHertz], limits: Limits) -> Bool {
@@ -30,6 +32,8 @@ pub spec fn are_tails(tails: [Tail], carriers: [PositiveHertz], limits: Limits) 
 // as far as there's room for them, and they save more work on this many spurs than they take.
 pub fn tails_of(mixer: Mixer, spur_count: Size, room: Size) -> List<Tail> {
   claim are_tails(result, mixer.carriers, mixer.limits)
+  claim never panics
+  claim terminates
 
   Limits { max_coefficient, tolerance } = mixer.limits
   var tails = List<Tail>(), room_left = room
@@ -55,7 +59,10 @@ pub fn tails_of(mixer: Mixer, spur_count: Size, room: Size) -> List<Tail> {
 // Given the tail for all of these carriers but the first, returns the tail for all of them.
 fn Tail.lengthened(self, carriers: [PositiveHertz], limits: Limits, max_size: Size) -> Tail {
   proved require carriers.size > 0 and @describes(carriers[1..], limits)
+  proved require reach_of(carriers, limits) <= max_hertz
   claim result.describes(carriers, limits)
+  claim if result.orders is some(orders) { orders.size() <= max_size }
+  claim never panics
 
   var orders: OrderTable? = none
   if @orders is some(shorter) {

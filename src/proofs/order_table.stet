@@ -18,6 +18,18 @@ spec fn final_order(steps: [Step]) -> Int {
   if steps.last() is some(step) { step.order } else { no_fit }
 }
 
+// The last step starts just past the last target that fits.
+spec fn extent_of(steps: [Step]) -> Int {
+  if steps.size == 0 { 0 } else { max(-steps[0].from, steps[steps.size - 1].from - 1) }
+}
+
+// Each merged step starts within the span of `steps` and of a copy that's moved by `shift`.
+spec fn is_in_span(merged: [Step], steps: [Step], shift: Int) -> Bool {
+  steps.size > 0 and every step in merged {
+    steps[0].from + min(shift, 0) <= step.from <= steps[steps.size - 1].from + max(shift, 0)
+  }
+}
+
 proof fn order_at_split(steps: [Step], target: Int, count: Int) {
   require is_sorted(steps), is_split(steps, target, count)
   claim order_at(steps, target) == final_order(steps[..count])
