@@ -1,13 +1,36 @@
 // A carrier as the user gives it: "LO=2400000", or just "32.768".
 import ./hertz { Kilohertz, PositiveHertz, to_kilohertz }
 
-pub data Carrier { name: Text?, frequency: PositiveHertz }
+pub type Name = Text where is_name(it)
+
+pub data Carrier { name: Name?, frequency: PositiveHertz }
 
 const name_characters = ascii_set_where(c => c is 'a'..='z' | 'A'..='Z' | '0'..='9' | '_')
 
 // A name can't look like a number or an operator, since it's printed inside a sum.
 fn is_name(text: Str) -> Bool {
+  claim result == is_identifier(text)
+
   text.size > 0 and text[0].is_letter() and text.skip(0, name_characters) == text.size
+}
+
+pub spec fn is_identifier(text: [u8]) -> Bool {
+  text.size > 0
+    and text[0] is 'a'..='z' | 'A'..='Z'
+    and every c in text { c is 'a'..='z' | 'A'..='Z' | '0'..='9' | '_' }
+}
+
+// Whether the text is KHZ or NAME=KHZ for this carrier.
+spec fn spells(text: Str, carrier: Carrier) -> Bool {
+  match text.cut('=') {
+    (kilohertz, none) => carrier.name is none and is_exactly(kilohertz, carrier.frequency)
+    (typed_name, some(kilohertz)) =>
+      carrier.name is some(name) and name == typed_name and is_exactly(kilohertz, carrier.frequency)
+  }
+}
+
+spec fn is_exactly(kilohertz: Str, hertz: Int) -> Bool {
+  Kilohertz.read(kilohertz) is some(number) and number.units == hertz
 }
 
 fn read_frequency(text: Str) -> PositiveHertz? {
@@ -25,6 +48,13 @@ pub Carrier is FromText {
   misfit = "must be KHZ or NAME=KHZ, above 0 with at most 3 decimals, as in LO=32.768"
 
   fn read(text: Str) -> Carrier? {
+    claim if result is some(carrier) { spells(text, carrier) }
+    claim every carrier: Carrier {
+      if spells(text, carrier) { result == carrier }
+    }
+
+    claim never panics
+
     (name, some(kilohertz)) = text.cut('=')
       else return Carrier { name: none, frequency: try read_frequency(text) }
 
@@ -33,16 +63,45 @@ pub Carrier is FromText {
   }
 }
 
+// A frequency that's typed as the report prints it, in kHz with three decimals, is read to the
+// hertz.
+pub proof fn printed_frequency_reads_back(text: Str, hertz: PositiveHertz) {
+  require text == fixed_point_text(hertz, 3)
+  claim read_frequency(text) == hertz
+}
+
 pub data RepeatedName { name: Text }
 
 // Returns each carrier's name. One that wasn't given a name is called by its place, as in f2.
-pub fn names_of(carriers: [Carrier]) -> List<Text> fails RepeatedName {
-  var names = Set<Text>()
+pub fn names_of(carriers: [Carrier]) -> List<Name> fails RepeatedName {
+  claim succeeds == has_distinct_names(carriers)
+  claim if succeeds { are_names_of(result, carriers) }
+
+  var names = Set<Name>()
   for at, carrier in carriers {
+    invariant names.size == at
+    invariant every i in 0..at { names.keys()[i] == name_at(carriers, i) }
+
     name = carrier.name else "f{at + 1}"
     if names.has(name) { fail RepeatedName { name } }
     names.add(name)
   }
 
   names.keys()
+}
+
+pub spec fn are_names_of(names: [Name], carriers: [Carrier]) -> Bool {
+  names.size == carriers.size and every at, name in names { name == name_at(carriers, at) }
+}
+
+pub spec fn has_distinct_names(carriers: [Carrier]) -> Bool {
+  every j in 0..carriers.size {
+    every i in 0..j { name_at(carriers, i) != name_at(carriers, j) }
+  }
+}
+
+spec fn name_at(carriers: [Carrier], at: Int) -> [u8] {
+  require 0 <= at < carriers.size
+
+  if carriers[at].name is some(name) { name.bytes } else { "f" + signed_decimal(at + 1) }
 }

@@ -4,13 +4,25 @@ test "a carrier is read exactly, with or without a name" {
   expect Carrier.read("0.001") == Carrier { name: none, frequency: 1 }
 }
 
+test "a carrier reads back from its text" (frequency: PositiveHertz) {
+  for carrier in [Carrier { name: none, frequency }, Carrier { name: "x_9", frequency }] {
+    expect Carrier.read(carrier.text()) == carrier
+  }
+}
+
+test "the highest carrier is 10^15 kHz" {
+  expect Carrier.read("1000000000000000")?.frequency == 1_000_000_000_000_000_000
+}
+
 test "a bad frequency or name is refused" {
   frequencies = ["", "0", "-5", "1.0005", "10MHz", "1000000000000000.001", "99999999999999999999"]
   for text in frequencies {
     expect Carrier.read(text) is none and Carrier.read("LO={text}") is none
   }
 
-  for name in ["", "2LO", "a+b", "a b", "a=b"] { expect Carrier.read("{name}=5") is none }
+  for name in ["", "2LO", "a+b", "a b", "a=b", "_a", "a*", "é"] {
+    expect Carrier.read("{name}=5") is none
+  }
 }
 
 test "carriers are named by their places, and no two alike" {
