@@ -36,7 +36,7 @@ fn run(options: Options) -> Text {
   mixer = Mixer(options.carriers.map(given => given.frequency), limits)
 
   recorded = sweep.decode(io.read(options.file.path()))
-  report.table_of(survey.find_spurs(recorded, options.floor, mixer), mixer.carriers, names)
+  report.table_of(survey.find_spurs(recorded, options.floor, mixer), mixer, names)
 }
 
 fn report_error(exit_code: u8, message: Str) -> u8 {

@@ -42,6 +42,45 @@ pub fn Mixer.highest_order(self) -> Bound {
   @carriers.size * @limits.max_coefficient
 }
 
+pub fn Mixer.order(self, combination: [Int]) -> Int {
+  proved require @allows(combination)
+  claim result == order_of(combination)
+  claim never panics
+
+  var order = 0
+  for at, coefficient in reverse combination {
+    invariant order == order_of(combination[at..])
+
+    proof order_is_bounded(combination[at..], @limits.max_coefficient)
+    order += coefficient.abs()
+  }
+
+  order
+}
+
+pub fn Mixer.frequency(self, combination: [Int]) -> Int {
+  proved require @allows(combination)
+  claim result == frequency_of(@carriers, combination)
+  claim never panics
+
+  var frequency = 0
+  for at, coefficient in reverse combination {
+    invariant frequency == frequency_of(@carriers[at..], combination[at..])
+
+    proof first_uses_reach(@carriers[at..], @limits, coefficient)
+    proof frequency_is_bounded(@carriers[at..], @limits, max_hertz, combination[at..])
+    frequency += coefficient * @carriers[at]
+  }
+
+  frequency
+}
+
+// Whether a combination has a coefficient for each carrier, and keeps to the bound.
+pub spec fn Mixer.allows(self, combination: [Int]) -> Bool {
+  combination.size == @carriers.size
+    and every coefficient in combination { magnitude(coefficient) <= @limits.max_coefficient }
+}
+
 // Whether this is the right answer for a spur: the best combination that fits, or none if none
 // does.
 pub spec fn Mixer.is_answer(self, spur: Hertz, answer: List<Int>?) -> Bool {

@@ -1,44 +1,82 @@
 // Lays the spurs out as a table.
 import unicode
-import ./hertz { PositiveHertz, to_kilohertz }
+import ./carrier { Name }
+import ./formula
+import ./hertz { Hertz, PositiveHertz, to_kilohertz }
+import ./mixing { Mixer, fits, frequency_of, magnitude, order_of }
 import ./survey { Spur }
 
-pub fn table_of(spurs: [Spur], carriers: [PositiveHertz], names: [Text]) -> Text {
+pub fn table_of(spurs: [Spur], mixer: Mixer, names: [Name]) -> Text {
+  proved require names.size == mixer.carriers.size
+  proved require every spur in spurs { mixer.is_answer(spur.frequency, spur.combination) }
+  claim is_table_of(result, spurs, mixer.carriers, names)
+
   if spurs.is_empty() { return "No peak is above the floor.\n" }
 
   var rows: List<List<Text>> = [["spur kHz", "level", "order", "offset kHz", "combination"]]
-  for spur in spurs { rows.push(row_of(spur, carriers, names)) }
+  for at, spur in spurs {
+    invariant are_rows_of(rows, spurs[..at], mixer.carriers, names)
+
+    rows.push(row_of(spur, mixer, names))
+  }
+
   unicode.format_table(rows, [:right, :right, :right, :right])
 }
 
-fn row_of(spur: Spur, carriers: [PositiveHertz], names: [Text]) -> List<Text> {
+fn row_of(spur: Spur, mixer: Mixer, names: [Name]) -> List<Text> {
+  proved require names.size == mixer.carriers.size
+  proved require mixer.is_answer(spur.frequency, spur.combination)
+  claim is_row_of(result, spur, mixer.carriers, names)
+  claim never panics
+
+  // Nobody is shown an offset that's beyond the tolerance.
+  claim spur.combination is none or any offset: Int {
+    result[3] == fixed_point_text(offset, 3) and magnitude(offset) <= mixer.limits.tolerance
+  }
+
   kilohertz = to_kilohertz(spur.frequency).text()
   level = F64(spur.level).to_fixed(2)
   combination = spur.combination else return [kilohertz, level, "-", "-", "unexplained"]
 
-  var offset = Int(spur.frequency)
-  for at, coefficient in combination { offset -= coefficient * carriers[at] }
-
-  order = combination.sum(coefficient => coefficient.abs())
-  [kilohertz, level, "{order}", to_kilohertz(offset).text(), formula(combination, names)]
+  order = mixer.order(combination)
+  offset = to_kilohertz(spur.frequency - mixer.frequency(combination))
+  [kilohertz, level, "{order}", offset.text(), formula.write(combination, names)]
 }
 
-// Writes what's added and then what's subtracted, as in "2*RF - LO". A combination that's the best
-// for a spur always adds something, unless it's all zeros.
-fn formula(combination: [Int], names: [Text]) -> Text {
-  var added = List<Text>(), subtracted = ""
-  for at, coefficient in combination {
-    if coefficient > 0 { added.push(term(coefficient, names[at])) }
-    if coefficient < 0 { subtracted.add(" - {term(-coefficient, names[at])}") }
+// The library's layout has no claims, so this says only which cells it was given.
+pub spec fn is_table_of(
+  text: Str,
+  spurs: [Spur],
+  carriers: [PositiveHertz],
+  names: [Name],
+) -> Bool {
+  if spurs.size == 0 { return text == "No peak is above the floor.\n" }
+
+  any rows: List<List<Text>> {
+    are_rows_of(rows, spurs, carriers, names)
+      and text == unicode.format_table(rows, [:right, :right, :right, :right])
   }
-
-  if added.is_empty() and subtracted.is_empty() { "DC" } else { added.join(" + ") + subtracted }
 }
 
-fn term(multiple: Int, name: Str) -> Text {
-  if multiple == 1 { name } else { "{multiple}*{name}" }
+spec fn are_rows_of(
+  rows: [List<Text>],
+  spurs: [Spur],
+  carriers: [PositiveHertz],
+  names: [Name],
+) -> Bool {
+  rows.size == 1 + spurs.size
+    and rows[0] == ["spur kHz", "level", "order", "offset kHz", "combination"]
+    and every at, spur in spurs { is_row_of(rows[1 + at], spur, carriers, names) }
 }
 
-expect formula([-1, 2, 0, 1], ["LO", "RF", "a", "b"]) == "2*RF + b - LO"
-expect formula([1, -3], ["LO", "RF"]) == "LO - 3*RF"
-expect formula([0, 0], ["LO", "RF"]) == "DC"
+spec fn is_row_of(row: [Text], spur: Spur, carriers: [PositiveHertz], names: [Name]) -> Bool {
+  row.size == 5
+    and row[0] == fixed_point_text(spur.frequency, 3)
+    and row[1] == F64(spur.level).to_fixed(2)
+    and match spur.combination {
+      none => row[2] == "-" and row[3] == "-" and row[4] == "unexplained"
+      some(combination) => row[2] == signed_decimal(order_of(combination))
+        and row[3] == fixed_point_text(spur.frequency - frequency_of(carriers, combination), 3)
+        and row[4] == formula.written(combination, names)
+    }
+}

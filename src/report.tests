@@ -1,0 +1,15 @@
+import ./mixing { Limits }
+
+fn level_shown(level: F32) -> Text {
+  mixer = Mixer([5], Limits { max_coefficient: 0, tolerance: 0 }) catch e { panic("{e.message}") }
+  row_of(Spur { frequency: 5, level, combination: none }, mixer, ["f1"])[1]
+}
+
+// No claim says what these digits are, since the library's `to_fixed` has none.
+test level_shown {
+  -80.0625  => "-80.06"
+  -80.125   => "-80.13"
+  0.125     => "0.13"
+  -0.000_98 => "-0.00"
+  65_504.0  => "65504.00"
+}
