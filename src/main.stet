@@ -2,12 +2,12 @@
 import cli
 import io
 import system
-import ./carrier { Carrier }
+import ./carrier { Carrier, Name }
 import ./hertz { Kilohertz }
 import ./mixing { Limits, Mixer }
 import ./report
-import ./survey
-import ./sweep
+import ./survey { Spur }
+import ./sweep { Sweep }
 
 // Explains each spur in a sweep as the lowest-order combination of known carriers.
 data Options {
@@ -31,6 +31,15 @@ Options is cli.Cli {
 }
 
 fn run(options: Options) -> Text {
+  claim before io.read(path, _) { path == options.file.path() }
+  claim if succeeds {
+    any io.read(_, _) returned file { is_report(result, options, file) }
+  }
+
+  // Nothing is refused without cause.
+  claim succeeds
+    == (is_searchable(options) and any io.read(_, _) returned file { sweep.is_well_formed(file) })
+
   names = carrier.names_of(options.carriers)
   limits = Limits { max_coefficient: options.max_coefficient, tolerance: options.tolerance.units }
   mixer = Mixer(options.carriers.map(given => given.frequency), limits)
@@ -39,11 +48,55 @@ fn run(options: Options) -> Text {
   report.table_of(survey.find_spurs(recorded, options.floor, mixer), mixer, names)
 }
 
+// Whether the text is the table of this file's spurs, for exactly the options that were given.
+spec fn is_report(text: Str, options: Options, file: [u8]) -> Bool {
+  any mixer: Mixer {
+    is_mixer_of(mixer, options) and any names: List<Name> {
+      carrier.are_names_of(names, options.carriers) and any recorded: Sweep {
+        recorded.is_stored_in(file) and any spurs: List<Spur> {
+          survey.are_spurs_of(spurs, recorded, options.floor, mixer)
+            and report.is_table_of(text, spurs, mixer.carriers, names)
+        }
+      }
+    }
+  }
+}
+
+spec fn is_mixer_of(mixer: Mixer, options: Options) -> Bool {
+  mixer.carriers.size == options.carriers.size
+    and (every at, given in options.carriers { mixer.carriers[at] == given.frequency })
+    and mixer.limits.tolerance == options.tolerance.units
+    and mixer.limits.max_coefficient == options.max_coefficient
+}
+
+spec fn is_searchable(options: Options) -> Bool {
+  carrier.has_distinct_names(options.carriers)
+    and options.carriers.size <= 1000
+    and options.max_coefficient * options.carriers.sum(given => given.frequency) <= 10.power(18)
+}
+
 fn report_error(exit_code: u8, message: Str) -> u8 {
   io.report(exit_code, "spurs: {system.unquoted_line(message)}")
 }
 
 fn main() -> u8 {
+  // All that's printed, apart from the help, is one whole report for the command line's options.
+  claim never uses Stdout except [io.write_stdout, cli.read, cli.report]
+  claim io.write_stdout.calls.size <= 1
+  claim before io.write_stdout(bytes) {
+    any cli.read<Options>(_, _, _, _, _) returned options {
+      any run(given) returned text { identical(given, options) and bytes == text.bytes }
+    }
+  }
+
+  // Once the options are read, the exit code is 0 exactly if the report was written.
+  claim after cli.read<Options>(_, _, _, _, _) returned _ {
+    run called and (result == 0) == io.write_stdout returned _
+  }
+
+  claim after run(_) returned _ { io.write_stdout called }
+  claim if sweep.decode failed _ or io.read failed _ { result == 1 }
+
   options = cli.read<Options>("spurs") catch e { return cli.report(e) }
   text = run(options) catch e {
     return match e {

@@ -54,6 +54,24 @@ test "a missing or malformed file is refused" with scenarios {
   })
 }
 
+test "each kind of malformed file has its reason, and no part of a report" with scenarios {
+  cases = [
+    (copy "SWP2".bytes, "it isn't a sweep file, since it doesn't start with SWP1"),
+    (copy "SWP1".bytes, "its header is cut short"),
+    (small_sweep() + [0], "its header calls for 20 bytes of levels, but it has 21"),
+    (file_of(0, 0, [-20.0]), "its bin width is 0"),
+    (file_of(1_000_000_000_000_000_000, 1, [-20.0, -99.0]), "its frequencies go above 10^15 kHz"),
+    (file_of(0, 1, [-20.0, -99.0, F32.nan()]), "the level of bin 2 isn't a number"),
+  ]
+
+  for (file, reason) in cases {
+    with_sweep(file, () => {
+      expect run_command("in -c 1 -t 0 -f -80 -m 1")
+        == CommandResult { exit_code: 1, stderr: "spurs: in: {reason}\n" }
+    })
+  }
+}
+
 test "a wrong option is refused, with a message that names it" with scenarios {
   cases = [
     ("-t 1 -f -80 -m 3", "--carrier"),
@@ -61,6 +79,7 @@ test "a wrong option is refused, with a message that names it" with scenarios {
     ("-c 5 -f -80 -m 3", "--tolerance"),
     ("-c 5 -t -1 -f -80 -m 3", "--tolerance"),
     ("-c 5 -t 0.0005 -f -80 -m 3", "--tolerance"),
+    ("-c 5 -t 1000000000000000.001 -f -80 -m 3", "--tolerance"),
     ("-c 5 -t 1 -f nan -m 3", "--floor"),
     ("-c 5 -t 1 -f -80 -m -1", "--max-coefficient"),
     ("-c a=5 -c a=6 -t 1 -f -80 -m 3", "two carriers are called a"),

@@ -11,14 +11,7 @@ import ./tail
 pub data Spur { frequency: Hertz, level: F32, combination: List<Int>? }
 
 pub fn find_spurs(sweep: Sweep, floor: F64, mixer: Mixer) -> List<Spur> {
-  // There's a spur for each peak, with that peak's frequency and level.
-  claim result.size == peaks.find(sweep.levels, floor).size
-  claim every at, peak in peaks.find(sweep.levels, floor) {
-    result[at].frequency == sweep.start + peak.middle() * sweep.bin_width
-      and identical(result[at].level, sweep.levels[peak.middle()])
-  }
-
-  claim every spur in result { mixer.is_answer(spur.frequency, spur.combination) }
+  claim are_spurs_of(result, sweep, floor, mixer)
 
   found = peaks.find(sweep.levels, floor)
   tails = tail.tails_of(mixer, found.size, tail.table_room)
@@ -28,4 +21,15 @@ pub fn find_spurs(sweep: Sweep, floor: F64, mixer: Mixer) -> List<Spur> {
     combination = search.explain(mixer, frequency, tails)
     Spur { frequency, level: sweep.levels[bin], combination }
   })
+}
+
+// There's a spur for each peak, with that peak's frequency and level, and the right answer.
+pub spec fn are_spurs_of(spurs: [Spur], sweep: Sweep, floor: F64, mixer: Mixer) -> Bool {
+  found = peaks.find(sweep.levels, floor)
+  spurs.size == found.size
+    and (every at, peak in found {
+      spurs[at].frequency == sweep.start + peak.middle() * sweep.bin_width
+        and identical(spurs[at].level, sweep.levels[peak.middle()])
+    })
+    and every spur in spurs { mixer.is_answer(spur.frequency, spur.combination) }
 }

@@ -51,12 +51,7 @@ pub Malformed is Shown {
 
 pub fn decode(file: [u8]) -> Sweep fails Malformed {
   claim succeeds == is_well_formed(file)
-  claim if succeeds {
-    result.start == file.load_le64(4)
-      and result.bin_width == file.load_le64(12)
-      and result.levels.size == file.load_le32(20)
-      and every bin, level in result.levels { identical(level, stored_level(file, bin)) }
-  }
+  claim if succeeds { result.is_stored_in(file) }
 
   if not file.starts_with(magic) { fail :not_a_sweep }
   if file.size < header_size { fail :short_header }
@@ -76,7 +71,15 @@ pub fn decode(file: [u8]) -> Sweep fails Malformed {
   Sweep { start, bin_width, levels }
 }
 
-spec fn is_well_formed(file: [u8]) -> Bool {
+pub spec fn Sweep.is_stored_in(self, file: [u8]) -> Bool {
+  file.size == 24 + 2 * @levels.size
+    and @start == file.load_le64(4)
+    and @bin_width == file.load_le64(12)
+    and @levels.size == file.load_le32(20)
+    and every bin, level in @levels { identical(level, stored_level(file, bin)) }
+}
+
+pub spec fn is_well_formed(file: [u8]) -> Bool {
   if file.size < 24 or file[..4] != "SWP1".bytes { return false }
 
   start = little_endian(file[4..12])
