@@ -20,6 +20,6 @@
 - A level is compared with the floor in full precision, and printed to two decimals, which suits dB.
 - An infinite level is an ordinary one. A NaN makes the whole file malformed, as do bytes after the last level. A sweep may have no bins.
 - Carriers and the tolerance are whole hertz. A finer value is refused, and never rounded.
-- A carrier's name is an ASCII letter and then letters, digits or underscores. No two carriers may have the same name, but they may have the same frequency.
+- A carrier's name is an ASCII letter and then letters, digits or underscores. No two carriers may have the same name, but they may have the same frequency. No carrier may be called `DC` or `unexplained`, since the report uses those words.
 - So that sums are exact in 64 bits, no frequency may be above 10^15 kHz, and nor may the carriers' sum times the largest coefficient.
 - There may be at most 1,000 carriers, since the search recurses once for each.

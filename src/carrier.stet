@@ -72,10 +72,13 @@ pub proof fn printed_frequency_reads_back(text: Str, hertz: PositiveHertz) {
 
 pub data RepeatedName { name: Text }
 
+// The report has its own meaning for this word, in the column where names appear.
+pub data ReservedName { name: Text }
+
 // Returns each carrier's name. One that wasn't given a name is called by its place, as in f2.
-pub fn names_of(carriers: [Carrier]) -> List<Name> fails RepeatedName {
-  claim succeeds == has_distinct_names(carriers)
-  claim if succeeds { are_names_of(result, carriers) }
+pub fn names_of(carriers: [Carrier]) -> List<Name> fails RepeatedName | ReservedName {
+  claim succeeds == has_usable_names(carriers)
+  claim if succeeds { are_names_of(result, carriers) and are_unambiguous(result) }
 
   var names = Set<Name>()
   for at, carrier in carriers {
@@ -83,6 +86,7 @@ pub fn names_of(carriers: [Carrier]) -> List<Name> fails RepeatedName {
     invariant every i in 0..at { names.keys()[i] == name_at(carriers, i) }
 
     name = carrier.name else "f{at + 1}"
+    if name is "DC" | "unexplained" { fail ReservedName { name } }
     if names.has(name) { fail RepeatedName { name } }
     names.add(name)
   }
@@ -94,11 +98,21 @@ pub spec fn are_names_of(names: [Name], carriers: [Carrier]) -> Bool {
   names.size == carriers.size and every at, name in names { name == name_at(carriers, at) }
 }
 
-pub spec fn has_distinct_names(carriers: [Carrier]) -> Bool {
+pub spec fn has_usable_names(carriers: [Carrier]) -> Bool {
   every j in 0..carriers.size {
-    every i in 0..j { name_at(carriers, i) != name_at(carriers, j) }
+    not is_reserved(name_at(carriers, j))
+      and every i in 0..j { name_at(carriers, i) != name_at(carriers, j) }
   }
 }
+
+// No name can be taken for another, or for one of the report's own words.
+pub spec fn are_unambiguous(names: [Name]) -> Bool {
+  every j, name in names {
+    not is_reserved(name) and every i in 0..j { names[i] != name }
+  }
+}
+
+spec fn is_reserved(name: [u8]) -> Bool { name == "DC" or name == "unexplained" }
 
 spec fn name_at(carriers: [Carrier], at: Int) -> [u8] {
   require 0 <= at < carriers.size

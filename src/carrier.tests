@@ -30,3 +30,13 @@ test "carriers are named by their places, and no two alike" {
   expect names_of([unnamed, Carrier { name: "LO", frequency: 5 }, unnamed]) == ["f1", "LO", "f3"]
   expect names_of([Carrier { name: "f2", frequency: 7 }, unnamed]) fails RepeatedName { name: "f2" }
 }
+
+test "only the report's own words are reserved" {
+  for name in ["DC", "unexplained"] {
+    expect names_of([Carrier { name, frequency: 5 }]) fails ReservedName { .. }
+  }
+
+  for name in ["dc", "DCDC", "Unexplained"] {
+    expect names_of([Carrier { name, frequency: 5 }]) == [name]
+  }
+}

@@ -70,7 +70,7 @@ spec fn is_mixer_of(mixer: Mixer, options: Options) -> Bool {
 }
 
 spec fn is_searchable(options: Options) -> Bool {
-  carrier.has_distinct_names(options.carriers)
+  carrier.has_usable_names(options.carriers)
     and options.carriers.size <= 1000
     and options.max_coefficient * options.carriers.sum(given => given.frequency) <= 10.power(18)
 }
@@ -101,6 +101,10 @@ fn main() -> u8 {
   text = run(options) catch e {
     return match e {
       carrier.RepeatedName(repeated) => report_error(2, "two carriers are called {repeated.name}")
+      carrier.ReservedName(reserved) => report_error(
+        2,
+        "a carrier can't be called {reserved.name}, since the report uses that word",
+      )
       mixing.Unsearchable(reason) => report_error(2, reason.message)
       io.Error(reason) => report_error(1, "{reason}")
       sweep.Malformed(reason) => report_error(1, "{options.file}: {reason}")

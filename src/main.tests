@@ -83,6 +83,8 @@ test "a wrong option is refused, with a message that names it" with scenarios {
     ("-c 5 -t 1 -f nan -m 3", "--floor"),
     ("-c 5 -t 1 -f -80 -m -1", "--max-coefficient"),
     ("-c a=5 -c a=6 -t 1 -f -80 -m 3", "two carriers are called a"),
+    ("-c DC=20 -t 1 -f -80 -m 3", "a carrier can't be called DC"),
+    ("-c unexplained=20 -t 1 -f -80 -m 3", "a carrier can't be called unexplained"),
     ("-c 1000000000 -t 1 -f -80 -m 1000001", "above 10^15 kHz"),
   ]
 
