@@ -1,13 +1,13 @@
 // Lays the spurs out as a table.
 import unicode
-import ./carrier { Name }
+import ./carrier { Name, are_unambiguous }
 import ./formula
 import ./hertz { Hertz, PositiveHertz, to_kilohertz }
 import ./mixing { Mixer, fits, frequency_of, magnitude, order_of }
 import ./survey { Spur }
 
 pub fn table_of(spurs: [Spur], mixer: Mixer, names: [Name]) -> Text {
-  proved require names.size == mixer.carriers.size
+  proved require names.size == mixer.carriers.size and are_unambiguous(names)
   proved require every spur in spurs { mixer.is_answer(spur.frequency, spur.combination) }
   claim is_table_of(result, spurs, mixer.carriers, names)
 
@@ -24,7 +24,7 @@ pub fn table_of(spurs: [Spur], mixer: Mixer, names: [Name]) -> Text {
 }
 
 fn row_of(spur: Spur, mixer: Mixer, names: [Name]) -> List<Text> {
-  proved require names.size == mixer.carriers.size
+  proved require names.size == mixer.carriers.size and are_unambiguous(names)
   proved require mixer.is_answer(spur.frequency, spur.combination)
   claim is_row_of(result, spur, mixer.carriers, names)
   claim never panics
