@@ -37,6 +37,7 @@ fn run(options: Options) -> Text {
   }
 
   // Nothing is refused without cause.
+  claim io.read.calls.size == if is_searchable(options) { 1 } else { 0 }
   claim succeeds
     == (is_searchable(options) and any io.read(_, _) returned file { sweep.is_well_formed(file) })
 
@@ -96,6 +97,8 @@ fn main() -> u8 {
 
   claim after run(_) returned _ { io.write_stdout called }
   claim if sweep.decode failed _ or io.read failed _ { result == 1 }
+  claim if carrier.names_of failed _ or Mixer.new failed _ { result == 2 }
+  claim if io.write_stdout failed _ { result == 3 }
 
   options = cli.read<Options>("spurs") catch e { return cli.report(e) }
   text = run(options) catch e {
