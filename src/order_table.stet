@@ -97,7 +97,6 @@ pub fn OrderTable.lowest_order(self, target: Int) -> Int {
     @steps.size
   }
 
-  proof order_at_split(@steps, target, passed)
   @steps[passed - 1].order
 }
 
@@ -154,8 +153,10 @@ fn merge_shifted(steps: [Step], shift: Int, extra: Bound, max_size: Size) -> Lis
     invariant own_order == final_order(steps[..next_own])
     invariant moved_order == final_order(steps[..next_moved])
     invariant last_order == final_order(merged)
-    invariant is_in_span(merged, steps, shift)
     invariant is_merge(merged, steps[..next_own], steps[..next_moved], shift, extra)
+
+    // A merge widens a table by no more than the shift, which is why its steps can't overflow.
+    invariant is_in_span(merged, steps, shift)
 
     // Each step that's been written or read starts before each that's still to be read.
     invariant if merged.last() is some(step) {

@@ -14,12 +14,6 @@ proof fn term_reads_back(multiple: Int, named: [u8], name: [u8]) {
   require 1 <= multiple <= max_hertz, is_identifier(named)
   claim not term_text(multiple, named).has(' ')
   claim multiple_in(term_text(multiple, named), name) == if named == name { multiple } else { 0 }
-
-  int_reads_back(multiple, 0)
-  number_reads_back(multiple, 0)
-  prove not named.has('*') and not named.has(' ')
-  prove not signed_decimal(multiple).has('*') and not signed_decimal(multiple).has(' ')
-  prove (signed_decimal(multiple) + "*" + named).cut('*') == (signed_decimal(multiple), some(named))
 }
 
 proof fn one_more_term(earlier: [u8], sign: u8, text: [u8], name: [u8]) {
@@ -27,11 +21,6 @@ proof fn one_more_term(earlier: [u8], sign: u8, text: [u8], name: [u8]) {
   claim coefficient_in(earlier + [' ', sign, ' '] + text, name)
     == coefficient_in(earlier, name)
       + if sign == '-' { -multiple_in(text, name) } else { multiple_in(text, name) }
-
-  formula = earlier + [' ', sign, ' '] + text
-  prove formula[earlier.size + 2] == ' '
-  prove formula.find_last_where(c => c == ' ') == earlier.size + 2
-  prove formula[..earlier.size] == earlier and formula[earlier.size + 3..] == text
 }
 
 proof fn added_reads_back(combination: [Int], names: [Name], at: Size) {

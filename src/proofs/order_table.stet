@@ -30,13 +30,6 @@ spec fn is_in_span(merged: [Step], steps: [Step], shift: Int) -> Bool {
   }
 }
 
-proof fn order_at_split(steps: [Step], target: Int, count: Int) {
-  require is_sorted(steps), is_split(steps, target, count)
-  claim order_at(steps, target) == final_order(steps[..count])
-
-  if count < steps.size { order_at_split(steps[..steps.size - 1], target, count) }
-}
-
 spec fn is_merge(merged: [Step], own: [Step], moved: [Step], shift: Int, extra: Int) -> Bool {
   every target: Target {
     order_at(merged, target.hertz)
