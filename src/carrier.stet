@@ -79,6 +79,7 @@ pub data ReservedName { name: Text }
 pub fn names_of(carriers: [Carrier]) -> List<Name> fails RepeatedName | ReservedName {
   claim succeeds == has_usable_names(carriers)
   claim if succeeds { are_names_of(result, carriers) and are_unambiguous(result) }
+  claim never panics
 
   var names = Set<Name>()
   for at, carrier in carriers {

@@ -2,8 +2,8 @@
 import unicode
 import ./carrier { Name, are_unambiguous }
 import ./formula
-import ./hertz { Hertz, PositiveHertz, to_kilohertz }
-import ./mixing { Mixer, fits, frequency_of, magnitude, order_of }
+import ./hertz { PositiveHertz, to_kilohertz }
+import ./mixing { Mixer, frequency_of, magnitude, order_of }
 import ./survey { Spur }
 
 pub fn table_of(spurs: [Spur], mixer: Mixer, names: [Name]) -> Text {
