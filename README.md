@@ -20,7 +20,7 @@ That makes up a sweep of a receiver, and prints:
 
 | Option | Meaning |
 |-|-|
-| `-c`, `--carrier` | A carrier in kHz, as `LO=844550` or just `32.768`. Give one for each carrier. Those without names are f1, f2 and so on |
+| `-c`, `--carrier` | A carrier in kHz, as `LO=844550` or just `32.768`. Give one for each carrier. Those without names are f1, f2 and so on. `DC` and `unexplained` can't be names |
 | `-t`, `--tolerance` | How far a combination may be from its spur, in kHz. Allow at least half a bin |
 | `-f`, `--floor` | The noise floor, in the sweep's own unit. A peak has to be above it |
 | `-m`, `--max-coefficient` | The largest multiple of any one carrier, added or subtracted |
@@ -41,14 +41,35 @@ Every number is little-endian. Bin i, counting from 0, is at start + i × width.
 | 2 for each bin | Its level, as an IEEE 754 half-precision float that isn't a NaN |
 
 ## What's proved
+**The search**
 - Each spur's combination lands within the tolerance, and has no coefficient above the bound.
 - No combination of lower order within the bound fits too, and a tie goes as described above.
 - A spur is unexplained only if no combination within the bound fits.
 - The pruned search (src/search.stet) gives the answer that exhaustive enumeration (src/exhaustive.stet) does.
-- Every spur is a local maximum above the floor, and every such peak is listed once, in order, with its bin's frequency and level.
+- Building its tables and searching always end, and no sum in them overflows, even with a tolerance and a reach of 10^15 kHz each.
+
+**The sweep**
+- Every spur is a local maximum above the floor, and every such peak is listed once, in order, with its bin's frequency and level. A flat top is listed at its middle bin, or the lower of two.
 - No file can crash the decoder. It accepts exactly the well-formed files, and returns the start, width and levels that they store.
 
-Reading the options and printing the table, with its order, offset and formula, are only tested. So is the value of each of the 65,536 half-precision patterns. test/reference.py compares whole reports with an independent brute-force version. Overflow while the search's tables are built is checked at run time, and the stack that 1,000 carriers need is only tested.
+**The report**
+- Each spur has one row, with its frequency, and either its combination's order, offset and formula or the word "unexplained". The offset is never beyond the tolerance.
+- Reading a formula back gives each carrier's own coefficient. A carrier goes by the name that it was given, or else by its place, and no name can be taken for another, or for `DC` or `unexplained`.
+
+**The command**
+- A carrier's text is accepted exactly if it's a valid KHZ or NAME=KHZ, and gives that name and frequency.
+- Once the command line is read, all that goes to standard output is one report. It's for the file that was named, and for exactly those carriers, in their order, and that tolerance, floor and bound.
+- Usable options and a well-formed file that can be read are never refused. An unreadable or malformed file gives no report and exit code 1, unusable names or limits give 2, and a failed write gives 3. The code is 0 only if the whole report was written.
+
+### Where the proofs stop
+These are left to libraries, and are only tested:
+- Splitting the command line into options, reading the tolerance, floor and bound from their text, and refusing a wrong option. A carrier's digits are read by a library too, but its usual spelling, with three decimals, is proved to be read to the hertz.
+- The value of each of the 65,536 half-precision patterns, and rounding a level to two decimals.
+- Lining the table's cells up in columns.
+
+The wording of error messages and the stack that 1,000 carriers need are only tested too. No proof limits time or memory. The proofs that nothing crashes are of the parts, and not of the whole command.
+
+test/reference.py compares 500 whole reports, byte for byte, with an independent version. They have up to 12 carriers, with and without names, bounds up to 5,000, and frequencies and tolerances up to 10^15 kHz.
 
 ## Speed
 The search skips any coefficient that leaves the other carriers more than they can reach, and looks the last carriers up in tables that all the spurs share. These times are for four cores, with a tolerance of 3 kHz.
