@@ -46,7 +46,7 @@ Every number is little-endian. Bin i, counting from 0, is at start + i × width.
 - No combination of lower order within the bound fits too, and a tie goes as described above.
 - A spur is unexplained only if no combination within the bound fits.
 - The pruned search (src/search.stet) gives the answer that exhaustive enumeration (src/exhaustive.stet) does.
-- Building its tables and searching always end, and no sum in them overflows, even with a tolerance and a reach of 10^15 kHz each.
+- Building its tables and searching always end, and no sum in them overflows, even if the tolerance and the carriers' sum times the bound are each 10^15 kHz.
 
 **The sweep**
 - Every spur is a local maximum above the floor, and every such peak is listed once, in order, with its bin's frequency and level. A flat top is listed at its middle bin, or the lower of two.
@@ -59,7 +59,7 @@ Every number is little-endian. Bin i, counting from 0, is at start + i × width.
 **The command**
 - A carrier's text is accepted exactly if it's a valid KHZ or NAME=KHZ, and gives that name and frequency.
 - Once the command line is read, all that goes to standard output is one report. It's for the file that was named, and for exactly those carriers, in their order, and that tolerance, floor and bound.
-- Usable options and a well-formed file that can be read are never refused. An unreadable or malformed file gives no report and exit code 1, unusable names or limits give 2, and a failed write gives 3. The code is 0 only if the whole report was written.
+- Usable options and a well-formed file that can be read are never refused. An unreadable or malformed file gives no report and exit code 1, unusable names or limits give 2, and a failed write gives 3. After the command line is read, the code is 0 only if the whole report was written.
 
 ### Where the proofs stop
 These are left to libraries, and are only tested:
