@@ -22,6 +22,11 @@ printf 'not a sweep' > in
 expect_exit 1 "$PROGRAM" in -c 1 -t 0 -f -80 -m 1
 expect_text err "isn't a sweep file"
 
+# A capture that's larger than memory. The file is sparse, so it takes no room.
+python3 -c 'open("capture", "wb").truncate(1 << 40)'
+expect_exit 1 "$PROGRAM" capture -c 1 -t 0 -f -80 -m 1
+expect_text err "isn't a sweep file"
+
 expect_exit 1 "$PROGRAM" missing -c 1 -t 0 -f -80 -m 1
 expect_text err 'no such file or folder'
 
