@@ -51,6 +51,7 @@ Every number is little-endian. Bin i, counting from 0, is at start + i × width.
 **The sweep**
 - Every spur is a local maximum above the floor, and every such peak is listed once, in order, with its bin's frequency and level. A flat top is listed at its middle bin, or the lower of two.
 - No file can crash the decoder. It accepts exactly the well-formed files, and returns the start, width and levels that they store.
+- If a file doesn't change while it's read, the decoder gets all of its bytes, unless a read fails or the file is malformed.
 
 **The report**
 - Each spur has one row, with its frequency, and either its combination's order, offset and formula or the word "unexplained". The offset is never beyond the tolerance.
@@ -67,7 +68,7 @@ These are left to libraries, and are only tested:
 - The value of each of the 65,536 half-precision patterns, and rounding a level to two decimals.
 - Lining the table's cells up in columns.
 
-The wording of error messages and the stack that 1,000 carriers need are only tested too. No proof limits time or memory. The proofs that nothing crashes are of the parts, and not of the whole command.
+These are only tested too: the wording of error messages, the stack that 1,000 carriers need, and that reading stops soon after the size that a header calls for. No proof limits time or memory. The proofs that nothing crashes are of the parts, and not of the whole command.
 
 test/reference.py compares 500 whole reports, byte for byte, with an independent version. They have up to 12 carriers, with and without names, bounds up to 5,000, and frequencies and tolerances up to 10^15 kHz.
 

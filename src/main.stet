@@ -8,6 +8,7 @@ import ./mixing { Limits, Mixer }
 import ./report
 import ./survey { Spur }
 import ./sweep { Sweep }
+import ./sweep_file
 
 // Explains each spur in a sweep as the lowest-order combination of known carriers.
 data Options {
@@ -31,21 +32,22 @@ Options is cli.Cli {
 }
 
 fn run(options: Options) -> Text {
-  claim before io.read(path, _) { path == options.file.path() }
+  claim before sweep_file.read(path) { path == options.file.path() }
   claim if succeeds {
-    any io.read(_, _) returned file { is_report(result, options, file) }
+    any sweep_file.read(_) returned file { is_report(result, options, file) }
   }
 
   // Nothing is refused without cause.
-  claim io.read.calls.size == if is_searchable(options) { 1 } else { 0 }
+  claim sweep_file.read.calls.size == if is_searchable(options) { 1 } else { 0 }
   claim succeeds
-    == (is_searchable(options) and any io.read(_, _) returned file { sweep.is_well_formed(file) })
+    == (is_searchable(options)
+      and any sweep_file.read(_) returned file { sweep.is_well_formed(file) })
 
   names = carrier.names_of(options.carriers)
   limits = Limits { max_coefficient: options.max_coefficient, tolerance: options.tolerance.units }
   mixer = Mixer(options.carriers.map(given => given.frequency), limits)
 
-  recorded = sweep.decode(io.read(options.file.path()))
+  recorded = sweep.decode(sweep_file.read(options.file.path()))
   report.table_of(survey.find_spurs(recorded, options.floor, mixer), mixer, names)
 }
 
@@ -96,7 +98,7 @@ fn main() -> u8 {
   }
 
   claim after run(_) returned _ { io.write_stdout called }
-  claim if sweep.decode failed _ or io.read failed _ { result == 1 }
+  claim if sweep.decode failed _ or sweep_file.read failed _ { result == 1 }
   claim if carrier.names_of failed _ or Mixer.new failed _ { result == 2 }
   claim if io.write_stdout failed _ { result == 3 }
 

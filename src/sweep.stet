@@ -11,7 +11,7 @@ import half { F16 }
 import ./hertz { Hertz, PositiveHertz, max_hertz }
 
 const magic = "SWP1"
-const header_size = 24
+pub const header_size = 24
 
 pub data Sweep { start: Hertz, bin_width: PositiveHertz, levels: List<F32> }
   where last_frequency(start, bin_width, levels.size) <= max_hertz
@@ -31,6 +31,7 @@ pub type Malformed =
   | not_a_sweep
   | short_header
   | wrong_size(bins: u32, level_bytes: Size)
+  | too_long(bins: u32)  // for a stream, whose size isn't known
   | zero_bin_width
   | frequency_too_high
   | level_is_nan(bin: Int)
@@ -42,6 +43,7 @@ pub Malformed is Shown {
       :short_header => "its header is cut short"
       :wrong_size(bins, level_bytes) =>
         "its header calls for {2 * Int(bins)} bytes of levels, but it has {level_bytes}"
+      :too_long(bins) => "its header calls for {2 * Int(bins)} bytes of levels, but it has more"
       :zero_bin_width => "its bin width is 0"
       :frequency_too_high => "its frequencies go above 10^15 kHz"
       :level_is_nan(bin) => "the level of bin {bin} isn't a number"
@@ -49,14 +51,19 @@ pub Malformed is Shown {
   }
 }
 
+// The number of bins that the header gives. It only looks at the first header_size bytes.
+pub fn stated_bins(file: [u8]) -> u32 fails Malformed {
+  if not file.starts_with(magic) { fail :not_a_sweep }
+  if file.size < header_size { fail :short_header }
+
+  file.load_le32(20)
+}
+
 pub fn decode(file: [u8]) -> Sweep fails Malformed {
   claim succeeds == is_well_formed(file)
   claim if succeeds { result.is_stored_in(file) }
 
-  if not file.starts_with(magic) { fail :not_a_sweep }
-  if file.size < header_size { fail :short_header }
-
-  bins = file.load_le32(20)
+  bins = stated_bins(file)
   level_bytes = file[header_size..]
   if level_bytes.size != 2 * Int(bins) { fail :wrong_size(bins, level_bytes.size) }
 
