@@ -1,0 +1,42 @@
+#!/usr/bin/env python3
+"""Searches that are easy have to be quick, in whatever way the user happens to ask for them."""
+import os
+import random
+import struct
+import subprocess
+
+BINS = 1_000_000
+SECONDS = 60  # Each takes about a second or less, and hours without the pruning that it tests.
+
+
+def orders(spurs, carriers, bound):
+    """Returns each spur's order, or "-". The spurs are in kHz, and the carriers in Hz."""
+    levels = bytearray(struct.pack("<e", -110) * BINS)
+    for at in spurs:
+        levels[2 * at : 2 * at + 2] = struct.pack("<e", -50)
+    with open("sweep", "wb") as file:
+        file.write(struct.pack("<4sQQI", b"SWP1", 0, 1000, BINS) + levels)
+
+    command = [os.environ["PROGRAM"], "sweep", "-t", "3", "-f", "-80", "-m", str(bound)]
+    command += [f"--carrier={hertz // 1000}.{hertz % 1000:03}" for hertz in carriers]
+    report = subprocess.run(command, check=True, capture_output=True, text=True, timeout=SECONDS).stdout
+    return [line.split()[2] for line in report.splitlines()[1:]]
+
+
+def on_reference(rng, count):
+    reference = rng.choice([200_000, 1_000_000, 1_920_000, 3_250_000])
+    return [reference * rng.randint(5, rng.choice([100, 1500])) for _ in range(count)]
+
+
+# Most carriers share a reference, and one or two don't. A spur's order is the same wherever those
+# are listed.
+for seed in range(8):
+    rng = random.Random(seed)
+    shared = on_reference(rng, 12)
+    odd = rng.sample([32_768, 12_288_000, 14_318_180, 22_579_200, rng.randint(1, 10**9)], 1 + seed % 2)
+    spurs = rng.sample(range(0, BINS, 2), 200)
+
+    expected = orders(spurs, odd + shared, 10)
+    assert len(expected) == 200, seed
+    assert orders(spurs, shared + odd, 10) == expected, seed
+    assert orders(spurs, rng.sample(shared + odd, len(shared + odd)), 10) == expected, seed
