@@ -79,10 +79,11 @@ The search skips any coefficient that leaves the other carriers more than they c
 |-:|-:|-|-:|-:|
 | 1 million | 200 | 8 unrelated | 10 | 0.3 s |
 | 1 million | 200 | 12 on whole MHz | 10 | 0.2 s |
+| 1 million | 200 | those 12, and then 2 that aren't | 10 | 0.3 s |
 | 1 million | 290,000 | 6 unrelated | 7 | 0.8 s |
 | 1 million | 290,000 | 8 unrelated | 10 | 25 s |
 | 100 million | 1,000 | 6 unrelated | 7 | 0.7 s |
 
 It needs 6 bytes of memory for each bin, and up to about 200 MB for the tables.
 
-The worst case is still exponential in the number of carriers. With many carriers, list those that share a reference last, since their tables stay small. Two odd carriers and twelve on whole MHz took 0.1 s in that order, and hadn't finished after 40 s with the odd ones last.
+The worst case is still exponential in the number of carriers. Those that share a reference keep the tables small, and a few that don't may be listed anywhere among them.

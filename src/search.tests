@@ -32,6 +32,14 @@ test "it agrees at every frequency, where the orders are high enough to bisect" 
   }
 }
 
+test "it agrees where there's only room for tables that leave the odd carrier out" {
+  mixer = mixer_of([100, 300, 200, 100, 7], 2, 1)
+  tails = tail.tails_of(mixer, 100, 150)
+  for spur in 0..220 {
+    expect explain(mixer, spur, tails) == exhaustive.explain(mixer, spur)
+  }
+}
+
 test "a huge bound doesn't make it try every coefficient" {
   mixer = mixer_of([1000], max_hertz / 1000, 1)
   expect explained(mixer, max_hertz - 1001) == [max_hertz / 1000 - 1]

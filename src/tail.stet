@@ -2,25 +2,25 @@
 // that to skip a coefficient that leaves them something they can't make up.
 import ./hertz { Hertz, PositiveHertz, max_hertz }
 import ./mixing { Bound, Limits, Mixer, fits, magnitude, nothing_fits, order_of, reach_of }
-import ./order_table { OrderTable }
+import ./lookup { Lookup }
+import ./reference
 
-// How many steps the tables may have in all, at 16 bytes each. It only affects speed and memory.
+// How many steps the whole tables may have in all, at 16 bytes each. Those on a reference may have
+// as many again. It only affects speed and memory.
 pub const table_room = 1 << 22
 
 pub type Tail {
   tolerance: Hertz,
-  reach: Hertz,         // the highest frequency of any combination
-  largest: Hertz,       // the highest carrier
-  orders: OrderTable?,  // none if it's too large, or wouldn't pay for itself
+  reach: Hertz,     // the highest frequency of any combination
+  largest: Hertz,   // the highest carrier
+  lookup: Lookup?,  // none if it's too large, or wouldn't pay for itself
 }
 
 pub spec fn Tail.describes(self, carriers: [PositiveHertz], limits: Limits) -> Bool {
   @tolerance == limits.tolerance
     and @reach == reach_of(carriers, limits)
     and (every carrier in carriers { carrier <= @largest })
-    and if @orders is some(orders) {
-      orders.covers(carriers, limits) and orders.extent() <= @tolerance + @reach
-    }
+    and if @lookup is some(lookup) { lookup.covers(carriers, limits) }
 }
 
 pub spec fn are_tails(tails: [Tail], carriers: [PositiveHertz], limits: Limits) -> Bool {
@@ -28,52 +28,91 @@ pub spec fn are_tails(tails: [Tail], carriers: [PositiveHertz], limits: Limits) 
     and every at, tail in tails { tail.describes(carriers[at + 1..], limits) }
 }
 
-// Returns a tail for each carrier, which describes those after it. The shortest tails get tables,
-// as far as there's room for them, and they save more work on this many spurs than they take.
+// Returns a tail for each carrier, which describes those after it.
 pub fn tails_of(mixer: Mixer, spur_count: Size, room: Size) -> List<Tail> {
   claim are_tails(result, mixer.carriers, mixer.limits)
   claim never panics
   claim terminates
 
   Limits { max_coefficient, tolerance } = mixer.limits
-  var tails = List<Tail>(), room_left = room
-  if mixer.carriers.is_empty() { return tails }
-
-  tails.push(Tail { tolerance, reach: 0, largest: 0, orders: OrderTable(mixer.limits) })
-  for at in reverse 1..mixer.carriers.size {
-    invariant tails.size == mixer.carriers.size - at + 1
+  lookups = lookups_of(mixer, spur_count, room)
+  var tails = List<Tail>(), reach: Hertz = 0, largest: Hertz = 0
+  for at, carrier in reverse mixer.carriers {
+    invariant tails.size == mixer.carriers.size - at
+    invariant reach == reach_of(mixer.carriers[at..], mixer.limits)
+    invariant every later in mixer.carriers[at..] { later <= largest }
     invariant every size, tail in tails {
       tail.describes(mixer.carriers[mixer.carriers.size - size..], mixer.limits)
     }
 
-    max_size = worthwhile_size(spur_count, at + 1, max_coefficient, room_left)
-    longer = tails[tails.size - 1].lengthened(mixer.carriers[at..], mixer.limits, max_size)
-    if longer.orders is some(orders) { room_left -= orders.size() }
-    tails.push(longer)
+    tails.push(Tail { tolerance, reach, largest, lookup: lookups[tails.size] })
+    reach += max_coefficient * carrier
+    largest = max(largest, carrier)
   }
 
   tails.reverse()
   tails
 }
 
-// Given the tail for all of these carriers but the first, returns the tail for all of them.
-fn Tail.lengthened(self, carriers: [PositiveHertz], limits: Limits, max_size: Size) -> Tail {
-  proved require carriers.size > 0 and @describes(carriers[1..], limits)
-  proved require reach_of(carriers, limits) <= max_hertz
-  claim result.describes(carriers, limits)
-  claim if result.orders is some(orders) { orders.size() <= max_size }
-  claim never panics
-
-  var orders: OrderTable? = none
-  if @orders is some(shorter) {
-    orders = shorter.with_carrier(carriers[0], limits.max_coefficient, max_size)
-    if orders is some(longer) {
-      proof order_table.extension_covers(longer, shorter, carriers, limits)
+// Returns the best lookup for each size of tail, if it has one. The shortest tails get tables of
+// all their carriers. Where those stop, a table of just the carriers on a reference may go further.
+fn lookups_of(mixer: Mixer, spur_count: Size, room: Size) -> List<Lookup?> {
+  claim result.size == mixer.carriers.size
+  claim every size, found in result {
+    if found is some(lookup) {
+      lookup.covers(mixer.carriers[mixer.carriers.size - size..], mixer.limits)
     }
   }
 
-  reach = @reach + limits.max_coefficient * carriers[0]
-  Tail { tolerance: @tolerance, reach, largest: max(@largest, carriers[0]), orders }
+  claim never panics
+
+  count = mixer.carriers.size
+  whole = lookups_on(1, mixer, spur_count, room)
+  shared = reference.best(mixer, room)
+  is_spoiled = whole.size < count
+    and mixer.carriers.last_items(whole.size).any(carrier => carrier % shared != 0)
+  partial = if is_spoiled { lookups_on(shared, mixer, spur_count, room) } else { [] }
+
+  List.filled_by(count, size => {
+    if size < whole.size { return whole[size] }
+
+    // The search would itself try the carriers that come before the last whole table. A lookup has
+    // to try fewer, and not begin with one of them, since the search is better at skipping.
+    lookup = try partial.get(size)
+    saves_work =
+      lookup.left_out.size <= size - whole.size and mixer.carriers[count - size] % shared == 0
+    if saves_work { lookup } else { none }
+  })
+}
+
+// Returns a lookup for each size of tail from 0 up, as far as there's room for them, and they save
+// more work on this many spurs than they take.
+fn lookups_on(shared: PositiveHertz, mixer: Mixer, spur_count: Size, room: Size) -> List<Lookup> {
+  claim 1 <= result.size <= max(mixer.carriers.size, 1)
+  claim every size, lookup in result {
+    lookup.covers(mixer.carriers[mixer.carriers.size - size..], mixer.limits)
+  }
+
+  claim never panics
+
+  bound = mixer.limits.max_coefficient
+  var lookups: List<Lookup> = [Lookup(mixer.limits, shared)], room_left = room
+  while lookups.size < mixer.carriers.size {
+    invariant every size, lookup in lookups {
+      lookup.covers(mixer.carriers[mixer.carriers.size - size..], mixer.limits)
+    }
+
+    at = mixer.carriers.size - lookups.size
+    shorter = lookups[lookups.size - 1]
+    max_size = worthwhile_size(spur_count, at + 1 + shorter.left_out.size, bound, room_left)
+    longer = shorter.lengthened(mixer.carriers[at..], max_size) else break
+    if not reference.can_leave_out(longer.left_out.size, bound) { break }
+
+    room_left -= longer.size()
+    lookups.push(longer)
+  }
+
+  lookups
 }
 
 // A table is worth about as many steps as the lookups that it saves. Without it, each spur may take
@@ -91,11 +130,11 @@ pub fn Tail.furthest_target(self, max_order: Bound) -> Int {
 // Returns false only if no combination up to max_order fits the target.
 pub fn Tail.may_fit(self, target: Int, max_order: Bound) -> Bool {
   proved require magnitude(target) <= 2 * max_hertz
-  claim never panics
+  claim never panics except ["deep recursion"]
   claim terminates
 
   if target.abs() > @furthest_target(max_order) { return false }
-  if @orders is some(orders) { orders.lowest_order(target) <= max_order } else { true }
+  if @lookup is some(lookup) { lookup.may_fit(target, max_order) } else { true }
 }
 
 pub proof fn nothing_fits_further(
@@ -127,5 +166,7 @@ pub proof fn may_fit_is_safe(
 
   if magnitude(target) > tail.furthest_target(max_order) {
     nothing_fits_further(tail, carriers, limits, target, max_order)
+  } else if tail.lookup is some(found) {
+    lookup.may_fit_is_safe(found, carriers, limits, target, max_order)
   }
 }
