@@ -40,3 +40,7 @@ assert found == ["f1000", "f1 + f1000"]
 carriers = [1000 * m for m in megahertz] + [32.768]
 found = explanations(1_000_000, [33, *near_misses], carriers, "-t 3 -m 10")
 assert found == ["f13"] + ["unexplained"] * 999
+
+# Six of the twelve, with a bound that's meant as no limit.
+found = explanations(1_000_000, [16_000, *near_misses], [1000 * m for m in megahertz[:6]], "-t 3 -m 1000000")
+assert found == ["unexplained"] * 15 + ["f4 - f3"] + ["unexplained"] * 984
