@@ -1,5 +1,6 @@
 #!/usr/bin/env python3
 """Searches that are easy have to be quick, in whatever way the user happens to ask for them."""
+import math
 import os
 import random
 import struct
@@ -40,3 +41,19 @@ for seed in range(8):
     assert len(expected) == 200, seed
     assert orders(spurs, shared + odd, 10) == expected, seed
     assert orders(spurs, rng.sample(shared + odd, len(shared + odd)), 10) == expected, seed
+
+# Raising the bound changes no order that's within the old one, and can't explain a spur that's off
+# the carriers' reference. A clock that's listed first may add to them.
+for seed in range(12):
+    rng = random.Random(seed)
+    shared = [1_000_000 * rng.randint(5, 2500) for _ in range(rng.randint(4, 7))]
+    clock = [31_250] * (seed % 2)
+    reference = math.gcd(*clock, *shared)
+    spurs = sorted({*rng.sample(range(0, BINS, 2), 200), *rng.sample(range(0, BINS, 1000), 20)})
+
+    before = orders(spurs, clock + shared, 20)
+    after = orders(spurs, clock + shared, [10**3, 10**5, 10**7][seed % 3])
+    for spur, old, new in zip(spurs, before, after, strict=True):
+        miss = min(1000 * spur % reference, -1000 * spur % reference)
+        assert (new == "-") == (miss > 3000), (seed, spur)
+        assert old == "-" or int(new) == int(old) or 20 < int(new) < int(old), (seed, spur)
