@@ -1,5 +1,6 @@
 // The pruned search. It gives the answers that src/exhaustive.stet does, and skips what can't fit.
 import ./exhaustive
+import ./grid
 import ./hertz { Hertz, PositiveHertz, max_hertz }
 import ./mixing { Bound, Limits, Mixer, magnitude, reach_of }
 import ./tail { Tail, are_tails }
@@ -14,6 +15,12 @@ pub fn explain(mixer: Mixer, spur: Hertz, tails: [Tail]) -> List<Int>? {
   claim same as exhaustive.explain except ["deep recursion"]
   claim never panics except ["deep recursion"]
   claim terminates
+
+  if tails.first() is some(rest) {
+    spacing = grid.narrowed(rest.spacing, mixer.carriers)
+    proof grid.fits_are_near(spacing, mixer.carriers, mixer.limits, spur)
+    if not grid.is_near(spur, spacing, mixer.limits.tolerance) { return none }
+  }
 
   highest = mixer.highest_order()
 

@@ -1,8 +1,9 @@
 // What the search knows about the carriers that come after the one that it's choosing for. It uses
 // that to skip a coefficient that leaves them something they can't make up.
+import ./grid { is_spacing_of }
 import ./hertz { Hertz, PositiveHertz, max_hertz }
-import ./mixing { Bound, Limits, Mixer, fits, magnitude, nothing_fits, order_of, reach_of }
 import ./lookup { Lookup }
+import ./mixing { Bound, Limits, Mixer, fits, magnitude, nothing_fits, order_of, reach_of }
 import ./reference
 
 // How many steps the whole tables may have in all, at 16 bytes each. Those on a reference may have
@@ -11,15 +12,17 @@ pub const table_room = 1 << 22
 
 pub type Tail {
   tolerance: Hertz,
-  reach: Hertz,     // the highest frequency of any combination
-  largest: Hertz,   // the highest carrier
-  lookup: Lookup?,  // none if it's too large, or wouldn't pay for itself
+  reach: Hertz,                 // the highest frequency of any combination
+  largest: Hertz,               // the highest carrier
+  pub readonly spacing: Hertz,  // what every carrier is a multiple of
+  lookup: Lookup?,              // none if it's too large, or wouldn't pay for itself
 }
 
 pub spec fn Tail.describes(self, carriers: [PositiveHertz], limits: Limits) -> Bool {
   @tolerance == limits.tolerance
     and @reach == reach_of(carriers, limits)
     and (every carrier in carriers { carrier <= @largest })
+    and is_spacing_of(@spacing, carriers)
     and if @lookup is some(lookup) { lookup.covers(carriers, limits) }
 }
 
@@ -36,18 +39,20 @@ pub fn tails_of(mixer: Mixer, spur_count: Size, room: Size) -> List<Tail> {
 
   Limits { max_coefficient, tolerance } = mixer.limits
   lookups = lookups_of(mixer, spur_count, room)
-  var tails = List<Tail>(), reach: Hertz = 0, largest: Hertz = 0
+  var tails = List<Tail>(), reach: Hertz = 0, largest: Hertz = 0, spacing: Hertz = 0
   for at, carrier in reverse mixer.carriers {
     invariant tails.size == mixer.carriers.size - at
     invariant reach == reach_of(mixer.carriers[at..], mixer.limits)
     invariant every later in mixer.carriers[at..] { later <= largest }
+    invariant is_spacing_of(spacing, mixer.carriers[at..])
     invariant every size, tail in tails {
       tail.describes(mixer.carriers[mixer.carriers.size - size..], mixer.limits)
     }
 
-    tails.push(Tail { tolerance, reach, largest, lookup: lookups[tails.size] })
+    tails.push(Tail { tolerance, reach, largest, spacing, lookup: lookups[tails.size] })
     reach += max_coefficient * carrier
     largest = max(largest, carrier)
+    spacing = grid.narrowed(spacing, mixer.carriers[at..])
   }
 
   tails.reverse()
@@ -134,7 +139,8 @@ pub fn Tail.may_fit(self, target: Int, max_order: Bound) -> Bool {
   claim terminates
 
   if target.abs() > @furthest_target(max_order) { return false }
-  if @lookup is some(lookup) { lookup.may_fit(target, max_order) } else { true }
+  lookup = @lookup else return grid.is_near(target, @spacing, @tolerance)
+  lookup.may_fit(target, max_order)
 }
 
 pub proof fn nothing_fits_further(
@@ -168,5 +174,7 @@ pub proof fn may_fit_is_safe(
     nothing_fits_further(tail, carriers, limits, target, max_order)
   } else if tail.lookup is some(found) {
     lookup.may_fit_is_safe(found, carriers, limits, target, max_order)
+  } else {
+    grid.fits_are_near(tail.spacing, carriers, limits, target)
   }
 }

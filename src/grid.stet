@@ -1,0 +1,53 @@
+// Carriers that are all multiples of one spacing only combine into multiples of it. That rules out
+// most targets at once, however large the bound is.
+import ./hertz { Hertz, PositiveHertz, max_hertz }
+import ./mixing { Limits, fits, frequency_of, magnitude }
+
+// The spacing of no carriers is 0.
+pub spec fn is_spacing_of(spacing: Hertz, carriers: [PositiveHertz]) -> Bool {
+  every carrier in carriers { spacing > 0 and carrier % spacing == 0 }
+}
+
+// Given the spacing of all of these carriers but the first, returns the spacing of all of them.
+pub fn narrowed(spacing: Hertz, carriers: [PositiveHertz]) -> PositiveHertz {
+  proved require carriers.size > 0 and is_spacing_of(spacing, carriers[1..])
+  claim is_spacing_of(result, carriers)
+  claim never panics
+
+  spacing.gcd(carriers[0])
+}
+
+// Whether the target is within the tolerance of a multiple of the spacing.
+pub fn is_near(target: Int, spacing: Hertz, tolerance: Hertz) -> Bool {
+  if spacing == 0 { return -tolerance <= target <= tolerance }
+
+  above = target.floor_mod(spacing)
+  above <= tolerance or spacing - above <= tolerance
+}
+
+pub proof fn fits_are_near(spacing: Hertz, carriers: [PositiveHertz], limits: Limits, target: Int) {
+  require is_spacing_of(spacing, carriers), magnitude(target) <= 2 * max_hertz
+  claim every combination: List<Int> {
+    if fits(carriers, limits, target, combination) { is_near(target, spacing, limits.tolerance) }
+  } by {
+    if spacing > 0 { lands_on_multiple(spacing, carriers, combination) }
+  }
+}
+
+spec fn multiples(spacing: PositiveHertz, carriers: [PositiveHertz], combination: [Int]) -> Int {
+  if carriers.size == 0 or combination.size == 0 { return 0 }
+  combination[0] * (carriers[0] / spacing) + multiples(spacing, carriers[1..], combination[1..])
+}
+
+proof fn lands_on_multiple(spacing: PositiveHertz, carriers: [PositiveHertz], combination: [Int]) {
+  require is_spacing_of(spacing, carriers)
+  claim frequency_of(carriers, combination) == multiples(spacing, carriers, combination) * spacing
+
+  if carriers.size > 0 and combination.size > 0 {
+    lands_on_multiple(spacing, carriers[1..], combination[1..])
+  }
+}
+
+expect is_near(2005, 1000, 5) and is_near(-2005, 1000, 5) and is_near(1995, 1000, 5)
+expect not is_near(2006, 1000, 5) and not is_near(-1994, 1000, 5)
+expect is_near(-5, 0, 5) and not is_near(6, 0, 5)
