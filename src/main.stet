@@ -85,6 +85,8 @@ fn report_error(exit_code: u8, message: Str) -> u8 {
 fn main() -> u8 {
   // All that's printed, apart from the help, is one whole report for the command line's options.
   claim never uses Stdout except [io.write_stdout, cli.read, cli.report]
+  claim cli.read<Options>.calls.size == 1
+  claim before cli.report(_) { cli.read<Options> failed _ }
   claim io.write_stdout.calls.size <= 1
   claim before io.write_stdout(bytes) {
     any cli.read<Options>(_, _, _, _, _) returned options {
