@@ -27,7 +27,7 @@ That makes up a sweep of a receiver, and prints:
 
 The order is the sum of the coefficients' absolute values, and the offset is the spur minus the combination. A tie in order goes to the combination with the larger signed coefficient for the first carrier, then for the second, and so on, even if another is closer.
 
-It exits with 0 after a report, even one with unexplained spurs, with 1 if the sweep is unreadable or malformed, with 2 for a wrong option, and with 3 if the report couldn't be written.
+It exits with 0 after a report, even one with unexplained spurs, with 1 if the sweep is unreadable or malformed, with 2 for a wrong option, with 3 if the report couldn't be written, and with 102 if memory ran out.
 
 ## Sweep files
 Every number is little-endian. Bin i, counting from 0, is at start + i × width.
@@ -68,22 +68,25 @@ These are left to libraries, and are only tested:
 - The value of each of the 65,536 half-precision patterns, and rounding a level to two decimals.
 - Lining the table's cells up in columns.
 
-These are only tested too: the wording of error messages, the stack that 1,000 carriers need, and that reading stops soon after the size that a header calls for. No proof limits time or memory. The proofs that nothing crashes are of the parts, and not of the whole command.
+These are only tested too: the wording of error messages, the stack that 1,000 carriers need, and that reading stops soon after the size that a header calls for. No proof limits time or memory, and test/speed.py checks that the pruning works. The proofs that nothing crashes are of the parts, and not of the whole command.
 
 test/reference.py compares 500 whole reports, byte for byte, with an independent version. They have up to 12 carriers, with and without names, bounds up to 5,000, and frequencies and tolerances up to 10^15 kHz.
 
 ## Speed
-The search skips any coefficient that leaves the other carriers more than they can reach, and looks the last carriers up in tables that all the spurs share. These times are for four cores, with a tolerance of 3 kHz.
+The search skips any coefficient that leaves the other carriers more than they can reach, or something that's off their common spacing, and looks the last carriers up in tables that all the spurs share. These times are for four cores, with a tolerance of 3 kHz.
 
 | Bins | Spurs | Carriers | Bound | Time |
 |-:|-:|-|-:|-:|
 | 1 million | 200 | 8 unrelated | 10 | 0.3 s |
 | 1 million | 200 | 12 on whole MHz | 10 | 0.2 s |
 | 1 million | 200 | those 12, and then 2 that aren't | 10 | 0.3 s |
-| 1 million | 290,000 | 6 unrelated | 7 | 0.8 s |
-| 1 million | 290,000 | 8 unrelated | 10 | 25 s |
+| 1 million | 200 | 6 on whole MHz | 1,000,000 | 0.4 s |
+| 1 million | 290,000 | 6 unrelated | 7 | 1 s |
+| 1 million | 290,000 | 8 unrelated | 10 | 40 s |
 | 100 million | 1,000 | 6 unrelated | 7 | 0.7 s |
 
-It needs 6 bytes of memory for each bin, and up to about 200 MB for the tables.
+It needs 6 bytes of memory for each bin, about 300 for each spur, and up to about 200 MB for the tables. A floor that's below the noise makes a spur of about every third bin.
 
-The worst case is still exponential in the number of carriers. Those that share a reference keep the tables small, and a few that don't may be listed anywhere among them.
+The worst case is still exponential in the number of carriers. Those that share a reference keep the tables small, and a few that don't may be listed anywhere among them. It's slow where the tables can't hold enough carriers and the spurs need high orders. Neither of these had explained 200 spurs after 20 s:
+- Twelve unrelated carriers, with a bound of 10 and a tolerance of 0.
+- Six on whole MHz and then a 32.768 kHz clock, with a bound of 1,000. A bound of 100 took 8 s.
