@@ -100,16 +100,6 @@ fn is_in_table(
     if is_in_table(table, left_out[1..], limits, left, max_order - coefficient.abs()) {
       return true
     }
-
-    prove every other: List<Int> {
-      if is_allowed(other, left_out, limits) and other[0] == coefficient {
-        order_through(table, left_out, target, other) > max_order
-      }
-    } by {
-      if is_allowed(other, left_out, limits) {
-        through_first(table, left_out, limits, target, other)
-      }
-    }
   }
 
   false

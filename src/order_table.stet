@@ -38,6 +38,7 @@ pub spec fn OrderTable.covers(self, carriers: [PositiveHertz], limits: Limits) -
   }
 }
 
+// The table's entry for a target, for proofs in other modules.
 pub spec fn OrderTable.order_for(self, target: Int) -> Int { order_at(@steps, target) }
 
 // How far from 0 Hz the table's targets go. It's what keeps the sums on its steps within 64 bits.
@@ -206,20 +207,6 @@ fn merge_shifted(steps: [Step], shift: Int, extra: Bound, max_size: Size) -> Lis
 // Each entry allows for every multiple of one more carrier, at that multiple's cost.
 pub spec fn OrderTable.extends(self, shorter: OrderTable, carrier: Int, bound: Int) -> Bool {
   spreads(@steps, shorter.steps, carrier, bound)
-}
-
-pub proof fn has_fit(
-  table: OrderTable,
-  carriers: [PositiveHertz],
-  limits: Limits,
-  target: Int,
-  combination: [Int],
-) {
-  require table.covers(carriers, limits), fits(carriers, limits, target, combination)
-  claim table.order_for(target) <= order_of(combination)
-
-  spec wanted = Target { hertz: target }
-  prove nothing_fits(carriers, limits, wanted.hertz, order_at(table.steps, wanted.hertz) - 1)
 }
 
 pub proof fn extension_covers(

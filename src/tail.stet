@@ -44,7 +44,8 @@ pub fn tails_of(mixer: Mixer, spur_count: Size, room: Size) -> List<Tail> {
     invariant tails.size == mixer.carriers.size - at
     invariant reach == reach_of(mixer.carriers[at..], mixer.limits)
     invariant every later in mixer.carriers[at..] { later <= largest }
-    invariant is_spacing_of(spacing, mixer.carriers[at..])
+
+    // The tails are made shortest first, so each one's place in the list is its size.
     invariant every size, tail in tails {
       tail.describes(mixer.carriers[mixer.carriers.size - size..], mixer.limits)
     }

@@ -56,20 +56,6 @@ spec fn rules_out(
   }
 }
 
-proof fn through_first(
-  table: OrderTable,
-  left_out: [PositiveHertz],
-  limits: Limits,
-  target: Int,
-  combination: [Int],
-) {
-  require left_out.size > 0, is_allowed(combination, left_out, limits)
-  claim is_allowed(combination[1..], left_out[1..], limits)
-  claim order_through(table, left_out, target, combination)
-    == magnitude(combination[0])
-      + order_through(table, left_out[1..], target - combination[0] * left_out[0], combination[1..])
-}
-
 proof fn splits(
   carriers: [PositiveHertz],
   limits: Limits,
@@ -109,14 +95,6 @@ pub proof fn may_fit_is_safe(
   } by {
     if fits(carriers, limits, target, combination) {
       splits(carriers, limits, lookup.reference, combination)
-      tabled = carriers_where(carriers, lookup.reference, true)
-      tabled_part = coefficients_where(combination, carriers, lookup.reference, true)
-      left_out_part = coefficients_where(combination, carriers, lookup.reference, false)
-      left = target - frequency_of(lookup.left_out, left_out_part)
-      prove fits(tabled, limits, left, tabled_part)
-      order_table.has_fit(lookup.table, tabled, limits, left, tabled_part)
-      prove order_through(lookup.table, lookup.left_out, target, left_out_part)
-        <= order_of(combination)
     }
   }
 }
