@@ -1,31 +1,33 @@
 # Notes
 
 ## Open questions
-- **What are the recorder's exact bytes?** SPEC.md names the fields but not their layout, and there's no sample file. The layout in README.md is our own, and it has the start and the bin width in whole hertz. If a recorder already exists, src/sweep.stet has to be matched to it.
-- **Is the first or last bin a peak when it's above its only neighbor?** We say yes, since a missed spur costs more than an extra line. It may be only the skirt of something outside the sweep.
-- **Does the combination with no carriers count?** We say yes. It has order 0 and lands on 0 Hz, so a spur that's within the tolerance of 0 Hz is explained as `DC`.
-- **May a carrier be called `DC` or `unexplained`?** We say no, since its spurs would read as having no carrier or no explanation. A DC-DC converter's clock needs another name, such as `DCDC`.
-- **Should a long search give up?** We say no, since SPEC.md asks for the lowest order, and "unexplained" has to mean that nothing fits. So the hard searches under Speed in README.md print nothing until they're done. A limit on the order or the time would end them, but the report would need a third answer, such as "gave up".
-- **Are levels always in dB?** We say yes, and print two decimals. A sweep in volts or watts is searched correctly, but a level below 0.005 is shown as 0.00. The alternative is to print significant digits.
+None.
 
 ## Rules that must always hold
-1. The combination that I'm shown lands within my tolerance of its spur.
-2. No combination of lower order fits too, and a tie always goes the same way.
-3. No coefficient is larger than the bound that I gave.
-4. A spur is called unexplained only if no combination within the bound fits it.
+1. The combination that I'm shown lands within its own window of its spur, and that's the window that's printed. A window is the tolerance plus each carrier's drift times its absolute coefficient.
+2. No allowed combination of lower order fits too, and a tie always goes the same way, whichever is closer or has the narrower window.
+3. The combination that I'm shown is allowed: it keeps to each carrier's bound, and to the highest order.
+4. A spur is called unexplained only if no allowed combination fits it. So if every carrier is really within its drift, a spur within the tolerance of where an allowed product really lands is never called unexplained.
 5. Every reported spur is a local maximum above my floor, and every such peak is reported once.
 6. A malformed sweep file is refused with a reason. It never crashes the tool or gives half a report.
 7. The order, offset and formula that I read are those of the combination that was found, with my own name for each carrier.
 
 ## Other rules
+- The first or last bin is a peak when it's above its only neighbor.
 - Neighboring bins that tie at the top of a peak are one spur, at the middle bin, or the lower of two middle ones. A flat stretch with a higher bin beside it isn't a peak.
 - A spur's frequency is its bin's. It isn't interpolated between bins.
-- A combination that's exactly the tolerance away fits.
-- A level is compared with the floor in full precision, and printed to two decimals, which suits dB. A half rounds away from zero, so -80.125 is -80.13.
+- A combination that's exactly its window away fits.
+- The combination with no carriers counts. It has order 0 and lands on 0 Hz, so a spur that's within the tolerance of 0 Hz is explained as `DC`.
+- A combination's frequency and offset come from the carriers as stated. With drift, one whose stated frequency is below 0 Hz may fit, and then its offset is more than the spur's frequency.
+- A search never gives up, however long it takes.
+- Levels are in dB. A level is compared with the floor in full precision, and printed to two decimals. A half rounds away from zero, so -80.125 is -80.13.
 - An infinite level is an ordinary one. A NaN makes the whole file malformed, as do bytes after the last level. A sweep may have no bins.
 - The sweep may come through a pipe. A file that isn't a sweep, or has the wrong size, is refused without being loaded. A NaN is only found once the whole sweep is in memory.
-- If the tolerance, floor or bound is given twice, the last one counts.
-- Carriers and the tolerance are whole hertz. A finer value is refused, and never rounded.
+- If the tolerance, the floor, `-m` or `--max-order` is given twice, the last one counts. Two drifts or two bounds for one carrier are refused, even if they're equal.
+- A drift in ppm or percent is rounded up to whole hertz before any coefficient multiplies it. It must then be less than its carrier's frequency, even if that carrier's bound is 0.
+- A drift or a bound for a name that no carrier has is refused. Each refusal that's about one carrier gives its name, and all options are checked before the sweep is read.
+- The report has the column `window kHz` exactly if some drift was given, even a drift of 0.
+- Carriers, the tolerance and drifts in kHz are whole hertz. A finer value is refused, and never rounded, as is a ppm or a percentage that needs a fourth decimal. All of these numbers may be spelled as `1.5000` or `15e-1` too.
 - A carrier's name is an ASCII letter and then letters, digits or underscores. No two carriers may have the same name, but they may have the same frequency.
-- So that sums are exact in 64 bits, no frequency may be above 10^15 kHz, and nor may the carriers' sum times the largest coefficient.
+- So that sums are exact in 64 bits, no frequency may be above 10^15 kHz, and nor may the total of each carrier's bound times the sum of its frequency and its drift. `--max-order` doesn't relax that.
 - There may be at most 1,000 carriers, since the search recurses once for each.
