@@ -1,6 +1,6 @@
 // The plain search, which tries every combination, lowest order first.
-import ./hertz { Hertz, PositiveHertz, max_hertz }
-import ./mixing { Bound, Limits, Mixer, fits, magnitude, order_of, reach_of, wins_tie }
+import ./hertz { Hertz, max_hertz }
+import ./mixing { Bound, Mixer, Source, fits, magnitude, order_of, reach_of, wins_tie }
 
 pub fn explain(mixer: Mixer, spur: Hertz) -> List<Int>? {
   claim mixer.is_answer(spur, result)
@@ -9,15 +9,15 @@ pub fn explain(mixer: Mixer, spur: Hertz) -> List<Int>? {
 
   for order in 0..mixer.highest_order() + 1 {
     invariant every other: List<Int> {
-      if fits(mixer.carriers, mixer.limits, spur, other) { order_of(other) >= order }
+      if fits(mixer.carriers, mixer.tolerance, spur, other) { order_of(other) >= order }
     }
 
-    if first_fit(mixer.carriers, mixer.limits, spur, order) is some(found) { return found }
+    if first_fit(mixer.carriers, mixer.tolerance, spur, order) is some(found) { return found }
   }
 
-  prove every other: List<Int> { not fits(mixer.carriers, mixer.limits, spur, other) } by {
-    if fits(mixer.carriers, mixer.limits, spur, other) {
-      mixing.order_is_bounded(other, mixer.limits.max_coefficient)
+  prove every other: List<Int> { not fits(mixer.carriers, mixer.tolerance, spur, other) } by {
+    if fits(mixer.carriers, mixer.tolerance, spur, other) {
+      mixing.order_is_bounded(mixer.carriers, other)
     }
   }
 
@@ -26,18 +26,18 @@ pub fn explain(mixer: Mixer, spur: Hertz) -> List<Int>? {
 
 // Returns the first combination in the fixed order that fits, of those up to max_order.
 pub fn first_fit(
-  carriers: [PositiveHertz],
-  limits: Limits,
+  carriers: [Source],
+  tolerance: Hertz,
   target: Int,
   max_order: Bound,
 ) -> List<Int>? {
-  proved require magnitude(target) + reach_of(carriers, limits) <= 2 * max_hertz
+  proved require magnitude(target) + reach_of(carriers) <= 2 * max_hertz
   claim if result is some(found) {
-    fits(carriers, limits, target, found) and order_of(found) <= max_order
+    fits(carriers, tolerance, target, found) and order_of(found) <= max_order
   }
 
   claim every other: List<Int> {
-    if fits(carriers, limits, target, other) and order_of(other) <= max_order {
+    if fits(carriers, tolerance, target, other) and order_of(other) <= max_order {
       result is some(found) and wins_tie(found, other)
     }
   }
@@ -46,27 +46,27 @@ pub fn first_fit(
   claim never panics except ["deep recursion"]
 
   if carriers.is_empty() {
-    return if target.abs() <= limits.tolerance { List<Int>() } else { none }
+    return if target.abs() <= tolerance { List<Int>() } else { none }
   }
 
-  most = min(limits.max_coefficient, max_order)
+  most = min(carriers[0].bound, max_order)
   for coefficient in reverse -most..most + 1 {
     invariant every other: List<Int> {
-      if fits(carriers, limits, target, other) and order_of(other) <= max_order {
+      if fits(carriers, tolerance, target, other) and order_of(other) <= max_order {
         other[0] < coefficient
       }
     }
 
-    left = target - coefficient * carriers[0]
-    rest = first_fit(carriers[1..], limits, left, max_order - coefficient.abs())
+    left = target - coefficient * carriers[0].frequency
+    rest = first_fit(carriers[1..], tolerance, left, max_order - coefficient.abs())
     prove every other: List<Int> {
-      if fits(carriers, limits, target, other)
+      if fits(carriers, tolerance, target, other)
           and order_of(other) <= max_order
           and other[0] == coefficient {
         rest is some(found) and wins_tie(found, other[1..])
       }
     } by {
-      mixing.fits_by_first(carriers, limits, target, other)
+      mixing.fits_by_first(carriers, tolerance, target, other)
     }
 
     if rest is some(found) { return [coefficient] + found }

@@ -1,14 +1,8 @@
-fn explained(
-  carriers: List<PositiveHertz>,
-  bound: Bound,
-  tolerance: Hertz,
-  spur: Hertz,
-) -> List<Int>? {
-  mixer = Mixer(carriers, Limits { max_coefficient: bound, tolerance }) catch e {
-    panic("{e.message}")
-  }
+import ./hertz { PositiveHertz }
+import ./rig { mixer_for, mixer_of }
 
-  explain(mixer, spur)
+fn explained(carriers: [PositiveHertz], bound: Bound, tolerance: Hertz, spur: Hertz) -> List<Int>? {
+  explain(mixer_of(carriers, bound, tolerance), spur)
 }
 
 test "a third-order intermodulation product" {
@@ -36,4 +30,10 @@ test "a tie goes to the larger coefficient of the earlier carrier" {
 test "a spur near 0 Hz needs no carriers" {
   expect explained([3, 4], 3, 5, 4) == [0, 0]
   expect explained([3, 4], 0, 5, 6) is none
+}
+
+test "each carrier keeps to its own bound" {
+  mixer = mixer_for([Source { frequency: 1000, bound: 1 }, Source { frequency: 7, bound: 9 }], 0)
+  expect explain(mixer, 1063) == [1, 9]
+  expect explain(mixer, 1070) is none and explain(mixer, 2000) is none
 }

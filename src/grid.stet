@@ -1,20 +1,20 @@
 // Carriers that are all multiples of one spacing only combine into multiples of it. That rules out
 // most targets at once, however large the bound is.
 import ./hertz { Hertz, PositiveHertz, max_hertz }
-import ./mixing { Limits, fits, frequency_of, magnitude }
+import ./mixing { Source, fits, frequency_of, is_in_bounds, magnitude }
 
-// The spacing of no carriers is 0.
-pub spec fn is_spacing_of(spacing: Hertz, carriers: [PositiveHertz]) -> Bool {
-  every carrier in carriers { spacing > 0 and carrier % spacing == 0 }
+// The spacing of no carriers is 0, and those whose bound is 0 don't count.
+pub spec fn is_spacing_of(spacing: Hertz, carriers: [Source]) -> Bool {
+  every carrier in carriers { carrier.is_on(spacing) }
 }
 
 // Given the spacing of all of these carriers but the first, returns the spacing of all of them.
-pub fn narrowed(spacing: Hertz, carriers: [PositiveHertz]) -> PositiveHertz {
+pub fn narrowed(spacing: Hertz, carriers: [Source]) -> Hertz {
   proved require carriers.size > 0 and is_spacing_of(spacing, carriers[1..])
   claim is_spacing_of(result, carriers)
   claim never panics
 
-  spacing.gcd(carriers[0])
+  if carriers[0].bound == 0 { spacing } else { spacing.gcd(carriers[0].frequency) }
 }
 
 // Whether the target is within the tolerance of a multiple of the spacing.
@@ -25,22 +25,23 @@ pub fn is_near(target: Int, spacing: Hertz, tolerance: Hertz) -> Bool {
   above <= tolerance or spacing - above <= tolerance
 }
 
-pub proof fn fits_are_near(spacing: Hertz, carriers: [PositiveHertz], limits: Limits, target: Int) {
+pub proof fn fits_are_near(spacing: Hertz, carriers: [Source], tolerance: Hertz, target: Int) {
   require is_spacing_of(spacing, carriers), magnitude(target) <= 2 * max_hertz
   claim every combination: List<Int> {
-    if fits(carriers, limits, target, combination) { is_near(target, spacing, limits.tolerance) }
+    if fits(carriers, tolerance, target, combination) { is_near(target, spacing, tolerance) }
   } by {
     if spacing > 0 { lands_on_multiple(spacing, carriers, combination) }
   }
 }
 
-spec fn multiples(spacing: PositiveHertz, carriers: [PositiveHertz], combination: [Int]) -> Int {
+spec fn multiples(spacing: PositiveHertz, carriers: [Source], combination: [Int]) -> Int {
   if carriers.size == 0 or combination.size == 0 { return 0 }
-  combination[0] * (carriers[0] / spacing) + multiples(spacing, carriers[1..], combination[1..])
+  combination[0] * (carriers[0].frequency / spacing)
+    + multiples(spacing, carriers[1..], combination[1..])
 }
 
-proof fn lands_on_multiple(spacing: PositiveHertz, carriers: [PositiveHertz], combination: [Int]) {
-  require is_spacing_of(spacing, carriers)
+proof fn lands_on_multiple(spacing: PositiveHertz, carriers: [Source], combination: [Int]) {
+  require is_spacing_of(spacing, carriers), is_in_bounds(carriers, combination)
   claim frequency_of(carriers, combination) == multiples(spacing, carriers, combination) * spacing
 
   if carriers.size > 0 and combination.size > 0 {

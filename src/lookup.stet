@@ -3,61 +3,62 @@
 // A table stays small while its carriers are multiples of one reference, and a single carrier that
 // isn't makes it many times larger. So such carriers are left out of it, and a lookup tries each
 // combination of them. The reference 1 Hz leaves none out.
-import ./hertz { PositiveHertz, max_hertz }
-import ./mixing { Bound, Limits, fits, frequency_of, magnitude, nothing_fits, order_of, reach_of }
+import ./hertz { Hertz, PositiveHertz, max_hertz }
+import ./mixing {
+  Bound, Source, fits, frequency_of, is_in_bounds, magnitude, nothing_fits, order_of, reach_of,
+}
 import ./order_table { OrderTable }
 
 part proofs/lookup
 
 pub type Lookup {
-  limits: Limits,
+  tolerance: Hertz,
   reference: PositiveHertz,
   table: Frozen<OrderTable>,
-  pub readonly left_out: List<PositiveHertz>,
+  pub readonly left_out: List<Source>,
 }
-  claim reach_of(@left_out, @limits) <= max_hertz
+  claim reach_of(@left_out) <= max_hertz
 
-pub spec fn Lookup.covers(self, carriers: [PositiveHertz], limits: Limits) -> Bool {
-  @limits == limits
+pub spec fn Lookup.covers(self, carriers: [Source], tolerance: Hertz) -> Bool {
+  @tolerance == tolerance
     and @left_out == carriers_where(carriers, @reference, false)
-    and @table.covers(carriers_where(carriers, @reference, true), limits)
-    and @table.extent() + reach_of(@left_out, limits)
-      <= limits.tolerance + reach_of(carriers, limits)
-    and reach_of(@left_out, limits) <= reach_of(carriers, limits)
+    and @table.covers(carriers_where(carriers, @reference, true), tolerance)
+    and @table.extent() + reach_of(@left_out) <= tolerance + reach_of(carriers)
+    and reach_of(@left_out) <= reach_of(carriers)
 }
 
 // The lookup for no carriers.
-pub fn Lookup.new(limits: Limits, reference: PositiveHertz) -> Lookup {
-  claim result.covers([], limits)
+pub fn Lookup.new(tolerance: Hertz, reference: PositiveHertz) -> Lookup {
+  claim result.covers([], tolerance)
   claim never panics
 
-  Lookup { limits, reference, table: Frozen.of(OrderTable(limits)), left_out: [] }
+  Lookup { tolerance, reference, table: Frozen.of(OrderTable(tolerance)), left_out: [] }
 }
 
 pub fn Lookup.size(self) -> Size { @table.size() }
 
 // Given the lookup for all of these carriers but the first, returns the one for all of them, or
 // none if its table would have more than max_size steps.
-pub fn Lookup.lengthened(self, carriers: [PositiveHertz], max_size: Size) -> Lookup? {
-  proved require carriers.size > 0 and @covers(carriers[1..], @limits)
-  proved require reach_of(carriers, @limits) <= max_hertz
+pub fn Lookup.lengthened(self, carriers: [Source], max_size: Size) -> Lookup? {
+  proved require carriers.size > 0 and @covers(carriers[1..], @tolerance)
+  proved require reach_of(carriers) <= max_hertz
   claim if result is some(longer) {
-    longer.covers(carriers, @limits) and longer.size() <= max_size
+    longer.covers(carriers, @tolerance) and longer.size() <= max_size
   }
 
   claim never panics
 
   if @size() > max_size { return none }
-  if carriers[0] % @reference != 0 {
+  if not carriers[0].is_on(@reference) {
     return Lookup { ..self, left_out: [carriers[0]] + @left_out }
   }
 
-  table = try @table.with_carrier(carriers[0], @limits.max_coefficient, max_size)
+  table = try @table.with_carrier(carriers[0], max_size)
   proof order_table.extension_covers(
     table,
     @table,
     carriers_where(carriers, @reference, true),
-    @limits,
+    @tolerance,
   )
   Lookup { ..self, table: Frozen.of(table) }
 }
@@ -65,41 +66,33 @@ pub fn Lookup.lengthened(self, carriers: [PositiveHertz], max_size: Size) -> Loo
 // Returns false only if no combination up to max_order fits the target.
 pub fn Lookup.may_fit(self, target: Int, max_order: Bound) -> Bool {
   proved require magnitude(target) <= 2 * max_hertz
-  claim result or rules_out(@table, @left_out, @limits, target, max_order)
+  claim result or rules_out(@table, @left_out, target, max_order)
   claim never panics except ["deep recursion"]
   claim terminates
 
-  is_in_table(@table, @left_out, @limits, target, max_order)
+  is_in_table(@table, @left_out, target, max_order)
 }
 
 // Whether some combination of the carriers that were left out leaves a target that the table has,
 // within the order.
-fn is_in_table(
-  table: OrderTable,
-  left_out: [PositiveHertz],
-  limits: Limits,
-  target: Int,
-  max_order: Bound,
-) -> Bool {
-  proved require magnitude(target) + reach_of(left_out, limits) <= 3 * max_hertz
-  claim result or rules_out(table, left_out, limits, target, max_order)
+fn is_in_table(table: OrderTable, left_out: [Source], target: Int, max_order: Bound) -> Bool {
+  proved require magnitude(target) + reach_of(left_out) <= 3 * max_hertz
+  claim result or rules_out(table, left_out, target, max_order)
   claim never panics except ["deep recursion"]
   claim terminates
 
   if left_out.is_empty() { return table.lowest_order(target) <= max_order }
 
-  most = min(limits.max_coefficient, max_order)
+  most = min(left_out[0].bound, max_order)
   for coefficient in -most..most + 1 {
     invariant every other: List<Int> {
-      if is_allowed(other, left_out, limits) and other[0] < coefficient {
+      if is_in_bounds(left_out, other) and other[0] < coefficient {
         order_through(table, left_out, target, other) > max_order
       }
     }
 
-    left = target - coefficient * left_out[0]
-    if is_in_table(table, left_out[1..], limits, left, max_order - coefficient.abs()) {
-      return true
-    }
+    left = target - coefficient * left_out[0].frequency
+    if is_in_table(table, left_out[1..], left, max_order - coefficient.abs()) { return true }
   }
 
   false

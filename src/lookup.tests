@@ -4,18 +4,20 @@ import ./exhaustive
 // The search only needs it never to rule out a fit, but it's slow if it lets a miss through.
 test "a lookup is exact, whichever carriers it leaves out" (seed: u32) {
   var rng = random.new(seed)
-  var carriers = List<PositiveHertz>()
-  for _ in 0..rng.below(5) { carriers.push(1 + rng.below(12)) }
+  var carriers = List<Source>()
+  for _ in 0..rng.below(5) {
+    carriers.push(Source { frequency: 1 + rng.below(12), bound: rng.below(3) })
+  }
 
-  limits = Limits { max_coefficient: rng.below(3), tolerance: rng.below(2) }
-  var built = Lookup(limits, 1 + rng.below(4))
+  tolerance = rng.below(2)
+  var built = Lookup(tolerance, 1 + rng.below(4))
   for at in reverse 0..carriers.size {
     built = built.lengthened(carriers[at..], 1000) else panic("the table is small")
   }
 
   for _ in 0..10 {
     (target, order) = (rng.below(81) - 40, rng.below(6))
-    expected = exhaustive.first_fit(carriers, limits, target, order) is not none
+    expected = exhaustive.first_fit(carriers, tolerance, target, order) is not none
     expect built.may_fit(target, order) == expected
   }
 }

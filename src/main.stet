@@ -4,7 +4,7 @@ import io
 import system
 import ./carrier { Carrier, Name }
 import ./hertz { Kilohertz }
-import ./mixing { Limits, Mixer }
+import ./mixing { Mixer, Source }
 import ./report
 import ./survey { Spur }
 import ./sweep { Sweep }
@@ -44,8 +44,9 @@ fn run(options: Options) -> Text {
       and any sweep_file.read(_) returned file { sweep.is_well_formed(file) })
 
   names = carrier.names_of(options.carriers)
-  limits = Limits { max_coefficient: options.max_coefficient, tolerance: options.tolerance.units }
-  mixer = Mixer(options.carriers.map(given => given.frequency), limits)
+  bound = options.max_coefficient
+  sources = options.carriers.map(given => Source { frequency: given.frequency, bound })
+  mixer = Mixer(sources, options.tolerance.units)
 
   recorded = sweep.decode(sweep_file.read(options.file.path()))
   report.table_of(survey.find_spurs(recorded, options.floor, mixer), mixer, names)
@@ -67,9 +68,9 @@ spec fn is_report(text: Str, options: Options, file: [u8]) -> Bool {
 
 spec fn is_mixer_of(mixer: Mixer, options: Options) -> Bool {
   mixer.carriers.size == options.carriers.size
-    and (every at, given in options.carriers { mixer.carriers[at] == given.frequency })
-    and mixer.limits.tolerance == options.tolerance.units
-    and mixer.limits.max_coefficient == options.max_coefficient
+    and (every at, given in options.carriers { mixer.carriers[at].frequency == given.frequency })
+    and mixer.tolerance == options.tolerance.units
+    and every source in mixer.carriers { source.bound == options.max_coefficient }
 }
 
 spec fn is_searchable(options: Options) -> Bool {

@@ -7,39 +7,60 @@ pub const max_carriers = 1000
 
 pub type Bound = Int where 0 <= it <= max_hertz
 
-pub data Limits { max_coefficient: Bound, tolerance: Hertz }
+// A carrier as the search sees it. The bound is its largest coefficient.
+pub data Source { frequency: PositiveHertz, bound: Bound }
 
-// Carriers and limits for which no combination's frequency can overflow.
-pub type Mixer { pub readonly carriers: List<PositiveHertz>, pub readonly limits: Limits }
-  claim @carriers.size <= max_carriers and reach_of(@carriers, @limits) <= max_hertz
+// Carriers for which no combination's frequency can overflow.
+pub type Mixer { pub readonly carriers: List<Source>, pub readonly tolerance: Hertz }
+  claim @carriers.size <= max_carriers and reach_of(@carriers) <= max_hertz
 
 pub table Unsearchable | message: Str {
   too_many_carriers    | "there are more than 1,000 carriers"
   too_high             | "the carriers' sum times the largest coefficient is above 10^15 kHz"
 }
 
-pub fn Mixer.new(take carriers: List<PositiveHertz>, limits: Limits) -> Mixer fails Unsearchable {
-  claim succeeds == ((old carriers).size <= 1000 and reach_of(old carriers, limits) <= max_hertz)
-  claim if succeeds { result.carriers == old carriers and result.limits == limits }
+pub fn Mixer.new(take carriers: List<Source>, tolerance: Hertz) -> Mixer fails Unsearchable {
+  claim succeeds == ((old carriers).size <= 1000 and reach_of(old carriers) <= max_hertz)
+  claim if succeeds {
+    result.carriers == old carriers and result.tolerance == tolerance
+  }
 
   if carriers.size > max_carriers { fail :too_many_carriers }
 
   var reach: i128 = 0
   for at, carrier in carriers {
-    invariant reach == reach_of(carriers[..at], limits) and reach <= max_hertz
+    invariant reach == reach_of(carriers[..at]) and reach <= max_hertz
 
-    reach += i128(limits.max_coefficient) * i128(carrier)
+    reach += i128(carrier.bound) * i128(carrier.frequency)
     if reach > max_hertz { fail :too_high }
   }
 
-  Mixer { carriers, limits }
+  Mixer { carriers, tolerance }
 }
 
-// The order of the combination that has every coefficient at the bound.
+// The order of the combination that has every coefficient at its bound.
 pub fn Mixer.highest_order(self) -> Bound {
   claim never panics
 
-  @carriers.size * @limits.max_coefficient
+  @carriers.sum(carrier => carrier.bound)
+}
+
+// Whether the carrier only ever adds multiples of the spacing to a combination.
+pub fn Source.is_on(self, spacing: Hertz) -> Bool {
+  @bound == 0 or (spacing > 0 and @frequency % spacing == 0)
+}
+
+// How many combinations keep to these carriers' bounds, or the largest Int if there are more.
+pub fn count_combinations(carriers: [Source]) -> Int {
+  claim result >= 1
+  claim never panics
+
+  var count = 1
+  for carrier in carriers {
+    count = count.checked_mul(2 * carrier.bound + 1) else return Int.max_value()
+  }
+
+  count
 }
 
 pub fn Mixer.order(self, combination: [Int]) -> Int {
@@ -51,7 +72,7 @@ pub fn Mixer.order(self, combination: [Int]) -> Int {
   for at, coefficient in reverse combination {
     invariant order == order_of(combination[at..])
 
-    proof order_is_bounded(combination[at..], @limits.max_coefficient)
+    proof order_is_bounded(@carriers[at..], combination[at..])
     order += coefficient.abs()
   }
 
@@ -67,27 +88,29 @@ pub fn Mixer.frequency(self, combination: [Int]) -> Int {
   for at, coefficient in reverse combination {
     invariant frequency == frequency_of(@carriers[at..], combination[at..])
 
-    proof first_uses_reach(@carriers[at..], @limits, coefficient)
-    proof frequency_is_bounded(@carriers[at..], @limits, max_hertz, combination[at..])
-    frequency += coefficient * @carriers[at]
+    proof first_uses_reach(@carriers[at..], coefficient)
+    proof frequency_is_bounded(@carriers[at..], max_hertz, combination[at..])
+    frequency += coefficient * @carriers[at].frequency
   }
 
   frequency
 }
 
-// Whether a combination has a coefficient for each carrier, and keeps to the bound.
-pub spec fn Mixer.allows(self, combination: [Int]) -> Bool {
-  combination.size == @carriers.size
-    and every coefficient in combination { magnitude(coefficient) <= @limits.max_coefficient }
+pub spec fn Mixer.allows(self, combination: [Int]) -> Bool { is_in_bounds(@carriers, combination) }
+
+// Whether a combination has a coefficient for each carrier, which keeps to that carrier's bound.
+pub spec fn is_in_bounds(carriers: [Source], combination: [Int]) -> Bool {
+  combination.size == carriers.size
+    and every at, coefficient in combination { magnitude(coefficient) <= carriers[at].bound }
 }
 
 // Whether this is the right answer for a spur: the best combination that fits, or none if none
 // does.
 pub spec fn Mixer.is_answer(self, spur: Hertz, answer: List<Int>?) -> Bool {
   match answer {
-    none => every other: List<Int> { not fits(@carriers, @limits, spur, other) }
-    some(best) => fits(@carriers, @limits, spur, best) and every other: List<Int> {
-      if fits(@carriers, @limits, spur, other) {
+    none => every other: List<Int> { not fits(@carriers, @tolerance, spur, other) }
+    some(best) => fits(@carriers, @tolerance, spur, best) and every other: List<Int> {
+      if fits(@carriers, @tolerance, spur, other) {
         order_of(best) < order_of(other)
           or (order_of(best) == order_of(other) and wins_tie(best, other))
       }
@@ -95,33 +118,27 @@ pub spec fn Mixer.is_answer(self, spur: Hertz, answer: List<Int>?) -> Bool {
   }
 }
 
-// Whether a combination keeps to the bound, and lands within the tolerance of the target.
-pub spec fn fits(
-  carriers: [PositiveHertz],
-  limits: Limits,
-  target: Int,
-  combination: [Int],
-) -> Bool {
-  combination.size == carriers.size
-    and (every coefficient in combination { magnitude(coefficient) <= limits.max_coefficient })
-    and magnitude(frequency_of(carriers, combination) - target) <= limits.tolerance
+// Whether a combination keeps to the bounds, and lands within the tolerance of the target.
+pub spec fn fits(carriers: [Source], tolerance: Hertz, target: Int, combination: [Int]) -> Bool {
+  is_in_bounds(carriers, combination)
+    and magnitude(frequency_of(carriers, combination) - target) <= tolerance
 }
 
 // Whether no combination up to this order fits the target.
 pub spec fn nothing_fits(
-  carriers: [PositiveHertz],
-  limits: Limits,
+  carriers: [Source],
+  tolerance: Hertz,
   target: Int,
   max_order: Int,
 ) -> Bool {
   every combination: List<Int> {
-    if fits(carriers, limits, target, combination) { order_of(combination) > max_order }
+    if fits(carriers, tolerance, target, combination) { order_of(combination) > max_order }
   }
 }
 
-pub spec fn frequency_of(carriers: [PositiveHertz], combination: [Int]) -> Int {
+pub spec fn frequency_of(carriers: [Source], combination: [Int]) -> Int {
   if carriers.size == 0 or combination.size == 0 { return 0 }
-  combination[0] * carriers[0] + frequency_of(carriers[1..], combination[1..])
+  combination[0] * carriers[0].frequency + frequency_of(carriers[1..], combination[1..])
 }
 
 pub spec fn order_of(combination: [Int]) -> Int {
@@ -138,8 +155,8 @@ pub spec fn wins_tie(a: [Int], b: [Int]) -> Bool {
 }
 
 // The highest frequency that a combination can have.
-pub spec fn reach_of(carriers: [PositiveHertz], limits: Limits) -> Int {
-  limits.max_coefficient * carriers.sum()
+pub spec fn reach_of(carriers: [Source]) -> Int {
+  carriers.sum(carrier => carrier.bound * carrier.frequency)
 }
 
 pub spec fn magnitude(n: Int) -> Int {
@@ -147,43 +164,38 @@ pub spec fn magnitude(n: Int) -> Int {
 }
 
 // A combination fits if its first coefficient is allowed, and the others fit what that leaves.
-pub proof fn fits_by_first(
-  carriers: [PositiveHertz],
-  limits: Limits,
-  target: Int,
-  combination: [Int],
-) {
+pub proof fn fits_by_first(carriers: [Source], tolerance: Hertz, target: Int, combination: [Int]) {
   require carriers.size > 0, combination.size > 0
-  claim fits(carriers, limits, target, combination)
-    == (magnitude(combination[0]) <= limits.max_coefficient
-      and fits(carriers[1..], limits, target - combination[0] * carriers[0], combination[1..]))
+  claim fits(carriers, tolerance, target, combination)
+    == (magnitude(combination[0]) <= carriers[0].bound
+      and fits(
+        carriers[1..],
+        tolerance,
+        target - combination[0] * carriers[0].frequency,
+        combination[1..],
+      ))
 }
 
-pub proof fn order_is_bounded(combination: [Int], bound: Int) {
-  require every coefficient in combination { magnitude(coefficient) <= bound }
-  claim order_of(combination) <= combination.size * bound
+pub proof fn order_is_bounded(carriers: [Source], combination: [Int]) {
+  require is_in_bounds(carriers, combination)
+  claim order_of(combination) <= carriers.sum(carrier => carrier.bound)
 }
 
-pub proof fn frequency_is_bounded(
-  carriers: [PositiveHertz],
-  limits: Limits,
-  largest: Hertz,
-  combination: [Int],
-) {
-  require every carrier in carriers { carrier <= largest }
-  require every coefficient in combination { magnitude(coefficient) <= limits.max_coefficient }
-  claim magnitude(frequency_of(carriers, combination)) <= reach_of(carriers, limits)
+pub proof fn frequency_is_bounded(carriers: [Source], largest: Hertz, combination: [Int]) {
+  require every carrier in carriers { carrier.bound == 0 or carrier.frequency <= largest }
+  require is_in_bounds(carriers, combination)
+  claim magnitude(frequency_of(carriers, combination)) <= reach_of(carriers)
   claim magnitude(frequency_of(carriers, combination)) <= order_of(combination) * largest
 
   if carriers.size > 0 and combination.size > 0 {
-    frequency_is_bounded(carriers[1..], limits, largest, combination[1..])
+    frequency_is_bounded(carriers[1..], largest, combination[1..])
   }
 }
 
 // Choosing the first coefficient moves the target by no more than it takes off the reach.
-pub proof fn first_uses_reach(carriers: [PositiveHertz], limits: Limits, coefficient: Int) {
-  require carriers.size > 0, magnitude(coefficient) <= limits.max_coefficient
-  claim 0 <= reach_of(carriers[1..], limits)
-  claim magnitude(coefficient * carriers[0]) + reach_of(carriers[1..], limits)
-    <= reach_of(carriers, limits)
+pub proof fn first_uses_reach(carriers: [Source], coefficient: Int) {
+  require carriers.size > 0, magnitude(coefficient) <= carriers[0].bound
+  claim 0 <= reach_of(carriers[1..])
+  claim magnitude(coefficient * carriers[0].frequency) + reach_of(carriers[1..])
+    <= reach_of(carriers)
 }

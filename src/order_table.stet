@@ -3,8 +3,8 @@
 // That's a step function of the target, so it's kept as a sorted list of the places where it
 // changes. Combinations that land on or near one another share their steps. So the table stays
 // small where a search is slowest, as when every carrier is a multiple of one reference.
-import ./hertz { Hertz, PositiveHertz, max_hertz }
-import ./mixing { Bound, Limits, fits, magnitude, nothing_fits, order_of }
+import ./hertz { Hertz, max_hertz }
+import ./mixing { Bound, Source, fits, magnitude, nothing_fits, order_of }
 
 part proofs/order_table
 
@@ -32,9 +32,9 @@ const steps_per_bucket = 4
 
 // The table never asks for a higher order than some combination of these carriers has. That's all
 // that the search needs, in order to skip a target safely.
-pub spec fn OrderTable.covers(self, carriers: [PositiveHertz], limits: Limits) -> Bool {
+pub spec fn OrderTable.covers(self, carriers: [Source], tolerance: Hertz) -> Bool {
   every target: Target {
-    nothing_fits(carriers, limits, target.hertz, order_at(@steps, target.hertz) - 1)
+    nothing_fits(carriers, tolerance, target.hertz, order_at(@steps, target.hertz) - 1)
   }
 }
 
@@ -55,14 +55,11 @@ spec fn order_at(steps: [Step], target: Int) -> Int {
 }
 
 // The table for no carriers, whose only combination lands on 0 Hz.
-pub fn OrderTable.new(limits: Limits) -> OrderTable {
-  claim result.covers([], limits) and result.extent() == limits.tolerance
+pub fn OrderTable.new(tolerance: Hertz) -> OrderTable {
+  claim result.covers([], tolerance) and result.extent() == tolerance
   claim never panics
 
-  indexed([
-    Step { from: -limits.tolerance, order: 0 },
-    Step { from: limits.tolerance + 1, order: no_fit },
-  ])
+  indexed([Step { from: -tolerance, order: 0 }, Step { from: tolerance + 1, order: no_fit }])
 }
 
 fn indexed(take steps: List<Step>) -> OrderTable {
@@ -107,29 +104,28 @@ pub fn OrderTable.lowest_order(self, target: Int) -> Int {
 //
 // Each round lets the new coefficient move by a stride either way. The strides are 1, 2, 4 and so
 // on, and add up to the bound, so a large bound takes few rounds.
-pub fn OrderTable.with_carrier(
-  self,
-  carrier: PositiveHertz,
-  max_coefficient: Bound,
-  max_size: Size,
-) -> OrderTable? {
-  proved require @extent() + max_coefficient * carrier <= 2 * max_hertz
-  proved require max_coefficient * carrier <= max_hertz
+pub fn OrderTable.with_carrier(self, carrier: Source, max_size: Size) -> OrderTable? {
+  proved require @extent() + carrier.bound * carrier.frequency <= 2 * max_hertz
+  proved require carrier.bound * carrier.frequency <= max_hertz
   claim if result is some(made) { made.size() <= max_size }
-  claim if result is some(made) { made.extent() <= @extent() + max_coefficient * carrier }
-  claim if result is some(made) { made.extends(self, carrier, max_coefficient) }
+  claim if result is some(made) {
+    made.extent() <= @extent() + carrier.bound * carrier.frequency
+  }
+
+  claim if result is some(made) { made.extends(self, carrier) }
   claim never panics
 
   if @steps.size > max_size { return none }
 
   var steps = copy @steps, covered: Bound = 0
-  while covered < max_coefficient {
-    invariant spreads(steps, @steps, carrier, covered)
-    invariant order_at(steps, 0) == 0 and extent_of(steps) <= @extent() + covered * carrier
+  while covered < carrier.bound {
+    invariant spreads(steps, @steps, carrier.frequency, covered)
+    invariant order_at(steps, 0) == 0
+      and extent_of(steps) <= @extent() + covered * carrier.frequency
 
-    stride = min(covered + 1, max_coefficient - covered)
-    raised = try merge_shifted(steps, stride * carrier, stride, max_size)
-    steps = try merge_shifted(raised, -stride * carrier, stride, max_size)
+    stride = min(covered + 1, carrier.bound - covered)
+    raised = try merge_shifted(steps, stride * carrier.frequency, stride, max_size)
+    steps = try merge_shifted(raised, -stride * carrier.frequency, stride, max_size)
     covered += stride
   }
 
@@ -205,23 +201,23 @@ fn merge_shifted(steps: [Step], shift: Int, extra: Bound, max_size: Size) -> Lis
 }
 
 // Each entry allows for every multiple of one more carrier, at that multiple's cost.
-pub spec fn OrderTable.extends(self, shorter: OrderTable, carrier: Int, bound: Int) -> Bool {
-  spreads(@steps, shorter.steps, carrier, bound)
+pub spec fn OrderTable.extends(self, shorter: OrderTable, carrier: Source) -> Bool {
+  spreads(@steps, shorter.steps, carrier.frequency, carrier.bound)
 }
 
 pub proof fn extension_covers(
   longer: OrderTable,
   shorter: OrderTable,
-  carriers: [PositiveHertz],
-  limits: Limits,
+  carriers: [Source],
+  tolerance: Hertz,
 ) {
-  require carriers.size > 0, shorter.covers(carriers[1..], limits)
-  require longer.extends(shorter, carriers[0], limits.max_coefficient)
-  claim longer.covers(carriers, limits)
+  require carriers.size > 0, shorter.covers(carriers[1..], tolerance)
+  require longer.extends(shorter, carriers[0])
+  claim longer.covers(carriers, tolerance)
 
   prove every target: Target {
     every combination: List<Int> {
-      if fits(carriers, limits, target.hertz, combination) {
+      if fits(carriers, tolerance, target.hertz, combination) {
         order_at(longer.steps, target.hertz) <= order_of(combination)
       }
     }

@@ -1,7 +1,10 @@
+import ./hertz { PositiveHertz }
+import ./rig { sources }
+
 fn table_of(carriers: [PositiveHertz], max_coefficient: Bound, tolerance: Hertz) -> OrderTable {
-  var built = OrderTable(Limits { max_coefficient, tolerance })
-  for carrier in carriers {
-    built = built.with_carrier(carrier, max_coefficient, 10_000) else panic("the table is small")
+  var built = OrderTable(tolerance)
+  for carrier in sources(carriers, max_coefficient) {
+    built = built.with_carrier(carrier, 10_000) else panic("the table is small")
   }
 
   built
@@ -39,7 +42,7 @@ test "combinations that land together share their steps" {
 }
 
 test "a table that would be too large isn't made" {
-  expect table_of([], 0, 0).with_carrier(10, 3, 14) is not none
-  expect table_of([], 0, 0).with_carrier(10, 3, 13) is none
-  expect table_of([], 0, 0).with_carrier(10, 0, 1) is none
+  expect table_of([], 0, 0).with_carrier(Source { frequency: 10, bound: 3 }, 14) is not none
+  expect table_of([], 0, 0).with_carrier(Source { frequency: 10, bound: 3 }, 13) is none
+  expect table_of([], 0, 0).with_carrier(Source { frequency: 10, bound: 0 }, 1) is none
 }

@@ -1,6 +1,6 @@
 // Guesses which reference most of the carriers are multiples of. It only affects speed and memory.
 import ./hertz { PositiveHertz }
-import ./mixing { Bound, Mixer }
+import ./mixing { Mixer, Source, count_combinations }
 
 // The most times that one lookup may read its table.
 const max_reads = 1 << 22
@@ -18,28 +18,26 @@ pub fn best(mixer: Mixer, room: Size) -> PositiveHertz {
   sample = mixer.carriers.last_items(sampled_carriers)
   for at, a in sample {
     for b in sample[..at] {
-      held = carriers_held(mixer, a.gcd(b), room)
-      if held > most { (reference, most) = (a.gcd(b), held) }
+      shared = a.frequency.gcd(b.frequency)
+      held = carriers_held(mixer, shared, room)
+      if held > most { (reference, most) = (shared, held) }
     }
   }
 
   reference
 }
 
-pub fn can_leave_out(carriers: Size, max_coefficient: Bound) -> Bool {
-  (2 * max_coefficient + 1).checked_pow(carriers) is some(reads) and reads <= max_reads
-}
+pub fn can_leave_out(carriers: [Source]) -> Bool { count_combinations(carriers) <= max_reads }
 
 // A table has at most two steps for each multiple of the reference that its carriers can reach.
 fn carriers_held(mixer: Mixer, reference: PositiveHertz, room: Size) -> Size {
-  bound = mixer.limits.max_coefficient
-  var held: Size = 0, left_out: Size = 0, multiples: i128 = 1, steps: i128 = 0
+  var held: Size = 0, left_out = List<Source>(), multiples: i128 = 1, steps: i128 = 0
   for _, carrier in reverse mixer.carriers {
-    if carrier % reference != 0 {
-      left_out += 1
-      if not can_leave_out(left_out, bound) { break }
+    if not carrier.is_on(reference) {
+      left_out.push(carrier)
+      if not can_leave_out(left_out) { break }
     } else {
-      multiples += 2 * i128(bound) * i128(carrier / reference)
+      multiples += 2 * i128(carrier.bound) * i128(carrier.frequency / reference)
       steps += 2 * multiples
       if steps > room { break }
       held += 1

@@ -1,8 +1,7 @@
-import ./mixing { Limits }
+import ./rig { mixer_of }
 
 fn best_for(carriers: List<PositiveHertz>, room: Size) -> PositiveHertz {
-  limits = Limits { max_coefficient: 10, tolerance: 0 }
-  best(Mixer(carriers, limits) catch e { panic("{e.message}") }, room)
+  best(mixer_of(carriers, 10, 0), room)
 }
 
 test "an odd carrier counts towards the reference only if there's room for it" {

@@ -2,8 +2,8 @@
 import unicode
 import ./carrier { Name, are_unambiguous }
 import ./formula
-import ./hertz { PositiveHertz, to_kilohertz }
-import ./mixing { Mixer, frequency_of, magnitude, order_of }
+import ./hertz { to_kilohertz }
+import ./mixing { Mixer, Source, frequency_of, magnitude, order_of }
 import ./survey { Spur }
 
 pub fn table_of(spurs: [Spur], mixer: Mixer, names: [Name]) -> Text {
@@ -31,7 +31,7 @@ fn row_of(spur: Spur, mixer: Mixer, names: [Name]) -> List<Text> {
 
   // Nobody is shown an offset that's beyond the tolerance.
   claim spur.combination is none or any offset: Int {
-    result[3] == fixed_point_text(offset, 3) and magnitude(offset) <= mixer.limits.tolerance
+    result[3] == fixed_point_text(offset, 3) and magnitude(offset) <= mixer.tolerance
   }
 
   kilohertz = to_kilohertz(spur.frequency).text()
@@ -44,12 +44,7 @@ fn row_of(spur: Spur, mixer: Mixer, names: [Name]) -> List<Text> {
 }
 
 // The library's layout has no claims, so this says only which cells it was given.
-pub spec fn is_table_of(
-  text: Str,
-  spurs: [Spur],
-  carriers: [PositiveHertz],
-  names: [Name],
-) -> Bool {
+pub spec fn is_table_of(text: Str, spurs: [Spur], carriers: [Source], names: [Name]) -> Bool {
   if spurs.size == 0 { return text == "No peak is above the floor.\n" }
 
   any rows: List<List<Text>> {
@@ -58,18 +53,13 @@ pub spec fn is_table_of(
   }
 }
 
-spec fn are_rows_of(
-  rows: [List<Text>],
-  spurs: [Spur],
-  carriers: [PositiveHertz],
-  names: [Name],
-) -> Bool {
+spec fn are_rows_of(rows: [List<Text>], spurs: [Spur], carriers: [Source], names: [Name]) -> Bool {
   rows.size == 1 + spurs.size
     and rows[0] == ["spur kHz", "level", "order", "offset kHz", "combination"]
     and every at, spur in spurs { is_row_of(rows[1 + at], spur, carriers, names) }
 }
 
-spec fn is_row_of(row: [Text], spur: Spur, carriers: [PositiveHertz], names: [Name]) -> Bool {
+spec fn is_row_of(row: [Text], spur: Spur, carriers: [Source], names: [Name]) -> Bool {
   row.size == 5
     and row[0] == fixed_point_text(spur.frequency, 3)
     and row[1] == F64(spur.level).to_fixed(2)

@@ -1,7 +1,7 @@
-import ./mixing { Limits }
+import ./rig { mixer_of }
 
 fn level_shown(level: F32) -> Text {
-  mixer = Mixer([5], Limits { max_coefficient: 0, tolerance: 0 }) catch e { panic("{e.message}") }
+  mixer = mixer_of([5], 0, 0)
   row_of(Spur { frequency: 5, level, combination: none }, mixer, ["f1"])[1]
 }
 

@@ -1,8 +1,8 @@
 // The pruned search. It gives the answers that src/exhaustive.stet does, and skips what can't fit.
 import ./exhaustive
 import ./grid
-import ./hertz { Hertz, PositiveHertz, max_hertz }
-import ./mixing { Bound, Limits, Mixer, magnitude, reach_of }
+import ./hertz { Hertz, max_hertz }
+import ./mixing { Bound, Mixer, Source, magnitude, reach_of }
 import ./tail { Tail, are_tails }
 
 part proofs/search
@@ -11,41 +11,41 @@ part proofs/search
 // fits, and then bisects the last stride. A search costs much more at a higher order, so the
 // strides start short.
 pub fn explain(mixer: Mixer, spur: Hertz, tails: [Tail]) -> List<Int>? {
-  proved require are_tails(tails, mixer.carriers, mixer.limits)
+  proved require are_tails(tails, mixer.carriers, mixer.tolerance)
   claim same as exhaustive.explain except ["deep recursion"]
   claim never panics except ["deep recursion"]
   claim terminates
 
   if tails.first() is some(rest) {
     spacing = grid.narrowed(rest.spacing, mixer.carriers)
-    proof grid.fits_are_near(spacing, mixer.carriers, mixer.limits, spur)
-    if not grid.is_near(spur, spacing, mixer.limits.tolerance) { return none }
+    proof grid.fits_are_near(spacing, mixer.carriers, mixer.tolerance, spur)
+    if not grid.is_near(spur, spacing, mixer.tolerance) { return none }
   }
 
   highest = mixer.highest_order()
 
   // Nothing fits below the order `low`, and `best` is the first fit up to the order `high`.
   var low: Bound = 0, high: Bound = 0
-  var best = first_fit(mixer.carriers, mixer.limits, spur, high, tails)
+  var best = first_fit(mixer.carriers, mixer.tolerance, spur, high, tails)
   while best is none {
     // The plain run gets as far as the order `low` without finding anything.
     invariant low <= high <= highest and exhaustive.explain.reaches(low)
-    invariant best == exhaustive.first_fit(mixer.carriers, mixer.limits, spur, high)
+    invariant best == exhaustive.first_fit(mixer.carriers, mixer.tolerance, spur, high)
     decreases highest - high
 
     prove every order in low..high + 2 { exhaustive.explain.reaches(order) }
     if high == highest { return none }
     low = high + 1
     high = min(low + high / 4, highest)
-    best = first_fit(mixer.carriers, mixer.limits, spur, high, tails)
+    best = first_fit(mixer.carriers, mixer.tolerance, spur, high, tails)
   }
 
   while low < high {
     invariant low <= high <= highest and exhaustive.explain.reaches(low)
-    invariant best == exhaustive.first_fit(mixer.carriers, mixer.limits, spur, high)
+    invariant best == exhaustive.first_fit(mixer.carriers, mixer.tolerance, spur, high)
 
     middle = (low + high) / 2
-    found = first_fit(mixer.carriers, mixer.limits, spur, middle, tails)
+    found = first_fit(mixer.carriers, mixer.tolerance, spur, middle, tails)
     prove if found is none {
       every order in low..middle + 2 { exhaustive.explain.reaches(order) }
     }
@@ -57,45 +57,45 @@ pub fn explain(mixer: Mixer, spur: Hertz, tails: [Tail]) -> List<Int>? {
 }
 
 fn first_fit(
-  carriers: [PositiveHertz],
-  limits: Limits,
+  carriers: [Source],
+  tolerance: Hertz,
   target: Int,
   max_order: Bound,
   tails: [Tail],
 ) -> List<Int>? {
-  proved require magnitude(target) + reach_of(carriers, limits) <= 2 * max_hertz
-  proved require are_tails(tails, carriers, limits)
+  proved require magnitude(target) + reach_of(carriers) <= 2 * max_hertz
+  proved require are_tails(tails, carriers, tolerance)
   claim same as exhaustive.first_fit except ["deep recursion"]
 
   if carriers.is_empty() {
-    return if target.abs() <= limits.tolerance { List<Int>() } else { none }
+    return if target.abs() <= tolerance { List<Int>() } else { none }
   }
 
   // Only the coefficients from low to high leave a target that the other carriers can reach.
-  most = min(limits.max_coefficient, max_order)
+  most = min(carriers[0].bound, max_order)
   furthest = tails[0].furthest_target(max_order)
-  low = max(-most, (target - furthest).ceil_div(carriers[0]))
-  high = min(most, (target + furthest).floor_div(carriers[0]))
+  low = max(-most, (target - furthest).ceil_div(carriers[0].frequency))
+  high = min(most, (target + furthest).floor_div(carriers[0].frequency))
 
   // The plain loop's pass p tries the coefficient most - p. It gets past those above the range.
   spec skipped = min(most - high, 2 * most + 1)
-  proof passes_over(carriers, limits, target, max_order, tails[0], 0, skipped)
+  proof passes_over(carriers, tolerance, target, max_order, tails[0], 0, skipped)
 
   for coefficient in reverse low..high + 1 {
     invariant exhaustive.first_fit.reaches(skipped + high + 1 - coefficient)
 
-    proof mixing.first_uses_reach(carriers, limits, coefficient)
-    left = target - coefficient * carriers[0]
+    proof mixing.first_uses_reach(carriers, coefficient)
+    left = target - coefficient * carriers[0].frequency
     order_left = max_order - coefficient.abs()
-    proof tail.may_fit_is_safe(tails[0], carriers[1..], limits, left, order_left)
+    proof tail.may_fit_is_safe(tails[0], carriers[1..], tolerance, left, order_left)
     if not tails[0].may_fit(left, order_left) { continue }
-    if first_fit(carriers[1..], limits, left, order_left, tails[1..]) is some(rest) {
+    if first_fit(carriers[1..], tolerance, left, order_left, tails[1..]) is some(rest) {
       return [coefficient] + rest
     }
   }
 
   // It gets past those below the range too, and so finds nothing either.
   spec tried = max(high + 1 - low, 0)
-  proof passes_over(carriers, limits, target, max_order, tails[0], skipped + tried, 2 * most + 1)
+  proof passes_over(carriers, tolerance, target, max_order, tails[0], skipped + tried, 2 * most + 1)
   none
 }

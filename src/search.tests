@@ -1,9 +1,6 @@
 import random
-import ./hertz { max_hertz }
-
-fn mixer_of(carriers: List<PositiveHertz>, max_coefficient: Bound, tolerance: Hertz) -> Mixer {
-  Mixer(carriers, Limits { max_coefficient, tolerance }) catch e { panic("{e.message}") }
-}
+import ./hertz { PositiveHertz }
+import ./rig { mixer_for, mixer_of, sources }
 
 // The room decides how many of the tails have tables.
 fn explained(mixer: Mixer, spur: Hertz, room: Size = 1000) -> List<Int>? {
@@ -14,10 +11,12 @@ fn explained(mixer: Mixer, spur: Hertz, room: Size = 1000) -> List<Int>? {
 test "it finds what exhaustive enumeration does" (seed: u32) {
   var rng = random.new(seed)
   highest = [4, 30, 1000][rng.below(3)]
-  var carriers = List<PositiveHertz>()
-  for _ in 0..rng.below(5) { carriers.push(1 + rng.below(highest)) }
+  var carriers = List<Source>()
+  for _ in 0..rng.below(5) {
+    carriers.push(Source { frequency: 1 + rng.below(highest), bound: rng.below(4) })
+  }
 
-  mixer = mixer_of(carriers, rng.below(4), rng.below(4))
+  mixer = mixer_for(carriers, rng.below(4))
   for _ in 0..4 {
     spur = rng.below(5 * highest)
     expected = exhaustive.explain(mixer, spur)
@@ -72,4 +71,9 @@ test "a spur between the multiples of a shared reference is soon found to be une
 
 test "a bound of 0, with no room for tables" {
   expect explained(mixer_of([3, 5], 0, 1), 1, 0) == [0, 0]
+}
+
+test "a carrier whose bound is 0 doesn't spoil the others' spacing" {
+  mixer = mixer_for(sources([3000, 5000, 7000], 1_000_000_000) + sources([7], 0), 5)
+  expect explained(mixer, 20_007) is none
 }

@@ -3,7 +3,9 @@
 import ./grid { is_spacing_of }
 import ./hertz { Hertz, PositiveHertz, max_hertz }
 import ./lookup { Lookup }
-import ./mixing { Bound, Limits, Mixer, fits, magnitude, nothing_fits, order_of, reach_of }
+import ./mixing {
+  Bound, Mixer, Source, count_combinations, fits, magnitude, nothing_fits, order_of, reach_of,
+}
 import ./reference
 
 // How many steps the whole tables may have in all, at 16 bytes each. Those on a reference may have
@@ -13,46 +15,46 @@ pub const table_room = 1 << 22
 pub type Tail {
   tolerance: Hertz,
   reach: Hertz,                 // the highest frequency of any combination
-  largest: Hertz,               // the highest carrier
+  largest: Hertz,               // the highest carrier whose bound isn't 0
   pub readonly spacing: Hertz,  // what every carrier is a multiple of
   lookup: Lookup?,              // none if it's too large, or wouldn't pay for itself
 }
 
-pub spec fn Tail.describes(self, carriers: [PositiveHertz], limits: Limits) -> Bool {
-  @tolerance == limits.tolerance
-    and @reach == reach_of(carriers, limits)
-    and (every carrier in carriers { carrier <= @largest })
+pub spec fn Tail.describes(self, carriers: [Source], tolerance: Hertz) -> Bool {
+  @tolerance == tolerance
+    and @reach == reach_of(carriers)
+    and (every carrier in carriers { carrier.bound == 0 or carrier.frequency <= @largest })
     and is_spacing_of(@spacing, carriers)
-    and if @lookup is some(lookup) { lookup.covers(carriers, limits) }
+    and if @lookup is some(lookup) { lookup.covers(carriers, tolerance) }
 }
 
-pub spec fn are_tails(tails: [Tail], carriers: [PositiveHertz], limits: Limits) -> Bool {
+pub spec fn are_tails(tails: [Tail], carriers: [Source], tolerance: Hertz) -> Bool {
   tails.size == carriers.size
-    and every at, tail in tails { tail.describes(carriers[at + 1..], limits) }
+    and every at, tail in tails { tail.describes(carriers[at + 1..], tolerance) }
 }
 
 // Returns a tail for each carrier, which describes those after it.
 pub fn tails_of(mixer: Mixer, spur_count: Size, room: Size) -> List<Tail> {
-  claim are_tails(result, mixer.carriers, mixer.limits)
+  claim are_tails(result, mixer.carriers, mixer.tolerance)
   claim never panics
   claim terminates
 
-  Limits { max_coefficient, tolerance } = mixer.limits
+  tolerance = mixer.tolerance
   lookups = lookups_of(mixer, spur_count, room)
   var tails = List<Tail>(), reach: Hertz = 0, largest: Hertz = 0, spacing: Hertz = 0
   for at, carrier in reverse mixer.carriers {
     invariant tails.size == mixer.carriers.size - at
-    invariant reach == reach_of(mixer.carriers[at..], mixer.limits)
-    invariant every later in mixer.carriers[at..] { later <= largest }
+    invariant reach == reach_of(mixer.carriers[at..])
+    invariant every later in mixer.carriers[at..] { later.bound == 0 or later.frequency <= largest }
 
     // The tails are made shortest first, so each one's place in the list is its size.
     invariant every size, tail in tails {
-      tail.describes(mixer.carriers[mixer.carriers.size - size..], mixer.limits)
+      tail.describes(mixer.carriers[mixer.carriers.size - size..], mixer.tolerance)
     }
 
     tails.push(Tail { tolerance, reach, largest, spacing, lookup: lookups[tails.size] })
-    reach += max_coefficient * carrier
-    largest = max(largest, carrier)
+    reach += carrier.bound * carrier.frequency
+    if carrier.bound > 0 { largest = max(largest, carrier.frequency) }
     spacing = grid.narrowed(spacing, mixer.carriers[at..])
   }
 
@@ -66,7 +68,7 @@ fn lookups_of(mixer: Mixer, spur_count: Size, room: Size) -> List<Lookup?> {
   claim result.size == mixer.carriers.size
   claim every size, found in result {
     if found is some(lookup) {
-      lookup.covers(mixer.carriers[mixer.carriers.size - size..], mixer.limits)
+      lookup.covers(mixer.carriers[mixer.carriers.size - size..], mixer.tolerance)
     }
   }
 
@@ -76,17 +78,19 @@ fn lookups_of(mixer: Mixer, spur_count: Size, room: Size) -> List<Lookup?> {
   whole = lookups_on(1, mixer, spur_count, room)
   shared = reference.best(mixer, room)
   is_spoiled = whole.size < count
-    and mixer.carriers.last_items(whole.size).any(carrier => carrier % shared != 0)
+    and mixer.carriers.last_items(whole.size).any(carrier => not carrier.is_on(shared))
   partial = if is_spoiled { lookups_on(shared, mixer, spur_count, room) } else { [] }
 
   List.filled_by(count, size => {
     if size < whole.size { return whole[size] }
 
     // The search would itself try the carriers that come before the last whole table. A lookup has
-    // to try fewer, and not begin with one of them, since the search is better at skipping.
+    // to try fewer combinations, and not begin with one of them, since the search is better at
+    // skipping.
     lookup = try partial.get(size)
-    saves_work =
-      lookup.left_out.size <= size - whole.size and mixer.carriers[count - size] % shared == 0
+    untabled = mixer.carriers[count - size..count - whole.size + 1]
+    saves_work = count_combinations(lookup.left_out) < count_combinations(untabled)
+      and untabled[0].is_on(shared)
     if saves_work { lookup } else { none }
   })
 }
@@ -96,23 +100,22 @@ fn lookups_of(mixer: Mixer, spur_count: Size, room: Size) -> List<Lookup?> {
 fn lookups_on(shared: PositiveHertz, mixer: Mixer, spur_count: Size, room: Size) -> List<Lookup> {
   claim 1 <= result.size <= max(mixer.carriers.size, 1)
   claim every size, lookup in result {
-    lookup.covers(mixer.carriers[mixer.carriers.size - size..], mixer.limits)
+    lookup.covers(mixer.carriers[mixer.carriers.size - size..], mixer.tolerance)
   }
 
   claim never panics
 
-  bound = mixer.limits.max_coefficient
-  var lookups: List<Lookup> = [Lookup(mixer.limits, shared)], room_left = room
+  var lookups: List<Lookup> = [Lookup(mixer.tolerance, shared)], room_left = room
   while lookups.size < mixer.carriers.size {
     invariant every size, lookup in lookups {
-      lookup.covers(mixer.carriers[mixer.carriers.size - size..], mixer.limits)
+      lookup.covers(mixer.carriers[mixer.carriers.size - size..], mixer.tolerance)
     }
 
     at = mixer.carriers.size - lookups.size
     shorter = lookups[lookups.size - 1]
-    max_size = worthwhile_size(spur_count, at + 1 + shorter.left_out.size, bound, room_left)
+    max_size = worthwhile_size(spur_count, mixer.carriers[..at + 1] + shorter.left_out, room_left)
     longer = shorter.lengthened(mixer.carriers[at..], max_size) else break
-    if not reference.can_leave_out(longer.left_out.size, bound) { break }
+    if not reference.can_leave_out(longer.left_out) { break }
 
     room_left -= longer.size()
     lookups.push(longer)
@@ -123,9 +126,8 @@ fn lookups_on(shared: PositiveHertz, mixer: Mixer, spur_count: Size, room: Size)
 
 // A table is worth about as many steps as the lookups that it saves. Without it, each spur may take
 // one for every combination of the carriers that have no table.
-fn worthwhile_size(spur_count: Size, untabled: Size, max_coefficient: Bound, room: Size) -> Size {
-  combinations = (2 * max_coefficient + 1).checked_pow(untabled) else return room
-  min(combinations.checked_mul(spur_count) else room, room)
+fn worthwhile_size(spur_count: Size, untabled: [Source], room: Size) -> Size {
+  min(count_combinations(untabled).checked_mul(spur_count) else room, room)
 }
 
 // No combination up to max_order fits a target that's further than this from 0 Hz.
@@ -146,36 +148,36 @@ pub fn Tail.may_fit(self, target: Int, max_order: Bound) -> Bool {
 
 pub proof fn nothing_fits_further(
   tail: Tail,
-  carriers: [PositiveHertz],
-  limits: Limits,
+  carriers: [Source],
+  tolerance: Hertz,
   target: Int,
   max_order: Bound,
 ) {
-  require tail.describes(carriers, limits), magnitude(target) > tail.furthest_target(max_order)
-  claim nothing_fits(carriers, limits, target, max_order)
+  require tail.describes(carriers, tolerance), magnitude(target) > tail.furthest_target(max_order)
+  claim nothing_fits(carriers, tolerance, target, max_order)
 
   prove every combination: List<Int> {
-    if fits(carriers, limits, target, combination) { order_of(combination) > max_order }
+    if fits(carriers, tolerance, target, combination) { order_of(combination) > max_order }
   } by {
-    mixing.frequency_is_bounded(carriers, limits, tail.largest, combination)
+    mixing.frequency_is_bounded(carriers, tail.largest, combination)
   }
 }
 
 pub proof fn may_fit_is_safe(
   tail: Tail,
-  carriers: [PositiveHertz],
-  limits: Limits,
+  carriers: [Source],
+  tolerance: Hertz,
   target: Int,
   max_order: Bound,
 ) {
-  require tail.describes(carriers, limits), magnitude(target) <= 2 * max_hertz
-  claim tail.may_fit(target, max_order) or nothing_fits(carriers, limits, target, max_order)
+  require tail.describes(carriers, tolerance), magnitude(target) <= 2 * max_hertz
+  claim tail.may_fit(target, max_order) or nothing_fits(carriers, tolerance, target, max_order)
 
   if magnitude(target) > tail.furthest_target(max_order) {
-    nothing_fits_further(tail, carriers, limits, target, max_order)
+    nothing_fits_further(tail, carriers, tolerance, target, max_order)
   } else if tail.lookup is some(found) {
-    lookup.may_fit_is_safe(found, carriers, limits, target, max_order)
+    lookup.may_fit_is_safe(found, carriers, tolerance, target, max_order)
   } else {
-    grid.fits_are_near(tail.spacing, carriers, limits, target)
+    grid.fits_are_near(tail.spacing, carriers, tolerance, target)
   }
 }

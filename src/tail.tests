@@ -1,7 +1,8 @@
+import ./rig { mixer_of }
+
 // For each size of tail, how many carriers its table leaves out, or none if it has no table.
 fn left_out(carriers: List<PositiveHertz>, room: Size) -> List<Size?> {
-  limits = Limits { max_coefficient: 2, tolerance: 1 }
-  mixer = Mixer(carriers, limits) catch e { panic("{e.message}") }
+  mixer = mixer_of(carriers, 2, 1)
   lookups_of(mixer, 100, room).map(found => found.map(made => made.left_out.size))
 }
 
