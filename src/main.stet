@@ -6,6 +6,7 @@ import ./carrier { Carrier, Name }
 import ./hertz { Kilohertz }
 import ./mixing { Mixer, Source }
 import ./report
+import ./setup { Choices }
 import ./survey { Spur }
 import ./sweep { Sweep }
 import ./sweep_file
@@ -17,6 +18,8 @@ data Options {
   tolerance: Tolerance,           // how far a combination may be from its spur, in kHz
   floor: Floor,                   // ignore peaks at or below this level
   max_coefficient: mixing.Bound,  // the largest multiple of any one carrier
+  // one carrier's own largest multiple, in place of -m. 0 leaves it out
+  bounds: List<(Text, mixing.Bound)>,
 }
 
 type Carriers = List<Carrier> where it.size > 0
@@ -28,7 +31,12 @@ Options is cli.Cli {
   carriers as "-c --carrier CARRIER",
   tolerance as "-t --tolerance KHZ",
   floor as "-f --floor LEVEL",
-  max_coefficient as "-m --max-coefficient N"
+  max_coefficient as "-m --max-coefficient N",
+  bounds as "-b --bound NAME=N"
+}
+
+fn Options.choices(self) -> Choices {
+  Choices { max_coefficient: @max_coefficient, bounds: @bounds }
 }
 
 fn run(options: Options) -> Text {
@@ -44,8 +52,7 @@ fn run(options: Options) -> Text {
       and any sweep_file.read(_) returned file { sweep.is_well_formed(file) })
 
   names = carrier.names_of(options.carriers)
-  bound = options.max_coefficient
-  sources = options.carriers.map(given => Source { frequency: given.frequency, bound })
+  sources = setup.sources_of(options.carriers, names, options.choices())
   mixer = Mixer(sources, options.tolerance.units)
 
   recorded = sweep.decode(sweep_file.read(options.file.path()))
@@ -55,28 +62,35 @@ fn run(options: Options) -> Text {
 // Whether the text is the table of this file's spurs, for exactly the options that were given.
 spec fn is_report(text: Str, options: Options, file: [u8]) -> Bool {
   any mixer: Mixer {
-    is_mixer_of(mixer, options) and any names: List<Name> {
-      carrier.are_names_of(names, options.carriers) and any recorded: Sweep {
-        recorded.is_stored_in(file) and any spurs: List<Spur> {
-          survey.are_spurs_of(spurs, recorded, options.floor, mixer)
-            and report.is_table_of(text, spurs, mixer.carriers, names)
+    any names: List<Name> {
+      carrier.are_names_of(names, options.carriers)
+        and is_mixer_of(mixer, options, names)
+        and any recorded: Sweep {
+          recorded.is_stored_in(file) and any spurs: List<Spur> {
+            survey.are_spurs_of(spurs, recorded, options.floor, mixer)
+              and report.is_table_of(text, spurs, mixer.carriers, names)
+          }
         }
-      }
     }
   }
 }
 
-spec fn is_mixer_of(mixer: Mixer, options: Options) -> Bool {
-  mixer.carriers.size == options.carriers.size
-    and (every at, given in options.carriers { mixer.carriers[at].frequency == given.frequency })
+spec fn is_mixer_of(mixer: Mixer, options: Options, names: [Name]) -> Bool {
+  setup.are_sources_of(mixer.carriers, options.carriers, names, options.choices())
     and mixer.tolerance == options.tolerance.units
-    and every source in mixer.carriers { source.bound == options.max_coefficient }
 }
 
 spec fn is_searchable(options: Options) -> Bool {
   carrier.has_usable_names(options.carriers)
     and options.carriers.size <= 1000
-    and options.max_coefficient * options.carriers.sum(given => given.frequency) <= 10.power(18)
+    and any names: List<Name> {
+      carrier.are_names_of(names, options.carriers)
+        and setup.are_usable(options.choices(), names)
+        and any sources: List<Source> {
+          setup.are_sources_of(sources, options.carriers, names, options.choices())
+            and sources.sum(source => source.bound * source.frequency) <= 10.power(18)
+        }
+    }
 }
 
 fn report_error(exit_code: u8, message: Str) -> u8 {
@@ -102,7 +116,10 @@ fn main() -> u8 {
 
   claim after run(_) returned _ { io.write_stdout called }
   claim if sweep.decode failed _ or sweep_file.read failed _ { result == 1 }
-  claim if carrier.names_of failed _ or Mixer.new failed _ { result == 2 }
+  claim if carrier.names_of failed _ or setup.sources_of failed _ or Mixer.new failed _ {
+    result == 2
+  }
+
   claim if io.write_stdout failed _ { result == 3 }
 
   options = cli.read<Options>("spurs") catch e { return cli.report(e) }
@@ -113,6 +130,7 @@ fn main() -> u8 {
         2,
         "a carrier can't be called {reserved.name}, since the report uses that word",
       )
+      setup.Refusal(reason) => report_error(2, reason.text())
       mixing.Unsearchable(reason) => report_error(2, reason.message)
       io.Error(reason) => report_error(1, "{reason}")
       sweep.Malformed(reason) => report_error(1, "{options.file}: {reason}")

@@ -15,6 +15,19 @@ fn small_sweep() -> List<u8> {
   file_of(0, 10_000, [-20.0, -99.0, -40.5, -99.0, -99.0, -61.25, -99.0, -99.0, -70.0, -99.0])
 }
 
+// A sweep at the level 20, apart from these bins.
+fn sweep_with(start: u64, bin_width: u64, bins: Size, peaks: [(Size, F32)]) -> List<u8> {
+  var levels = List.filled(bins, F32(20.0))
+  for (bin, level) in peaks { levels[bin] = level }
+  file_of(start, bin_width, levels)
+}
+
+fn expect_report(file: [u8], options: Str, expected: Str) {
+  with_sweep(file, () => {
+    expect run_command("in {options}") == CommandResult { stdout: "{expected}\n" }
+  })
+}
+
 test "each spur is explained, or reported as unexplained" with scenarios {
   expected = """
     spur kHz   level  order  offset kHz  combination
@@ -103,4 +116,52 @@ test "a report that can't be written isn't taken for a success" with scenarios {
     process.close_output()
     expect process.wait_for_exit(1m) == 3
   })
+}
+
+test "a carrier's own bound may be higher or lower than -m" with scenarios {
+  peaks: List<(Size, F32)> = [(3, 40.0), (9, 64.0), (11, 42.0), (15, 35.0), (35, 51.0)]
+  expected = """
+     spur kHz  level  order  offset kHz  combination
+    28000.000  40.00      7       0.000  7*f2
+    34000.000  64.00      2       0.000  LO + f2
+    36000.000  42.00      9       0.000  9*f2
+    40000.000  35.00      -           -  unexplained
+    60000.000  51.00      -           -  unexplained
+    """
+  options = "-c LO=30000 -c 4000 -t 10 -f 30 -m 2 -b f2=9 --bound LO=1"
+  expect_report(sweep_with(25_000_000, 1_000_000, 38, peaks), options, expected)
+}
+
+test "the limit of 10^15 kHz counts each carrier's own bound" with scenarios {
+  with_sweep(small_sweep(), () => {
+    options = "in -c LO=1000000 -c 1 -t 0 -f -80 -m 1000000000000000000 -b LO=1000000000"
+    expect run_command("{options} -b f2=0").exit_code == 0
+    expect run_command("{options} -b f2=1").exit_code == 2
+  })
+}
+
+// There's no sweep, so a command that got as far as reading it would exit with 1.
+fn expect_refusals(cases: [(Str, Str)]) {
+  scenarios.run(main, autostart: false, () => {
+    for (options, message) in cases {
+      outcome = run_command("in -c LO=30000 -c 2150 -t 10 -f 30 -m 2 {options}")
+      expect outcome.exit_code == 2 and outcome.stdout == ""
+      expect outcome.stderr.contains(message)
+    }
+  })
+}
+
+test "a wrong bound is refused before the sweep is read" with scenarios {
+  expect_refusals([
+    ("-b LO", "--bound"),
+    ("-b =1", "--bound"),
+    ("-b LO=", "--bound"),
+    ("-b LO=-1", "--bound"),
+    ("-b LO=1.5", "--bound"),
+    ("-b LO=1000000000000000001", "--bound"),
+    ("-b f1=1", "--bound names f1, but no carrier is called that"),
+    ("-b lo=1", "--bound names lo"),
+    ("-b f2=1 -b LO=1 -b f2=1", "--bound is given twice for f2"),
+    ("-b LO=100000000000", "above 10^15 kHz"),
+  ])
 }

@@ -16,7 +16,7 @@ pub type Mixer { pub readonly carriers: List<Source>, pub readonly tolerance: He
 
 pub table Unsearchable | message: Str {
   too_many_carriers    | "there are more than 1,000 carriers"
-  too_high             | "the carriers' sum times the largest coefficient is above 10^15 kHz"
+  too_high             | "the total of each carrier's bound times its frequency is above 10^15 kHz"
 }
 
 pub fn Mixer.new(take carriers: List<Source>, tolerance: Hertz) -> Mixer fails Unsearchable {
