@@ -15,10 +15,8 @@ pub fn explain(mixer: Mixer, spur: Hertz) -> List<Int>? {
     if first_fit(mixer.carriers, mixer.tolerance, spur, order) is some(found) { return found }
   }
 
-  prove every other: List<Int> { not fits(mixer.carriers, mixer.tolerance, spur, other) } by {
-    if fits(mixer.carriers, mixer.tolerance, spur, other) {
-      mixing.order_is_bounded(mixer.carriers, other)
-    }
+  prove every other: List<Int> { not mixer.explains(spur, other) } by {
+    if mixer.explains(spur, other) { mixing.order_is_bounded(mixer.carriers, other) }
   }
 
   none

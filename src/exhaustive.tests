@@ -1,5 +1,5 @@
 import ./hertz { PositiveHertz }
-import ./rig { mixer_for, mixer_of }
+import ./rig { mixer_for, mixer_of, sources }
 
 fn explained(carriers: [PositiveHertz], bound: Bound, tolerance: Hertz, spur: Hertz) -> List<Int>? {
   explain(mixer_of(carriers, bound, tolerance), spur)
@@ -36,4 +36,10 @@ test "each carrier keeps to its own bound" {
   mixer = mixer_for([Source { frequency: 1000, bound: 1 }, Source { frequency: 7, bound: 9 }], 0)
   expect explain(mixer, 1063) == [1, 9]
   expect explain(mixer, 1070) is none and explain(mixer, 2000) is none
+}
+
+test "the highest order is allowed, and limits plain harmonics too" {
+  mixer = mixer_for(sources([1000, 7], 5), 0, 3)
+  expect explain(mixer, 3000) == [3, 0] and explain(mixer, 1993) == [2, -1]
+  expect explain(mixer, 4000) is none and explain(mixer, 1986) is none
 }

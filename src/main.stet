@@ -19,6 +19,7 @@ data Options {
   floor: Floor,                   // ignore peaks at or below this level
   max_coefficient: mixing.Bound,  // the largest multiple of any one carrier
   // one carrier's own largest multiple, in place of -m. 0 leaves it out
+  max_order: mixing.Bound?,       // the highest order of any combination, even a plain harmonic
   bounds: List<(Text, mixing.Bound)>,
 }
 
@@ -32,7 +33,8 @@ Options is cli.Cli {
   tolerance as "-t --tolerance KHZ",
   floor as "-f --floor LEVEL",
   max_coefficient as "-m --max-coefficient N",
-  bounds as "-b --bound NAME=N"
+  bounds as "-b --bound NAME=N",
+  max_order as "--max-order N"
 }
 
 fn Options.choices(self) -> Choices {
@@ -53,7 +55,7 @@ fn run(options: Options) -> Text {
 
   names = carrier.names_of(options.carriers)
   sources = setup.sources_of(options.carriers, names, options.choices())
-  mixer = Mixer(sources, options.tolerance.units)
+  mixer = Mixer(sources, options.tolerance.units, options.max_order)
 
   recorded = sweep.decode(sweep_file.read(options.file.path()))
   report.table_of(survey.find_spurs(recorded, options.floor, mixer), mixer, names)
@@ -78,6 +80,7 @@ spec fn is_report(text: Str, options: Options, file: [u8]) -> Bool {
 spec fn is_mixer_of(mixer: Mixer, options: Options, names: [Name]) -> Bool {
   setup.are_sources_of(mixer.carriers, options.carriers, names, options.choices())
     and mixer.tolerance == options.tolerance.units
+    and mixer.max_order == options.max_order
 }
 
 spec fn is_searchable(options: Options) -> Bool {

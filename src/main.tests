@@ -165,3 +165,29 @@ test "a wrong bound is refused before the sweep is read" with scenarios {
     ("-b LO=100000000000", "above 10^15 kHz"),
   ])
 }
+
+test "nothing above the highest order is shown, and the last one that's given counts"
+    with scenarios {
+  peaks: List<(Size, F32)> = [(1, 64.0), (13, 48.0), (17, 42.0), (27, 35.0), (31, 51.0)]
+  expected = """
+     spur kHz  level  order  offset kHz  combination
+    26000.000  64.00      2       0.000  LO - REF
+    38000.000  48.00      3       0.000  LO + 2*REF
+    42000.000  42.00      -           -  unexplained
+    52000.000  35.00      -           -  unexplained
+    56000.000  51.00      3       0.000  2*LO - REF
+    """
+  for earlier in ["", "--max-order 0 ", "--max-order 9 "] {
+    options = "{earlier}-c LO=30000 -c REF=4000 -t 10 -f 30 -m 5 --max-order 3"
+    expect_report(sweep_with(25_000_000, 1_000_000, 38, peaks), options, expected)
+  }
+}
+
+test "a wrong highest order is refused, and a right one doesn't relax the limit" with scenarios {
+  expect_refusals([
+    ("--max-order -1", "--max-order"),
+    ("--max-order 1.5", "--max-order"),
+    ("--max-order 1000000000000000001", "--max-order"),
+    ("--max-order 1 -b LO=100000000000", "above 10^15 kHz"),
+  ])
+}

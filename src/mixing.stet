@@ -11,7 +11,11 @@ pub type Bound = Int where 0 <= it <= max_hertz
 pub data Source { frequency: PositiveHertz, bound: Bound }
 
 // Carriers for which no combination's frequency can overflow.
-pub type Mixer { pub readonly carriers: List<Source>, pub readonly tolerance: Hertz }
+pub type Mixer {
+  pub readonly carriers: List<Source>,
+  pub readonly tolerance: Hertz,
+  pub readonly max_order: Bound?,
+}
   claim @carriers.size <= max_carriers and reach_of(@carriers) <= max_hertz
 
 pub table Unsearchable | message: Str {
@@ -19,10 +23,13 @@ pub table Unsearchable | message: Str {
   too_high             | "the total of each carrier's bound times its frequency is above 10^15 kHz"
 }
 
-pub fn Mixer.new(take carriers: List<Source>, tolerance: Hertz) -> Mixer fails Unsearchable {
+pub fn Mixer.new(take carriers: List<Source>, tolerance: Hertz, max_order: Bound? = none) -> Mixer
+    fails Unsearchable {
   claim succeeds == ((old carriers).size <= 1000 and reach_of(old carriers) <= max_hertz)
   claim if succeeds {
-    result.carriers == old carriers and result.tolerance == tolerance
+    result.carriers == old carriers
+      and result.tolerance == tolerance
+      and result.max_order == max_order
   }
 
   if carriers.size > max_carriers { fail :too_many_carriers }
@@ -35,14 +42,15 @@ pub fn Mixer.new(take carriers: List<Source>, tolerance: Hertz) -> Mixer fails U
     if reach > max_hertz { fail :too_high }
   }
 
-  Mixer { carriers, tolerance }
+  Mixer { carriers, tolerance, max_order }
 }
 
-// The order of the combination that has every coefficient at its bound.
+// The highest order of any allowed combination.
 pub fn Mixer.highest_order(self) -> Bound {
   claim never panics
 
-  @carriers.sum(carrier => carrier.bound)
+  at_bounds = @carriers.sum(carrier => carrier.bound)
+  if @max_order is some(limit) { min(limit, at_bounds) } else { at_bounds }
 }
 
 // Whether the carrier only ever adds multiples of the spacing to a combination.
@@ -96,7 +104,14 @@ pub fn Mixer.frequency(self, combination: [Int]) -> Int {
   frequency
 }
 
-pub spec fn Mixer.allows(self, combination: [Int]) -> Bool { is_in_bounds(@carriers, combination) }
+pub spec fn Mixer.allows(self, combination: [Int]) -> Bool {
+  is_in_bounds(@carriers, combination)
+    and if @max_order is some(limit) { order_of(combination) <= limit }
+}
+
+pub spec fn Mixer.explains(self, spur: Hertz, combination: [Int]) -> Bool {
+  @allows(combination) and fits(@carriers, @tolerance, spur, combination)
+}
 
 // Whether a combination has a coefficient for each carrier, which keeps to that carrier's bound.
 pub spec fn is_in_bounds(carriers: [Source], combination: [Int]) -> Bool {
@@ -104,13 +119,13 @@ pub spec fn is_in_bounds(carriers: [Source], combination: [Int]) -> Bool {
     and every at, coefficient in combination { magnitude(coefficient) <= carriers[at].bound }
 }
 
-// Whether this is the right answer for a spur: the best combination that fits, or none if none
-// does.
+// Whether this is the right answer for a spur: the best allowed combination that fits, or none if
+// none does.
 pub spec fn Mixer.is_answer(self, spur: Hertz, answer: List<Int>?) -> Bool {
   match answer {
-    none => every other: List<Int> { not fits(@carriers, @tolerance, spur, other) }
-    some(best) => fits(@carriers, @tolerance, spur, best) and every other: List<Int> {
-      if fits(@carriers, @tolerance, spur, other) {
+    none => every other: List<Int> { not @explains(spur, other) }
+    some(best) => @explains(spur, best) and every other: List<Int> {
+      if @explains(spur, other) {
         order_of(best) < order_of(other)
           or (order_of(best) == order_of(other) and wins_tie(best, other))
       }

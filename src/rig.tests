@@ -7,8 +7,8 @@ pub fn sources(frequencies: [PositiveHertz], bound: Bound) -> List<Source> {
   frequencies.map(frequency => Source { frequency, bound })
 }
 
-pub fn mixer_for(carriers: List<Source>, tolerance: Hertz) -> Mixer {
-  Mixer(carriers, tolerance) catch e { panic("{e.message}") }
+pub fn mixer_for(carriers: List<Source>, tolerance: Hertz, max_order: Bound? = none) -> Mixer {
+  Mixer(carriers, tolerance, max_order) catch e { panic("{e.message}") }
 }
 
 pub fn mixer_of(frequencies: [PositiveHertz], bound: Bound, tolerance: Hertz) -> Mixer {

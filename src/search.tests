@@ -16,7 +16,8 @@ test "it finds what exhaustive enumeration does" (seed: u32) {
     carriers.push(Source { frequency: 1 + rng.below(highest), bound: rng.below(4) })
   }
 
-  mixer = mixer_for(carriers, rng.below(4))
+  max_order: Bound? = if rng.below(2) == 0 { rng.below(8) } else { none }
+  mixer = mixer_for(carriers, rng.below(4), max_order)
   for _ in 0..4 {
     spur = rng.below(5 * highest)
     expected = exhaustive.explain(mixer, spur)
