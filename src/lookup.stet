@@ -81,7 +81,7 @@ fn is_in_table(table: OrderTable, left_out: [Source], target: Int, max_order: Bo
   claim never panics except ["deep recursion"]
   claim terminates
 
-  if left_out.is_empty() { return table.lowest_order(target) <= max_order }
+  if left_out.is_empty() { return table.lowest_order(target, 0) <= max_order }
 
   most = min(left_out[0].bound, max_order)
   for coefficient in -most..most + 1 {

@@ -38,8 +38,10 @@ pub spec fn OrderTable.covers(self, carriers: [Source], tolerance: Hertz) -> Boo
   }
 }
 
-// The table's entry for a target, for proofs in other modules.
-pub spec fn OrderTable.order_for(self, target: Int) -> Int { order_at(@steps, target) }
+// The table's lowest entry within `slack` of a target, for proofs in other modules.
+pub spec fn OrderTable.order_for(self, target: Int, slack: Int) -> Int {
+  order_between(@steps, target - slack, target + slack)
+}
 
 // How far from 0 Hz the table's targets go. It's what keeps the sums on its steps within 64 bits.
 pub spec fn OrderTable.extent(self) -> Int { extent_of(@steps) }
@@ -52,6 +54,17 @@ spec fn order_at(steps: [Step], target: Int) -> Int {
 
   last = steps.last() else return no_fit
   if last.from <= target { last.order } else { order_at(steps[..steps.size - 1], target) }
+}
+
+// The lowest order of the targets from low to high.
+spec fn order_between(steps: [Step], low: Int, high: Int) -> Int {
+  claim 0 <= result <= no_fit
+
+  last = steps.last() else return no_fit
+  if last.from <= low { return last.order }
+
+  earlier = order_between(steps[..steps.size - 1], low, high)
+  if last.from <= high { min(last.order, earlier) } else { earlier }
 }
 
 // The table for no carriers, whose only combination lands on 0 Hz.
@@ -83,21 +96,35 @@ fn steps_up_to(steps: [Step], target: Int) -> Size {
 
 pub fn OrderTable.size(self) -> Size { @steps.size }
 
-pub fn OrderTable.lowest_order(self, target: Int) -> Int {
-  proved require magnitude(target) <= 3 * max_hertz
-  claim result == order_at(@steps, target)
+// The lowest order of any target that's within `slack` of this one.
+pub fn OrderTable.lowest_order(self, target: Int, slack: Int) -> Int {
+  proved require slack >= 0 and magnitude(target) + slack <= 4 * max_hertz
+  claim result == @order_for(target, slack)
   claim never panics
 
-  if target < @origin { return no_fit }
+  (low, high) = (target - slack, target + slack)
+  var lowest = no_fit
+  for at, step in reverse @steps[..@count_up_to(high)] {
+    invariant order_between(@steps, low, high)
+      == min(lowest, order_between(@steps[..at], low, high))
 
-  bucket = (target - @origin) / @bucket_width
-  passed = if bucket < @edges.size - 1 {
-    @edges[bucket] + steps_up_to(@steps[@edges[bucket]..@edges[bucket + 1]], target)
-  } else {
-    @steps.size
+    lowest = min(lowest, step.order)
+    if step.from <= low { break }
   }
 
-  @steps[passed - 1].order
+  lowest
+}
+
+fn OrderTable.count_up_to(self, target: Int) -> Size {
+  proved require magnitude(target) <= 4 * max_hertz
+  claim is_split(@steps, target, result)
+  claim never panics
+
+  if target < @origin { return 0 }
+
+  bucket = (target - @origin) / @bucket_width
+  if bucket >= @edges.size - 1 { return @steps.size }
+  @edges[bucket] + steps_up_to(@steps[@edges[bucket]..@edges[bucket + 1]], target)
 }
 
 // Returns the table with one more carrier, or none if that would take more than max_size steps.

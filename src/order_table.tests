@@ -32,7 +32,21 @@ test "the table has exactly the lowest order of every target" (
 
   built = table_of([a, b], bound, tolerance)
   for target in -160..=160 {
-    expect built.lowest_order(target) == (expected.get(target) else no_fit)
+    expect built.lowest_order(target, 0) == (expected.get(target) else no_fit)
+  }
+}
+
+test "a range of targets has the lowest order of any of them" (
+  a: SmallCarrier,
+  b: SmallCarrier,
+  bound: Few,
+  slack: Few,
+) {
+  built = table_of([a, b], bound, 0)
+  for target in -160..=160 {
+    var lowest = no_fit
+    for offset in -slack..=slack { lowest = min(lowest, built.lowest_order(target + offset, 0)) }
+    expect built.lowest_order(target, slack) == lowest
   }
 }
 

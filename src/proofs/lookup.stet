@@ -34,7 +34,7 @@ spec fn order_through(
   target: Int,
   combination: [Int],
 ) -> Int {
-  order_of(combination) + table.order_for(target - frequency_of(left_out, combination))
+  order_of(combination) + table.order_for(target - frequency_of(left_out, combination), 0)
 }
 
 spec fn rules_out(table: OrderTable, left_out: [Source], target: Int, max_order: Int) -> Bool {
