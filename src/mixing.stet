@@ -7,8 +7,16 @@ pub const max_carriers = 1000
 
 pub type Bound = Int where 0 <= it <= max_hertz
 
-// A carrier as the search sees it. The bound is its largest coefficient.
-pub data Source { frequency: PositiveHertz, bound: Bound }
+// A carrier as the search sees it. The bound is its largest coefficient, and the drift is how far
+// it may be from its stated frequency, either way.
+pub data Source { frequency: PositiveHertz, bound: Bound, drift: Hertz = 0 } where drift < frequency
+
+// The most that the carrier can really add to a combination.
+pub spec fn Source.reach(self) -> Int {
+  claim result >= 0
+
+  @bound * (@frequency + @drift)
+}
 
 // Carriers for which no combination's frequency can overflow.
 pub type Mixer {

@@ -128,91 +128,170 @@ fn OrderTable.count_up_to(self, target: Int) -> Size {
 }
 
 // Returns the table with one more carrier, or none if that would take more than max_size steps.
-//
-// Each round lets the new coefficient move by a stride either way. The strides are 1, 2, 4 and so
-// on, and add up to the bound, so a large bound takes few rounds.
 pub fn OrderTable.with_carrier(self, carrier: Source, max_size: Size) -> OrderTable? {
-  proved require @extent() + carrier.bound * carrier.frequency <= 2 * max_hertz
-  proved require carrier.bound * carrier.frequency <= max_hertz
+  proved require @extent() + carrier.reach() <= 2 * max_hertz
+  proved require carrier.reach() <= max_hertz
   claim if result is some(made) { made.size() <= max_size }
-  claim if result is some(made) {
-    made.extent() <= @extent() + carrier.bound * carrier.frequency
-  }
+  claim if result is some(made) { made.extent() <= @extent() + carrier.reach() }
 
   claim if result is some(made) { made.extends(self, carrier) }
   claim never panics
 
   if @steps.size > max_size { return none }
 
-  var steps = copy @steps, covered: Bound = 0
-  while covered < carrier.bound {
-    invariant spreads(steps, @steps, carrier.frequency, covered)
-    invariant order_at(steps, 0) == 0
-      and extent_of(steps) <= @extent() + covered * carrier.frequency
+  // The two signs are kept apart. Adding a carrier and then subtracting it would count its drift
+  // twice, and the table would let misses through.
+  added = try with_multiples(@steps, carrier.frequency, carrier.drift, carrier.bound, max_size)
+  subtracted =
+    try with_multiples(@steps, -carrier.frequency, carrier.drift, carrier.bound, max_size)
+  indexed(try merge(added, subtracted, 0, 0, max_size))
+}
 
-    stride = min(covered + 1, carrier.bound - covered)
-    raised = try merge_shifted(steps, stride * carrier.frequency, stride, max_size)
-    steps = try merge_shifted(raised, -stride * carrier.frequency, stride, max_size)
+// Allows for adding the frequency from 0 to `bound` times, give or take the drift each time.
+//
+// Each round lets the multiple grow by a stride. The strides are 1, 2, 4 and so on, and add up to
+// the bound, so a large bound takes few rounds.
+fn with_multiples(
+  base: [Step],
+  frequency: Int,
+  drift: Hertz,
+  bound: Bound,
+  max_size: Size,
+) -> List<Step>? {
+  spec furthest = magnitude(frequency) + drift
+
+  proved require is_sorted(base) and order_at(base, 0) == 0
+  proved require extent_of(base) + bound * furthest <= 2 * max_hertz
+    and bound * furthest <= max_hertz
+  claim if result is some(made) {
+    is_sorted(made) and order_at(made, 0) == 0 and spreads(made, base, frequency, drift, bound)
+  }
+
+  claim if result is some(made) { extent_of(made) <= extent_of(base) + bound * furthest }
+  claim never panics
+
+  var steps = copy base, covered: Bound = 0
+  while covered < bound {
+    invariant spreads(steps, base, frequency, drift, covered)
+    invariant order_at(steps, 0) == 0 and extent_of(steps) <= extent_of(base) + covered * furthest
+
+    stride = min(covered + 1, bound - covered)
+    steps = try if drift == 0 {
+      merge(steps, steps, stride * frequency, stride, max_size)
+    } else {
+      merge(steps, widened(steps, stride * drift), stride * frequency, stride, max_size)
+    }
+
     covered += stride
   }
 
-  indexed(steps)
+  steps
 }
 
-// At each target, takes the lower of the table and a copy of it that's moved by `shift` and costs
-// `extra` more orders. Returns none if that has more than max_size steps.
-fn merge_shifted(steps: [Step], shift: Int, extra: Bound, max_size: Size) -> List<Step>? {
-  proved require is_sorted(steps) and steps.size > 0
-  proved require extent_of(steps) <= 2 * max_hertz and magnitude(shift) <= max_hertz
-  claim if result is some(made) {
-    made.size <= max_size and is_sorted(made) and is_merge(made, steps, steps, shift, extra)
+// Gives each target the lowest order that's within the margin of it. So a fall comes sooner, and a
+// rise later.
+fn widened(steps: [Step], margin: Hertz) -> List<Step> {
+  proved require is_sorted(steps) and extent_of(steps) <= 2 * max_hertz
+  claim is_sorted(result) and is_widening(result, steps, margin)
+  claim every step in result {
+    steps[0].from - margin <= step.from <= steps[steps.size - 1].from + margin
   }
 
-  claim if result is some(made) { is_in_span(made, steps, shift) }
+  claim never panics
+
+  var wide = List<Step>()
+  wide.reserve(steps.size)
+
+  for at, step in steps {
+    invariant is_sorted(wide) and is_widening(wide, steps[..at], margin)
+    invariant every made in wide {
+      steps[0].from - margin <= made.from <= steps[at - 1].from + margin
+    }
+
+    invariant at == 0 or only_rises_after(wide, steps[at - 1].from - margin)
+
+    add_widened(edit wide, step, margin)
+  }
+
+  wide
+}
+
+// Adds a step that takes over from `margin` after its start, and lowers what's higher from `margin`
+// before it.
+fn add_widened(edit wide: List<Step>, step: Step, margin: Hertz) {
+  proved require magnitude(step.from) <= 3 * max_hertz
+  proved require is_sorted(wide) and only_rises_after(wide, step.from - margin)
+  proved require every made in wide { made.from < step.from + margin }
+  claim is_sorted(wide) and only_rises_after(wide, step.from - margin)
+  claim never panics
+
+  soonest = step.from - margin
+  var from = step.from + margin
+  while wide.last() is some(last) and last.from >= soonest and last.order >= step.order {
+    from = last.from
+    wide.truncate(wide.size - 1)
+  }
+
+  order_before = wide.last()?.order else no_fit
+  if step.order < order_before { wide.push(Step { from: soonest, order: step.order }) }
+  if step.order > order_before { wide.push(Step { from, order: step.order }) }
+}
+
+// At each target, takes the lower of two tables, of which the second is moved by `shift` and costs
+// `extra` more orders. Returns none if that has more than max_size steps.
+fn merge(own: [Step], moved: [Step], shift: Int, extra: Bound, max_size: Size) -> List<Step>? {
+  proved require is_sorted(own) and own.size > 0 and extent_of(own) <= 2 * max_hertz
+  proved require is_sorted(moved) and moved.size > 0 and extent_of(moved) <= 2 * max_hertz
+  proved require magnitude(shift) <= max_hertz
+  claim if result is some(made) {
+    made.size <= max_size and is_sorted(made) and is_merge(made, own, moved, shift, extra)
+  }
+
+  claim if result is some(made) { is_in_span(made, own, moved, shift) }
   claim never panics
 
   var merged = List<Step>(), last_order = no_fit
   var next_own: Size = 0, next_moved: Size = 0, own_order = no_fit, moved_order = no_fit
-  merged.reserve(min(2 * steps.size, max_size))
+  merged.reserve(min(own.size + moved.size, max_size))
 
-  while next_own < steps.size or next_moved < steps.size {
-    invariant own_order == final_order(steps[..next_own])
-    invariant moved_order == final_order(steps[..next_moved])
+  while next_own < own.size or next_moved < moved.size {
+    invariant own_order == final_order(own[..next_own])
+    invariant moved_order == final_order(moved[..next_moved])
     invariant last_order == final_order(merged)
-    invariant is_merge(merged, steps[..next_own], steps[..next_moved], shift, extra)
+    invariant is_merge(merged, own[..next_own], moved[..next_moved], shift, extra)
 
     // A merge widens a table by no more than the shift, which is why its steps can't overflow.
-    invariant is_in_span(merged, steps, shift)
+    invariant is_in_span(merged, own, moved, shift)
 
     // Each step that's been written or read starts before each that's still to be read.
     invariant if merged.last() is some(step) {
-      is_before(step.from, steps, next_own, next_moved, shift)
+      is_before(step.from, own, next_own, moved, next_moved, shift)
     }
 
     invariant if next_own > 0 {
-      is_before(steps[next_own - 1].from, steps, next_own, next_moved, shift)
+      is_before(own[next_own - 1].from, own, next_own, moved, next_moved, shift)
     }
 
     invariant if next_moved > 0 {
-      is_before(steps[next_moved - 1].from + shift, steps, next_own, next_moved, shift)
+      is_before(moved[next_moved - 1].from + shift, own, next_own, moved, next_moved, shift)
     }
 
-    own_from = if next_own < steps.size { steps[next_own].from } else { Int.max_value() }
-    moved_from = if next_moved < steps.size {
-      steps[next_moved].from + shift
+    own_from = if next_own < own.size { own[next_own].from } else { Int.max_value() }
+    moved_from = if next_moved < moved.size {
+      moved[next_moved].from + shift
     } else {
       Int.max_value()
     }
 
     from = min(own_from, moved_from)
 
-    if next_own < steps.size and own_from == from {
-      own_order = steps[next_own].order
+    if next_own < own.size and own_from == from {
+      own_order = own[next_own].order
       next_own += 1
     }
 
-    if next_moved < steps.size and moved_from == from {
-      moved_order = steps[next_moved].order
+    if next_moved < moved.size and moved_from == from {
+      moved_order = moved[next_moved].order
       next_moved += 1
     }
 
@@ -229,7 +308,8 @@ fn merge_shifted(steps: [Step], shift: Int, extra: Bound, max_size: Size) -> Lis
 
 // Each entry allows for every multiple of one more carrier, at that multiple's cost.
 pub spec fn OrderTable.extends(self, shorter: OrderTable, carrier: Source) -> Bool {
-  spreads(@steps, shorter.steps, carrier.frequency, carrier.bound)
+  spreads(@steps, shorter.steps, carrier.frequency, carrier.drift, carrier.bound)
+    and spreads(@steps, shorter.steps, -carrier.frequency, carrier.drift, carrier.bound)
 }
 
 pub proof fn extension_covers(

@@ -36,6 +36,35 @@ test "the table has exactly the lowest order of every target" (
   }
 }
 
+test "a drifting carrier's multiples are exactly as wide as their windows" (
+  a: SmallCarrier,
+  b: SmallCarrier,
+  bound: Few,
+  a_drift: Few,
+  b_drift: Few,
+) {
+  var built = OrderTable(0)
+  for (frequency, drift) in [(7 * a, a_drift), (7 * b + 1, b_drift)] {
+    carrier = Source { frequency, bound, drift }
+    built = built.with_carrier(carrier, 10_000) else panic("the table is small")
+  }
+
+  var expected = Map<Int, Int>()
+  for i in -bound..=bound {
+    for j in -bound..=bound {
+      window = i.abs() * a_drift + j.abs() * b_drift
+      for offset in -window..=window {
+        edit lowest = expected.get_or_insert(i * 7 * a + j * (7 * b + 1) + offset, no_fit)
+        lowest = min(lowest, i.abs() + j.abs())
+      }
+    }
+  }
+
+  for target in -1100..=1100 {
+    expect built.lowest_order(target, 0) == (expected.get(target) else no_fit)
+  }
+}
+
 test "a range of targets has the lowest order of any of them" (
   a: SmallCarrier,
   b: SmallCarrier,

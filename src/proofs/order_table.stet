@@ -23,10 +23,11 @@ spec fn extent_of(steps: [Step]) -> Int {
   if steps.size == 0 { 0 } else { max(-steps[0].from, steps[steps.size - 1].from - 1) }
 }
 
-// Each merged step starts within the span of `steps` and of a copy that's moved by `shift`.
-spec fn is_in_span(merged: [Step], steps: [Step], shift: Int) -> Bool {
-  steps.size > 0 and every step in merged {
-    steps[0].from + min(shift, 0) <= step.from <= steps[steps.size - 1].from + max(shift, 0)
+// Each merged step starts within the span of `own`, and of `moved` once it's moved by `shift`.
+spec fn is_in_span(merged: [Step], own: [Step], moved: [Step], shift: Int) -> Bool {
+  own.size > 0 and moved.size > 0 and every step in merged {
+    min(own[0].from, moved[0].from + shift) <= step.from
+      and step.from <= max(own[own.size - 1].from, moved[moved.size - 1].from + shift)
   }
 }
 
@@ -37,18 +38,45 @@ spec fn is_merge(merged: [Step], own: [Step], moved: [Step], shift: Int, extra: 
   }
 }
 
-spec fn is_before(from: Int, steps: [Step], next_own: Size, next_moved: Size, shift: Int) -> Bool {
-  (next_own >= steps.size or from < steps[next_own].from)
-    and (next_moved >= steps.size or from < steps[next_moved].from + shift)
+spec fn is_before(
+  from: Int,
+  own: [Step],
+  next_own: Size,
+  moved: [Step],
+  next_moved: Size,
+  shift: Int,
+) -> Bool {
+  (next_own >= own.size or from < own[next_own].from)
+    and (next_moved >= moved.size or from < moved[next_moved].from + shift)
 }
 
-// `steps` allows for adding any multiple of the carrier, up to the bound, to what `base` allows
-// for.
-spec fn spreads(steps: [Step], base: [Step], carrier: Int, bound: Int) -> Bool {
+spec fn is_widening(wide: [Step], steps: [Step], margin: Int) -> Bool {
   every target: Target {
-    every multiple in -bound..bound + 1 {
-      order_at(steps, target.hertz)
-        <= order_at(base, target.hertz - multiple * carrier) + magnitude(multiple)
+    every near: Target {
+      if magnitude(target.hertz - near.hertz) <= margin {
+        order_at(wide, target.hertz) <= order_at(steps, near.hertz)
+      }
+    }
+  }
+}
+
+// No step that starts after this target is lower than the one before it.
+spec fn only_rises_after(steps: [Step], target: Int) -> Bool {
+  last = steps.last() else return true
+  earlier = steps[..steps.size - 1]
+  last.from <= target or (final_order(earlier) <= last.order and only_rises_after(earlier, target))
+}
+
+// `steps` allows for adding the frequency up to `bound` times, give or take the drift each time, to
+// what `base` allows for.
+spec fn spreads(steps: [Step], base: [Step], frequency: Int, drift: Int, bound: Int) -> Bool {
+  every target: Target {
+    every start: Target {
+      every multiple in 0..bound + 1 {
+        if magnitude(target.hertz - start.hertz - multiple * frequency) <= multiple * drift {
+          order_at(steps, target.hertz) <= order_at(base, start.hertz) + multiple
+        }
+      }
     }
   }
 }
