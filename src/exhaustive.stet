@@ -1,6 +1,6 @@
 // The plain search, which tries every combination, lowest order first.
 import ./hertz { Hertz, max_hertz }
-import ./mixing { Bound, Mixer, Source, fits, magnitude, order_of, reach_of, wins_tie }
+import ./mixing { Bound, Mixer, Source, Window, fits, magnitude, order_of, reach_of, wins_tie }
 
 pub fn explain(mixer: Mixer, spur: Hertz) -> List<Int>? {
   claim mixer.is_answer(spur, result)
@@ -23,19 +23,14 @@ pub fn explain(mixer: Mixer, spur: Hertz) -> List<Int>? {
 }
 
 // Returns the first combination in the fixed order that fits, of those up to max_order.
-pub fn first_fit(
-  carriers: [Source],
-  tolerance: Hertz,
-  target: Int,
-  max_order: Bound,
-) -> List<Int>? {
-  proved require magnitude(target) + reach_of(carriers) <= 2 * max_hertz
+pub fn first_fit(carriers: [Source], window: Window, target: Int, max_order: Bound) -> List<Int>? {
+  proved require magnitude(target) + window + reach_of(carriers) <= 3 * max_hertz
   claim if result is some(found) {
-    fits(carriers, tolerance, target, found) and order_of(found) <= max_order
+    fits(carriers, window, target, found) and order_of(found) <= max_order
   }
 
   claim every other: List<Int> {
-    if fits(carriers, tolerance, target, other) and order_of(other) <= max_order {
+    if fits(carriers, window, target, other) and order_of(other) <= max_order {
       result is some(found) and wins_tie(found, other)
     }
   }
@@ -44,27 +39,28 @@ pub fn first_fit(
   claim never panics except ["deep recursion"]
 
   if carriers.is_empty() {
-    return if target.abs() <= tolerance { List<Int>() } else { none }
+    return if target.abs() <= window { List<Int>() } else { none }
   }
 
   most = min(carriers[0].bound, max_order)
   for coefficient in reverse -most..most + 1 {
     invariant every other: List<Int> {
-      if fits(carriers, tolerance, target, other) and order_of(other) <= max_order {
+      if fits(carriers, window, target, other) and order_of(other) <= max_order {
         other[0] < coefficient
       }
     }
 
     left = target - coefficient * carriers[0].frequency
-    rest = first_fit(carriers[1..], tolerance, left, max_order - coefficient.abs())
+    wider = window + coefficient.abs() * carriers[0].drift
+    rest = first_fit(carriers[1..], wider, left, max_order - coefficient.abs())
     prove every other: List<Int> {
-      if fits(carriers, tolerance, target, other)
+      if fits(carriers, window, target, other)
           and order_of(other) <= max_order
           and other[0] == coefficient {
         rest is some(found) and wins_tie(found, other[1..])
       }
     } by {
-      mixing.fits_by_first(carriers, tolerance, target, other)
+      mixing.fits_by_first(carriers, window, target, other)
     }
 
     if rest is some(found) { return [coefficient] + found }

@@ -43,3 +43,25 @@ test "the highest order is allowed, and limits plain harmonics too" {
   expect explain(mixer, 3000) == [3, 0] and explain(mixer, 1993) == [2, -1]
   expect explain(mixer, 4000) is none and explain(mixer, 1986) is none
 }
+
+test "a window counts each drift by its absolute coefficient, and includes its ends" {
+  carriers = [
+    Source { frequency: 1000, bound: 2, drift: 3 },
+    Source { frequency: 300, bound: 1, drift: 10 },
+  ]
+  mixer = mixer_for(carriers, 1)
+  expect mixer.window([2, -1]) == 17
+  expect explain(mixer, 1683) == [2, -1] and explain(mixer, 1717) == [2, -1]
+  expect explain(mixer, 1682) is none and explain(mixer, 1718) is none
+}
+
+test "neither a closer frequency nor a narrower window wins" {
+  wide = Source { frequency: 100, bound: 3, drift: 20 }
+  expect explain(mixer_for([wide] + sources([115], 3), 0), 115) == [1, 0]
+  expect explain(mixer_for(sources([55], 3) + [wide], 0), 110) == [0, 1]
+}
+
+test "a combination that's stated to be below 0 Hz may really be above it" {
+  mixer = mixer_for([Source { frequency: 100, bound: 1, drift: 9 }] + sources([102], 1), 0)
+  expect explain(mixer, 5) == [1, -1]
+}

@@ -1,7 +1,7 @@
 // Carriers that are all multiples of one spacing only combine into multiples of it. That rules out
 // most targets at once, however large the bound is.
 import ./hertz { Hertz, PositiveHertz, max_hertz }
-import ./mixing { Source, fits, frequency_of, is_in_bounds, magnitude }
+import ./mixing { Source, frequency_of, is_in_bounds, magnitude }
 
 // The spacing of no carriers is 0, and those whose bound is 0 don't count.
 pub spec fn is_spacing_of(spacing: Hertz, carriers: [Source]) -> Bool {
@@ -17,21 +17,29 @@ pub fn narrowed(spacing: Hertz, carriers: [Source]) -> Hertz {
   if carriers[0].bound == 0 { spacing } else { spacing.gcd(carriers[0].frequency) }
 }
 
-// Whether the target is within the tolerance of a multiple of the spacing.
-pub fn is_near(target: Int, spacing: Hertz, tolerance: Hertz) -> Bool {
-  if spacing == 0 { return -tolerance <= target <= tolerance }
+// Whether the target is within the window of a multiple of the spacing.
+pub fn is_near(target: Int, spacing: Hertz, window: Int) -> Bool {
+  proved require window >= 0
+
+  if spacing == 0 { return -window <= target <= window }
 
   above = target.floor_mod(spacing)
-  above <= tolerance or spacing - above <= tolerance
+  above <= window or spacing - above <= window
 }
 
-pub proof fn fits_are_near(spacing: Hertz, carriers: [Source], tolerance: Hertz, target: Int) {
-  require is_spacing_of(spacing, carriers), magnitude(target) <= 2 * max_hertz
-  claim every combination: List<Int> {
-    if fits(carriers, tolerance, target, combination) { is_near(target, spacing, tolerance) }
-  } by {
-    if spacing > 0 { lands_on_multiple(spacing, carriers, combination) }
-  }
+pub proof fn fit_is_near(
+  spacing: Hertz,
+  carriers: [Source],
+  target: Int,
+  window: Int,
+  combination: [Int],
+) {
+  require is_spacing_of(spacing, carriers), is_in_bounds(carriers, combination)
+  require magnitude(target) <= 3 * max_hertz, 0 <= window <= 4 * max_hertz
+  require magnitude(frequency_of(carriers, combination) - target) <= window
+  claim is_near(target, spacing, window)
+
+  if spacing > 0 { lands_on_multiple(spacing, carriers, combination) }
 }
 
 spec fn multiples(spacing: PositiveHertz, carriers: [Source], combination: [Int]) -> Int {

@@ -5,7 +5,8 @@
 // combination of them. The reference 1 Hz leaves none out.
 import ./hertz { Hertz, PositiveHertz, max_hertz }
 import ./mixing {
-  Bound, Source, fits, frequency_of, is_in_bounds, magnitude, nothing_fits, order_of, reach_of,
+  Bound, Source, Window, drift_of, fits, frequency_of, is_in_bounds, magnitude, nothing_fits,
+  order_of, reach_of,
 }
 import ./order_table { OrderTable }
 
@@ -63,36 +64,44 @@ pub fn Lookup.lengthened(self, carriers: [Source], max_size: Size) -> Lookup? {
   Lookup { ..self, table: Frozen.of(table) }
 }
 
-// Returns false only if no combination up to max_order fits the target.
-pub fn Lookup.may_fit(self, target: Int, max_order: Bound) -> Bool {
-  proved require magnitude(target) <= 2 * max_hertz
-  claim result or rules_out(@table, @left_out, target, max_order)
+// Returns false only if no combination up to max_order fits the target, with a tolerance that's
+// wider by `slack`.
+pub fn Lookup.may_fit(self, target: Int, slack: Window, max_order: Bound) -> Bool {
+  proved require magnitude(target) + slack <= 3 * max_hertz
+  claim result or rules_out(@table, @left_out, target, slack, max_order)
   claim never panics except ["deep recursion"]
   claim terminates
 
-  is_in_table(@table, @left_out, target, max_order)
+  is_in_table(@table, @left_out, target, slack, max_order)
 }
 
 // Whether some combination of the carriers that were left out leaves a target that the table has,
 // within the order.
-fn is_in_table(table: OrderTable, left_out: [Source], target: Int, max_order: Bound) -> Bool {
-  proved require magnitude(target) + reach_of(left_out) <= 3 * max_hertz
-  claim result or rules_out(table, left_out, target, max_order)
+fn is_in_table(
+  table: OrderTable,
+  left_out: [Source],
+  target: Int,
+  slack: Int,
+  max_order: Bound,
+) -> Bool {
+  proved require slack >= 0 and magnitude(target) + slack + reach_of(left_out) <= 4 * max_hertz
+  claim result or rules_out(table, left_out, target, slack, max_order)
   claim never panics except ["deep recursion"]
   claim terminates
 
-  if left_out.is_empty() { return table.lowest_order(target, 0) <= max_order }
+  if left_out.is_empty() { return table.lowest_order(target, slack) <= max_order }
 
   most = min(left_out[0].bound, max_order)
   for coefficient in -most..most + 1 {
     invariant every other: List<Int> {
       if is_in_bounds(left_out, other) and other[0] < coefficient {
-        order_through(table, left_out, target, other) > max_order
+        order_through(table, left_out, target, slack, other) > max_order
       }
     }
 
     left = target - coefficient * left_out[0].frequency
-    if is_in_table(table, left_out[1..], left, max_order - coefficient.abs()) { return true }
+    wider = slack + coefficient.abs() * left_out[0].drift
+    if is_in_table(table, left_out[1..], left, wider, max_order - coefficient.abs()) { return true }
   }
 
   false

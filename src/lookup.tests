@@ -1,13 +1,12 @@
 import random
 import ./exhaustive
+import ./rig { any_source }
 
 // The search only needs it never to rule out a fit, but it's slow if it lets a miss through.
 test "a lookup is exact, whichever carriers it leaves out" (seed: u32) {
   var rng = random.new(seed)
   var carriers = List<Source>()
-  for _ in 0..rng.below(5) {
-    carriers.push(Source { frequency: 1 + rng.below(12), bound: rng.below(3) })
-  }
+  for _ in 0..rng.below(5) { carriers.push(any_source(edit rng, 12, 2)) }
 
   tolerance = rng.below(2)
   var built = Lookup(tolerance, 1 + rng.below(4))
@@ -16,8 +15,8 @@ test "a lookup is exact, whichever carriers it leaves out" (seed: u32) {
   }
 
   for _ in 0..10 {
-    (target, order) = (rng.below(81) - 40, rng.below(6))
-    expected = exhaustive.first_fit(carriers, tolerance, target, order) is not none
-    expect built.may_fit(target, order) == expected
+    (target, slack, order) = (rng.below(81) - 40, rng.below(3), rng.below(6))
+    expected = exhaustive.first_fit(carriers, tolerance + slack, target, order) is not none
+    expect built.may_fit(target, slack, order) == expected
   }
 }

@@ -7,6 +7,9 @@ pub const max_carriers = 1000
 
 pub type Bound = Int where 0 <= it <= max_hertz
 
+// The tolerance, and the drift of the coefficients that have been chosen so far.
+pub type Window = Int where 0 <= it <= 3 * max_hertz
+
 // A carrier as the search sees it. The bound is its largest coefficient, and the drift is how far
 // it may be from its stated frequency, either way.
 pub data Source { frequency: PositiveHertz, bound: Bound, drift: Hertz = 0 } where drift < frequency
@@ -28,7 +31,7 @@ pub type Mixer {
 
 pub table Unsearchable | message: Str {
   too_many_carriers    | "there are more than 1,000 carriers"
-  too_high             | "the total of each carrier's bound times its frequency is above 10^15 kHz"
+  too_high             | "the total of bound * (frequency + drift) over the carriers is above 10^15 kHz"
 }
 
 pub fn Mixer.new(take carriers: List<Source>, tolerance: Hertz, max_order: Bound? = none) -> Mixer
@@ -46,7 +49,7 @@ pub fn Mixer.new(take carriers: List<Source>, tolerance: Hertz, max_order: Bound
   for at, carrier in carriers {
     invariant reach == reach_of(carriers[..at]) and reach <= max_hertz
 
-    reach += i128(carrier.bound) * i128(carrier.frequency)
+    reach += i128(carrier.bound) * i128(carrier.frequency + carrier.drift)
     if reach > max_hertz { fail :too_high }
   }
 
@@ -112,6 +115,24 @@ pub fn Mixer.frequency(self, combination: [Int]) -> Int {
   frequency
 }
 
+// How far a spur may be from this combination.
+pub fn Mixer.window(self, combination: [Int]) -> Int {
+  proved require @allows(combination)
+  claim result == @tolerance + drift_of(@carriers, combination)
+  claim never panics
+
+  var window: Int = @tolerance
+  for at, coefficient in reverse combination {
+    invariant window == @tolerance + drift_of(@carriers[at..], combination[at..])
+
+    proof first_uses_reach(@carriers[at..], coefficient)
+    proof frequency_is_bounded(@carriers[at..], max_hertz, combination[at..])
+    window += coefficient.abs() * @carriers[at].drift
+  }
+
+  window
+}
+
 pub spec fn Mixer.allows(self, combination: [Int]) -> Bool {
   is_in_bounds(@carriers, combination)
     and if @max_order is some(limit) { order_of(combination) <= limit }
@@ -141,19 +162,15 @@ pub spec fn Mixer.is_answer(self, spur: Hertz, answer: List<Int>?) -> Bool {
   }
 }
 
-// Whether a combination keeps to the bounds, and lands within the tolerance of the target.
-pub spec fn fits(carriers: [Source], tolerance: Hertz, target: Int, combination: [Int]) -> Bool {
+// Whether a combination keeps to the bounds, and lands within its window of the target.
+pub spec fn fits(carriers: [Source], tolerance: Int, target: Int, combination: [Int]) -> Bool {
   is_in_bounds(carriers, combination)
-    and magnitude(frequency_of(carriers, combination) - target) <= tolerance
+    and magnitude(frequency_of(carriers, combination) - target)
+      <= tolerance + drift_of(carriers, combination)
 }
 
 // Whether no combination up to this order fits the target.
-pub spec fn nothing_fits(
-  carriers: [Source],
-  tolerance: Hertz,
-  target: Int,
-  max_order: Int,
-) -> Bool {
+pub spec fn nothing_fits(carriers: [Source], tolerance: Int, target: Int, max_order: Int) -> Bool {
   every combination: List<Int> {
     if fits(carriers, tolerance, target, combination) { order_of(combination) > max_order }
   }
@@ -162,6 +179,14 @@ pub spec fn nothing_fits(
 pub spec fn frequency_of(carriers: [Source], combination: [Int]) -> Int {
   if carriers.size == 0 or combination.size == 0 { return 0 }
   combination[0] * carriers[0].frequency + frequency_of(carriers[1..], combination[1..])
+}
+
+// How far a combination may really be from its frequency.
+pub spec fn drift_of(carriers: [Source], combination: [Int]) -> Int {
+  claim result >= 0
+
+  if carriers.size == 0 or combination.size == 0 { return 0 }
+  magnitude(combination[0]) * carriers[0].drift + drift_of(carriers[1..], combination[1..])
 }
 
 pub spec fn order_of(combination: [Int]) -> Int {
@@ -177,9 +202,11 @@ pub spec fn wins_tie(a: [Int], b: [Int]) -> Bool {
   a[0] > b[0] or (a[0] == b[0] and wins_tie(a[1..], b[1..]))
 }
 
-// The highest frequency that a combination can have.
-pub spec fn reach_of(carriers: [Source]) -> Int {
-  carriers.sum(carrier => carrier.bound * carrier.frequency)
+// The highest frequency that a combination can really have.
+pub spec fn reach_of(carriers: [Source]) -> Int { carriers.sum(carrier => carrier.reach()) }
+
+pub spec fn total_drift_of(carriers: [Source]) -> Int {
+  carriers.sum(carrier => carrier.bound * carrier.drift)
 }
 
 pub spec fn magnitude(n: Int) -> Int {
@@ -187,13 +214,13 @@ pub spec fn magnitude(n: Int) -> Int {
 }
 
 // A combination fits if its first coefficient is allowed, and the others fit what that leaves.
-pub proof fn fits_by_first(carriers: [Source], tolerance: Hertz, target: Int, combination: [Int]) {
+pub proof fn fits_by_first(carriers: [Source], tolerance: Int, target: Int, combination: [Int]) {
   require carriers.size > 0, combination.size > 0
   claim fits(carriers, tolerance, target, combination)
     == (magnitude(combination[0]) <= carriers[0].bound
       and fits(
         carriers[1..],
-        tolerance,
+        tolerance + magnitude(combination[0]) * carriers[0].drift,
         target - combination[0] * carriers[0].frequency,
         combination[1..],
       ))
@@ -205,20 +232,39 @@ pub proof fn order_is_bounded(carriers: [Source], combination: [Int]) {
 }
 
 pub proof fn frequency_is_bounded(carriers: [Source], largest: Hertz, combination: [Int]) {
-  require every carrier in carriers { carrier.bound == 0 or carrier.frequency <= largest }
+  require every carrier in carriers {
+    carrier.bound == 0 or carrier.frequency + carrier.drift <= largest
+  }
+
   require is_in_bounds(carriers, combination)
-  claim magnitude(frequency_of(carriers, combination)) <= reach_of(carriers)
-  claim magnitude(frequency_of(carriers, combination)) <= order_of(combination) * largest
+  claim magnitude(frequency_of(carriers, combination)) + drift_of(carriers, combination)
+    <= reach_of(carriers)
+  claim magnitude(frequency_of(carriers, combination)) + drift_of(carriers, combination)
+    <= order_of(combination) * largest
 
   if carriers.size > 0 and combination.size > 0 {
     frequency_is_bounded(carriers[1..], largest, combination[1..])
   }
 }
 
-// Choosing the first coefficient moves the target by no more than it takes off the reach.
+pub proof fn drift_is_bounded(carriers: [Source], largest: Hertz, combination: [Int]) {
+  require every carrier in carriers { carrier.bound == 0 or carrier.drift <= largest }
+  require is_in_bounds(carriers, combination)
+  claim drift_of(carriers, combination) <= total_drift_of(carriers)
+  claim drift_of(carriers, combination) <= order_of(combination) * largest
+
+  if carriers.size > 0 and combination.size > 0 {
+    drift_is_bounded(carriers[1..], largest, combination[1..])
+  }
+}
+
+// Choosing the first coefficient moves the target and widens the window by no more than it takes
+// off the reach.
 pub proof fn first_uses_reach(carriers: [Source], coefficient: Int) {
   require carriers.size > 0, magnitude(coefficient) <= carriers[0].bound
   claim 0 <= reach_of(carriers[1..])
-  claim magnitude(coefficient * carriers[0].frequency) + reach_of(carriers[1..])
+  claim magnitude(coefficient * carriers[0].frequency)
+      + magnitude(coefficient) * carriers[0].drift
+      + reach_of(carriers[1..])
     <= reach_of(carriers)
 }

@@ -3,7 +3,7 @@ import unicode
 import ./carrier { Name, are_unambiguous }
 import ./formula
 import ./hertz { to_kilohertz }
-import ./mixing { Mixer, Source, frequency_of, magnitude, order_of }
+import ./mixing { Mixer, Source, drift_of, frequency_of, magnitude, order_of }
 import ./survey { Spur }
 
 pub fn table_of(spurs: [Spur], mixer: Mixer, names: [Name]) -> Text {
@@ -29,9 +29,12 @@ fn row_of(spur: Spur, mixer: Mixer, names: [Name]) -> List<Text> {
   claim is_row_of(result, spur, mixer.carriers, names)
   claim never panics
 
-  // Nobody is shown an offset that's beyond the tolerance.
-  claim spur.combination is none or any offset: Int {
-    result[3] == fixed_point_text(offset, 3) and magnitude(offset) <= mixer.tolerance
+  // Nobody is shown an offset that's beyond the combination's window.
+  claim if spur.combination is some(combination) {
+    any offset: Int {
+      result[3] == fixed_point_text(offset, 3)
+        and magnitude(offset) <= mixer.tolerance + drift_of(mixer.carriers, combination)
+    }
   }
 
   kilohertz = to_kilohertz(spur.frequency).text()

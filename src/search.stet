@@ -2,7 +2,7 @@
 import ./exhaustive
 import ./grid
 import ./hertz { Hertz, max_hertz }
-import ./mixing { Bound, Mixer, Source, magnitude, reach_of }
+import ./mixing { Bound, Mixer, Source, Window, magnitude, reach_of }
 import ./tail { Tail, are_tails }
 
 part proofs/search
@@ -16,13 +16,13 @@ pub fn explain(mixer: Mixer, spur: Hertz, tails: [Tail]) -> List<Int>? {
   claim never panics except ["deep recursion"]
   claim terminates
 
-  if tails.first() is some(rest) {
-    spacing = grid.narrowed(rest.spacing, mixer.carriers)
-    proof grid.fits_are_near(spacing, mixer.carriers, mixer.tolerance, spur)
-    if not grid.is_near(spur, spacing, mixer.tolerance) { return none }
-  }
-
   highest = mixer.highest_order()
+  if tails.first() is some(rest) {
+    first = mixer.carriers[0]
+    spacing = grid.narrowed(rest.spacing, mixer.carriers)
+    widest = mixer.tolerance + first.bound * first.drift + rest.most_drift(highest)
+    if not grid.is_near(spur, spacing, widest) { return none }
+  }
 
   // Nothing fits below the order `low`, and `best` is the first fit up to the order `high`.
   var low: Bound = 0, high: Bound = 0
@@ -58,44 +58,51 @@ pub fn explain(mixer: Mixer, spur: Hertz, tails: [Tail]) -> List<Int>? {
 
 fn first_fit(
   carriers: [Source],
-  tolerance: Hertz,
+  window: Window,
   target: Int,
   max_order: Bound,
   tails: [Tail],
 ) -> List<Int>? {
-  proved require magnitude(target) + reach_of(carriers) <= 2 * max_hertz
-  proved require are_tails(tails, carriers, tolerance)
+  proved require magnitude(target) + window + reach_of(carriers) <= 3 * max_hertz
+  proved require are_tails(tails, carriers, window)
   claim same as exhaustive.first_fit except ["deep recursion"]
 
   if carriers.is_empty() {
-    return if target.abs() <= tolerance { List<Int>() } else { none }
+    return if target.abs() <= window { List<Int>() } else { none }
   }
 
   // Only the coefficients from low to high leave a target that the other carriers can reach.
   most = min(carriers[0].bound, max_order)
-  furthest = tails[0].furthest_target(max_order)
-  low = max(-most, (target - furthest).ceil_div(carriers[0].frequency))
-  high = min(most, (target + furthest).floor_div(carriers[0].frequency))
+  furthest = tails[0].furthest_target(window, max_order)
+  low = max(-most, least_to_reach(carriers[0], target - furthest))
+  high = min(most, -least_to_reach(carriers[0], -(target + furthest)))
 
   // The plain loop's pass p tries the coefficient most - p. It gets past those above the range.
   spec skipped = min(most - high, 2 * most + 1)
-  proof passes_over(carriers, tolerance, target, max_order, tails[0], 0, skipped)
+  proof passes_over(carriers, window, target, max_order, tails[0], 0, skipped)
 
   for coefficient in reverse low..high + 1 {
     invariant exhaustive.first_fit.reaches(skipped + high + 1 - coefficient)
 
     proof mixing.first_uses_reach(carriers, coefficient)
     left = target - coefficient * carriers[0].frequency
+    wider = window + coefficient.abs() * carriers[0].drift
     order_left = max_order - coefficient.abs()
-    proof tail.may_fit_is_safe(tails[0], carriers[1..], tolerance, left, order_left)
-    if not tails[0].may_fit(left, order_left) { continue }
-    if first_fit(carriers[1..], tolerance, left, order_left, tails[1..]) is some(rest) {
+    proof tail.may_fit_is_safe(tails[0], carriers[1..], wider, left, order_left)
+    if not tails[0].may_fit(wider, left, order_left) { continue }
+    if first_fit(carriers[1..], wider, left, order_left, tails[1..]) is some(rest) {
       return [coefficient] + rest
     }
   }
 
   // It gets past those below the range too, and so finds nothing either.
   spec tried = max(high + 1 - low, 0)
-  proof passes_over(carriers, tolerance, target, max_order, tails[0], skipped + tried, 2 * most + 1)
+  proof passes_over(carriers, window, target, max_order, tails[0], skipped + tried, 2 * most + 1)
   none
+}
+
+// The least coefficient for which the carrier may really be at or above the target.
+fn least_to_reach(carrier: Source, target: Int) -> Int {
+  drift = if target > 0 { carrier.drift } else { -carrier.drift }
+  target.ceil_div(carrier.frequency + drift)
 }

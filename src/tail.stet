@@ -4,7 +4,8 @@ import ./grid { is_spacing_of }
 import ./hertz { Hertz, PositiveHertz, max_hertz }
 import ./lookup { Lookup }
 import ./mixing {
-  Bound, Mixer, Source, count_combinations, fits, magnitude, nothing_fits, order_of, reach_of,
+  Bound, Mixer, Source, Window, count_combinations, fits, magnitude, nothing_fits, order_of,
+  reach_of, total_drift_of,
 }
 import ./reference
 
@@ -12,25 +13,37 @@ import ./reference
 // as many again. It only affects speed and memory.
 pub const table_room = 1 << 22
 
+// The largest carrier and drift leave out the carriers whose bound is 0.
 pub type Tail {
   tolerance: Hertz,
-  reach: Hertz,                 // the highest frequency of any combination
-  largest: Hertz,               // the highest carrier whose bound isn't 0
+  reach: Hertz,                 // the highest frequency that any combination may really have
+  largest: Hertz,               // the highest that any carrier may really be
+  total_drift: Hertz,           // the largest drift of any combination
+  largest_drift: Hertz,         // the largest drift of any carrier
   pub readonly spacing: Hertz,  // what every carrier is a multiple of
   lookup: Lookup?,              // none if it's too large, or wouldn't pay for itself
 }
 
-pub spec fn Tail.describes(self, carriers: [Source], tolerance: Hertz) -> Bool {
-  @tolerance == tolerance
+// A tail serves for any window that's at least the tolerance.
+pub spec fn Tail.describes(self, carriers: [Source], window: Int) -> Bool {
+  @tolerance <= window
     and @reach == reach_of(carriers)
-    and (every carrier in carriers { carrier.bound == 0 or carrier.frequency <= @largest })
+    and @total_drift == total_drift_of(carriers)
+    and are_at_most(carriers, @largest, @largest_drift)
     and is_spacing_of(@spacing, carriers)
-    and if @lookup is some(lookup) { lookup.covers(carriers, tolerance) }
+    and if @lookup is some(lookup) { lookup.covers(carriers, @tolerance) }
 }
 
-pub spec fn are_tails(tails: [Tail], carriers: [Source], tolerance: Hertz) -> Bool {
+spec fn are_at_most(carriers: [Source], largest: Hertz, largest_drift: Hertz) -> Bool {
+  every carrier in carriers {
+    carrier.bound == 0
+      or (carrier.frequency + carrier.drift <= largest and carrier.drift <= largest_drift)
+  }
+}
+
+pub spec fn are_tails(tails: [Tail], carriers: [Source], window: Int) -> Bool {
   tails.size == carriers.size
-    and every at, tail in tails { tail.describes(carriers[at + 1..], tolerance) }
+    and every at, tail in tails { tail.describes(carriers[at + 1..], window) }
 }
 
 // Returns a tail for each carrier, which describes those after it.
@@ -42,20 +55,35 @@ pub fn tails_of(mixer: Mixer, spur_count: Size, room: Size) -> List<Tail> {
   tolerance = mixer.tolerance
   lookups = lookups_of(mixer, spur_count, room)
   var tails = List<Tail>(), reach: Hertz = 0, largest: Hertz = 0, spacing: Hertz = 0
+  var total_drift: Hertz = 0, largest_drift: Hertz = 0
   for at, carrier in reverse mixer.carriers {
     invariant tails.size == mixer.carriers.size - at
     invariant reach == reach_of(mixer.carriers[at..])
-    invariant every later in mixer.carriers[at..] { later.bound == 0 or later.frequency <= largest }
+    invariant total_drift == total_drift_of(mixer.carriers[at..]) and total_drift <= reach
+    invariant are_at_most(mixer.carriers[at..], largest, largest_drift)
 
     // The tails are made shortest first, so each one's place in the list is its size.
     invariant every size, tail in tails {
       tail.describes(mixer.carriers[mixer.carriers.size - size..], mixer.tolerance)
     }
 
-    tails.push(Tail { tolerance, reach, largest, spacing, lookup: lookups[tails.size] })
-    reach += carrier.bound * carrier.frequency
-    if carrier.bound > 0 { largest = max(largest, carrier.frequency) }
+    tails.push(Tail {
+      tolerance,
+      reach,
+      largest,
+      total_drift,
+      largest_drift,
+      spacing,
+      lookup: lookups[tails.size],
+    })
+
+    reach += carrier.bound * (carrier.frequency + carrier.drift)
+    total_drift += carrier.bound * carrier.drift
     spacing = grid.narrowed(spacing, mixer.carriers[at..])
+    if carrier.bound > 0 {
+      largest = max(largest, carrier.frequency + carrier.drift)
+      largest_drift = max(largest_drift, carrier.drift)
+    }
   }
 
   tails.reverse()
@@ -131,53 +159,81 @@ fn worthwhile_size(spur_count: Size, untabled: [Source], room: Size) -> Size {
 }
 
 // No combination up to max_order fits a target that's further than this from 0 Hz.
-pub fn Tail.furthest_target(self, max_order: Bound) -> Int {
-  @tolerance + Int(min(i128(@reach), i128(max_order) * i128(@largest)))
+pub fn Tail.furthest_target(self, window: Window, max_order: Bound) -> Int {
+  window + Int(min(i128(@reach), i128(max_order) * i128(@largest)))
+}
+
+// No combination up to max_order drifts by more than this.
+pub fn Tail.most_drift(self, max_order: Bound) -> Hertz {
+  Int(min(i128(@total_drift), i128(max_order) * i128(@largest_drift)))
 }
 
 // Returns false only if no combination up to max_order fits the target.
-pub fn Tail.may_fit(self, target: Int, max_order: Bound) -> Bool {
-  proved require magnitude(target) <= 2 * max_hertz
+pub fn Tail.may_fit(self, window: Window, target: Int, max_order: Bound) -> Bool {
+  proved require @tolerance <= window and magnitude(target) + window <= 3 * max_hertz
   claim never panics except ["deep recursion"]
   claim terminates
 
-  if target.abs() > @furthest_target(max_order) { return false }
-  lookup = @lookup else return grid.is_near(target, @spacing, @tolerance)
-  lookup.may_fit(target, max_order)
+  if target.abs() > @furthest_target(window, max_order) { return false }
+  lookup = @lookup else return grid.is_near(target, @spacing, window + @most_drift(max_order))
+  lookup.may_fit(target, window - @tolerance, max_order)
 }
 
 pub proof fn nothing_fits_further(
   tail: Tail,
   carriers: [Source],
-  tolerance: Hertz,
+  window: Window,
   target: Int,
   max_order: Bound,
 ) {
-  require tail.describes(carriers, tolerance), magnitude(target) > tail.furthest_target(max_order)
-  claim nothing_fits(carriers, tolerance, target, max_order)
+  require tail.describes(carriers, window),
+    magnitude(target) > tail.furthest_target(window, max_order)
+  claim nothing_fits(carriers, window, target, max_order)
 
   prove every combination: List<Int> {
-    if fits(carriers, tolerance, target, combination) { order_of(combination) > max_order }
+    if fits(carriers, window, target, combination) { order_of(combination) > max_order }
   } by {
-    mixing.frequency_is_bounded(carriers, tail.largest, combination)
+    if fits(carriers, window, target, combination) {
+      mixing.frequency_is_bounded(carriers, tail.largest, combination)
+    }
   }
 }
 
 pub proof fn may_fit_is_safe(
   tail: Tail,
   carriers: [Source],
-  tolerance: Hertz,
+  window: Window,
   target: Int,
   max_order: Bound,
 ) {
-  require tail.describes(carriers, tolerance), magnitude(target) <= 2 * max_hertz
-  claim tail.may_fit(target, max_order) or nothing_fits(carriers, tolerance, target, max_order)
+  require tail.describes(carriers, window), magnitude(target) + window <= 3 * max_hertz
+  claim tail.may_fit(window, target, max_order) or nothing_fits(carriers, window, target, max_order)
 
-  if magnitude(target) > tail.furthest_target(max_order) {
-    nothing_fits_further(tail, carriers, tolerance, target, max_order)
+  if magnitude(target) > tail.furthest_target(window, max_order) {
+    nothing_fits_further(tail, carriers, window, target, max_order)
   } else if tail.lookup is some(found) {
-    lookup.may_fit_is_safe(found, carriers, tolerance, target, max_order)
+    lookup.may_fit_is_safe(
+      found,
+      carriers,
+      tail.tolerance,
+      target,
+      window - tail.tolerance,
+      max_order,
+    )
   } else {
-    grid.fits_are_near(tail.spacing, carriers, tolerance, target)
+    prove every combination: List<Int> {
+      if fits(carriers, window, target, combination) and order_of(combination) <= max_order {
+        grid.is_near(target, tail.spacing, window + tail.most_drift(max_order))
+      }
+    } by {
+      mixing.drift_is_bounded(carriers, tail.largest_drift, combination)
+      grid.fit_is_near(
+        tail.spacing,
+        carriers,
+        target,
+        window + tail.most_drift(max_order),
+        combination,
+      )
+    }
   }
 }

@@ -1,5 +1,5 @@
 // Why a table may leave carriers out: a combination splits into a part for the table's carriers and
-// a part for the others, whose frequencies and orders add up.
+// a part for the others, whose frequencies, drifts and orders add up.
 part of lookup
 
 // The carriers that are on the reference, or else those that aren't.
@@ -32,15 +32,25 @@ spec fn order_through(
   table: OrderTable,
   left_out: [Source],
   target: Int,
+  slack: Int,
   combination: [Int],
 ) -> Int {
-  order_of(combination) + table.order_for(target - frequency_of(left_out, combination), 0)
+  order_of(combination) + table.order_for(
+    target - frequency_of(left_out, combination),
+    slack + drift_of(left_out, combination),
+  )
 }
 
-spec fn rules_out(table: OrderTable, left_out: [Source], target: Int, max_order: Int) -> Bool {
+spec fn rules_out(
+  table: OrderTable,
+  left_out: [Source],
+  target: Int,
+  slack: Int,
+  max_order: Int,
+) -> Bool {
   every combination: List<Int> {
     if is_in_bounds(left_out, combination) {
-      order_through(table, left_out, target, combination) > max_order
+      order_through(table, left_out, target, slack, combination) > max_order
     }
   }
 }
@@ -56,6 +66,8 @@ proof fn splits(carriers: [Source], reference: PositiveHertz, combination: [Int]
   claim is_in_bounds(tabled, tabled_part) and is_in_bounds(left_out, left_out_part)
   claim carriers.size == tabled.size + left_out.size
   claim order_of(combination) == order_of(tabled_part) + order_of(left_out_part)
+  claim drift_of(carriers, combination)
+    == drift_of(tabled, tabled_part) + drift_of(left_out, left_out_part)
   claim frequency_of(carriers, combination)
     == frequency_of(tabled, tabled_part) + frequency_of(left_out, left_out_part)
 
@@ -67,17 +79,19 @@ pub proof fn may_fit_is_safe(
   carriers: [Source],
   tolerance: Hertz,
   target: Int,
+  slack: Window,
   max_order: Bound,
 ) {
-  require lookup.covers(carriers, tolerance), magnitude(target) <= 2 * max_hertz
-  claim lookup.may_fit(target, max_order) or nothing_fits(carriers, tolerance, target, max_order)
+  require lookup.covers(carriers, tolerance), magnitude(target) + slack <= 3 * max_hertz
+  claim lookup.may_fit(target, slack, max_order)
+    or nothing_fits(carriers, tolerance + slack, target, max_order)
 
   prove every combination: List<Int> {
-    if fits(carriers, tolerance, target, combination) {
-      not rules_out(lookup.table, lookup.left_out, target, order_of(combination))
+    if fits(carriers, tolerance + slack, target, combination) {
+      not rules_out(lookup.table, lookup.left_out, target, slack, order_of(combination))
     }
   } by {
-    if fits(carriers, tolerance, target, combination) {
+    if fits(carriers, tolerance + slack, target, combination) {
       splits(carriers, lookup.reference, combination)
     }
   }

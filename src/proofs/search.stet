@@ -4,7 +4,7 @@ part of search
 // The plain loop finds nothing in a run of passes whose coefficients leave the rest too far to go.
 proof fn passes_over(
   carriers: [Source],
-  tolerance: Hertz,
+  window: Window,
   target: Int,
   max_order: Bound,
   rest: Tail,
@@ -15,22 +15,24 @@ proof fn passes_over(
 
   spec most = min(carriers[0].bound, max_order)
 
-  require magnitude(target) + reach_of(carriers) <= 2 * max_hertz
-  require rest.describes(carriers[1..], tolerance), 0 <= from <= to <= 2 * most + 1
-  require exhaustive.first_fit.given(carriers, tolerance, target, max_order).reaches(from)
+  require magnitude(target) + window + reach_of(carriers) <= 3 * max_hertz
+  require rest.describes(carriers[1..], window), 0 <= from <= to <= 2 * most + 1
+  require exhaustive.first_fit.given(carriers, window, target, max_order).reaches(from)
   require from == to
-    or target - (most - to + 1) * carriers[0].frequency < -rest.furthest_target(max_order)
-    or target - (most - from) * carriers[0].frequency > rest.furthest_target(max_order)
+    or most - to + 1
+      > -least_to_reach(carriers[0], -(target + rest.furthest_target(window, max_order)))
+    or most - from < least_to_reach(carriers[0], target - rest.furthest_target(window, max_order))
 
-  claim exhaustive.first_fit.given(carriers, tolerance, target, max_order).reaches(to)
+  claim exhaustive.first_fit.given(carriers, window, target, max_order).reaches(to)
 
   decreases to - from
 
   if from < to {
     coefficient = most - from
     left = target - coefficient * carriers[0].frequency
+    wider = window + magnitude(coefficient) * carriers[0].drift
     mixing.first_uses_reach(carriers, coefficient)
-    tail.nothing_fits_further(rest, carriers[1..], tolerance, left, max_order)
-    passes_over(carriers, tolerance, target, max_order, rest, from + 1, to)
+    tail.nothing_fits_further(rest, carriers[1..], wider, left, max_order)
+    passes_over(carriers, window, target, max_order, rest, from + 1, to)
   }
 }
