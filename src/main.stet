@@ -4,7 +4,7 @@ import io
 import system
 import ./carrier { Carrier, Name }
 import ./hertz { Kilohertz }
-import ./mixing { Mixer, Source }
+import ./mixing { Bound, Mixer, Source }
 import ./report
 import ./setup { Choices }
 import ./survey { Spur }
@@ -12,15 +12,20 @@ import ./sweep { Sweep }
 import ./sweep_file
 
 // Explains each spur in a sweep as the lowest-order combination of known carriers.
+//
+// A combination fits if the spur is within its window: the tolerance, plus each carrier's drift
+// times its absolute coefficient. NAME is what the report calls a carrier, as in LO or f2.
+//
+// Drift without --max-order finds a formula for almost anything, since windows grow with the order.
 data Options {
   file: cli.File,
-  carriers: Carriers,             // a known carrier in kHz, as in LO=2400000 or 32.768
-  tolerance: Tolerance,           // how far a combination may be from its spur, in kHz
-  floor: Floor,                   // ignore peaks at or below this level
-  max_coefficient: mixing.Bound,  // the largest multiple of any one carrier
-  // one carrier's own largest multiple, in place of -m. 0 leaves it out
-  max_order: mixing.Bound?,       // the highest order of any combination, even a plain harmonic
-  bounds: List<(Text, mixing.Bound)>,
+  carriers: Carriers,           // a known carrier in kHz, as in LO=2400000 or 32.768
+  tolerance: Tolerance,         // how far a combination may be from its spur before drift, in kHz
+  floor: Floor,                 // ignore peaks at or below this level
+  max_coefficient: Bound,       // the largest multiple of any one carrier
+  bounds: List<(Text, Bound)>,  // one carrier's own -m, higher or lower; 0 leaves it out
+  drifts: List<(Text, Text)>,   // how far one carrier may be off, as in 43 (kHz), 20ppm or 2%
+  max_order: Bound?,            // the highest order of any combination, even a plain harmonic
 }
 
 type Carriers = List<Carrier> where it.size > 0
@@ -34,11 +39,12 @@ Options is cli.Cli {
   floor as "-f --floor LEVEL",
   max_coefficient as "-m --max-coefficient N",
   bounds as "-b --bound NAME=N",
+  drifts as "-d --drift NAME=AMOUNT",
   max_order as "--max-order N"
 }
 
 fn Options.choices(self) -> Choices {
-  Choices { max_coefficient: @max_coefficient, bounds: @bounds }
+  Choices { max_coefficient: @max_coefficient, bounds: @bounds, drifts: @drifts }
 }
 
 fn run(options: Options) -> Text {
@@ -58,7 +64,8 @@ fn run(options: Options) -> Text {
   mixer = Mixer(sources, options.tolerance.units, options.max_order)
 
   recorded = sweep.decode(sweep_file.read(options.file.path()))
-  report.table_of(survey.find_spurs(recorded, options.floor, mixer), mixer, names)
+  spurs = survey.find_spurs(recorded, options.floor, mixer)
+  report.table_of(spurs, mixer, names, not options.drifts.is_empty())
 }
 
 // Whether the text is the table of this file's spurs, for exactly the options that were given.
@@ -70,7 +77,7 @@ spec fn is_report(text: Str, options: Options, file: [u8]) -> Bool {
         and any recorded: Sweep {
           recorded.is_stored_in(file) and any spurs: List<Spur> {
             survey.are_spurs_of(spurs, recorded, options.floor, mixer)
-              and report.is_table_of(text, spurs, mixer.carriers, names)
+              and report.is_table_of(text, spurs, mixer, names, options.drifts.size > 0)
           }
         }
     }
@@ -88,10 +95,11 @@ spec fn is_searchable(options: Options) -> Bool {
     and options.carriers.size <= 1000
     and any names: List<Name> {
       carrier.are_names_of(names, options.carriers)
-        and setup.are_usable(options.choices(), names)
+        and setup.are_usable(options.choices(), options.carriers, names)
         and any sources: List<Source> {
           setup.are_sources_of(sources, options.carriers, names, options.choices())
-            and sources.sum(source => source.bound * source.frequency) <= 10.power(18)
+            and sources.sum(source => source.bound * (source.frequency + source.drift))
+              <= 10.power(18)
         }
     }
 }

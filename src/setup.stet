@@ -1,16 +1,26 @@
 // Gives each carrier what the options say about it by name.
 import ./carrier { Carrier, Name }
+import ./drift
+import ./hertz { Hertz, PositiveHertz }
 import ./mixing { Bound, Source }
 
-pub data Choices { max_coefficient: Bound, bounds: List<(Text, Bound)> }
+// A drift is still text here, so that a refusal can name its carrier.
+pub data Choices { max_coefficient: Bound, bounds: List<(Text, Bound)>, drifts: List<(Text, Text)> }
 
-pub type Refusal = unknown_name(option: Text, name: Text) | repeated(option: Text, name: Text)
+pub type Refusal =
+  | unknown_name(option: Text, name: Text)
+  | repeated(option: Text, name: Text)
+  | unreadable_drift(name: Text)
+  | drift_too_large(name: Text)
 
 pub Refusal is Shown {
   fn text(self) -> Text {
     match self {
       :unknown_name(option, name) => "{option} names {name}, but no carrier is called that"
       :repeated(option, name) => "{option} is given twice for {name}"
+      :unreadable_drift(name) => "--drift for {name} must be like 43, 20ppm or 2%, "
+        + "with at most 3 decimals, from 0 to less than its frequency"
+      :drift_too_large(name) => "--drift for {name} must be less than its frequency"
     }
   }
 }
@@ -18,20 +28,30 @@ pub Refusal is Shown {
 pub fn sources_of(carriers: [Carrier], names: [Name], choices: Choices) -> List<Source>
     fails Refusal {
   proved require names.size == carriers.size
-  claim succeeds == are_usable(choices, names)
+  claim succeeds == are_usable(choices, carriers, names)
   claim if succeeds { are_sources_of(result, carriers, names, choices) }
   claim never panics
 
   check_names("--bound", choices.bounds.map(given => given.0), names)
+  check_names("--drift", choices.drifts.map(given => given.0), names)
 
   var sources = List<Source>()
   for at, carrier in carriers {
     bound =
       choices.bounds.first_where(given => given.0 == names[at])?.1 else choices.max_coefficient
-    sources.push(Source { frequency: carrier.frequency, bound })
+    hertz = drift_for(names[at], carrier.frequency, choices)
+    sources.push(Source { frequency: carrier.frequency, bound, drift: hertz })
   }
 
   sources
+}
+
+fn drift_for(name: Name, frequency: PositiveHertz, choices: Choices) -> Hertz fails Refusal {
+  (_, text) = choices.drifts.first_where(given => given.0 == name) else return 0
+  amount = drift.read(text) else fail :unreadable_drift(name)
+  hertz = amount.hertz(frequency)
+  if hertz >= frequency { fail :drift_too_large(name) }
+  Int(hertz)
 }
 
 fn check_names(option: Str, given: [Text], names: [Name]) fails Refusal {
@@ -43,8 +63,18 @@ fn check_names(option: Str, given: [Text], names: [Name]) fails Refusal {
   }
 }
 
-pub spec fn are_usable(choices: Choices, names: [Name]) -> Bool {
-  are_known_and_distinct(choices.bounds.map(given => given.0), names)
+pub spec fn are_usable(choices: Choices, carriers: [Carrier], names: [Name]) -> Bool {
+  names.size == carriers.size
+    and are_known_and_distinct(choices.bounds.map(given => given.0), names)
+    and are_known_and_distinct(choices.drifts.map(given => given.0), names)
+    and every at, carrier in carriers {
+      every given in choices.drifts {
+        if given.0 == names[at] {
+          drift.read(given.1) is some(amount)
+            and amount.hertz(carrier.frequency) < carrier.frequency
+        }
+      }
+    }
 }
 
 spec fn are_known_and_distinct(given: [Text], names: [Name]) -> Bool {
@@ -60,7 +90,9 @@ pub spec fn are_sources_of(
   choices: Choices,
 ) -> Bool {
   sources.size == carriers.size == names.size and every at, source in sources {
-    source.frequency == carriers[at].frequency and is_bound_of(source.bound, names[at], choices)
+    source.frequency == carriers[at].frequency
+      and is_bound_of(source.bound, names[at], choices)
+      and has_given_drift(source, names[at], choices)
   }
 }
 
@@ -71,5 +103,17 @@ spec fn is_bound_of(bound: Int, name: Name, choices: Choices) -> Bool {
     }
   } else {
     bound == choices.max_coefficient
+  }
+}
+
+spec fn has_given_drift(source: Source, name: Name, choices: Choices) -> Bool {
+  if any given in choices.drifts { given.0 == name } {
+    every given in choices.drifts {
+      if given.0 == name {
+        drift.read(given.1) is some(amount) and amount.rounds_up_to(source.drift, source.frequency)
+      }
+    }
+  } else {
+    source.drift == 0
   }
 }

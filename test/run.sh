@@ -32,3 +32,6 @@ expect_text err 'no such file or folder'
 
 expect_exit 0 "$PROGRAM" --help
 expect_text out usage
+expect_text out '--drift NAME=AMOUNT'
+expect_text out '--bound NAME=N'
+expect_text out 'Drift without --max-order finds a formula for almost anything'
