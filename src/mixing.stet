@@ -56,6 +56,22 @@ pub fn Mixer.new(take carriers: List<Source>, tolerance: Hertz, max_order: Bound
   Mixer { carriers, tolerance, max_order }
 }
 
+// Lowers each bound to the highest order, which no allowed coefficient can exceed anyway. The
+// search's tables go by the bounds, so with generous ones they'd hold far fewer carriers.
+pub fn Mixer.tightened(self) -> Mixer {
+  claim every spur: Hertz {
+    every combination: List<Int> {
+      result.explains(spur, combination) == @explains(spur, combination)
+    }
+  }
+
+  claim never panics
+
+  limit = @max_order else return self
+  carriers = @carriers.map(carrier => Source { ..carrier, bound: min(carrier.bound, limit) })
+  Mixer { ..self, carriers }
+}
+
 // The highest order of any allowed combination.
 pub fn Mixer.highest_order(self) -> Bound {
   claim never panics

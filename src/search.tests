@@ -20,6 +20,7 @@ test "it finds what exhaustive enumeration does" (seed: u32) {
     spur = rng.below(5 * highest)
     expected = exhaustive.explain(mixer, spur)
     for room in [0, 30, 1000] { expect explained(mixer, spur, room) == expected }
+    expect explained(mixer.tightened(), spur) == expected
   }
 }
 

@@ -14,11 +14,12 @@ pub fn find_spurs(sweep: Sweep, floor: F64, mixer: Mixer) -> List<Spur> {
   claim are_spurs_of(result, sweep, floor, mixer)
 
   found = peaks.find(sweep.levels, floor)
-  tails = tail.tails_of(mixer, found.size, tail.table_room)
+  tight = mixer.tightened()
+  tails = tail.tails_of(tight, found.size, tail.table_room)
   parallel.map(found, peak => {
     bin = peak.middle()
     frequency = sweep.frequency(bin)
-    combination = search.explain(mixer, frequency, tails)
+    combination = search.explain(tight, frequency, tails)
     Spur { frequency, level: sweep.levels[bin], combination }
   })
 }

@@ -10,7 +10,7 @@ BINS = 1_000_000
 SECONDS = 60  # Each takes about a second or less, and hours without the pruning that it tests.
 
 
-def orders(spurs, carriers, bound):
+def orders(spurs, carriers, bound, *options, seconds=SECONDS):
     """Returns each spur's order, or "-". The spurs are in kHz, and the carriers in Hz."""
     levels = bytearray(struct.pack("<e", -110) * BINS)
     for at in spurs:
@@ -18,9 +18,9 @@ def orders(spurs, carriers, bound):
     with open("sweep", "wb") as file:
         file.write(struct.pack("<4sQQI", b"SWP1", 0, 1000, BINS) + levels)
 
-    command = [os.environ["PROGRAM"], "sweep", "-t", "3", "-f", "-80", "-m", str(bound)]
+    command = [os.environ["PROGRAM"], "sweep", "-t", "3", "-f", "-80", "-m", str(bound), *options]
     command += [f"--carrier={hertz // 1000}.{hertz % 1000:03}" for hertz in carriers]
-    report = subprocess.run(command, check=True, capture_output=True, text=True, timeout=SECONDS).stdout
+    report = subprocess.run(command, check=True, capture_output=True, text=True, timeout=seconds).stdout
     return [line.split()[2] for line in report.splitlines()[1:]]
 
 
@@ -57,3 +57,12 @@ for seed in range(12):
         miss = min(1000 * spur % reference, -1000 * spur % reference)
         assert (new == "-") == (miss > 3000), (seed, spur)
         assert old == "-" or int(new) == int(old) or 20 < int(new) < int(old), (seed, spur)
+
+# With a highest order, a bound that's meant as no limit is as quick as one that just allows it.
+for seed in range(2):
+    rng = random.Random(seed)
+    carriers = [1_000_000 * rng.randint(5, 2500) for _ in range(12)] + [32_768, 14_318_180]
+    spurs = rng.sample(range(0, BINS, 2), 200)
+
+    expected = [order if order != "-" and int(order) <= 12 else "-" for order in orders(spurs, carriers, 12)]
+    assert orders(spurs, carriers, 1000, "--max-order=12") == expected, seed
