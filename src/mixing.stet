@@ -221,8 +221,10 @@ pub spec fn wins_tie(a: [Int], b: [Int]) -> Bool {
 // The highest frequency that a combination can really have.
 pub spec fn reach_of(carriers: [Source]) -> Int { carriers.sum(carrier => carrier.reach()) }
 
-pub spec fn total_drift_of(carriers: [Source]) -> Int {
-  carriers.sum(carrier => carrier.bound * carrier.drift)
+pub spec fn are_at_most(carriers: [Source], largest: Hertz) -> Bool {
+  every carrier in carriers {
+    carrier.bound == 0 or carrier.frequency + carrier.drift <= largest
+  }
 }
 
 pub spec fn magnitude(n: Int) -> Int {
@@ -248,10 +250,7 @@ pub proof fn order_is_bounded(carriers: [Source], combination: [Int]) {
 }
 
 pub proof fn frequency_is_bounded(carriers: [Source], largest: Hertz, combination: [Int]) {
-  require every carrier in carriers {
-    carrier.bound == 0 or carrier.frequency + carrier.drift <= largest
-  }
-
+  require are_at_most(carriers, largest)
   require is_in_bounds(carriers, combination)
   claim magnitude(frequency_of(carriers, combination)) + drift_of(carriers, combination)
     <= reach_of(carriers)
@@ -260,17 +259,6 @@ pub proof fn frequency_is_bounded(carriers: [Source], largest: Hertz, combinatio
 
   if carriers.size > 0 and combination.size > 0 {
     frequency_is_bounded(carriers[1..], largest, combination[1..])
-  }
-}
-
-pub proof fn drift_is_bounded(carriers: [Source], largest: Hertz, combination: [Int]) {
-  require every carrier in carriers { carrier.bound == 0 or carrier.drift <= largest }
-  require is_in_bounds(carriers, combination)
-  claim drift_of(carriers, combination) <= total_drift_of(carriers)
-  claim drift_of(carriers, combination) <= order_of(combination) * largest
-
-  if carriers.size > 0 and combination.size > 0 {
-    drift_is_bounded(carriers[1..], largest, combination[1..])
   }
 }
 

@@ -20,7 +20,7 @@ pub fn explain(mixer: Mixer, spur: Hertz, tails: [Tail]) -> List<Int>? {
   if tails.first() is some(rest) {
     first = mixer.carriers[0]
     spacing = grid.narrowed(rest.spacing, mixer.carriers)
-    widest = mixer.tolerance + first.bound * first.drift + rest.most_drift(highest)
+    widest = mixer.tolerance + first.bound * first.drift + rest.most_drift.at(highest)
     if not grid.is_near(spur, spacing, widest) { return none }
   }
 

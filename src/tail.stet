@@ -1,11 +1,12 @@
 // What the search knows about the carriers that come after the one that it's choosing for. It uses
 // that to skip a coefficient that leaves them something they can't make up.
+import ./drift_ceiling { DriftCeiling }
 import ./grid { is_spacing_of }
 import ./hertz { Hertz, PositiveHertz, max_hertz }
 import ./lookup { Lookup }
 import ./mixing {
   Bound, Mixer, Source, Window, count_combinations, fits, magnitude, nothing_fits, order_of,
-  reach_of, total_drift_of,
+  reach_of,
 }
 import ./reference
 
@@ -13,13 +14,11 @@ import ./reference
 // as many again. It only affects speed and memory.
 pub const table_room = 1 << 22
 
-// The largest carrier and drift leave out the carriers whose bound is 0.
 pub type Tail {
   tolerance: Hertz,
-  reach: Hertz,                 // the highest frequency that any combination may really have
-  largest: Hertz,               // the highest that any carrier may really be
-  total_drift: Hertz,           // the largest drift of any combination
-  largest_drift: Hertz,         // the largest drift of any carrier
+  reach: Hertz,    // the highest frequency that any combination may really have
+  largest: Hertz,  // the highest that any carrier may really be, unless its bound is 0
+  pub readonly most_drift: DriftCeiling,
   pub readonly spacing: Hertz,  // what every carrier is a multiple of
   lookup: Lookup?,              // none if it's too large, or wouldn't pay for itself
 }
@@ -28,17 +27,10 @@ pub type Tail {
 pub spec fn Tail.describes(self, carriers: [Source], window: Int) -> Bool {
   @tolerance <= window
     and @reach == reach_of(carriers)
-    and @total_drift == total_drift_of(carriers)
-    and are_at_most(carriers, @largest, @largest_drift)
+    and @most_drift.covers(carriers)
+    and mixing.are_at_most(carriers, @largest)
     and is_spacing_of(@spacing, carriers)
     and if @lookup is some(lookup) { lookup.covers(carriers, @tolerance) }
-}
-
-spec fn are_at_most(carriers: [Source], largest: Hertz, largest_drift: Hertz) -> Bool {
-  every carrier in carriers {
-    carrier.bound == 0
-      or (carrier.frequency + carrier.drift <= largest and carrier.drift <= largest_drift)
-  }
 }
 
 pub spec fn are_tails(tails: [Tail], carriers: [Source], window: Int) -> Bool {
@@ -55,35 +47,22 @@ pub fn tails_of(mixer: Mixer, spur_count: Size, room: Size) -> List<Tail> {
   tolerance = mixer.tolerance
   lookups = lookups_of(mixer, spur_count, room)
   var tails = List<Tail>(), reach: Hertz = 0, largest: Hertz = 0, spacing: Hertz = 0
-  var total_drift: Hertz = 0, largest_drift: Hertz = 0
   for at, carrier in reverse mixer.carriers {
     invariant tails.size == mixer.carriers.size - at
     invariant reach == reach_of(mixer.carriers[at..])
-    invariant total_drift == total_drift_of(mixer.carriers[at..]) and total_drift <= reach
-    invariant are_at_most(mixer.carriers[at..], largest, largest_drift)
+    invariant mixing.are_at_most(mixer.carriers[at..], largest)
 
     // The tails are made shortest first, so each one's place in the list is its size.
     invariant every size, tail in tails {
       tail.describes(mixer.carriers[mixer.carriers.size - size..], mixer.tolerance)
     }
 
-    tails.push(Tail {
-      tolerance,
-      reach,
-      largest,
-      total_drift,
-      largest_drift,
-      spacing,
-      lookup: lookups[tails.size],
-    })
+    most_drift = DriftCeiling(mixer.carriers[at + 1..])
+    tails.push(Tail { tolerance, reach, largest, most_drift, spacing, lookup: lookups[tails.size] })
 
     reach += carrier.bound * (carrier.frequency + carrier.drift)
-    total_drift += carrier.bound * carrier.drift
     spacing = grid.narrowed(spacing, mixer.carriers[at..])
-    if carrier.bound > 0 {
-      largest = max(largest, carrier.frequency + carrier.drift)
-      largest_drift = max(largest_drift, carrier.drift)
-    }
+    if carrier.bound > 0 { largest = max(largest, carrier.frequency + carrier.drift) }
   }
 
   tails.reverse()
@@ -163,11 +142,6 @@ pub fn Tail.furthest_target(self, window: Window, max_order: Bound) -> Int {
   window + Int(min(i128(@reach), i128(max_order) * i128(@largest)))
 }
 
-// No combination up to max_order drifts by more than this.
-pub fn Tail.most_drift(self, max_order: Bound) -> Hertz {
-  Int(min(i128(@total_drift), i128(max_order) * i128(@largest_drift)))
-}
-
 // Returns false only if no combination up to max_order fits the target.
 pub fn Tail.may_fit(self, window: Window, target: Int, max_order: Bound) -> Bool {
   proved require @tolerance <= window and magnitude(target) + window <= 3 * max_hertz
@@ -175,7 +149,7 @@ pub fn Tail.may_fit(self, window: Window, target: Int, max_order: Bound) -> Bool
   claim terminates
 
   if target.abs() > @furthest_target(window, max_order) { return false }
-  lookup = @lookup else return grid.is_near(target, @spacing, window + @most_drift(max_order))
+  lookup = @lookup else return grid.is_near(target, @spacing, window + @most_drift.at(max_order))
   lookup.may_fit(target, window - @tolerance, max_order)
 }
 
@@ -223,15 +197,15 @@ pub proof fn may_fit_is_safe(
   } else {
     prove every combination: List<Int> {
       if fits(carriers, window, target, combination) and order_of(combination) <= max_order {
-        grid.is_near(target, tail.spacing, window + tail.most_drift(max_order))
+        grid.is_near(target, tail.spacing, window + tail.most_drift.at(max_order))
       }
     } by {
-      mixing.drift_is_bounded(carriers, tail.largest_drift, combination)
+      drift_ceiling.is_safe(tail.most_drift, carriers, max_order, combination)
       grid.fit_is_near(
         tail.spacing,
         carriers,
         target,
-        window + tail.most_drift(max_order),
+        window + tail.most_drift.at(max_order),
         combination,
       )
     }

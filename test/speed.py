@@ -66,3 +66,24 @@ for seed in range(2):
 
     expected = [order if order != "-" and int(order) <= 12 else "-" for order in orders(spurs, carriers, 12)]
     assert orders(spurs, carriers, 1000, "--max-order=12") == expected, seed
+
+# Eight unrelated carriers at 20 ppm each have to take under 10 seconds, and take well under one.
+# Drift never raises a spur's order, and a highest order only takes away what's above it.
+for seed, highest in enumerate([3 * 10**7, 10**8, 25 * 10**8, 4 * 10**10]):
+    rng = random.Random(seed)
+    carriers = [rng.randint(10**6, highest) for _ in range(8)]
+    drifts = [f"--drift=f{at + 1}=20ppm" for at in range(8)]
+    spurs = rng.sample(range(0, BINS, 2), 200)
+
+    exact = orders(spurs, carriers, 10)
+    drifting = orders(spurs, carriers, 10, *drifts, seconds=10)
+    limited = orders(spurs, carriers, 10, *drifts, "--max-order=7", seconds=10)
+    assert len(drifting) == 200 and drifting != exact, seed
+    assert all(old == "-" or int(new) <= int(old) for old, new in zip(exact, drifting, strict=True)), seed
+    assert limited == [order if order != "-" and int(order) <= 7 else "-" for order in drifting], seed
+
+# Carriers on one reference have many combinations whose windows only just miss a spur.
+rng = random.Random(0)
+carriers = [1_000_000 * rng.randint(5, 1000) for _ in range(12)]
+found = orders(rng.sample(range(0, BINS, 2), 200), carriers, 10, *[f"--drift=f{at + 1}=2ppm" for at in range(12)])
+assert 10 < found.count("-") < 190

@@ -1,0 +1,91 @@
+// The most that a combination of some carriers can drift, for each order.
+//
+// Pick any rate. Each multiple of a carrier drifts by at most that rate, plus whatever the
+// carrier's drift is above it, and the bounds limit those excesses. Trying each carrier's drift as
+// the rate gives the exact answer, which is to spend the order on the carriers that drift most.
+import ./hertz { Hertz, max_hertz }
+import ./mixing { Bound, Source, drift_of, is_in_bounds, order_of, reach_of }
+
+pub type DriftCeiling { total: Hertz, lines: List<Line> }
+
+data Line { rate: Hertz, excess: Hertz }
+
+pub spec fn DriftCeiling.covers(self, carriers: [Source]) -> Bool {
+  @total == excess_of(carriers, 0)
+    and every line in @lines { line.excess == excess_of(carriers, line.rate) }
+}
+
+spec fn excess_of(carriers: [Source], rate: Hertz) -> Int {
+  claim 0 <= result <= reach_of(carriers)
+
+  if carriers.size == 0 { return 0 }
+  carriers[0].bound * max(carriers[0].drift - rate, 0) + excess_of(carriers[1..], rate)
+}
+
+pub fn DriftCeiling.new(carriers: [Source]) -> DriftCeiling {
+  proved require reach_of(carriers) <= max_hertz
+  claim result.covers(carriers)
+  claim never panics
+
+  var lines = List<Line>()
+  for carrier in carriers {
+    rate = carrier.drift
+    if rate > 0 {
+      lines.push(Line { rate, excess: excess_above(carriers, rate) })
+    }
+  }
+
+  DriftCeiling { total: excess_above(carriers, 0), lines }
+}
+
+fn excess_above(carriers: [Source], rate: Hertz) -> Hertz {
+  proved require reach_of(carriers) <= max_hertz
+  claim result == excess_of(carriers, rate)
+  claim never panics
+
+  var excess: Hertz = 0
+  for at, carrier in reverse carriers {
+    invariant excess == excess_of(carriers[at..], rate)
+
+    excess += carrier.bound * max(carrier.drift - rate, 0)
+  }
+
+  excess
+}
+
+pub fn DriftCeiling.at(self, max_order: Bound) -> Hertz {
+  claim result == @total or any line in @lines { result == max_order * line.rate + line.excess }
+  claim never panics
+
+  var least = @total
+  for line in @lines {
+    least = Int(min(i128(least), i128(max_order) * i128(line.rate) + i128(line.excess)))
+  }
+
+  least
+}
+
+pub proof fn is_safe(
+  ceiling: DriftCeiling,
+  carriers: [Source],
+  max_order: Bound,
+  combination: [Int],
+) {
+  require ceiling.covers(carriers), is_in_bounds(carriers, combination)
+  require order_of(combination) <= max_order
+  claim drift_of(carriers, combination) <= ceiling.at(max_order)
+
+  is_below_line(carriers, 0, combination)
+  prove every line in ceiling.lines {
+    drift_of(carriers, combination) <= max_order * line.rate + line.excess
+  } by {
+    is_below_line(carriers, line.rate, combination)
+  }
+}
+
+proof fn is_below_line(carriers: [Source], rate: Hertz, combination: [Int]) {
+  require is_in_bounds(carriers, combination)
+  claim drift_of(carriers, combination) <= order_of(combination) * rate + excess_of(carriers, rate)
+
+  if carriers.size > 0 { is_below_line(carriers[1..], rate, combination[1..]) }
+}

@@ -1,0 +1,18 @@
+import random
+import ./rig { any_source }
+
+// The search only needs it never to be too low, but it's slow if it's too high.
+test "the ceiling is what the carriers that drift most add up to" (seed: u32) {
+  var rng = random.new(seed)
+  var carriers = List<Source>(), drifts = List<Int>()
+  for _ in 0..rng.below(6) {
+    carrier = any_source(edit rng, 30, 3)
+    carriers.push(carrier)
+    drifts.grow_by(carrier.bound, carrier.drift)
+  }
+
+  drifts.sort()
+  for order in 0..17 {
+    expect DriftCeiling(carriers).at(order) == drifts.last_items(order).sum()
+  }
+}
