@@ -1,5 +1,5 @@
 #!/usr/bin/env python3
-"""Compares the built program's whole report, byte for byte, with one worked out from SPEC.md's words."""
+"""Compares the built program's whole report, byte for byte, with one worked out from the rules' words."""
 import bisect
 import collections
 import dataclasses
@@ -10,6 +10,7 @@ import random
 import struct
 import subprocess
 from decimal import ROUND_HALF_UP, Decimal
+from fractions import Fraction
 
 MAX_HERTZ = 10**18
 
@@ -24,6 +25,12 @@ class Case:
     start: int
     width: int
     levels: list
+    bounds: dict = dataclasses.field(default_factory=dict)  # By the carrier's place, as are the drifts.
+    drifts: dict = dataclasses.field(default_factory=dict)  # Each is as it's typed, such as "20ppm".
+    max_order: int = None
+
+    def shown_names(self):
+        return [name or f"f{at + 1}" for at, name in enumerate(self.names)]
 
 
 def kilohertz(hertz):
@@ -47,49 +54,75 @@ def rank(combination):
     return sum(map(abs, combination)), [-c for c in combination]
 
 
-def products(carriers, bound):
-    """Returns combinations as (frequency, coefficients), sorted. It lists them all if it can."""
-    multiples = range(-bound, bound + 1)
-    if len(multiples) ** len(carriers) <= 20_000:
-        combinations = itertools.product(multiples, repeat=len(carriers))
-        return sorted((sum(k * f for k, f in zip(c, carriers)), c) for c in combinations)
+def drift_hertz(typed, carrier):
+    if typed.endswith("ppm"):
+        return math.ceil(Fraction(typed[:-3]) / 10**6 * carrier)
+    if typed.endswith("%"):
+        return math.ceil(Fraction(typed[:-1]) / 100 * carrier)
+    return int(Fraction(typed) * 1000)
 
-    # Of two beginnings that land on one frequency, the worse can't begin the best combination.
-    best = {0: ()}
-    for carrier in carriers:
+
+def dot(a, b):
+    return sum(x * y for x, y in zip(a, b))
+
+
+def products(carriers, bounds, drifts):
+    """Returns combinations as (frequency, drift, coefficients), sorted. It lists them all if it can."""
+    multiples = [range(-bound, bound + 1) for bound in bounds]
+    if math.prod(map(len, multiples)) <= 20_000:
+        return sorted((dot(c, carriers), dot(map(abs, c), drifts), c) for c in itertools.product(*multiples))
+
+    # Of two beginnings with one frequency and one drift, the worse can't begin the best combination.
+    best = {(0, 0): ()}
+    for carrier, drift, choices in zip(carriers, drifts, multiples):
         landing = collections.defaultdict(list)
-        for (frequency, begun), k in itertools.product(best.items(), multiples):
-            landing[frequency + k * carrier].append(begun + (k,))
-        best = {frequency: min(rivals, key=rank) for frequency, rivals in landing.items()}
-    return sorted(best.items())
+        for ((frequency, width), begun), k in itertools.product(best.items(), choices):
+            landing[frequency + k * carrier, width + abs(k) * drift].append(begun + (k,))
+        best = {place: min(rivals, key=rank) for place, rivals in landing.items()}
+    return sorted((*place, c) for place, c in best.items())
 
 
-def explanation(spur, candidates, tolerance, names):
-    low, high = (bisect.bisect_left(candidates, (edge,)) for edge in (spur - tolerance, spur + tolerance + 1))
-    if low == high:
-        return ["-", "-", "unexplained"]
+def explanation(spur, candidates, widest, tolerance, names):
+    """Returns the order, offset, window and formula."""
+    low, high = (bisect.bisect_left(candidates, (edge,)) for edge in (spur - widest, spur + widest + 1))
+    fitting = [fit for fit in candidates[low:high] if abs(spur - fit[0]) <= tolerance + fit[1]]
+    if not fitting:
+        return ["-", "-", "-", "unexplained"]
 
-    frequency, best = min(candidates[low:high], key=lambda fit: rank(fit[1]))
+    frequency, drift, best = min(fitting, key=lambda fit: rank(fit[2]))
     terms = [(c, name if abs(c) == 1 else f"{abs(c)}*{name}") for c, name in zip(best, names)]
     formula = " + ".join(term for c, term in terms if c > 0)
     formula += "".join(f" - {term}" for c, term in terms if c < 0)
-    return [str(sum(map(abs, best))), kilohertz(spur - frequency), formula or "DC"]
+    return [str(sum(map(abs, best))), kilohertz(spur - frequency), kilohertz(tolerance + drift), formula or "DC"]
+
+
+def bounds_and_drifts(case):
+    places = range(len(case.carriers))
+    drifts = [drift_hertz(case.drifts.get(at, "0"), case.carriers[at]) for at in places]
+    return [case.bounds.get(at, case.bound) for at in places], drifts
 
 
 def expected_rows(case):
-    names = [name or f"f{at + 1}" for at, name in enumerate(case.names)]
-    candidates = products(case.carriers, case.bound)
+    bounds, drifts = bounds_and_drifts(case)
+    candidates = products(case.carriers, bounds, drifts)
+    if case.max_order is not None:
+        candidates = [fit for fit in candidates if rank(fit[2])[0] <= case.max_order]
+
+    widest = case.tolerance + dot(bounds, drifts)
     for at in peak_bins(case.levels, case.floor):
         spur = case.start + at * case.width
-        yield [kilohertz(spur), decibels(case.levels[at])] + explanation(spur, candidates, case.tolerance, names)
+        found = explanation(spur, candidates, widest, case.tolerance, case.shown_names())
+        yield [kilohertz(spur), decibels(case.levels[at])] + found
 
 
-def table(rows):
+def table(rows, shows_windows):
     if not rows:
         return "No peak is above the floor.\n"
 
-    rows = [["spur kHz", "level", "order", "offset kHz", "combination"]] + rows
-    widths = [max(len(row[column]) for row in rows) for column in range(4)] + [0]
+    rows = [["spur kHz", "level", "order", "offset kHz", "window kHz", "combination"]] + rows
+    if not shows_windows:
+        rows = [row[:4] + row[5:] for row in rows]
+    widths = [max(len(row[column]) for row in rows) for column in range(len(rows[0]) - 1)] + [0]
     return "".join("  ".join(map(str.rjust, row, widths)) + "\n" for row in rows)
 
 
@@ -105,12 +138,17 @@ def command_for(case, rng):
         for name, carrier in zip(case.names, case.carriers)
     ]
 
+    names = case.shown_names()
+
     # The carriers keep their order, and the rest go anywhere among them.
     for other in [
         ["sweep"],
         option("-t", "--tolerance", typed(case.tolerance)),
         option("-f", "--floor", case.floor),
         option("-m", "--max-coefficient", case.bound),
+        *(option("-b", "--bound", f"{names[at]}={bound}") for at, bound in case.bounds.items()),
+        *(option("-d", "--drift", f"{names[at]}={drift}") for at, drift in case.drifts.items()),
+        *([["--max-order", str(case.max_order)]] if case.max_order is not None else []),
     ]:
         arguments.insert(rng.randint(0, len(arguments)), other)
     return [os.environ["PROGRAM"], *itertools.chain(*arguments)]
@@ -169,6 +207,58 @@ def extreme(rng):
     return aimed(rng, carriers, bound, rng.choice([0, 1, 10**15, MAX_HERTZ // 3, MAX_HERTZ - 1, MAX_HERTZ]))
 
 
+def with_limits(rng, case, drifts):
+    """Gives the case these drifts, and maybe some lower bounds and a highest order."""
+    case.drifts = {at: typed for at, typed in drifts.items() if drift_hertz(typed, case.carriers[at]) < case.carriers[at]}
+    case.bounds = {at: rng.randint(0, case.bound) for at in range(len(case.carriers)) if rng.random() < 0.3}
+    if case.bounds and rng.random() < 0.5:  # The same bounds, with some of them above -m.
+        case.bounds, case.bound = dict(enumerate(bounds_and_drifts(case)[0])), rng.randint(0, 1)
+    case.max_order = rng.choice([None, rng.randint(0, sum(bounds_and_drifts(case)[0]))])
+    return case
+
+
+def aimed_at_window(rng, case):
+    """Moves the sweep so that its loudest bin is at the edge of a combination's window, or just outside."""
+    bounds, drifts = bounds_and_drifts(case)
+    combination = [rng.randint(-bound, bound) for bound in bounds]
+    miss = case.tolerance + dot(map(abs, combination), drifts) + rng.choice([0, 1])
+    aim = min(abs(dot(combination, case.carriers) + rng.choice([-1, 1]) * miss), MAX_HERTZ)
+
+    below, above = min(aim // case.width, 20), min((MAX_HERTZ - aim) // case.width, 20)
+    case.levels = [-50 if at % 2 == 0 else -99 for at in range(-below, above + 1)]
+    case.start, case.floor = aim - below * case.width, -80
+    return case
+
+
+def small_drifting(rng):
+    case = small(rng)
+    amounts = ["0", "0.001", "0.004", "0.25", "1%", "12.5%", "90%", "0.001ppm", "2000ppm"]
+    drifts = {at: rng.choice(amounts) for at in range(len(case.carriers)) if rng.random() < 0.5}
+    return with_limits(rng, case, drifts)
+
+
+def radio_drifting(rng):
+    case = radio(rng)
+    amounts = ["0.1ppm", "2.5ppm", "20ppm", "0.005%", "2%", "0.043", "43"]
+    drifts = {at: rng.choice(amounts) for at in range(len(case.carriers)) if rng.random() < 0.8}
+    return aimed_at_window(rng, with_limits(rng, case, drifts))
+
+
+def synthesizer_drifting(rng):
+    case = synthesizer(rng)
+    case.bound = min(case.bound, 5)
+    drifts = {at: "0.5" for at in rng.sample(range(len(case.carriers)), 2)}
+    return aimed_at_window(rng, with_limits(rng, case, drifts))
+
+
+def extreme_drifting(rng):
+    """Part of each carrier becomes its drift, so the total stays at the limit."""
+    case = extreme(rng)
+    drifts = [rng.choice([0, 1, total // 1000, (total - 1) // 2]) for total in case.carriers]
+    case.carriers = [total - drift for total, drift in zip(case.carriers, drifts)]
+    return aimed_at_window(rng, with_limits(rng, case, dict(enumerate(map(kilohertz, drifts)))))
+
+
 def check(kind, seed):
     rng = random.Random(seed)
     case = kind(rng)
@@ -179,14 +269,23 @@ def check(kind, seed):
     command = command_for(case, rng)
     run = subprocess.run(command, capture_output=True, text=True, timeout=60)
     rows = list(expected_rows(case))
-    expected = table(rows)
+    expected = table(rows, bool(case.drifts))
     assert (run.returncode, run.stderr, run.stdout) == (0, "", expected), (
         f"{kind.__name__}, seed {seed}: {command}\n{run.stderr}{run.stdout}\n{expected}"
     )
     return rows
 
 
-for kind, seeds, high_order in [(small, 300, 8), (radio, 80, 1000), (synthesizer, 40, 20), (extreme, 80, 100)]:
+for kind, seeds, high_order in [
+    (small, 300, 8),
+    (radio, 80, 1000),
+    (synthesizer, 40, 20),
+    (extreme, 80, 100),
+    (small_drifting, 300, 8),
+    (radio_drifting, 80, 1000),
+    (synthesizer_drifting, 20, 15),
+    (extreme_drifting, 100, 100),
+]:
     orders = [row[2] for seed in range(seeds) for row in check(kind, seed)]
 
     # Agreeing would show little if the cases were all unexplained, or all easy.
