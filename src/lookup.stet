@@ -72,6 +72,8 @@ pub fn Lookup.may_fit(self, target: Int, slack: Window, max_order: Bound) -> Boo
   claim never panics except ["deep recursion"]
   claim terminates
 
+  // Most lookups leave nothing out, and they're quicker without the recursive call.
+  if @left_out.is_empty() { return @table.lowest_order(target, slack) <= max_order }
   is_in_table(@table, @left_out, target, slack, max_order)
 }
 

@@ -97,16 +97,26 @@ fn steps_up_to(steps: [Step], target: Int) -> Size {
 pub fn OrderTable.size(self) -> Size { @steps.size }
 
 // The lowest order of any target that's within `slack` of this one.
-pub fn OrderTable.lowest_order(self, target: Int, slack: Int) -> Int {
+pub inline fn OrderTable.lowest_order(self, target: Int, slack: Int) -> Int {
   proved require slack >= 0 and magnitude(target) + slack <= 4 * max_hertz
   claim result == @order_for(target, slack)
   claim never panics
 
-  (low, high) = (target - slack, target + slack)
+  passed = @count_up_to(target + slack)
+  if passed == 0 { return no_fit }
+
+  // Without drift it's always one step, and this is the search's innermost loop.
+  if slack == 0 { return @steps[passed - 1].order }
+  lowest_between(@steps[..passed], target - slack, target + slack)
+}
+
+fn lowest_between(steps: [Step], low: Int, high: Int) -> Int {
+  proved require every step in steps { step.from <= high }
+  claim result == order_between(steps, low, high)
+
   var lowest = no_fit
-  for at, step in reverse @steps[..@count_up_to(high)] {
-    invariant order_between(@steps, low, high)
-      == min(lowest, order_between(@steps[..at], low, high))
+  for at, step in reverse steps {
+    invariant order_between(steps, low, high) == min(lowest, order_between(steps[..at], low, high))
 
     lowest = min(lowest, step.order)
     if step.from <= low { break }
@@ -115,7 +125,7 @@ pub fn OrderTable.lowest_order(self, target: Int, slack: Int) -> Int {
   lowest
 }
 
-fn OrderTable.count_up_to(self, target: Int) -> Size {
+inline fn OrderTable.count_up_to(self, target: Int) -> Size {
   proved require magnitude(target) <= 4 * max_hertz
   claim is_split(@steps, target, result)
   claim never panics

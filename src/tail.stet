@@ -139,7 +139,7 @@ fn worthwhile_size(spur_count: Size, untabled: [Source], room: Size) -> Size {
 
 // No combination up to max_order fits a target that's further than this from 0 Hz.
 pub fn Tail.furthest_target(self, window: Window, max_order: Bound) -> Int {
-  window + Int(min(i128(@reach), i128(max_order) * i128(@largest)))
+  window + min(@reach, max_order.checked_mul(@largest) else @reach)
 }
 
 // Returns false only if no combination up to max_order fits the target.
