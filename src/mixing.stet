@@ -74,9 +74,19 @@ pub fn Mixer.tightened(self) -> Mixer {
 
 // The highest order of any allowed combination.
 pub fn Mixer.highest_order(self) -> Bound {
+  spec total = @carriers.sum(carrier => carrier.bound)
+
+  claim result == if @max_order is some(limit) { min(limit, total) } else { total }
   claim never panics
 
-  at_bounds = @carriers.sum(carrier => carrier.bound)
+  var at_bounds: Bound = 0
+  for at, carrier in @carriers {
+    invariant at_bounds == @carriers[..at].sum(earlier => earlier.bound)
+      and at_bounds <= reach_of(@carriers[..at])
+
+    at_bounds += carrier.bound
+  }
+
   if @max_order is some(limit) { min(limit, at_bounds) } else { at_bounds }
 }
 
@@ -247,6 +257,9 @@ pub proof fn fits_by_first(carriers: [Source], tolerance: Int, target: Int, comb
 pub proof fn order_is_bounded(carriers: [Source], combination: [Int]) {
   require is_in_bounds(carriers, combination)
   claim order_of(combination) <= carriers.sum(carrier => carrier.bound)
+  claim order_of(combination) <= reach_of(carriers)
+
+  if carriers.size > 0 { order_is_bounded(carriers[1..], combination[1..]) }
 }
 
 pub proof fn frequency_is_bounded(carriers: [Source], largest: Hertz, combination: [Int]) {

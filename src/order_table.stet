@@ -4,7 +4,7 @@
 // changes. Combinations that land on or near one another share their steps. So the table stays
 // small where a search is slowest, as when every carrier is a multiple of one reference.
 import ./hertz { Hertz, max_hertz }
-import ./mixing { Bound, Source, fits, magnitude, nothing_fits, order_of }
+import ./mixing { Bound, Source, fits, frequency_of, magnitude, nothing_fits, order_of }
 
 part proofs/order_table
 
@@ -186,12 +186,14 @@ fn with_multiples(
     invariant order_at(steps, 0) == 0 and extent_of(steps) <= extent_of(base) + covered * furthest
 
     stride = min(covered + 1, bound - covered)
+    spec before = steps
     steps = try if drift == 0 {
       merge(steps, steps, stride * frequency, stride, max_size)
     } else {
       merge(steps, widened(steps, stride * drift), stride * frequency, stride, max_size)
     }
 
+    proof stride_spreads(steps, before, base, frequency, drift, covered, stride)
     covered += stride
   }
 
@@ -220,6 +222,7 @@ fn widened(steps: [Step], margin: Hertz) -> List<Step> {
 
     invariant at == 0 or only_rises_after(wide, steps[at - 1].from - margin)
 
+    proof rises_after_later(wide, steps[max(at - 1, 0)].from - margin, step.from - margin)
     add_widened(edit wide, step, margin)
   }
 
@@ -233,15 +236,35 @@ fn add_widened(edit wide: List<Step>, step: Step, margin: Hertz) {
   proved require is_sorted(wide) and only_rises_after(wide, step.from - margin)
   proved require every made in wide { made.from < step.from + margin }
   claim is_sorted(wide) and only_rises_after(wide, step.from - margin)
+  claim every made in wide { made.from <= step.from + margin }
+  claim every made in wide { made.from >= step.from - margin or (old wide).has(made) }
+  claim every target: Target {
+    (if target.hertz < step.from + margin {
+      order_at(wide, target.hertz) <= order_at(old wide, target.hertz)
+    }) and if target.hertz >= step.from - margin { order_at(wide, target.hertz) <= step.order }
+  }
+
   claim never panics
 
   soonest = step.from - margin
   var from = step.from + margin
   while wide.last() is some(last) and last.from >= soonest and last.order >= step.order {
+    invariant wide.size <= (old wide).size and wide == (old wide)[..wide.size]
+    invariant soonest <= from <= step.from + margin and every made in wide { made.from < from }
+    invariant only_rises_after(wide, soonest)
+    invariant every target: Target {
+      if target.hertz < from {
+        order_at(wide, target.hertz) == order_at(old wide, target.hertz)
+      } else if target.hertz < step.from + margin {
+        step.order <= order_at(old wide, target.hertz)
+      }
+    }
+
     from = last.from
     wide.truncate(wide.size - 1)
   }
 
+  proof is_highest_last(wide, soonest)
   order_before = wide.last()?.order else no_fit
   if step.order < order_before { wide.push(Step { from: soonest, order: step.order }) }
   if step.order > order_before { wide.push(Step { from, order: step.order }) }
@@ -338,5 +361,26 @@ pub proof fn extension_covers(
         order_at(longer.steps, target.hertz) <= order_of(combination)
       }
     }
+  } by {
+    extension_has(longer, shorter, carriers, tolerance, target, combination)
   }
+}
+
+// The table's lowest entry within the slack is no higher than a fit that needs that slack.
+pub proof fn covers_with_slack(
+  table: OrderTable,
+  carriers: [Source],
+  tolerance: Hertz,
+  target: Int,
+  slack: Int,
+  combination: [Int],
+) {
+  require table.covers(carriers, tolerance), slack >= 0, carriers.size <= Size.max_items()
+  require fits(carriers, tolerance + slack, target, combination)
+  claim table.order_for(target, slack) <= order_of(combination)
+
+  near = nearest(target, slack, frequency_of(carriers, combination))
+  prove fits(carriers, tolerance, near.hertz, combination)
+  prove order_at(table.steps, near.hertz) <= order_of(combination)
+  is_lowest_between(table.steps, target - slack, target + slack, near.hertz)
 }

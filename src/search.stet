@@ -1,8 +1,9 @@
 // The pruned search. It gives the answers that src/exhaustive.stet does, and skips what can't fit.
+import ./drift_ceiling
 import ./exhaustive
 import ./grid
 import ./hertz { Hertz, max_hertz }
-import ./mixing { Bound, Mixer, Source, Window, magnitude, reach_of }
+import ./mixing { Bound, Mixer, Source, Window, drift_of, fits, magnitude, order_of, reach_of }
 import ./tail { Tail, are_tails }
 
 part proofs/search
@@ -21,6 +22,7 @@ pub fn explain(mixer: Mixer, spur: Hertz, tails: [Tail]) -> List<Int>? {
     first = mixer.carriers[0]
     spacing = grid.narrowed(rest.spacing, mixer.carriers)
     widest = mixer.tolerance + first.bound * first.drift + rest.most_drift.at(highest)
+    proof fits_are_near(mixer, spur, rest, spacing, widest)
     if not grid.is_near(spur, spacing, widest) { return none }
   }
 

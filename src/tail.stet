@@ -95,6 +95,7 @@ fn lookups_of(mixer: Mixer, spur_count: Size, room: Size) -> List<Lookup?> {
     // to try fewer combinations, and not begin with one of them, since the search is better at
     // skipping.
     lookup = try partial.get(size)
+    prove 1 <= whole.size <= size < count
     untabled = mixer.carriers[count - size..count - whole.size + 1]
     saves_work = count_combinations(lookup.left_out) < count_combinations(untabled)
       and untabled[0].is_on(shared)

@@ -93,6 +93,17 @@ pub proof fn may_fit_is_safe(
   } by {
     if fits(carriers, tolerance + slack, target, combination) {
       splits(carriers, lookup.reference, combination)
+      left_out_part = coefficients_where(combination, carriers, lookup.reference, false)
+      order_table.covers_with_slack(
+        lookup.table,
+        carriers_where(carriers, lookup.reference, true),
+        tolerance,
+        target - frequency_of(lookup.left_out, left_out_part),
+        slack + drift_of(lookup.left_out, left_out_part),
+        coefficients_where(combination, carriers, lookup.reference, true),
+      )
+      prove order_through(lookup.table, lookup.left_out, target, slack, left_out_part)
+        <= order_of(combination)
     }
   }
 }

@@ -80,3 +80,118 @@ spec fn spreads(steps: [Step], base: [Step], frequency: Int, drift: Int, bound: 
     }
   }
 }
+
+// Of the targets within the slack of this one, the nearest to the goal.
+spec fn nearest(target: Int, slack: Int, goal: Int) -> Target {
+  Target { hertz: max(target - slack, min(goal, target + slack)) }
+}
+
+proof fn is_lowest_between(steps: [Step], low: Int, high: Int, target: Int) {
+  require low <= target <= high
+  claim order_between(steps, low, high) <= order_at(steps, target)
+}
+
+proof fn is_highest_last(steps: [Step], from: Int) {
+  require only_rises_after(steps, from)
+  claim every target: Target {
+    if target.hertz >= from { order_at(steps, target.hertz) <= final_order(steps) }
+  }
+}
+
+proof fn rises_after_later(steps: [Step], sooner: Int, later: Int) {
+  require only_rises_after(steps, sooner), sooner <= later
+  claim only_rises_after(steps, later)
+}
+
+// `after` allows for all that `before` does, and for one more stride.
+spec fn adds_stride(after: [Step], before: [Step], shift: Int, margin: Int, stride: Int) -> Bool {
+  every target: Target {
+    order_at(after, target.hertz) <= order_at(before, target.hertz) and every near: Target {
+      if magnitude(target.hertz - shift - near.hertz) <= margin {
+        order_at(after, target.hertz) <= order_at(before, near.hertz) + stride
+      }
+    }
+  }
+}
+
+proof fn stride_spreads(
+  after: [Step],
+  before: [Step],
+  base: [Step],
+  frequency: Int,
+  drift: Hertz,
+  covered: Int,
+  stride: Int,
+) {
+  require spreads(before, base, frequency, drift, covered), 1 <= stride <= covered + 1
+  require adds_stride(after, before, stride * frequency, stride * drift, stride)
+  claim spreads(after, base, frequency, drift, covered + stride)
+
+  prove every target: Target {
+    every start: Target {
+      every multiple in covered + 1..covered + stride + 1 {
+        if magnitude(target.hertz - start.hertz - multiple * frequency) <= multiple * drift {
+          order_at(after, target.hertz) <= order_at(base, start.hertz) + multiple
+        }
+      }
+    }
+  } by {
+    rest = multiple - stride
+    near =
+      nearest(target.hertz - stride * frequency, stride * drift, start.hertz + rest * frequency)
+    prove magnitude(near.hertz - start.hertz - rest * frequency) <= rest * drift
+    prove order_at(before, near.hertz) <= order_at(base, start.hertz) + rest
+  }
+}
+
+proof fn extension_has(
+  longer: OrderTable,
+  shorter: OrderTable,
+  carriers: [Source],
+  tolerance: Hertz,
+  target: Target,
+  combination: List<Int>,
+) {
+  require carriers.size > 0,
+    shorter.covers(carriers[1..], tolerance),
+    longer.extends(shorter, carriers[0])
+  require fits(carriers, tolerance, target.hertz, combination), combination.size <= Size.max_items()
+  claim order_at(longer.steps, target.hertz) <= order_of(combination)
+
+  multiple = magnitude(combination[0])
+  frequency = if combination[0] < 0 { -carriers[0].frequency } else { carriers[0].frequency }
+  rest = combination[1..]
+  start = nearest(
+    target.hertz - multiple * frequency,
+    multiple * carriers[0].drift,
+    frequency_of(carriers[1..], rest),
+  )
+  mixing.fits_by_first(carriers, tolerance, target.hertz, combination)
+  prove fits(carriers[1..], tolerance, start.hertz, rest)
+  prove order_at(shorter.steps, start.hertz) <= order_of(rest)
+  spreads_to(
+    longer.steps,
+    shorter.steps,
+    frequency,
+    carriers[0].drift,
+    carriers[0].bound,
+    target,
+    start,
+    multiple,
+  )
+}
+
+proof fn spreads_to(
+  steps: [Step],
+  base: [Step],
+  frequency: Int,
+  drift: Int,
+  bound: Int,
+  target: Target,
+  start: Target,
+  multiple: Int,
+) {
+  require spreads(steps, base, frequency, drift, bound), 0 <= multiple <= bound
+  require magnitude(target.hertz - start.hertz - multiple * frequency) <= multiple * drift
+  claim order_at(steps, target.hertz) <= order_at(base, start.hertz) + multiple
+}

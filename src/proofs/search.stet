@@ -31,8 +31,42 @@ proof fn passes_over(
     coefficient = most - from
     left = target - coefficient * carriers[0].frequency
     wider = window + magnitude(coefficient) * carriers[0].drift
+    furthest = rest.furthest_target(window, max_order)
     mixing.first_uses_reach(carriers, coefficient)
+    falls_short(carriers[0], target - furthest, coefficient)
+    falls_short(carriers[0], -(target + furthest), -coefficient)
     tail.nothing_fits_further(rest, carriers[1..], wider, left, max_order)
     passes_over(carriers, window, target, max_order, rest, from + 1, to)
+  }
+}
+
+proof fn falls_short(carrier: Source, target: Int, coefficient: Int) {
+  require magnitude(target) <= 6 * max_hertz
+  claim if coefficient < least_to_reach(carrier, target) {
+    coefficient * carrier.frequency + magnitude(coefficient) * carrier.drift < target
+  }
+}
+
+// A spur that's explained is within the widest window of a multiple of the carriers' spacing.
+proof fn fits_are_near(mixer: Mixer, spur: Hertz, rest: Tail, spacing: Hertz, widest: Int) {
+  require mixer.carriers.size > 0 and rest.describes(mixer.carriers[1..], mixer.tolerance)
+  require grid.is_spacing_of(spacing, mixer.carriers)
+  require widest
+    == mixer.tolerance
+      + mixer.carriers[0].bound * mixer.carriers[0].drift
+      + rest.most_drift.at(mixer.highest_order())
+  claim every combination: List<Int> {
+    if mixer.explains(spur, combination) { grid.is_near(spur, spacing, widest) }
+  } by {
+    mixing.order_is_bounded(mixer.carriers, combination)
+    mixing.first_uses_reach(mixer.carriers, mixer.carriers[0].bound)
+    drift_ceiling.is_safe(
+      rest.most_drift,
+      mixer.carriers[1..],
+      mixer.highest_order(),
+      combination[1..],
+    )
+    prove drift_of(mixer.carriers, combination) <= widest - mixer.tolerance
+    grid.fit_is_near(spacing, mixer.carriers, spur, widest, combination)
   }
 }
