@@ -2,6 +2,8 @@
 // coefficient for each carrier.
 import ./hertz { Hertz, PositiveHertz, max_hertz }
 
+part proofs/mixing
+
 // The search recurses once for each carrier, so this keeps it well within the stack.
 pub const max_carriers = 1000
 
