@@ -75,6 +75,7 @@ pub proof fn is_safe(
   require order_of(combination) <= max_order
   claim drift_of(carriers, combination) <= ceiling.at(max_order)
 
+  // The ceiling is the total or a point on one of the lines, and the drift is below each of those.
   is_below_line(carriers, 0, combination)
   prove every line in ceiling.lines {
     drift_of(carriers, combination) <= max_order * line.rate + line.excess

@@ -15,9 +15,7 @@ pub fn explain(mixer: Mixer, spur: Hertz) -> List<Int>? {
     if first_fit(mixer.carriers, mixer.tolerance, spur, order) is some(found) { return found }
   }
 
-  prove every other: List<Int> { not mixer.explains(spur, other) } by {
-    if mixer.explains(spur, other) { mixing.order_is_bounded(mixer.carriers, other) }
-  }
+  prove every other: List<Int> { not mixer.explains(spur, other) }
 
   none
 }

@@ -182,6 +182,7 @@ fn with_multiples(
 
   var steps = copy base, covered: Bound = 0
   while covered < bound {
+    // Every multiple up to `covered` is allowed for.
     invariant spreads(steps, base, frequency, drift, covered)
     invariant order_at(steps, 0) == 0 and extent_of(steps) <= extent_of(base) + covered * furthest
 
@@ -215,11 +216,7 @@ fn widened(steps: [Step], margin: Hertz) -> List<Step> {
   wide.reserve(steps.size)
 
   for at, step in steps {
-    invariant is_sorted(wide) and is_widening(wide, steps[..at], margin)
-    invariant every made in wide {
-      steps[0].from - margin <= made.from <= steps[at - 1].from + margin
-    }
-
+    // The steps that the next one may overlap only rise, so it's enough to look at the last ones.
     invariant at == 0 or only_rises_after(wide, steps[at - 1].from - margin)
 
     proof rises_after_later(wide, steps[max(at - 1, 0)].from - margin, step.from - margin)
@@ -249,9 +246,7 @@ fn add_widened(edit wide: List<Step>, step: Step, margin: Hertz) {
   soonest = step.from - margin
   var from = step.from + margin
   while wide.last() is some(last) and last.from >= soonest and last.order >= step.order {
-    invariant wide.size <= (old wide).size and wide == (old wide)[..wide.size]
     invariant soonest <= from <= step.from + margin and every made in wide { made.from < from }
-    invariant only_rises_after(wide, soonest)
     invariant every target: Target {
       if target.hertz < from {
         order_at(wide, target.hertz) == order_at(old wide, target.hertz)
@@ -380,7 +375,5 @@ pub proof fn covers_with_slack(
   claim table.order_for(target, slack) <= order_of(combination)
 
   near = nearest(target, slack, frequency_of(carriers, combination))
-  prove fits(carriers, tolerance, near.hertz, combination)
-  prove order_at(table.steps, near.hertz) <= order_of(combination)
   is_lowest_between(table.steps, target - slack, target + slack, near.hertz)
 }

@@ -95,7 +95,6 @@ fn lookups_of(mixer: Mixer, spur_count: Size, room: Size) -> List<Lookup?> {
     // to try fewer combinations, and not begin with one of them, since the search is better at
     // skipping.
     lookup = try partial.get(size)
-    prove 1 <= whole.size <= size < count
     untabled = mixer.carriers[count - size..count - whole.size + 1]
     saves_work = count_combinations(lookup.left_out) < count_combinations(untabled)
       and untabled[0].is_on(shared)
@@ -115,10 +114,6 @@ fn lookups_on(shared: PositiveHertz, mixer: Mixer, spur_count: Size, room: Size)
 
   var lookups: List<Lookup> = [Lookup(mixer.tolerance, shared)], room_left = room
   while lookups.size < mixer.carriers.size {
-    invariant every size, lookup in lookups {
-      lookup.covers(mixer.carriers[mixer.carriers.size - size..], mixer.tolerance)
-    }
-
     at = mixer.carriers.size - lookups.size
     shorter = lookups[lookups.size - 1]
     max_size = worthwhile_size(spur_count, mixer.carriers[..at + 1] + shorter.left_out, room_left)

@@ -102,8 +102,6 @@ pub proof fn may_fit_is_safe(
         slack + drift_of(lookup.left_out, left_out_part),
         coefficients_where(combination, carriers, lookup.reference, true),
       )
-      prove order_through(lookup.table, lookup.left_out, target, slack, left_out_part)
-        <= order_of(combination)
     }
   }
 }

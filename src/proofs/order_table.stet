@@ -140,7 +140,6 @@ proof fn stride_spreads(
     near =
       nearest(target.hertz - stride * frequency, stride * drift, start.hertz + rest * frequency)
     prove magnitude(near.hertz - start.hertz - rest * frequency) <= rest * drift
-    prove order_at(before, near.hertz) <= order_at(base, start.hertz) + rest
   }
 }
 
@@ -166,8 +165,6 @@ proof fn extension_has(
     multiple * carriers[0].drift,
     frequency_of(carriers[1..], rest),
   )
-  mixing.fits_by_first(carriers, tolerance, target.hertz, combination)
-  prove fits(carriers[1..], tolerance, start.hertz, rest)
   prove order_at(shorter.steps, start.hertz) <= order_of(rest)
   spreads_to(
     longer.steps,

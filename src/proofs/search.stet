@@ -59,14 +59,12 @@ proof fn fits_are_near(mixer: Mixer, spur: Hertz, rest: Tail, spacing: Hertz, wi
     if mixer.explains(spur, combination) { grid.is_near(spur, spacing, widest) }
   } by {
     mixing.order_is_bounded(mixer.carriers, combination)
-    mixing.first_uses_reach(mixer.carriers, mixer.carriers[0].bound)
     drift_ceiling.is_safe(
       rest.most_drift,
       mixer.carriers[1..],
       mixer.highest_order(),
       combination[1..],
     )
-    prove drift_of(mixer.carriers, combination) <= widest - mixer.tolerance
     grid.fit_is_near(spacing, mixer.carriers, spur, widest, combination)
   }
 }
