@@ -44,6 +44,9 @@ Options is cli.Cli {
 }
 
 fn Options.choices(self) -> Choices {
+  claim result.max_coefficient == @max_coefficient
+  claim result.bounds == @bounds and result.drifts == @drifts
+
   Choices { max_coefficient: @max_coefficient, bounds: @bounds, drifts: @drifts }
 }
 
