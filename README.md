@@ -1,6 +1,6 @@
 # spurs
 
-Finds the spurs in a recorded sweep, and explains each as the lowest-order integer combination of known carriers that lands within a tolerance, or reports it as unexplained.
+Finds the spurs in a recorded sweep, and explains each as the lowest-order integer combination of known carriers that lands within a tolerance, widened by any drift, or reports it as unexplained.
 
     stet build -o tmp/spurs
     python3 demo/record.py tmp/receiver.swp
@@ -21,13 +21,32 @@ That makes up a sweep of a receiver, and prints:
 | Option | Meaning |
 |-|-|
 | `-c`, `--carrier` | A carrier in kHz, as `LO=844550` or just `32.768`. Give one for each carrier. Those without names are f1, f2 and so on. `DC` and `unexplained` can't be names |
-| `-t`, `--tolerance` | How far a combination may be from its spur, in kHz. Allow at least half a bin |
+| `-t`, `--tolerance` | How far a combination may be from its spur before any drift, in kHz. Allow at least half a bin |
 | `-f`, `--floor` | The noise floor, in the sweep's own unit. A peak has to be above it |
 | `-m`, `--max-coefficient` | The largest multiple of any one carrier, added or subtracted |
+| `-b`, `--bound` | One carrier's own largest multiple, as `REF=30`, in place of `-m`, whether higher or lower. 0 leaves it out of every formula. `-m` is still required |
+| `-d`, `--drift` | How far one carrier may be from its stated frequency, either way, as `DCDC=43` in kHz, `LO=20ppm` or `DCDC=2%`. The number may have three decimals. It's rounded up to whole hertz, and must be less than the carrier. Without it, a carrier doesn't drift |
+| `--max-order` | The highest order of any combination, even a plain harmonic |
 
-The order is the sum of the coefficients' absolute values, and the offset is the spur minus the combination. A tie in order goes to the combination with the larger signed coefficient for the first carrier, then for the second, and so on, even if another is closer.
+A bound or a drift names its carrier as the report does, so an unnamed second one is `f2`, and each carrier may have one of each. Each carrier's bound times the sum of its frequency and its drift may add up to at most 10^15 kHz.
+
+The order is the sum of the coefficients' absolute values, and the offset is the spur minus the combination. A tie in order goes to the combination with the larger signed coefficient for the first carrier, then for the second, and so on, even if another is closer or has a narrower window.
 
 It exits with 0 after a report, even one with unexplained spurs, with 1 if the sweep is unreadable or malformed, with 2 for a wrong option, with 3 if the report couldn't be written, and with 102 if memory ran out.
+
+## Drift
+A combination's **window** is the tolerance plus, for each carrier, its absolute coefficient times its drift. It fits if the spur is no further than that from its frequency. That frequency and the offset still come from the carriers as stated. If any drift is given, even 0, the report shows the windows. Add these to the command above:
+
+    -d RF=20ppm -d LO=20ppm -d REF=20ppm --max-order 5
+
+The report then has rows such as these:
+
+      spur kHz   level  order  offset kHz  window kHz  combination
+     26000.000  -62.03      1       0.000      10.520  REF
+     98700.000  -80.94      -           -           -  unexplained
+    114900.000  -85.06      5       0.000      80.902  2*RF - 2*LO - REF
+
+**Drift without a highest order finds a formula for almost anything.** High orders have many combinations, and the widest windows, so one of them is likely to cover even an outside signal. Give `--max-order` the highest order that you'd believe.
 
 ## Sweep files
 Every number is little-endian. Bin i, counting from 0, is at start + i × width.
@@ -42,11 +61,12 @@ Every number is little-endian. Bin i, counting from 0, is at start + i × width.
 
 ## What's proved
 **The search**
-- Each spur's combination lands within the tolerance, and has no coefficient above the bound.
-- No combination of lower order within the bound fits too, and a tie goes as described above.
-- A spur is unexplained only if no combination within the bound fits.
+- Each spur's combination lands within its own window, and is allowed: it keeps to every carrier's bound, and to the highest order.
+- No allowed combination of lower order fits too, and a tie goes as described above.
+- A spur is unexplained only if no allowed combination fits.
+- If every carrier is really within its drift, even between whole hertz, a spur within the tolerance of where an allowed product really lands is never unexplained.
 - The pruned search (src/search.stet) gives the answer that exhaustive enumeration (src/exhaustive.stet) does.
-- Building its tables and searching always end, and no sum in them overflows, even if the tolerance and the carriers' sum times the bound are each 10^15 kHz.
+- Building its tables and searching always end, and no sum in them overflows, even if the tolerance and the carriers' total are each 10^15 kHz.
 
 **The sweep**
 - Every spur is a local maximum above the floor, and every such peak is listed once, in order, with its bin's frequency and level. A flat top is listed at its middle bin, or the lower of two.
@@ -54,23 +74,24 @@ Every number is little-endian. Bin i, counting from 0, is at start + i × width.
 - If a file doesn't change while it's read, the decoder gets all of its bytes, unless a read fails or the file is malformed.
 
 **The report**
-- Each spur has one row, with its frequency, and either its combination's order, offset and formula or the word "unexplained". The offset is never beyond the tolerance.
+- Each spur has one row, with its frequency, and either its combination's order, offset and formula or the word "unexplained". The combination's window is there too exactly if a drift was given. The offset is never beyond that window, or beyond the tolerance if nothing drifts.
 - Reading a formula back gives each carrier's own coefficient. A carrier goes by the name that it was given, or else by its place, and no name can be taken for another, or for `DC` or `unexplained`.
 
 **The command**
 - A carrier's text is accepted exactly if it's a valid KHZ or NAME=KHZ, and gives that name and frequency.
-- Once the command line is read, all that goes to standard output is one report. It's for the file that was named, and for exactly those carriers, in their order, and that tolerance, floor and bound.
-- Usable options and a well-formed file that can be read are never refused. An unreadable or malformed file gives no report and exit code 1, unusable names or limits give 2, and a failed write gives 3. After the command line is read, the code is 0 only if the whole report was written.
+- A drift's text is accepted exactly if it's a number that's 0 or more, alone or followed by `ppm` or `%`. The drift is the least whole number of hertz that's no less than that amount.
+- Once the command line is read, all that goes to standard output is one report. It's for the file that was named, and for exactly those carriers, in their order, and that tolerance, floor and highest order. Each carrier has the bound and the drift that were given for its name, or else `-m` and no drift.
+- Usable options and a well-formed file that can be read are never refused. An unreadable or malformed file gives no report and exit code 1, unusable names, drifts or limits give 2 before the sweep is read, and a failed write gives 3. After the command line is read, the code is 0 only if the whole report was written.
 
 ### Where the proofs stop
 These are left to libraries, and are only tested:
-- Splitting the command line into options, reading the tolerance, floor and bound from their text, and refusing a wrong option. A carrier's digits are read by a library too, but its usual spelling, with three decimals, is proved to be read to the hertz.
+- Splitting the command line into options and a bound or a drift at its `=`, reading the tolerance, floor, bounds and highest order from their text, and refusing a wrong option. A drift's digits are read by a library too. So are a carrier's, but its usual spelling, with three decimals, is proved to be read to the hertz.
 - The value of each of the 65,536 half-precision patterns, and rounding a level to two decimals.
 - Lining the table's cells up in columns.
 
-These are only tested too: the wording of error messages, the stack that 1,000 carriers need, and that reading stops soon after the size that a header calls for. No proof limits time or memory, and test/speed.py checks that the pruning works. The proofs that nothing crashes are of the parts, and not of the whole command.
+These are only tested too: the wording of error messages and the names in them, the stack that 1,000 carriers need, and that reading stops soon after the size that a header calls for. No proof limits time or memory, and test/speed.py checks that the pruning works. The proofs that nothing crashes are of the parts, and not of the whole command.
 
-test/reference.py compares 500 whole reports, byte for byte, with an independent version. They have up to 12 carriers, with and without names, bounds up to 5,000, and frequencies and tolerances up to 10^15 kHz.
+test/reference.py compares 1,000 whole reports, byte for byte, with an independent version. They have up to 12 carriers, with and without names, bounds up to 5,000, and frequencies and tolerances up to 10^15 kHz. Half of them draw drifts, carriers' own bounds and a highest order.
 
 ## Speed
 The search skips any coefficient that leaves the other carriers more than they can reach, or something that's off their common spacing, and looks the last carriers up in tables that all the spurs share. These times are for four cores, with a tolerance of 3 kHz.
@@ -81,6 +102,11 @@ The search skips any coefficient that leaves the other carriers more than they c
 | 1 million | 200 | 12 on whole MHz | 10 | 0.2 s |
 | 1 million | 200 | those 12, and then 2 that aren't | 10 | 0.3 s |
 | 1 million | 200 | 6 on whole MHz | 1,000,000 | 0.4 s |
+| 1 million | 200 | 8 unrelated at 20 ppm, with or without `--max-order 7` | 10 | 0.3 s |
+| 1 million | 200 | 12 on whole MHz at 1, 5 or 20 ppm | 10 | 0.7 s |
+| 1 million | 200 | 6 on whole MHz at 1 ppm | 1,000 | 6 s |
+| 1 million | 290,000 | 8 unrelated at 20 ppm | 10 | 1.3 s |
+| 1 million | 290,000 | 1 at 20%, and then 5 clocks | 10 | 13 s |
 | 1 million | 290,000 | 6 unrelated | 7 | 1 s |
 | 1 million | 290,000 | 8 unrelated | 10 | 40 s |
 | 100 million | 1,000 | 6 unrelated | 7 | 0.7 s |
@@ -90,3 +116,5 @@ It needs 6 bytes of memory for each bin, about 300 for each spur, and up to abou
 The worst case is still exponential in the number of carriers. Those that share a reference keep the tables small, and a few that don't may be listed anywhere among them. It's slow where the tables can't hold enough carriers and the spurs need high orders. Neither of these had explained 200 spurs after 20 s:
 - Twelve unrelated carriers, with a bound of 10 and a tolerance of 0.
 - Six on whole MHz and then a 32.768 kHz clock, with a bound of 1,000. A bound of 100 took 8 s.
+
+A search never gives up, but `--max-order` keeps it from trying the high orders.
