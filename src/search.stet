@@ -3,7 +3,7 @@ import ./drift_ceiling
 import ./exhaustive
 import ./grid
 import ./hertz { Hertz, max_hertz }
-import ./mixing { Bound, Mixer, Source, Window, drift_of, fits, magnitude, order_of, reach_of }
+import ./mixing { Bound, Mixer, Source, Window, magnitude, reach_of }
 import ./tail { Tail, are_tails }
 
 part proofs/search
