@@ -44,3 +44,44 @@ test "the strongest tone near each is the one that a plain search finds" (seed: 
       == List.filled_by(tones.size, at => plain_strongest_near(tones, skirt, at))
   }
 }
+
+fn places_and_counts(levels: [F32], skirt: Hertz) -> List<(Size, Size)> {
+  lines_of(evenly_spaced(levels), skirt).map(line => (line.place, line.ripples))
+}
+
+test "a ripple is counted on the strongest tone near it, and not on the nearest" {
+  expect places_and_counts([8.0, 1.0, 2.0, 3.0, 9.0], 30) == [(0, 0), (4, 3)]
+}
+
+test "a ripple of a ripple is counted on the line that they lead to" {
+  expect places_and_counts([1.0, 2.0, 3.0, 9.0, 3.0, 2.0, 1.0], 10) == [(3, 6)]
+  expect places_and_counts([5.0, 5.0, 5.0, 5.0], 10) == [(0, 3)]
+  expect places_and_counts([8.0, 3.0, 2.0, 1.0, 4.0, 9.0], 10) == [(0, 2), (5, 2)]
+}
+
+test "with no skirt, every tone has a line" {
+  expect places_and_counts([1.0, 2.0, 2.0], 0) == [(0, 0), (1, 0), (2, 0)]
+  expect places_and_counts([], 0).is_empty()
+}
+
+fn plain_lines(tones: [Tone], skirt: Hertz) -> List<Line> {
+  var ripples = List<Size>(), lines = List<Line>()
+  for at in 0..tones.size {
+    var end = at
+    while plain_strongest_near(tones, skirt, end) != end {
+      end = plain_strongest_near(tones, skirt, end)
+    }
+
+    if end == at { lines.push(Line { place: at, ripples: 0 }) } else { ripples.push(end) }
+  }
+
+  lines.map(line => Line { ..line, ripples: ripples.count(end => end == line.place) })
+}
+
+test "the lines are those that come of following each ripple, a step at a time" (seed: u64) {
+  var rng = random.new(seed)
+  tones = any_tones(edit rng)
+  for skirt in [0, 1, 3, 5, 8, 20, hertz.max_hertz] {
+    expect lines_of(tones, skirt) == plain_lines(tones, skirt)
+  }
+}
