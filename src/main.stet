@@ -5,7 +5,7 @@ import system
 import ./carrier { Carrier, Name }
 import ./hertz { Kilohertz }
 import ./mixing { Bound, Mixer, Source }
-import ./report
+import ./report { Columns }
 import ./setup { Choices }
 import ./survey { Spur }
 import ./sweep { Sweep }
@@ -17,19 +17,23 @@ import ./sweep_file
 // times its absolute coefficient. NAME is what the report calls a carrier, as in LO or f2.
 //
 // Drift without --max-order finds a formula for almost anything, since windows grow with the order.
+//
+// With --skirt, a peak within KHZ of a stronger one is a ripple, even if it's a real sideband. It
+// gets no line, and is counted with the strongest peak within KHZ of it.
 data Options {
   file: cli.File,
   carriers: Carriers,           // a known carrier in kHz, as in LO=2400000 or 32.768
-  tolerance: Tolerance,         // how far a combination may be from its spur before drift, in kHz
+  tolerance: Distance,          // how far a combination may be from its spur before drift, in kHz
   floor: Floor,                 // ignore peaks at or below this level
   max_coefficient: Bound,       // the largest multiple of any one carrier
   bounds: List<(Text, Bound)>,  // one carrier's own -m, higher or lower; 0 leaves it out
   drifts: List<(Text, Text)>,   // how far one carrier may be off, as in 43 (kHz), 20ppm or 2%
   max_order: Bound?,            // the highest order of any combination, even a plain harmonic
+  skirt: Distance?,             // count a peak this near a stronger one as a ripple, in kHz
 }
 
 type Carriers = List<Carrier> where it.size > 0
-type Tolerance = Kilohertz where 0 <= it.units <= hertz.max_hertz, "must be from 0 to 10^15"
+type Distance = Kilohertz where 0 <= it.units <= hertz.max_hertz, "must be from 0 to 10^15"
 type Floor = F64 where not it.is_nan(), "must be a number"
 
 Options is cli.Cli {
@@ -40,7 +44,8 @@ Options is cli.Cli {
   max_coefficient as "-m --max-coefficient N",
   bounds as "-b --bound NAME=N",
   drifts as "-d --drift NAME=AMOUNT",
-  max_order as "--max-order N"
+  max_order as "--max-order N",
+  skirt as "--skirt KHZ"
 }
 
 fn Options.choices(self) -> Choices {
@@ -67,20 +72,27 @@ fn run(options: Options) -> Text {
   mixer = Mixer(sources, options.tolerance.units, options.max_order)
 
   recorded = sweep.decode(sweep_file.read(options.file.path()))
-  spurs = survey.find_spurs(recorded, options.floor, mixer)
-  report.table_of(spurs, mixer, names, not options.drifts.is_empty())
+  spurs = survey.find_spurs(recorded, options.floor, options.skirt?.units else 0, mixer)
+  columns = Columns {
+    has_ripples: options.skirt is not none,
+    has_windows: not options.drifts.is_empty(),
+  }
+
+  report.table_of(spurs, mixer, names, columns)
 }
 
 // Whether the text is the table of this file's spurs, for exactly the options that were given.
 spec fn is_report(text: Str, options: Options, file: [u8]) -> Bool {
+  skirt = if options.skirt is some(given) { given.units } else { 0 }
+  columns = Columns { has_ripples: options.skirt is not none, has_windows: options.drifts.size > 0 }
   any mixer: Mixer {
     any names: List<Name> {
       carrier.are_names_of(names, options.carriers)
         and is_mixer_of(mixer, options, names)
         and any recorded: Sweep {
           recorded.is_stored_in(file) and any spurs: List<Spur> {
-            survey.are_spurs_of(spurs, recorded, options.floor, mixer)
-              and report.is_table_of(text, spurs, mixer, names, options.drifts.size > 0)
+            survey.are_spurs_of(spurs, recorded, options.floor, skirt, mixer)
+              and report.is_table_of(text, spurs, mixer, names, columns)
           }
         }
     }

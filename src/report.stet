@@ -1,35 +1,38 @@
 // Lays the spurs out as a table.
-import unicode
+import unicode { Align }
 import ./carrier { Name, are_unambiguous }
 import ./formula
 import ./hertz { to_kilohertz }
 import ./mixing { Mixer, drift_of, frequency_of, magnitude, order_of }
 import ./survey { Spur }
 
-pub fn table_of(spurs: [Spur], mixer: Mixer, names: [Name], shows_windows: Bool) -> Text {
+// Which of the optional columns the table has.
+pub data Columns { has_ripples: Bool, has_windows: Bool }
+
+pub fn table_of(spurs: [Spur], mixer: Mixer, names: [Name], columns: Columns) -> Text {
   proved require names.size == mixer.carriers.size and are_unambiguous(names)
   proved require every spur in spurs { mixer.is_answer(spur.frequency, spur.combination) }
-  claim is_table_of(result, spurs, mixer, names, shows_windows)
+  claim is_table_of(result, spurs, mixer, names, columns)
 
   if spurs.is_empty() { return "No peak is above the floor.\n" }
 
   var heading: List<Text> = ["spur kHz", "level", "order", "offset kHz", "combination"]
-  if shows_windows { heading.insert(4, "window kHz") }
+  if columns.has_windows { heading.insert(4, "window kHz") }
+  if columns.has_ripples { heading.insert(2, "ripples") }
 
   var rows: List<List<Text>> = [heading]
   for at, spur in spurs {
-    invariant are_rows_of(rows, spurs[..at], mixer, names, shows_windows)
+    invariant are_rows_of(rows, spurs[..at], mixer, names, columns)
 
-    rows.push(row_of(spur, mixer, names, shows_windows))
+    var row = row_of(spur, mixer, names, columns.has_windows)
+    if columns.has_ripples { row.insert(2, "{spur.ripples}") }
+    rows.push(row)
   }
 
-  if shows_windows {
-    unicode.format_table(rows, [:right, :right, :right, :right, :right])
-  } else {
-    unicode.format_table(rows, [:right, :right, :right, :right])
-  }
+  unicode.format_table(rows, List.filled(heading.size - 1, Align.right))
 }
 
+// All of a spur's cells but its count of ripples.
 fn row_of(spur: Spur, mixer: Mixer, names: [Name], shows_window: Bool) -> List<Text> {
   proved require names.size == mixer.carriers.size and are_unambiguous(names)
   proved require mixer.is_answer(spur.frequency, spur.combination)
@@ -70,17 +73,13 @@ pub spec fn is_table_of(
   spurs: [Spur],
   mixer: Mixer,
   names: [Name],
-  shows_windows: Bool,
+  columns: Columns,
 ) -> Bool {
   if spurs.size == 0 { return text == "No peak is above the floor.\n" }
 
   any rows: List<List<Text>> {
-    are_rows_of(rows, spurs, mixer, names, shows_windows)
-      and if shows_windows {
-        text == unicode.format_table(rows, [:right, :right, :right, :right, :right])
-      } else {
-        text == unicode.format_table(rows, [:right, :right, :right, :right])
-      }
+    are_rows_of(rows, spurs, mixer, names, columns)
+      and text == unicode.format_table(rows, List.filled(rows[0].size - 1, Align.right))
   }
 }
 
@@ -89,15 +88,39 @@ spec fn are_rows_of(
   spurs: [Spur],
   mixer: Mixer,
   names: [Name],
-  shows_windows: Bool,
+  columns: Columns,
 ) -> Bool {
   rows.size == 1 + spurs.size
-    and (if shows_windows {
-      rows[0] == ["spur kHz", "level", "order", "offset kHz", "window kHz", "combination"]
-    } else {
-      rows[0] == ["spur kHz", "level", "order", "offset kHz", "combination"]
-    })
-    and every at, spur in spurs { is_row_of(rows[1 + at], spur, mixer, names, shows_windows) }
+    and is_heading(rows[0], columns)
+    and every at, spur in spurs { is_whole_row_of(rows[1 + at], spur, mixer, names, columns) }
+}
+
+spec fn is_heading(row: [Text], columns: Columns) -> Bool {
+  match (columns.has_ripples, columns.has_windows) {
+    (false, false) => row == ["spur kHz", "level", "order", "offset kHz", "combination"]
+    (false, true) =>
+      row == ["spur kHz", "level", "order", "offset kHz", "window kHz", "combination"]
+    (true, false) => row == ["spur kHz", "level", "ripples", "order", "offset kHz", "combination"]
+    (true, true) =>
+      row == ["spur kHz", "level", "ripples", "order", "offset kHz", "window kHz", "combination"]
+  }
+}
+
+// Apart from the count, a row is the same with and without the column of ripples.
+spec fn is_whole_row_of(
+  row: [Text],
+  spur: Spur,
+  mixer: Mixer,
+  names: [Name],
+  columns: Columns,
+) -> Bool {
+  if not columns.has_ripples {
+    return is_row_of(row, spur, mixer, names, columns.has_windows)
+  }
+
+  row.size > 2
+    and row[2] == signed_decimal(spur.ripples)
+    and is_row_of(row[..2] + row[3..], spur, mixer, names, columns.has_windows)
 }
 
 spec fn is_row_of(

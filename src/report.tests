@@ -2,7 +2,7 @@ import ./rig { mixer_of }
 
 fn level_shown(level: F32) -> Text {
   mixer = mixer_of([5], 0, 0)
-  row_of(Spur { frequency: 5, level, combination: none }, mixer, ["f1"], false)[1]
+  row_of(Spur { frequency: 5, level, ripples: 0, combination: none }, mixer, ["f1"], false)[1]
 }
 
 // No claim says what these digits are, since the library's `to_fixed` has none.

@@ -34,4 +34,6 @@ expect_exit 0 "$PROGRAM" --help
 expect_text out usage
 expect_text out '--drift NAME=AMOUNT'
 expect_text out '--bound NAME=N'
+expect_text out '--skirt KHZ'
+expect_text out "is a ripple, even if it's a real sideband"
 expect_text out 'Drift without --max-order finds a formula for almost anything'
