@@ -28,6 +28,7 @@ class Case:
     bounds: dict = dataclasses.field(default_factory=dict)  # By the carrier's place, as are the drifts.
     drifts: dict = dataclasses.field(default_factory=dict)  # Each is as it's typed, such as "20ppm".
     max_order: int = None
+    skirt: int = None
 
     def shown_names(self):
         return [name or f"f{at + 1}" for at, name in enumerate(self.names)]
@@ -48,6 +49,24 @@ def peak_bins(levels, floor):
         beside = [levels[runs[other][0]] for other in (at - 1, at + 1) if 0 <= other < len(runs)]
         if level > floor and all(other < level for other in beside):
             yield run[(len(run) - 1) // 2]
+
+
+def lines(case):
+    """Returns the count of ripples for each bin that has a line."""
+    peaks = list(peak_bins(case.levels, case.floor))
+    if case.skirt is None:
+        return dict.fromkeys(peaks, 0)
+
+    def stronger_near(at):
+        near = [other for other in peaks if abs(other - at) * case.width <= case.skirt]
+        return [other for other in near if (case.levels[other], -other) > (case.levels[at], -at)]
+
+    counts = {at: 0 for at in peaks if not stronger_near(at)}
+    for at in set(peaks) - set(counts):
+        while at not in counts:
+            at = max(stronger_near(at), key=lambda other: (case.levels[other], -other))
+        counts[at] += 1
+    return counts
 
 
 def rank(combination):
@@ -109,19 +128,21 @@ def expected_rows(case):
         candidates = [fit for fit in candidates if rank(fit[2])[0] <= case.max_order]
 
     widest = case.tolerance + dot(bounds, drifts)
-    for at in peak_bins(case.levels, case.floor):
+    for at, ripples in lines(case).items():
         spur = case.start + at * case.width
         found = explanation(spur, candidates, widest, case.tolerance, case.shown_names())
-        yield [kilohertz(spur), decibels(case.levels[at])] + found
+        yield [kilohertz(spur), decibels(case.levels[at]), str(ripples)] + found
 
 
-def table(rows, shows_windows):
+def table(rows, shows_ripples, shows_windows):
     if not rows:
         return "No peak is above the floor.\n"
 
-    rows = [["spur kHz", "level", "order", "offset kHz", "window kHz", "combination"]] + rows
+    rows = [["spur kHz", "level", "ripples", "order", "offset kHz", "window kHz", "combination"]] + rows
     if not shows_windows:
-        rows = [row[:4] + row[5:] for row in rows]
+        rows = [row[:5] + row[6:] for row in rows]
+    if not shows_ripples:
+        rows = [row[:2] + row[3:] for row in rows]
     widths = [max(len(row[column]) for row in rows) for column in range(len(rows[0]) - 1)] + [0]
     return "".join("  ".join(map(str.rjust, row, widths)) + "\n" for row in rows)
 
@@ -149,6 +170,7 @@ def command_for(case, rng):
         *(option("-b", "--bound", f"{names[at]}={bound}") for at, bound in case.bounds.items()),
         *(option("-d", "--drift", f"{names[at]}={drift}") for at, drift in case.drifts.items()),
         *([["--max-order", str(case.max_order)]] if case.max_order is not None else []),
+        *([["--skirt", typed(case.skirt)]] if case.skirt is not None else []),
     ]:
         arguments.insert(rng.randint(0, len(arguments)), other)
     return [os.environ["PROGRAM"], *itertools.chain(*arguments)]
@@ -259,6 +281,14 @@ def extreme_drifting(rng):
     return aimed_at_window(rng, with_limits(rng, case, dict(enumerate(map(kilohertz, drifts)))))
 
 
+def with_skirt(rng):
+    """Any kind of case, with a skirt that's a whole number of bins, or a hertz less."""
+    case = rng.choice([small, radio, extreme, small_drifting, radio_drifting, extreme_drifting])(rng)
+    bins = rng.choice([0, 2, 3, 4, 6, 10, 30, MAX_HERTZ])
+    case.skirt = min(max(bins * case.width - rng.choice([0, 1]), 0), MAX_HERTZ)
+    return case
+
+
 def check(kind, seed):
     rng = random.Random(seed)
     case = kind(rng)
@@ -269,7 +299,7 @@ def check(kind, seed):
     command = command_for(case, rng)
     run = subprocess.run(command, capture_output=True, text=True, timeout=60)
     rows = list(expected_rows(case))
-    expected = table(rows, bool(case.drifts))
+    expected = table(rows, case.skirt is not None, bool(case.drifts))
     assert (run.returncode, run.stderr, run.stdout) == (0, "", expected), (
         f"{kind.__name__}, seed {seed}: {command}\n{run.stderr}{run.stdout}\n{expected}"
     )
@@ -285,8 +315,9 @@ for kind, seeds, high_order in [
     (radio_drifting, 80, 1000),
     (synthesizer_drifting, 20, 15),
     (extreme_drifting, 100, 100),
+    (with_skirt, 500, 100),
 ]:
-    orders = [row[2] for seed in range(seeds) for row in check(kind, seed)]
+    orders = [row[3] for seed in range(seeds) for row in check(kind, seed)]
 
     # Agreeing would show little if the cases were all unexplained, or all easy.
     explained = [int(order) for order in orders if order != "-"]
