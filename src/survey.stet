@@ -2,9 +2,9 @@
 import parallel
 import ./hertz { Hertz }
 import ./mixing { Mixer }
-import ./peaks
+import ./peaks { Peak }
 import ./search
-import ./skirt { Line, Tone, lines_of }
+import ./skirt { Line, Tone, are_in_order, are_lines_of, lines_of }
 import ./sweep { Sweep }
 import ./tail
 
@@ -15,10 +15,7 @@ pub data Spur { frequency: Hertz, level: F32, ripples: Size, combination: List<I
 pub fn find_spurs(sweep: Sweep, floor: F64, skirt: Hertz, mixer: Mixer) -> List<Spur> {
   claim are_spurs_of(result, sweep, floor, skirt, mixer)
 
-  tones = peaks.find(sweep.levels, floor).map(peak => {
-    bin = peak.middle()
-    Tone { frequency: sweep.frequency(bin), level: sweep.levels[bin] }
-  })
+  tones = tones_of(sweep, floor)
 
   // The tables are sized for all the peaks, so a skirt only ever takes work away from the search.
   tight = mixer.tightened()
@@ -28,6 +25,23 @@ pub fn find_spurs(sweep: Sweep, floor: F64, skirt: Hertz, mixer: Mixer) -> List<
     combination = search.explain(tight, frequency, tails)
     Spur { frequency, level, ripples: line.ripples, combination }
   })
+}
+
+fn tones_of(sweep: Sweep, floor: F64) -> List<Tone> {
+  claim are_tones_of(result, sweep, floor) and are_in_order(result)
+  claim never panics
+
+  found = peaks.find(sweep.levels, floor)
+  var tones = List<Tone>()
+  for at, peak in found {
+    invariant tones.size == at and are_in_order(tones)
+    invariant every earlier, tone in tones { is_tone_of(tone, found[earlier], sweep) }
+
+    bin = peak.middle()
+    tones.push(Tone { frequency: sweep.frequency(bin), level: sweep.levels[bin] })
+  }
+
+  tones
 }
 
 // There's a spur for each line, with its peak's frequency and level, its count and the right
@@ -40,16 +54,21 @@ pub spec fn are_spurs_of(
   mixer: Mixer,
 ) -> Bool {
   (any tones: List<Tone> {
-    are_tones_of(tones, sweep, floor) and are_spurs_for(spurs, tones, lines_of(tones, skirt))
+    are_tones_of(tones, sweep, floor) and any lines: List<Line> {
+      are_lines_of(lines, tones, skirt) and are_spurs_for(spurs, tones, lines)
+    }
   }) and every spur in spurs { mixer.is_answer(spur.frequency, spur.combination) }
 }
 
 spec fn are_tones_of(tones: [Tone], sweep: Sweep, floor: F64) -> Bool {
   found = peaks.find(sweep.levels, floor)
-  tones.size == found.size and every at, peak in found {
-    tones[at].frequency == sweep.start + peak.middle() * sweep.bin_width
-      and identical(tones[at].level, sweep.levels[peak.middle()])
-  }
+  tones.size == found.size and every at, peak in found { is_tone_of(tones[at], peak, sweep) }
+}
+
+spec fn is_tone_of(tone: Tone, peak: Peak, sweep: Sweep) -> Bool {
+  peak.middle() < sweep.levels.size
+    and tone.frequency == sweep.start + peak.middle() * sweep.bin_width
+    and identical(tone.level, sweep.levels[peak.middle()])
 }
 
 spec fn are_spurs_for(spurs: [Spur], tones: [Tone], lines: [Line]) -> Bool {
