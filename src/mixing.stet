@@ -287,3 +287,16 @@ pub proof fn first_uses_reach(carriers: [Source], coefficient: Int) {
       + reach_of(carriers[1..])
     <= reach_of(carriers)
 }
+
+// A spur has only one right answer, so nothing but its frequency and the mixer can affect it.
+pub proof fn answer_is_unique(mixer: Mixer, spur: Hertz, a: List<Int>?, b: List<Int>?) {
+  claim if mixer.is_answer(spur, a) and mixer.is_answer(spur, b) { a == b }
+
+  if a is some(first) and b is some(second) { tie_has_one_winner(first, second) }
+}
+
+proof fn tie_has_one_winner(a: [Int], b: [Int]) {
+  claim if a.size == b.size and wins_tie(a, b) and wins_tie(b, a) { a == b }
+
+  if a.size > 0 and b.size > 0 { tie_has_one_winner(a[1..], b[1..]) }
+}

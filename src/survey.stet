@@ -45,7 +45,7 @@ fn tones_of(sweep: Sweep, floor: F64) -> List<Tone> {
 }
 
 // There's a spur for each line, with its peak's frequency and level, its count and the right
-// answer.
+// answer. The lines and their counts add up to all the peaks.
 pub spec fn are_spurs_of(
   spurs: [Spur],
   sweep: Sweep,
@@ -57,7 +57,19 @@ pub spec fn are_spurs_of(
     are_tones_of(tones, sweep, floor) and any lines: List<Line> {
       are_lines_of(lines, tones, skirt) and are_spurs_for(spurs, tones, lines)
     }
-  }) and every spur in spurs { mixer.is_answer(spur.frequency, spur.combination) }
+  })
+    and (every spur in spurs { mixer.is_answer(spur.frequency, spur.combination) })
+    and spurs.sum(spur => 1 + spur.ripples) == peaks.find(sweep.levels, floor).size
+    and if skirt == 0 { has_every_peak(spurs, sweep, floor) }
+}
+
+spec fn has_every_peak(spurs: [Spur], sweep: Sweep, floor: F64) -> Bool {
+  found = peaks.find(sweep.levels, floor)
+  spurs.size == found.size and every at, peak in found {
+    spurs[at].frequency == sweep.start + peak.middle() * sweep.bin_width
+      and identical(spurs[at].level, sweep.levels[peak.middle()])
+      and spurs[at].ripples == 0
+  }
 }
 
 spec fn are_tones_of(tones: [Tone], sweep: Sweep, floor: F64) -> Bool {
@@ -77,5 +89,33 @@ spec fn are_spurs_for(spurs: [Spur], tones: [Tone], lines: [Line]) -> Bool {
       and spurs[at].frequency == tones[line.place].frequency
       and identical(spurs[at].level, tones[line.place].level)
       and spurs[at].ripples == line.ripples
+  }
+}
+
+// Apart from its count, a spur is just what it would have been with no skirt.
+pub proof fn skirt_changes_no_spur(
+  spurs: [Spur],
+  plain: [Spur],
+  sweep: Sweep,
+  floor: F64,
+  skirt: Hertz,
+  mixer: Mixer,
+) {
+  require are_spurs_of(spurs, sweep, floor, skirt, mixer),
+    are_spurs_of(plain, sweep, floor, 0, mixer)
+  claim every spur in spurs {
+    any other in plain {
+      spur.frequency == other.frequency
+        and identical(spur.level, other.level)
+        and spur.combination == other.combination
+    }
+  }
+
+  prove every spur in spurs {
+    every other in plain {
+      if spur.frequency == other.frequency { spur.combination == other.combination }
+    }
+  } by {
+    mixing.answer_is_unique(mixer, spur.frequency, spur.combination, other.combination)
   }
 }
