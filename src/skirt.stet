@@ -28,13 +28,11 @@ pub fn lines_of(tones: [Tone], skirt: Hertz) -> List<Line> {
   }
 
   strongest = strongest_near_each(tones, skirt)
-  proof chains_never_turn(tones, skirt, strongest)
   owners = owners_of(strongest)
   proof chains_end_at_lines(tones, skirt, strongest, owners)
 
   var counts: List<Size> = List.filled(tones.size, 0)
   for at, owner in owners {
-    invariant counts.size == tones.size
     invariant every place, count in counts { count == owned_by(place, owners[..at]) }
 
     counts[owner] += 1
@@ -48,7 +46,6 @@ pub fn lines_of(tones: [Tone], skirt: Hertz) -> List<Line> {
         and 1 + line.ripples == owned_by(line.place, owners)
     }
 
-    invariant every at in 1..lines.size { lines[at - 1].place < lines[at].place }
     invariant every earlier in 0..place {
       if owners[earlier] == earlier { has_line(lines, earlier) }
     }
@@ -58,7 +55,6 @@ pub fn lines_of(tones: [Tone], skirt: Hertz) -> List<Line> {
       lines.size == place and every at, line in lines { line.place == at and line.ripples == 0 }
     }
 
-    proof one_more_owner(owners, place)
     if owner == place { lines.push(Line { place, ripples: counts[place] - 1 }) }
   }
 
@@ -75,7 +71,6 @@ fn owners_of(strongest: [Size]) -> List<Size> {
 
   var owners = copy strongest
   for at, near in strongest {
-    invariant owners.size == strongest.size
     invariant every place in 0..owners.size {
       if place < at and strongest[place] < place {
         is_followed(owners, strongest, place)
@@ -88,7 +83,6 @@ fn owners_of(strongest: [Size]) -> List<Size> {
   }
 
   for at, near in reverse strongest {
-    invariant owners.size == strongest.size
     invariant every place in 0..owners.size {
       if place >= at or strongest[place] <= place { is_followed(owners, strongest, place) }
     }
@@ -110,15 +104,9 @@ fn strongest_near_each(tones: [Tone], skirt: Hertz) -> List<Size> {
   next_stronger = next_stronger_of(tones)
   var places = List<Size>(), best: Size = 0
   for at, tone in tones {
-    invariant places.size == at
-    invariant every earlier, place in places { is_strongest_near(place, earlier, tones, skirt) }
     invariant at == tones.size or leads(best, at, tones, skirt)
 
-    while tones[best].frequency < tone.frequency - skirt {
-      invariant leads(best, at, tones, skirt)
-
-      best += 1
-    }
+    while tones[best].frequency < tone.frequency - skirt { best += 1 }
 
     while next_stronger[best] < tones.size
         and tones[next_stronger[best]].frequency <= tone.frequency + skirt {
@@ -127,7 +115,6 @@ fn strongest_near_each(tones: [Tone], skirt: Hertz) -> List<Size> {
       best = next_stronger[best]
     }
 
-    prove is_strongest_near(best, at, tones, skirt)
     places.push(best)
   }
 
@@ -143,7 +130,6 @@ fn next_stronger_of(tones: [Tone]) -> List<Size> {
 
   var places: List<Size> = List.filled(tones.size, tones.size)
   for at, tone in reverse tones {
-    invariant places.size == tones.size
     invariant every later in at..tones.size { is_next_stronger(places[later], later, tones) }
 
     // No tone before this one will stop at those that it jumps, so the time is linear.

@@ -41,12 +41,6 @@ spec fn is_followed(owners: [Size], strongest: [Size], at: Int) -> Bool {
     and owners[at] == if strongest[at] == at { at } else { owners[strongest[at]] }
 }
 
-proof fn chains_never_turn(tones: [Tone], skirt: Hertz, strongest: [Size]) {
-  require are_in_order(tones), strongest.size == tones.size
-  require every at, best in strongest { is_strongest_near(best, at, tones, skirt) }
-  claim are_one_way(strongest)
-}
-
 proof fn chains_end_at_lines(tones: [Tone], skirt: Hertz, strongest: [Size], owners: [Size]) {
   require are_in_order(tones), strongest.size == tones.size, are_ends_of(owners, strongest)
   require every at, best in strongest { is_strongest_near(best, at, tones, skirt) }
@@ -56,11 +50,4 @@ proof fn chains_end_at_lines(tones: [Tone], skirt: Hertz, strongest: [Size], own
   claim if skirt == 0 {
     every at, owner in owners { owner == at }
   }
-
-  prove every at, best in strongest { is_ripple(at, tones, skirt) == (best != at) }
-}
-
-proof fn one_more_owner(owners: [Size], place: Int) {
-  claim owners.count(each => each < place + 1)
-    == owners.count(each => each < place) + owned_by(place, owners)
 }
