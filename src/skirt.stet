@@ -27,6 +27,13 @@ pub fn lines_of(tones: [Tone], skirt: Hertz) -> List<Line> {
       and every at, line in result { line.place == at and line.ripples == 0 }
   }
 
+  // A run without the option doesn't pay for the passes below.
+  if skirt == 0 {
+    alone = List.filled_by(tones.size, place => Line { place, ripples: 0 })
+    proof each_owns_itself(tones, alone)
+    return alone
+  }
+
   strongest = strongest_near_each(tones, skirt)
   owners = owners_of(strongest)
   proof chains_end_at_lines(tones, skirt, strongest, owners)
@@ -51,9 +58,6 @@ pub fn lines_of(tones: [Tone], skirt: Hertz) -> List<Line> {
     }
 
     invariant lines.sum(line => 1 + line.ripples) == owners.count(each => each < place)
-    invariant if skirt == 0 {
-      lines.size == place and every at, line in lines { line.place == at and line.ripples == 0 }
-    }
 
     if owner == place { lines.push(Line { place, ripples: counts[place] - 1 }) }
   }

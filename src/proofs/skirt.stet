@@ -47,7 +47,15 @@ proof fn chains_end_at_lines(tones: [Tone], skirt: Hertz, strongest: [Size], own
   claim are_owners_of(owners, tones, skirt)
   claim every at, owner in owners { is_ripple(at, tones, skirt) == (owner != at) }
   claim every owner in owners { owner < owners.size and owners[owner] == owner }
-  claim if skirt == 0 {
-    every at, owner in owners { owner == at }
-  }
+}
+
+proof fn each_owns_itself(tones: [Tone], lines: [Line]) {
+  require are_in_order(tones), lines.size == tones.size
+  require every at, line in lines { line.place == at and line.ripples == 0 }
+  claim are_lines_of(lines, tones, 0)
+
+  owners = lines.map(line => line.place)
+  prove every at in 0..tones.size { not is_ripple(at, tones, 0) and has_line(lines, at) }
+  prove every at in 0..tones.size { owned_by(at, owners) == 1 }
+  prove are_owners_of(owners, tones, 0)
 }
