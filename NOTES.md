@@ -27,7 +27,7 @@
 - Levels are in dB. A level is compared with the floor in full precision, and printed to two decimals. A half rounds away from zero, so -80.125 is -80.13.
 - An infinite level is an ordinary one. A NaN makes the whole file malformed, as do bytes after the last level. A sweep may have no bins.
 - The sweep may come through a pipe. A file that isn't a sweep, or has the wrong size, is refused without being loaded. A NaN is only found once the whole sweep is in memory.
-- If the tolerance, the floor, `-m`, `--max-order` or `--skirt` is given twice, the last one counts. Two drifts or two bounds for one carrier are refused, even if they're equal.
+- If the tolerance, the floor, `-m`, `--max-order` or `--skirt` is given twice, the last one counts, and the earlier value isn't checked. Two drifts or two bounds for one carrier are refused, even if they're equal.
 - A drift in ppm or percent is rounded up to whole hertz before any coefficient multiplies it. It must then be less than its carrier's frequency, even if that carrier's bound is 0.
 - A drift or a bound for a name that no carrier has is refused. Each refusal that's about one carrier gives its name, and all options are checked before the sweep is read.
 - The report has the column `window kHz` exactly if some drift was given, even a drift of 0.

@@ -27,6 +27,7 @@ That makes up a sweep of a receiver, and prints:
 | `-b`, `--bound` | One carrier's own largest multiple, as `REF=30`, in place of `-m`, whether higher or lower. 0 leaves it out of every formula. `-m` is still required |
 | `-d`, `--drift` | How far one carrier may be from its stated frequency, either way, as `DCDC=43` in kHz, `LO=20ppm` or `DCDC=2%`. The number may have three decimals. It's rounded up to whole hertz, and must be less than the carrier. Without it, a carrier doesn't drift |
 | `--max-order` | The highest order of any combination, even a plain harmonic |
+| `--skirt` | Gives a tone and its skirt one line. A peak within this many kHz of a stronger one is only counted. It takes the values that `-t` does |
 
 A bound or a drift names its carrier as the report does, so an unnamed second one is `f2`, and each carrier may have one of each. Each carrier's bound times the sum of its frequency and its drift may add up to at most 10^15 kHz.
 
@@ -47,6 +48,18 @@ The report then has rows such as these:
     114900.000  -85.06      5       0.000      80.902  2*RF - 2*LO - REF
 
 **Drift without a highest order finds a formula for almost anything.** High orders have many combinations, and the widest windows, so one of them is likely to cover even an outside signal. Give `--max-order` the highest order that you'd believe.
+
+## Skirts
+Noise on a strong tone's skirt makes many little peaks. With `--skirt KHZ`, a peak that's no further than KHZ from a stronger peak is a **ripple**. It gets no line, whatever formula it would have had, and is counted on the line of the strongest peak within KHZ of it. If that peak is a ripple too, both are counted on the same line, so a count may take in peaks that are further off than KHZ.
+
+Stronger means a higher level, in full precision, or the lower frequency at the same level. Distances are between the frequencies that the report gives, so a flat top's is from its middle. If `--skirt` is given, even as 0, the report has the column `ripples`. It changes nothing else on a line, and no tolerance or window.
+
+**A real sideband that close to a stronger tone is counted as a ripple too.** So is any other real signal, so keep KHZ as small as the skirts allow. Adding `--skirt 3000` to the first command above hides the outside signal at 98,700 kHz in its neighbor's count:
+
+      spur kHz   level  ripples  order  offset kHz  combination
+     78000.000  -70.63        0      3       0.000  3*REF
+     96450.000  -76.75        1      3       0.000  RF + REF - LO
+    114900.000  -85.06        0      5       0.000  2*RF - 2*LO - REF
 
 ## Sweep files
 Every number is little-endian. Bin i, counting from 0, is at start + i × width.
@@ -69,29 +82,35 @@ Every number is little-endian. Bin i, counting from 0, is at start + i × width.
 - Building its tables and searching always end, and no sum in them overflows, even if the tolerance and the carriers' total are each 10^15 kHz.
 
 **The sweep**
-- Every spur is a local maximum above the floor, and every such peak is listed once, in order, with its bin's frequency and level. A flat top is listed at its middle bin, or the lower of two.
+- Every spur is a local maximum above the floor, and every such peak that isn't a ripple is listed once, in order, with its bin's frequency and level. A flat top is listed at its middle bin, or the lower of two.
 - No file can crash the decoder. It accepts exactly the well-formed files, and returns the start, width and levels that they store.
 - If a file doesn't change while it's read, the decoder gets all of its bytes, unless a read fails or the file is malformed.
 
+**Skirts**
+- A peak has a line exactly if no stronger peak is within the skirt of it. Each ripple is counted with the strongest peak within the skirt of it, as described above.
+- No peak goes missing or is counted twice: the lines and their counts add up to the number of peaks.
+- Without `--skirt`, or with 0, every peak has its own line.
+- Apart from its count, a line has the frequency, level and combination that it has without `--skirt`.
+
 **The report**
-- Each spur has one row, with its frequency, and either its combination's order, offset and formula or the word "unexplained". The combination's window is there too exactly if a drift was given. The offset is never beyond that window, or beyond the tolerance if nothing drifts.
+- Each spur has one row, with its frequency, and either its combination's order, offset and formula or the word "unexplained". The combination's window is there too exactly if a drift was given, and the count of ripples exactly if `--skirt` was. The offset is never beyond that window, or beyond the tolerance if nothing drifts.
 - Reading a formula back gives each carrier's own coefficient. A carrier goes by the name that it was given, or else by its place, and no name can be taken for another, or for `DC` or `unexplained`.
 
 **The command**
 - A carrier's text is accepted exactly if it's a valid KHZ or NAME=KHZ, and gives that name and frequency.
 - A drift's text is accepted exactly if it's a number that's 0 or more, alone or followed by `ppm` or `%`. The drift is the least whole number of hertz that's no less than that amount.
-- Once the command line is read, all that goes to standard output is one report. It's for the file that was named, and for exactly those carriers, in their order, and that tolerance, floor and highest order. Each carrier has the bound and the drift that were given for its name, or else `-m` and no drift.
+- Once the command line is read, all that goes to standard output is one report. It's for the file that was named, and for exactly those carriers, in their order, and that tolerance, floor, highest order and skirt. Each carrier has the bound and the drift that were given for its name, or else `-m` and no drift.
 - Usable options and a well-formed file that can be read are never refused. An unreadable or malformed file gives no report and exit code 1, unusable names, drifts or limits give 2 before the sweep is read, and a failed write gives 3. After the command line is read, the code is 0 only if the whole report was written.
 
 ### Where the proofs stop
 These are left to libraries, and are only tested:
-- Splitting the command line into options and a bound or a drift at its `=`, reading the tolerance, floor, bounds and highest order from their text, and refusing a wrong option. A drift's digits are read by a library too. So are a carrier's, but its usual spelling, with three decimals, is proved to be read to the hertz.
+- Splitting the command line into options and a bound or a drift at its `=`, reading the tolerance, floor, bounds, highest order and skirt from their text, and refusing a wrong option. A drift's digits are read by a library too. So are a carrier's, but its usual spelling, with three decimals, is proved to be read to the hertz.
 - The value of each of the 65,536 half-precision patterns, and rounding a level to two decimals.
 - Lining the table's cells up in columns.
 
-These are only tested too: the wording of error messages and the names in them, the stack that 1,000 carriers need, and that reading stops soon after the size that a header calls for. No proof limits time or memory, and test/speed.py checks that the pruning works. The proofs that nothing crashes are of the parts, and not of the whole command.
+These are only tested too: the wording of error messages and the names in them, the stack that 1,000 carriers need, and that reading stops soon after the size that a header calls for. No proof limits time or memory, and test/speed.py checks that the pruning works, and test/skirt.py that no skirt is slow. The proofs that nothing crashes are of the parts, and not of the whole command.
 
-test/reference.py compares 1,000 whole reports, byte for byte, with an independent version. They have up to 12 carriers, with and without names, bounds up to 5,000, and frequencies and tolerances up to 10^15 kHz. Half of them draw drifts, carriers' own bounds and a highest order.
+test/reference.py compares 1,500 whole reports, byte for byte, with an independent version. They have up to 12 carriers, with and without names, bounds up to 5,000, and frequencies and tolerances up to 10^15 kHz. About half of them draw drifts, carriers' own bounds and a highest order, and 500 have a skirt.
 
 ## Speed
 The search skips any coefficient that leaves the other carriers more than they can reach, or something that's off their common spacing, and looks the last carriers up in tables that all the spurs share. These times are for four cores, with a tolerance of 3 kHz.
@@ -111,7 +130,9 @@ The search skips any coefficient that leaves the other carriers more than they c
 | 1 million | 290,000 | 8 unrelated | 10 | 40 s |
 | 100 million | 1,000 | 6 unrelated | 7 | 0.7 s |
 
-It needs 6 bytes of memory for each bin, about 300 for each spur, and up to about 200 MB for the tables. A floor that's below the noise makes a spur of about every third bin.
+Finding the ripples takes a few passes over the peaks, however wide the skirt is, and they aren't searched for. With `--skirt 10`, the 40 s above becomes 7 s.
+
+It needs 6 bytes of memory for each bin, about 300 for each spur, or 500 with `--skirt`, and up to about 200 MB for the tables. A floor that's below the noise makes a spur of about every third bin.
 
 The worst case is still exponential in the number of carriers. Those that share a reference keep the tables small, and a few that don't may be listed anywhere among them. It's slow where the tables can't hold enough carriers and the spurs need high orders. Neither of these had explained 200 spurs after 20 s:
 - Twelve unrelated carriers, with a bound of 10 and a tolerance of 0.
