@@ -78,37 +78,42 @@ Every number is little-endian. Bin i, counting from 0, is at start + i × width.
 - No allowed combination of lower order fits too, and a tie goes as described above.
 - A spur is unexplained only if no allowed combination fits.
 - If every carrier is really within its drift, even between whole hertz, a spur within the tolerance of where an allowed product really lands is never unexplained.
-- The pruned search (src/search.stet) gives the answer that exhaustive enumeration (src/exhaustive.stet) does.
-- Building its tables and searching always end, and no sum in them overflows, even if the tolerance and the carriers' total are each 10^15 kHz.
+- The search's shortcuts never change an answer: it finds what trying every combination would.
+- A search always ends, though it may take very long (see Speed). None of its sums overflows, even at the limits of 10^15 kHz.
 
 **The sweep**
-- Every spur is a local maximum above the floor, and every such peak that isn't a ripple is listed once, in order, with its bin's frequency and level. A flat top is listed at its middle bin, or the lower of two.
+- Every spur is a local maximum above the floor. Every such peak that isn't a ripple is listed once, in order, with its bin's frequency and level. The first and last bins can be peaks. A flat top is listed at its middle bin, or the lower of two.
 - No file can crash the decoder. It accepts exactly the well-formed files, and returns the start, width and levels that they store.
 - If a file doesn't change while it's read, the decoder gets all of its bytes, unless a read fails or the file is malformed.
 
 **Skirts**
-- A peak has a line exactly if no stronger peak is within the skirt of it. Each ripple is counted with the strongest peak within the skirt of it, as described above.
+- A peak has a line exactly if no stronger peak is within the skirt of it. Each ripple is counted with the strongest peak within the skirt of it. If that's a ripple too, their line may be further away than the skirt.
 - No peak goes missing or is counted twice: the lines and their counts add up to the number of peaks.
 - Without `--skirt`, or with 0, every peak has its own line.
 - Apart from its count, a line has the frequency, level and combination that it has without `--skirt`.
 
 **The report**
 - Each spur has one row, with its frequency, and either its combination's order, offset and formula or the word "unexplained". The combination's window is there too exactly if a drift was given, and the count of ripples exactly if `--skirt` was. The offset is never beyond that window, or beyond the tolerance if nothing drifts.
-- Reading a formula back gives each carrier's own coefficient. A carrier goes by the name that it was given, or else by its place, and no name can be taken for another, or for `DC` or `unexplained`.
+- A formula shows each carrier's coefficient, with the right sign. A carrier goes by the name that it was given, or else by its place, as in f2. No name can be taken for another, or for `DC` or `unexplained`.
 
 **The command**
-- A carrier's text is accepted exactly if it's a valid KHZ or NAME=KHZ, and gives that name and frequency.
-- A drift's text is accepted exactly if it's a number that's 0 or more, alone or followed by `ppm` or `%`. The drift is the least whole number of hertz that's no less than that amount.
-- Once the command line is read, all that goes to standard output is one report. It's for the file that was named, and for exactly those carriers, in their order, and that tolerance, floor, highest order and skirt. Each carrier has the bound and the drift that were given for its name, or else `-m` and no drift.
-- Usable options and a well-formed file that can be read are never refused. An unreadable or malformed file gives no report and exit code 1, unusable names, drifts or limits give 2 before the sweep is read, and a failed write gives 3. After the command line is read, the code is 0 only if the whole report was written.
+
+These start from the options as they were read. Reading them is mostly only tested, as the next section says.
+- A carrier is accepted exactly if it's KHZ or NAME=KHZ, with a valid name and a frequency in whole hertz, from 0.001 to 10^15 kHz.
+- A drift is accepted exactly if it's 0 or more, in kHz, `ppm` or `%` to three decimals at most, and is less than its carrier once it's rounded up to whole hertz. That rounding is exact.
+- Nothing but one report goes to standard output. It's for the file, carriers, tolerance, floor, highest order and skirt that were given. Each carrier has the bound and the drift that were given for its name, or else `-m` and no drift.
+- These give exit code 2, before the sweep is read: a repeated or reserved name, a bound or a drift that's repeated or names no carrier, a wrong drift, more than 1,000 carriers, and a total above 10^15 kHz.
+- An unreadable or malformed sweep gives exit code 1 and no report.
+- Nothing else is refused. The exit code is 0 only if the whole report was written, and it's 3 if writing it failed.
 
 ### Where the proofs stop
-These are left to libraries, and are only tested:
-- Splitting the command line into options and a bound or a drift at its `=`, reading the tolerance, floor, bounds, highest order and skirt from their text, and refusing a wrong option. A drift's digits are read by a library too. So are a carrier's, but its usual spelling, with three decimals, is proved to be read to the hertz.
-- The value of each of the 65,536 half-precision patterns, and rounding a level to two decimals.
-- Lining the table's cells up in columns.
-
-These are only tested too: the wording of error messages and the names in them, the stack that 1,000 carriers need, and that reading stops soon after the size that a header calls for. No proof limits time or memory, and test/speed.py checks that the pruning works, and test/skirt.py that no skirt is slow. The proofs that nothing crashes are of the parts, and not of the whole command.
+These are only tested:
+- **Reading the command line.** That's splitting it into options, taking the last of a repeated one, refusing a malformed one, and turning the digits of any number into its value. The one spelling that's proved is a carrier with exactly three decimals, such as `32.768`. `915000` is only tested.
+- **Levels.** That's the value in dB of each of the 65,536 half-precision patterns, and rounding it to two decimals.
+- **The table's layout.** What's proved of the report is what each cell holds. Putting the cells into lines and columns is only tested.
+- **Error messages,** and the names in them.
+- **Time and memory,** including that no skirt is slow, that 1,000 carriers fit on the stack, and that reading stops soon after the size that a header calls for.
+- **That the whole command never crashes.** That's proved only of parts, such as the decoder and the search.
 
 test/reference.py compares 1,500 whole reports, byte for byte, with an independent version. They have up to 12 carriers, with and without names, bounds up to 5,000, and frequencies and tolerances up to 10^15 kHz. About half of them draw drifts, carriers' own bounds and a highest order, and 500 have a skirt.
 
