@@ -166,6 +166,16 @@ test "a wrong bound is refused before the sweep is read" with scenarios {
   ])
 }
 
+test "a wrong frequency or bound is refused with its carrier's name" with scenarios {
+  expect_refusals([
+    ("-c SYNTH=26000 -b LO=2 -b SYNTH=1.5", "SYNTH"),
+    ("-c SYNTH=26000 -b SYNTH=-1", "SYNTH"),
+    ("-c SYNTH=26000 -c CLK=32.7681", "CLK"),
+    ("-c SYNTH=26000 -c 0", "f4"),
+    ("-c 1X=5", "1X=5"),
+  ])
+}
+
 test "nothing above the highest order is shown, and the last one that's given counts"
     with scenarios {
   peaks: List<(Size, F32)> = [(1, 64.0), (13, 48.0), (17, 42.0), (27, 35.0), (31, 51.0)]
