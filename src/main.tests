@@ -176,6 +176,43 @@ test "a wrong frequency or bound is refused with its carrier's name" with scenar
   ])
 }
 
+type Place = Int where 0 <= it <= 3
+
+test "whatever is wrong with one carrier, the refusal names it and no other" (
+  wrong: Place,
+  are_named: [Bool; 4],
+) with scenarios {
+  given = ["LO", "RF", "SYNTH", "x_9"]
+  names = List.filled_by(4, at => if are_named[at] { given[at] } else { "f{at + 1}" })
+  name = names[wrong]
+  values = ["", "-1", "1.0005", "x", "1=2", "99999999999999999999"]
+
+  // Each mistake is the carrier's frequency, and any other options.
+  var mistakes: List<(Text, Text)> = [("0", ""), ("1e15", ""), ("5", "-b {name}=1000000000000000")]
+  for value in values.filter(typed => not typed.has('=') or are_named[wrong]) {
+    mistakes.push((value, ""))
+  }
+
+  for option in ["-b", "-d"] {
+    mistakes.extend([("5", "{option} {name}"), ("5", "{option} {name}=1 {option} {name}=1")])
+    for value in values { mistakes.push(("5", "{option} {name}={value}")) }
+  }
+
+  scenarios.run(main, autostart: false, () => {
+    for (frequency, options) in mistakes {
+      var command = "in -t 1 -f 30 -m 2"
+      for at in 0..4 {
+        prefix = if are_named[at] { "{given[at]}=" } else { "" }
+        command.add(" --carrier={prefix}{if at == wrong { frequency } else { "7" }}")
+      }
+
+      outcome = run_command("{command} {options}")
+      expect outcome.exit_code == 2 and outcome.stdout == ""
+      expect names.filter(known => outcome.stderr.contains(known)) == [name]
+    }
+  })
+}
+
 test "nothing above the highest order is shown, and the last one that's given counts"
     with scenarios {
   peaks: List<(Size, F32)> = [(1, 64.0), (13, 48.0), (17, 42.0), (27, 35.0), (31, 51.0)]
