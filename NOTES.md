@@ -13,6 +13,7 @@
 7. The order, offset and formula that I read are those of the combination that was found, with my own name for each carrier.
 8. Without `--skirt`, every peak has its own line, and the report has no column `ripples`.
 9. Apart from its count, a line says just what it would have said without `--skirt`.
+10. Each refusal that's about one carrier gives its name as the report would, or as I typed it if the name itself is wrong.
 
 ## Other rules
 - The first or last bin is a peak when it's above its only neighbor.
@@ -29,7 +30,8 @@
 - The sweep may come through a pipe. A file that isn't a sweep, or has the wrong size, is refused without being loaded. A NaN is only found once the whole sweep is in memory.
 - If the tolerance, the floor, `-m`, `--max-order` or `--skirt` is given twice, the last one counts, and the earlier value isn't checked. Two drifts or two bounds for one carrier are refused, even if they're equal.
 - A drift in ppm or percent is rounded up to whole hertz before any coefficient multiplies it. It must then be less than its carrier's frequency, even if that carrier's bound is 0.
-- A drift or a bound for a name that no carrier has is refused. Each refusal that's about one carrier gives its name, and all options are checked before the sweep is read.
+- A drift or a bound for a name that no carrier has is refused. All options are checked before the sweep is read.
+- A refusal of the total of 10^15 kHz names the carrier that adds the most to it.
 - The report has the column `window kHz` exactly if some drift was given, even a drift of 0.
 - Carriers, the tolerance, the skirt and drifts in kHz are whole hertz. A finer value is refused, and never rounded, as is a ppm or a percentage that needs a fourth decimal. All of these numbers may be spelled as `1.5000` or `15e-1` too.
 - A carrier's name is an ASCII letter and then letters, digits or underscores. No two carriers may have the same name, but they may have the same frequency.

@@ -45,8 +45,6 @@ pub Carrier is Shown {
 }
 
 pub Carrier is FromText {
-  misfit = "must be KHZ or NAME=KHZ, above 0 with at most 3 decimals, as in LO=32.768"
-
   fn read(text: Str) -> Carrier? {
     claim if result is some(carrier) { spells(text, carrier) }
     claim every carrier: Carrier {
@@ -70,6 +68,41 @@ pub proof fn printed_frequency_reads_back(text: Str, hertz: PositiveHertz) {
   claim read_frequency(text) == hertz
 }
 
+pub type Unreadable = wrong_name(typed: Text) | wrong_frequency(name: Text)
+
+pub Unreadable is Shown {
+  fn text(self) -> Text {
+    match self {
+      :wrong_name(typed) =>
+        "the name in --carrier {typed} must be a letter and then letters, digits or underscores"
+      :wrong_frequency(name) =>
+        "--carrier for {name} must be from 0.001 to 10^15 kHz, with at most 3 decimals"
+    }
+  }
+}
+
+pub fn read_all(typed: [Text]) -> List<Carrier> fails Unreadable {
+  claim succeeds == every text in typed { Carrier.read(text) is not none }
+  claim if succeeds { result == spelled_by(typed) and result.size == typed.size }
+  claim never panics
+
+  var carriers = List<Carrier>()
+  for at, text in typed {
+    carriers.push(Carrier.read(text) else fail mistake_in(text, at))
+  }
+
+  carriers
+}
+
+fn mistake_in(text: Str, at: Size) -> Unreadable {
+  (name, some(_)) = text.cut('=') else return :wrong_frequency(default_name(at))
+  if is_name(name) { :wrong_frequency(name) } else { :wrong_name(text) }
+}
+
+fn default_name(at: Size) -> Name { "f{at + 1}" }
+
+pub spec fn spelled_by(typed: [Text]) -> [Carrier] { typed.filter_map(text => Carrier.read(text)) }
+
 pub data RepeatedName { name: Text }
 
 // The report has its own meaning for this word, in the column where names appear.
@@ -86,7 +119,7 @@ pub fn names_of(carriers: [Carrier]) -> List<Name> fails RepeatedName | Reserved
     invariant names.size == at
     invariant every i in 0..at { names.keys()[i] == name_at(carriers, i) }
 
-    name = carrier.name else "f{at + 1}"
+    name = carrier.name else default_name(at)
     if name is "DC" | "unexplained" { fail ReservedName { name } }
     if names.has(name) { fail RepeatedName { name } }
     names.add(name)

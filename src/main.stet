@@ -6,7 +6,7 @@ import ./carrier { Carrier, Name }
 import ./hertz { Kilohertz }
 import ./mixing { Bound, Mixer, Source }
 import ./report { Columns }
-import ./setup { Choices }
+import ./setup { Choices, name_and_value }
 import ./survey { Spur }
 import ./sweep { Sweep }
 import ./sweep_file
@@ -22,17 +22,18 @@ import ./sweep_file
 // gets no line, and is counted with the strongest peak within KHZ of it.
 data Options {
   file: cli.File,
-  carriers: Carriers,           // a known carrier in kHz, as in LO=2400000 or 32.768
-  tolerance: Distance,          // how far a combination may be from its spur before drift, in kHz
-  floor: Floor,                 // ignore peaks at or below this level
-  max_coefficient: Bound,       // the largest multiple of any one carrier
-  bounds: List<(Text, Bound)>,  // one carrier's own -m, higher or lower; 0 leaves it out
-  drifts: List<(Text, Text)>,   // how far one carrier may be off, as in 43 (kHz), 20ppm or 2%
-  max_order: Bound?,            // the highest order of any combination, even a plain harmonic
-  skirt: Distance?,             // count a peak this near a stronger one as a ripple, in kHz
+  carriers: Carriers,      // a known carrier in kHz, as in LO=2400000 or 32.768
+  tolerance: Distance,     // how far a combination may be from its spur before drift, in kHz
+  floor: Floor,            // ignore peaks at or below this level
+  max_coefficient: Bound,  // the largest multiple of any one carrier
+  bounds: List<Text>,      // one carrier's own -m, higher or lower; 0 leaves it out
+  drifts: List<Text>,      // how far one carrier may be off, as in 43 (kHz), 20ppm or 2%
+  max_order: Bound?,       // the highest order of any combination, even a plain harmonic
+  skirt: Distance?,        // count a peak this near a stronger one as a ripple, in kHz
 }
 
-type Carriers = List<Carrier> where it.size > 0
+// std/cli's refusals only name the option, so all that's about one carrier is taken as text.
+type Carriers = List<Text> where it.size > 0
 type Distance = Kilohertz where 0 <= it.units <= hertz.max_hertz, "must be from 0 to 10^15"
 type Floor = F64 where not it.is_nan(), "must be a number"
 
@@ -50,9 +51,14 @@ Options is cli.Cli {
 
 fn Options.choices(self) -> Choices {
   claim result.max_coefficient == @max_coefficient
-  claim result.bounds == @bounds and result.drifts == @drifts
+  claim result.bounds == @bounds.map(name_and_value)
+  claim result.drifts == @drifts.map(name_and_value)
 
-  Choices { max_coefficient: @max_coefficient, bounds: @bounds, drifts: @drifts }
+  Choices {
+    max_coefficient: @max_coefficient,
+    bounds: @bounds.map(name_and_value),
+    drifts: @drifts.map(name_and_value),
+  }
 }
 
 fn run(options: Options) -> Text {
@@ -67,9 +73,20 @@ fn run(options: Options) -> Text {
     == (is_searchable(options)
       and any sweep_file.read(_) returned file { sweep.is_well_formed(file) })
 
-  names = carrier.names_of(options.carriers)
-  sources = setup.sources_of(options.carriers, names, options.choices())
-  mixer = Mixer(sources, options.tolerance.units, options.max_order)
+  carriers = carrier.read_all(options.carriers)
+  names = carrier.names_of(carriers)
+  sources = setup.sources_of(carriers, names, options.choices())
+  mixer = Mixer(sources, options.tolerance.units, options.max_order) catch :too_high {
+    prove every same: List<Name> {
+      if carrier.are_names_of(same, carriers) { same == names }
+    }
+
+    prove every same: List<Source> {
+      if setup.are_sources_of(same, carriers, names, options.choices()) { same == sources }
+    }
+
+    fail setup.refusal_of_total(sources, names)
+  }
 
   recorded = sweep.decode(sweep_file.read(options.file.path()))
   spurs = survey.find_spurs(recorded, options.floor, options.skirt?.units else 0, mixer)
@@ -87,32 +104,34 @@ spec fn is_report(text: Str, options: Options, file: [u8]) -> Bool {
   columns = Columns { has_ripples: options.skirt is not none, has_windows: options.drifts.size > 0 }
   any mixer: Mixer {
     any names: List<Name> {
-      carrier.are_names_of(names, options.carriers)
-        and is_mixer_of(mixer, options, names)
-        and any recorded: Sweep {
-          recorded.is_stored_in(file) and any spurs: List<Spur> {
-            survey.are_spurs_of(spurs, recorded, options.floor, skirt, mixer)
-              and report.is_table_of(text, spurs, mixer, names, columns)
-          }
+      is_mixer_of(mixer, options, names) and any recorded: Sweep {
+        recorded.is_stored_in(file) and any spurs: List<Spur> {
+          survey.are_spurs_of(spurs, recorded, options.floor, skirt, mixer)
+            and report.is_table_of(text, spurs, mixer, names, columns)
         }
+      }
     }
   }
 }
 
 spec fn is_mixer_of(mixer: Mixer, options: Options, names: [Name]) -> Bool {
-  setup.are_sources_of(mixer.carriers, options.carriers, names, options.choices())
+  carriers = carrier.spelled_by(options.carriers)
+  carrier.are_names_of(names, carriers)
+    and setup.are_sources_of(mixer.carriers, carriers, names, options.choices())
     and mixer.tolerance == options.tolerance.units
     and mixer.max_order == options.max_order
 }
 
 spec fn is_searchable(options: Options) -> Bool {
-  carrier.has_usable_names(options.carriers)
-    and options.carriers.size <= 1000
+  carriers = carrier.spelled_by(options.carriers)
+  (every text in options.carriers { Carrier.read(text) is not none })
+    and carrier.has_usable_names(carriers)
+    and carriers.size <= 1000
     and any names: List<Name> {
-      carrier.are_names_of(names, options.carriers)
-        and setup.are_usable(options.choices(), options.carriers, names)
+      carrier.are_names_of(names, carriers)
+        and setup.are_usable(options.choices(), carriers, names)
         and any sources: List<Source> {
-          setup.are_sources_of(sources, options.carriers, names, options.choices())
+          setup.are_sources_of(sources, carriers, names, options.choices())
             and sources.sum(source => source.bound * (source.frequency + source.drift))
               <= 10.power(18)
         }
@@ -142,15 +161,14 @@ fn main() -> u8 {
 
   claim after run(_) returned _ { io.write_stdout called }
   claim if sweep.decode failed _ or sweep_file.read failed _ { result == 1 }
-  claim if carrier.names_of failed _ or setup.sources_of failed _ or Mixer.new failed _ {
-    result == 2
-  }
-
+  claim if carrier.read_all failed _ or carrier.names_of failed _ { result == 2 }
+  claim if setup.sources_of failed _ or Mixer.new failed _ { result == 2 }
   claim if io.write_stdout failed _ { result == 3 }
 
   options = cli.read<Options>("spurs") catch e { return cli.report(e) }
   text = run(options) catch e {
     return match e {
+      carrier.Unreadable(reason) => report_error(2, reason.text())
       carrier.RepeatedName(repeated) => report_error(2, "two carriers are called {repeated.name}")
       carrier.ReservedName(reserved) => report_error(
         2,

@@ -132,6 +132,19 @@ test "a carrier's own bound may be higher or lower than -m" with scenarios {
   expect_report(sweep_with(25_000_000, 1_000_000, 38, peaks), options, expected)
 }
 
+test "a bound may have a sign or leading zeros, but no point or exponent" with scenarios {
+  with_sweep(small_sweep(), () => {
+    options = "in -c LO=1 -t 5 -f -80 -m 1 -b LO="
+    for bound in ["+5", "-0", "00000000000000000000000000005"] {
+      expect run_command("{options}{bound}").exit_code == 0
+    }
+
+    for bound in ["5.0", "1e1", "1_0", "0x10", "+", "+-1"] {
+      expect run_command("{options}{bound}").exit_code == 2
+    }
+  })
+}
+
 test "the limit of 10^15 kHz counts each carrier's own bound" with scenarios {
   with_sweep(small_sweep(), () => {
     options = "in -c LO=1000000 -c 1 -t 0 -f -80 -m 1000000000000000000 -b LO=1000000000"
