@@ -448,3 +448,19 @@ test "a wrong skirt is refused before the sweep is read" with scenarios {
     ("--skirt 1000000000000000.001", "--skirt"),
   ])
 }
+
+fn warning(half_bin: Str) -> Text {
+  "spurs: warning: true products may be missed, "
+    + "since the tolerance is less than half a bin, which is {half_bin} kHz\n"
+}
+
+test "a tolerance below half a bin gets a warning, and the same report" with scenarios {
+  expected = """
+     spur kHz  level  order  offset kHz  combination
+    70454.096  64.00      -           -  unexplained
+    """
+  with_sweep(sweep_with(70_404_096, 10_000, 8, [(5, 64.0)]), () => {
+    expect run_command("in -c RF=915000 -c LO=844550 -t 3 -f 30 -m 3")
+      == CommandResult { stdout: "{expected}\n", stderr: warning("5.000") }
+  })
+}
