@@ -464,3 +464,20 @@ test "a tolerance below half a bin gets a warning, and the same report" with sce
       == CommandResult { stdout: "{expected}\n", stderr: warning("5.000") }
   })
 }
+
+test "a true product is explained, or I'm warned that it may not be" (
+  width: u8,
+  tolerance: u8,
+  offset: u8,
+) with scenarios {
+  // The recorder puts the tone at 70,450 kHz in the nearest bin.
+  bin_width = u64(width) + 1
+  above_bin = u64(offset) % bin_width
+  bin = if 2 * above_bin > bin_width { 2 } else { 1 }
+  file = sweep_with(70_450_000 - above_bin - bin_width, bin_width, 4, [(bin, 64.0)])
+  with_sweep(file, () => {
+    kilohertz = hertz.to_kilohertz(tolerance)
+    outcome = run_command("in -c RF=915000 -c LO=844550 -t {kilohertz} -f 30 -m 3")
+    expect outcome.stdout.contains("RF - LO") or outcome.stderr.contains("may be missed")
+  })
+}
