@@ -1,7 +1,7 @@
 # Notes
 
 ## Open questions
-- **Where is a ripple counted if the strongest peak near it is a ripple too?** The ticket for `--skirt` counts it on that peak's line, but that peak has none. This happens whenever a skirt is wider than KHZ. For now it's counted wherever that peak is, so that no peak goes missing (rule 5). So a line's count may take in peaks that are further than KHZ from it. The other choices are to count it nowhere, or to give it a line.
+None.
 
 ## Rules that must always hold
 1. The combination that I'm shown lands within its own window of its spur, and that's the window that's printed. A window is the tolerance plus each carrier's drift times its absolute coefficient.
@@ -14,6 +14,7 @@
 8. Without `--skirt`, every peak has its own line, and the report has no column `ripples`.
 9. Apart from its count, a line says just what it would have said without `--skirt`.
 10. Each refusal that's about one carrier gives its name as the report would, or as I typed it if the name itself is wrong.
+11. If my tolerance is less than half a bin, rounded down to whole hertz, one line on standard error warns me that true products may be missed. It never changes the report or the exit code, and a run that's refused gives only its refusal.
 
 ## Other rules
 - The first or last bin is a peak when it's above its only neighbor.
@@ -24,7 +25,7 @@
 - A combination that's exactly its window away fits.
 - The combination with no carriers counts. It has order 0 and lands on 0 Hz, so a spur that's within the tolerance of 0 Hz is explained as `DC`.
 - A combination's frequency and offset come from the carriers as stated. With drift, one whose stated frequency is below 0 Hz may fit, and then its offset is more than the spur's frequency.
-- A search never gives up, however long it takes.
+- A search never gives up, however long it takes, and says nothing while it runs. The warning about the tolerance comes after it, just before the report, so a report that can't be written has it too.
 - Levels are in dB. A level is compared with the floor in full precision, and printed to two decimals. A half rounds away from zero, so -80.125 is -80.13.
 - An infinite level is an ordinary one. A NaN makes the whole file malformed, as do bytes after the last level. A sweep may have no bins.
 - The sweep may come through a pipe. A file that isn't a sweep, or has the wrong size, is refused without being loaded. A NaN is only found once the whole sweep is in memory.

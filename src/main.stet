@@ -3,7 +3,7 @@ import cli
 import io
 import system
 import ./carrier { Carrier, Name }
-import ./hertz { Kilohertz }
+import ./hertz { Hertz, Kilohertz, to_kilohertz }
 import ./mixing { Bound, Mixer, Source }
 import ./report { Columns }
 import ./setup { Choices, name_and_value }
@@ -61,10 +61,14 @@ fn Options.choices(self) -> Choices {
   }
 }
 
-fn run(options: Options) -> Text {
+data Output { report: Text, warning: Text? }
+
+fn run(options: Options) -> Output {
   claim before sweep_file.read(path) { path == options.file.path() }
   claim if succeeds {
-    any sweep_file.read(_) returned file { is_report(result, options, file) }
+    any sweep_file.read(_) returned file {
+      is_report(result.report, options, file) and is_warning(result.warning, options, file)
+    }
   }
 
   // Nothing is refused without cause.
@@ -95,7 +99,26 @@ fn run(options: Options) -> Text {
     has_windows: not options.drifts.is_empty(),
   }
 
-  report.table_of(spurs, mixer, names, columns)
+  is_too_tight = mixer.tolerance < recorded.half_bin()
+  Output {
+    report: report.table_of(spurs, mixer, names, columns),
+    warning: if is_too_tight { tolerance_warning(recorded.half_bin()) } else { none },
+  }
+}
+
+fn tolerance_warning(half_bin: Hertz) -> Text {
+  "spurs: warning: true products may be missed, "
+    + "since the tolerance is less than half a bin, which is {to_kilohertz(half_bin)} kHz"
+}
+
+// There's a warning exactly if the tolerance is less than half of this file's bin width.
+spec fn is_warning(warning: Text?, options: Options, file: [u8]) -> Bool {
+  any recorded: Sweep {
+    half = recorded.bin_width / 2
+    recorded.is_stored_in(file)
+      and (warning is not none) == (options.tolerance.units < half)
+      and if warning is some(text) { text == tolerance_warning(half) }
+  }
 }
 
 // Whether the text is the table of this file's spurs, for exactly the options that were given.
@@ -150,7 +173,7 @@ fn main() -> u8 {
   claim io.write_stdout.calls.size <= 1
   claim before io.write_stdout(bytes) {
     any cli.read<Options>(_, _, _, _, _) returned options {
-      any run(given) returned text { identical(given, options) and bytes == text.bytes }
+      any run(given) returned output { identical(given, options) and bytes == output.report.bytes }
     }
   }
 
@@ -165,8 +188,17 @@ fn main() -> u8 {
   claim if setup.sources_of failed _ or Mixer.new failed _ { result == 2 }
   claim if io.write_stdout failed _ { result == 3 }
 
+  // A warning is written once, and only by a run that has a report.
+  claim before io.print_error(text) {
+    any run(_) returned output { output.warning == text }
+  }
+
+  claim after run(_) returned output {
+    io.print_error.calls.size == if output.warning is none { 0 } else { 1 }
+  }
+
   options = cli.read<Options>("spurs") catch e { return cli.report(e) }
-  text = run(options) catch e {
+  output = run(options) catch e {
     return match e {
       carrier.Unreadable(reason) => report_error(2, reason.text())
       carrier.RepeatedName(repeated) => report_error(2, "two carriers are called {repeated.name}")
@@ -181,6 +213,7 @@ fn main() -> u8 {
     }
   }
 
-  io.write_stdout(text) catch e { return report_error(3, "the report is incomplete: {e}") }
+  if output.warning is some(warning) { io.print_error(warning) }
+  io.write_stdout(output.report) catch e { return report_error(3, "the report is incomplete: {e}") }
   0
 }

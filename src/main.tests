@@ -22,9 +22,14 @@ fn sweep_with(start: u64, bin_width: u64, bins: Size, peaks: [(Size, F32)]) -> L
   file_of(start, bin_width, levels)
 }
 
-fn expect_report(file: [u8], options: Str, expected: Str) {
+fn warning(half_bin: Str) -> Text {
+  "spurs: warning: true products may be missed, "
+    + "since the tolerance is less than half a bin, which is {half_bin} kHz\n"
+}
+
+fn expect_report(file: [u8], options: Str, expected: Str, stderr: Str = "") {
   with_sweep(file, () => {
-    expect run_command("in {options}") == CommandResult { stdout: "{expected}\n" }
+    expect run_command("in {options}") == CommandResult { stdout: "{expected}\n", stderr }
   })
 }
 
@@ -38,7 +43,7 @@ test "each spur is explained, or reported as unexplained" with scenarios {
     """
   with_sweep(small_sweep(), () => {
     expect run_command("in -c LO=100 -c 120.25 -t 0.25 -f -80 -m 3")
-      == CommandResult { stdout: "{expected}\n" }
+      == CommandResult { stdout: "{expected}\n", stderr: warning("5.000") }
   })
 }
 
@@ -52,7 +57,7 @@ test "an overloaded bin is a spur like any other" with scenarios {
 test "a quiet sweep says so" with scenarios {
   with_sweep(small_sweep(), () => {
     expect run_command("in --carrier 100 --tolerance 1 --floor -20 --max-coefficient 3")
-      == CommandResult { stdout: "No peak is above the floor.\n" }
+      == CommandResult { stdout: "No peak is above the floor.\n", stderr: warning("5.000") }
   })
 }
 
@@ -129,7 +134,7 @@ test "a carrier's own bound may be higher or lower than -m" with scenarios {
     60000.000  51.00      -           -  unexplained
     """
   options = "-c LO=30000 -c 4000 -t 10 -f 30 -m 2 -b f2=9 --bound LO=1"
-  expect_report(sweep_with(25_000_000, 1_000_000, 38, peaks), options, expected)
+  expect_report(sweep_with(25_000_000, 1_000_000, 38, peaks), options, expected, warning("500.000"))
 }
 
 test "a bound may have a sign or leading zeros, but no point or exponent" with scenarios {
@@ -239,7 +244,12 @@ test "nothing above the highest order is shown, and the last one that's given co
     """
   for earlier in ["", "--max-order 0 ", "--max-order 9 "] {
     options = "{earlier}-c LO=30000 -c REF=4000 -t 10 -f 30 -m 5 --max-order 3"
-    expect_report(sweep_with(25_000_000, 1_000_000, 38, peaks), options, expected)
+    expect_report(
+      sweep_with(25_000_000, 1_000_000, 38, peaks),
+      options,
+      expected,
+      warning("500.000"),
+    )
   }
 }
 
@@ -288,7 +298,7 @@ test "a wide drift and a bound of 0 together" with scenarios {
     23000.000  33.00      3       0.000    2005.000  2*SW + REF
     """
   options = "-c SW=10000 -c REF=3000 -c USB=7000 -t 5 -f 30 -m 3 -d SW=1000 -d REF=0 -b USB=0"
-  expect_report(sweep_with(0, 1_000_000, 24, peaks), options, expected)
+  expect_report(sweep_with(0, 1_000_000, 24, peaks), options, expected, warning("500.000"))
 }
 
 test "a drift of 0 is enough to show the windows" with scenarios {
@@ -373,7 +383,7 @@ test "a ripple is counted on the strongest peak near it, or the lower of two tha
     44000.000  50.00        0      -           -  unexplained
     """
   options = "-c REF=26000 -c X=5000 -t 0 -f 30 -m 2 --skirt 4000"
-  expect_report(sweep_with(25_000_000, 1_000_000, 24, peaks), options, expected)
+  expect_report(sweep_with(25_000_000, 1_000_000, 24, peaks), options, expected, warning("500.000"))
 }
 
 test "a flat top is measured from its middle, and levels are compared in full precision"
@@ -397,7 +407,7 @@ test "a flat top is measured from its middle, and levels are compared in full pr
     47000.000  48.03        1      -           -  unexplained
     """
   options = "-c REF=26000 -c X=9000 -t 0 -f 30 -m 3 --skirt 3000"
-  expect_report(sweep_with(25_000_000, 1_000_000, 26, peaks), options, expected)
+  expect_report(sweep_with(25_000_000, 1_000_000, 26, peaks), options, expected, warning("500.000"))
 }
 
 test "a skirt changes no window, and a ripple gets no line even if it has a formula"
@@ -421,12 +431,17 @@ test "a skirt of 0 is enough to show the counts" with scenarios {
     28000.000  50.00        0      -           -  unexplained
     """
   options = "-c REF=26000 -t 0 -f 30 -m 1 --skirt 0"
-  expect_report(sweep_with(25_000_000, 1_000_000, 5, peaks), options, expected)
+  expect_report(sweep_with(25_000_000, 1_000_000, 5, peaks), options, expected, warning("500.000"))
 }
 
 test "a quiet sweep says so with a skirt too" with scenarios {
   file = sweep_with(25_000_000, 1_000_000, 5, [(1, 40.0), (3, 50.0)])
-  expect_report(file, "-c REF=26000 -t 0 -f 50 -m 1 --skirt 5000", "No peak is above the floor.")
+  expect_report(
+    file,
+    "-c REF=26000 -t 0 -f 50 -m 1 --skirt 5000",
+    "No peak is above the floor.",
+    warning("500.000"),
+  )
 }
 
 test "a skirt may be as wide as a tolerance, and span the widest sweep" with scenarios {
@@ -435,7 +450,7 @@ test "a skirt may be as wide as a tolerance, and span the widest sweep" with sce
     1000000000000000.000  50.00        1      -           -  unexplained
     """
   file = sweep_with(0, 500_000_000_000_000_000, 3, [(0, 40.0), (2, 50.0)])
-  expect_report(file, "-c 5 -t 0 -f 30 -m 1 --skirt 1e15", expected)
+  expect_report(file, "-c 5 -t 0 -f 30 -m 1 --skirt 1e15", expected, warning("250000000000000.000"))
 }
 
 test "a wrong skirt is refused before the sweep is read" with scenarios {
@@ -449,11 +464,6 @@ test "a wrong skirt is refused before the sweep is read" with scenarios {
   ])
 }
 
-fn warning(half_bin: Str) -> Text {
-  "spurs: warning: true products may be missed, "
-    + "since the tolerance is less than half a bin, which is {half_bin} kHz\n"
-}
-
 test "a tolerance below half a bin gets a warning, and the same report" with scenarios {
   expected = """
      spur kHz  level  order  offset kHz  combination
@@ -463,6 +473,22 @@ test "a tolerance below half a bin gets a warning, and the same report" with sce
     expect run_command("in -c RF=915000 -c LO=844550 -t 3 -f 30 -m 3")
       == CommandResult { stdout: "{expected}\n", stderr: warning("5.000") }
   })
+}
+
+test "half a bin is rounded down, and drift and a lack of bins make no difference" with scenarios {
+  cases: List<(u64, Str, Text)> = [
+    (10_000, "-t 5", ""),
+    (10_000, "-t 4.999", warning("5.000")),
+    (10_000, "-t 4.999 -d f1=20 --skirt 100", warning("5.000")),
+    (10_001, "-t 5", ""),
+    (1, "-t 0", ""),
+    (3, "-t 0", warning("0.001")),
+  ]
+
+  for (bin_width, options, stderr) in cases {
+    file = file_of(0, bin_width, [])
+    expect_report(file, "-c 100 -f 30 -m 1 {options}", "No peak is above the floor.", stderr)
+  }
 }
 
 test "a true product is explained, or I'm warned that it may not be" (

@@ -27,6 +27,18 @@ pub fn Sweep.frequency(self, bin: Size) -> Hertz {
   @start + bin * @bin_width
 }
 
+pub fn Sweep.half_bin(self) -> Hertz { @bin_width / 2 }
+
+// So a tolerance of half a bin is enough, even though that's rounded down.
+pub proof fn a_bin_is_near(sweep: Sweep, tone: Hertz) {
+  require sweep.levels.size > 0, sweep.start <= tone <= sweep.frequency(sweep.levels.size - 1)
+  claim any bin in 0..sweep.levels.size { (sweep.frequency(bin) - tone).abs() <= sweep.half_bin() }
+
+  nearest = (tone - sweep.start + sweep.half_bin()) / sweep.bin_width
+  prove 0 <= nearest < sweep.levels.size
+  prove (sweep.frequency(nearest) - tone).abs() <= sweep.half_bin()
+}
+
 pub type Malformed =
   | not_a_sweep
   | short_header

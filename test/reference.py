@@ -147,6 +147,15 @@ def table(rows, shows_ripples, shows_windows):
     return "".join("  ".join(map(str.rjust, row, widths)) + "\n" for row in rows)
 
 
+def warning(case):
+    if case.tolerance >= case.width // 2:
+        return ""
+    return (
+        "spurs: warning: true products may be missed, "
+        f"since the tolerance is less than half a bin, which is {kilohertz(case.width // 2)} kHz\n"
+    )
+
+
 def command_for(case, rng):
     def option(short, long, value):
         return rng.choice([[short, str(value)], [long, str(value)], [f"{long}={value}"]])
@@ -300,7 +309,7 @@ def check(kind, seed):
     run = subprocess.run(command, capture_output=True, text=True, timeout=60)
     rows = list(expected_rows(case))
     expected = table(rows, case.skirt is not None, bool(case.drifts))
-    assert (run.returncode, run.stderr, run.stdout) == (0, "", expected), (
+    assert (run.returncode, run.stderr, run.stdout) == (0, warning(case), expected), (
         f"{kind.__name__}, seed {seed}: {command}\n{run.stderr}{run.stdout}\n{expected}"
     )
     return rows
