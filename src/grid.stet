@@ -42,13 +42,13 @@ pub proof fn fit_is_near(
   if spacing > 0 { lands_on_multiple(spacing, carriers, combination) }
 }
 
-spec fn multiples(spacing: PositiveHertz, carriers: [Source], combination: [Int]) -> Int {
+pub spec fn multiples(spacing: PositiveHertz, carriers: [Source], combination: [Int]) -> Int {
   if carriers.size == 0 or combination.size == 0 { return 0 }
   combination[0] * (carriers[0].frequency / spacing)
     + multiples(spacing, carriers[1..], combination[1..])
 }
 
-proof fn lands_on_multiple(spacing: PositiveHertz, carriers: [Source], combination: [Int]) {
+pub proof fn lands_on_multiple(spacing: PositiveHertz, carriers: [Source], combination: [Int]) {
   require is_spacing_of(spacing, carriers), is_in_bounds(carriers, combination)
   claim frequency_of(carriers, combination) == multiples(spacing, carriers, combination) * spacing
 

@@ -1,0 +1,151 @@
+// Why a grid table never asks for a higher order than some combination has.
+part of grid_table
+
+// Any multiple at all, even one that 64 bits can't hold.
+spec data Multiple { count: Int }
+
+spec fn order_at(orders: [u16], ceiling: Int, multiple: Int) -> Int {
+  if magnitude(multiple) < orders.size { orders[magnitude(multiple)] } else { ceiling }
+}
+
+spec fn is_never_too_high(
+  orders: [u16],
+  ceiling: Int,
+  spacing: PositiveHertz,
+  carriers: [Source],
+) -> Bool {
+  every combination: List<Int> {
+    if is_in_bounds(carriers, combination) {
+      order_at(orders, ceiling, grid.multiples(spacing, carriers, combination))
+        <= order_of(combination)
+    }
+  }
+}
+
+// `orders` allows for adding or subtracting the step up to `bound` times to what `base` allows for.
+spec fn spreads(orders: [u16], base: [u16], ceiling: Int, step: Int, bound: Int) -> Bool {
+  every start: Multiple {
+    every coefficient in -bound..bound + 1 {
+      order_at(orders, ceiling, start.count + coefficient * step)
+        <= order_at(base, ceiling, start.count) + magnitude(coefficient)
+    }
+  }
+}
+
+// `after` allows for all that `before` does, and for one more stride either way.
+spec fn adds_stride(after: [u16], before: [u16], ceiling: Int, shift: Int, stride: Int) -> Bool {
+  every at: Multiple {
+    order = order_at(after, ceiling, at.count)
+    order <= order_at(before, ceiling, at.count)
+      and order <= order_at(before, ceiling, at.count - shift) + stride
+      and order <= order_at(before, ceiling, at.count + shift) + stride
+  }
+}
+
+proof fn stride_spreads(
+  after: [u16],
+  before: [u16],
+  base: [u16],
+  ceiling: Int,
+  step: Int,
+  covered: Int,
+  stride: Int,
+) {
+  require spreads(before, base, ceiling, step, covered), 1 <= stride <= covered + 1
+  require adds_stride(after, before, ceiling, stride * step, stride)
+  claim spreads(after, base, ceiling, step, covered + stride)
+
+  prove every start: Multiple {
+    every coefficient in -(covered + stride)..covered + stride + 1 {
+      order_at(after, ceiling, start.count + coefficient * step)
+        <= order_at(base, ceiling, start.count) + magnitude(coefficient)
+    }
+  } by {
+    taken = if coefficient > covered {
+      stride
+    } else if coefficient < -covered {
+      -stride
+    } else {
+      0
+    }
+
+    spreads_to(before, base, ceiling, step, covered, start, coefficient - taken)
+    at = Multiple { count: start.count + coefficient * step }
+    prove order_at(after, ceiling, at.count)
+      <= order_at(before, ceiling, at.count - taken * step) + magnitude(taken)
+  }
+}
+
+proof fn spreads_to(
+  orders: [u16],
+  base: [u16],
+  ceiling: Int,
+  step: Int,
+  bound: Int,
+  start: Multiple,
+  coefficient: Int,
+) {
+  require spreads(orders, base, ceiling, step, bound), magnitude(coefficient) <= bound
+  claim order_at(orders, ceiling, start.count + coefficient * step)
+    <= order_at(base, ceiling, start.count) + magnitude(coefficient)
+}
+
+// A coefficient that's beyond `bound` puts the order at or above the ceiling.
+proof fn covers_longer(
+  orders: [u16],
+  base: [u16],
+  ceiling: Int,
+  spacing: PositiveHertz,
+  carriers: [Source],
+  bound: Int,
+) {
+  require carriers.size > 0, is_never_too_high(base, ceiling, spacing, carriers[1..])
+  require bound == min(carriers[0].bound, ceiling - 1), every order in orders { order <= ceiling }
+  require spreads(orders, base, ceiling, carriers[0].frequency / spacing, bound)
+  claim is_never_too_high(orders, ceiling, spacing, carriers)
+
+  prove every combination: List<Int> {
+    if is_in_bounds(carriers, combination) {
+      order_at(orders, ceiling, grid.multiples(spacing, carriers, combination))
+        <= order_of(combination)
+    }
+  } by {
+    if is_in_bounds(carriers, combination) and magnitude(combination[0]) <= bound {
+      start = Multiple { count: grid.multiples(spacing, carriers[1..], combination[1..]) }
+      prove order_at(base, ceiling, start.count) <= order_of(combination[1..])
+      step = carriers[0].frequency / spacing
+      spreads_to(orders, base, ceiling, step, bound, start, combination[0])
+    }
+  }
+}
+
+// A combination that fits lands on one of the multiples from low to high.
+proof fn nothing_fits_between(
+  table: GridTable,
+  target: Int,
+  slack: Int,
+  max_order: Bound,
+  low: Int,
+  high: Int,
+) {
+  spec widest = table.tolerance + slack + table.most_drift.at(max_order)
+
+  require (low - 1) * table.spacing < target - widest, target + widest < (high + 1) * table.spacing
+  require every at in low..high + 1 { order_at(table.orders, table.ceiling, at) > max_order }
+
+  claim nothing_fits(table.carriers, table.tolerance + slack, target, max_order)
+
+  prove every combination: List<Int> {
+    if fits(table.carriers, table.tolerance + slack, target, combination) {
+      order_of(combination) > max_order
+    }
+  } by {
+    if is_in_bounds(table.carriers, combination) and order_of(combination) <= max_order {
+      drift_ceiling.is_safe(table.most_drift, table.carriers, max_order, combination)
+      grid.lands_on_multiple(table.spacing, table.carriers, combination)
+      prove if fits(table.carriers, table.tolerance + slack, target, combination) {
+        low <= grid.multiples(table.spacing, table.carriers, combination) <= high
+      }
+    }
+  }
+}
