@@ -3,6 +3,7 @@
 // A table stays small while its carriers are multiples of one reference, and a single carrier that
 // isn't makes it many times larger. So such carriers are left out of it, and a lookup tries each
 // combination of them. The reference 1 Hz leaves none out.
+import ./grid_table { Ceiling, GridTable }
 import ./hertz { Hertz, PositiveHertz, max_hertz }
 import ./mixing {
   Bound, Source, Window, drift_of, fits, frequency_of, is_in_bounds, magnitude, nothing_fits,
@@ -12,20 +13,29 @@ import ./order_table { OrderTable }
 
 part proofs/lookup
 
+type Table = exact(OrderTable) | rough(GridTable)
+
 pub type Lookup {
   tolerance: Hertz,
   reference: PositiveHertz,
-  table: Frozen<OrderTable>,
+  table: Frozen<Table>,
   pub readonly left_out: List<Source>,
 }
   claim reach_of(@left_out) <= max_hertz
 
 pub spec fn Lookup.covers(self, carriers: [Source], tolerance: Hertz) -> Bool {
+  tabled = carriers_where(carriers, @reference, true)
   @tolerance == tolerance
     and @left_out == carriers_where(carriers, @reference, false)
-    and @table.covers(carriers_where(carriers, @reference, true), tolerance)
-    and @table.extent() + reach_of(@left_out) <= tolerance + reach_of(carriers)
     and reach_of(@left_out) <= reach_of(carriers)
+    and match @table.value {
+      :exact(table) => table.covers(tabled, tolerance)
+        and table.extent() + reach_of(@left_out) <= tolerance + reach_of(carriers)
+      :rough(table) => table.carriers == tabled
+        and table.tolerance == tolerance
+        and table.spacing == @reference
+        and reach_of(tabled) <= reach_of(carriers)
+    }
 }
 
 // The lookup for no carriers.
@@ -33,13 +43,28 @@ pub fn Lookup.new(tolerance: Hertz, reference: PositiveHertz) -> Lookup {
   claim result.covers([], tolerance)
   claim never panics
 
-  Lookup { tolerance, reference, table: Frozen.of(OrderTable(tolerance)), left_out: [] }
+  table = Table.exact(OrderTable(tolerance))
+  Lookup { tolerance, reference, table: Frozen.of(table), left_out: [] }
 }
 
-pub fn Lookup.size(self) -> Size { @table.size() }
+// The same with a GridTable, which holds more carriers, and lets some misses through.
+pub fn Lookup.rough(tolerance: Hertz, reference: PositiveHertz, ceiling: Ceiling) -> Lookup {
+  claim result.covers([], tolerance)
+  claim never panics
+
+  table = Table.rough(GridTable(tolerance, reference, ceiling))
+  Lookup { tolerance, reference, table: Frozen.of(table), left_out: [] }
+}
+
+pub fn Lookup.size(self) -> Size {
+  match @table.value {
+    :exact(table) => table.size()
+    :rough(table) => table.size()
+  }
+}
 
 // Given the lookup for all of these carriers but the first, returns the one for all of them, or
-// none if its table would have more than max_size steps.
+// none if its table would have more than max_size entries.
 pub fn Lookup.lengthened(self, carriers: [Source], max_size: Size) -> Lookup? {
   proved require carriers.size > 0 and @covers(carriers[1..], @tolerance)
   proved require reach_of(carriers) <= max_hertz
@@ -54,13 +79,16 @@ pub fn Lookup.lengthened(self, carriers: [Source], max_size: Size) -> Lookup? {
     return Lookup { ..self, left_out: [carriers[0]] + @left_out }
   }
 
-  table = try @table.with_carrier(carriers[0], max_size)
-  proof order_table.extension_covers(
-    table,
-    @table,
-    carriers_where(carriers, @reference, true),
-    @tolerance,
-  )
+  table: Table = match @table.value {
+    :exact(shorter) => {
+      longer = try shorter.with_carrier(carriers[0], max_size)
+      spec tabled = carriers_where(carriers, @reference, true)
+      proof order_table.extension_covers(longer, shorter, tabled, @tolerance)
+      :exact(longer)
+    }
+    :rough(shorter) => :rough(try shorter.with_carrier(carriers[0], max_size))
+  }
+
   Lookup { ..self, table: Frozen.of(table) }
 }
 
@@ -73,14 +101,14 @@ pub fn Lookup.may_fit(self, target: Int, slack: Window, max_order: Bound) -> Boo
   claim terminates
 
   // Most lookups leave nothing out, and they're quicker without the recursive call.
-  if @left_out.is_empty() { return @table.lowest_order(target, slack) <= max_order }
+  if @left_out.is_empty() { return @table.may_fit(target, slack, max_order) }
   is_in_table(@table, @left_out, target, slack, max_order)
 }
 
 // Whether some combination of the carriers that were left out leaves a target that the table has,
 // within the order.
 fn is_in_table(
-  table: OrderTable,
+  table: Table,
   left_out: [Source],
   target: Int,
   slack: Int,
@@ -91,13 +119,13 @@ fn is_in_table(
   claim never panics except ["deep recursion"]
   claim terminates
 
-  if left_out.is_empty() { return table.lowest_order(target, slack) <= max_order }
+  if left_out.is_empty() { return table.may_fit(target, slack, max_order) }
 
   most = min(left_out[0].bound, max_order)
   for coefficient in -most..most + 1 {
     invariant every other: List<Int> {
       if is_in_bounds(left_out, other) and other[0] < coefficient {
-        order_through(table, left_out, target, slack, other) > max_order
+        rules_out_rest(table, left_out, target, slack, max_order, other)
       }
     }
 
@@ -107,4 +135,15 @@ fn is_in_table(
   }
 
   false
+}
+
+inline fn Table.may_fit(self, target: Int, slack: Int, max_order: Bound) -> Bool {
+  proved require slack >= 0 and magnitude(target) + slack <= 4 * max_hertz
+  claim result or @rules_out(target, slack, max_order)
+  claim never panics
+
+  match self {
+    :exact(table) => table.lowest_order(target, slack) <= max_order
+    :rough(table) => table.may_fit(target, slack, max_order)
+  }
 }

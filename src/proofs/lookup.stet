@@ -27,22 +27,32 @@ spec fn coefficients_where(
   if carriers[0].is_on(reference) == is_multiple { [combination[0]] + later } else { later }
 }
 
-// The order of a combination of the carriers that were left out, and of what it leaves the table.
-spec fn order_through(
-  table: OrderTable,
+spec fn Table.rules_out(self, target: Int, slack: Int, max_order: Int) -> Bool {
+  match self {
+    :exact(table) => table.order_for(target, slack) > max_order
+    :rough(table) => nothing_fits(table.carriers, table.tolerance + slack, target, max_order)
+  }
+}
+
+// Whether the table rules out what a combination of the carriers that were left out leaves it.
+spec fn rules_out_rest(
+  table: Table,
   left_out: [Source],
   target: Int,
   slack: Int,
+  max_order: Int,
   combination: [Int],
-) -> Int {
-  order_of(combination) + table.order_for(
-    target - frequency_of(left_out, combination),
-    slack + drift_of(left_out, combination),
-  )
+) -> Bool {
+  order_of(combination) > max_order
+    or table.rules_out(
+      target - frequency_of(left_out, combination),
+      slack + drift_of(left_out, combination),
+      max_order - order_of(combination),
+    )
 }
 
 spec fn rules_out(
-  table: OrderTable,
+  table: Table,
   left_out: [Source],
   target: Int,
   slack: Int,
@@ -50,7 +60,7 @@ spec fn rules_out(
 ) -> Bool {
   every combination: List<Int> {
     if is_in_bounds(left_out, combination) {
-      order_through(table, left_out, target, slack, combination) > max_order
+      rules_out_rest(table, left_out, target, slack, max_order, combination)
     }
   }
 }
@@ -87,20 +97,26 @@ pub proof fn may_fit_is_safe(
     or nothing_fits(carriers, tolerance + slack, target, max_order)
 
   prove every combination: List<Int> {
-    if fits(carriers, tolerance + slack, target, combination) {
-      not rules_out(lookup.table, lookup.left_out, target, slack, order_of(combination))
+    if fits(carriers, tolerance + slack, target, combination)
+        and order_of(combination) <= max_order {
+      not rules_out(lookup.table, lookup.left_out, target, slack, max_order)
     }
   } by {
-    if fits(carriers, tolerance + slack, target, combination) {
+    if fits(carriers, tolerance + slack, target, combination)
+        and order_of(combination) <= max_order {
       splits(carriers, lookup.reference, combination)
+      tabled = carriers_where(carriers, lookup.reference, true)
+      tabled_part = coefficients_where(combination, carriers, lookup.reference, true)
       left_out_part = coefficients_where(combination, carriers, lookup.reference, false)
-      order_table.covers_with_slack(
-        lookup.table,
-        carriers_where(carriers, lookup.reference, true),
-        tolerance,
-        target - frequency_of(lookup.left_out, left_out_part),
-        slack + drift_of(lookup.left_out, left_out_part),
-        coefficients_where(combination, carriers, lookup.reference, true),
+      left = target - frequency_of(lookup.left_out, left_out_part)
+      wider = slack + drift_of(lookup.left_out, left_out_part)
+      prove fits(tabled, tolerance + wider, left, tabled_part)
+      if lookup.table.value is :exact(table) {
+        order_table.covers_with_slack(table, tabled, tolerance, left, wider, tabled_part)
+      }
+
+      prove not rules_out_rest(
+        lookup.table, lookup.left_out, target, slack, max_order, left_out_part,
       )
     }
   }
