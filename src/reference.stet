@@ -1,5 +1,6 @@
 // Guesses which reference most of the carriers are multiples of. It only affects speed and memory.
-import ./hertz { PositiveHertz }
+import ./grid_table { Ceiling }
+import ./hertz { Hertz, PositiveHertz }
 import ./mixing { Mixer, Source, count_combinations }
 
 // The most times that one lookup may read its table.
@@ -45,4 +46,53 @@ fn carriers_held(mixer: Mixer, reference: PositiveHertz, room: Size) -> Size {
   }
 
   held
+}
+
+// Returns the spacing and the ceiling for grid tables of `room` entries in all, or none if they
+// couldn't even hold the first order.
+pub fn best_grid(mixer: Mixer, room: Size) -> (PositiveHertz, Ceiling)? {
+  claim never panics
+  claim terminates
+
+  var shared: Hertz = 0
+  for carrier in mixer.carriers.filter(used => used.bound > 0) {
+    shared = shared.gcd(carrier.frequency)
+  }
+
+  spacing = try PositiveHertz.of(shared)
+  order = highest_order_held(mixer, spacing, room)
+  if order > 0 { (spacing, order + 1) } else { none }
+}
+
+fn highest_order_held(mixer: Mixer, spacing: PositiveHertz, room: Size) -> u16 {
+  claim result < u16.max_value()
+  claim never panics
+  claim terminates
+
+  var order = min(mixer.highest_order(), Int(u16.max_value()) - 1)
+  while order > 0 and not grids_fit(mixer.carriers, spacing, u16(order), room) {
+    decreases order
+
+    order = order * 7 / 8
+  }
+
+  u16(order)
+}
+
+// Each table runs from 0 Hz to as far as its carriers can reach within the order.
+fn grids_fit(carriers: [Source], spacing: PositiveHertz, order: u16, room: Size) -> Bool {
+  claim never panics
+
+  var entries: i128 = 0, reach: i128 = 0, largest: Hertz = 0
+  for _, carrier in reverse carriers {
+    if carrier.bound == 0 or not carrier.is_on(spacing) { continue }
+
+    step = carrier.frequency / spacing
+    largest = max(largest, step)
+    reach = min(reach + i128(step) * i128(carrier.bound), i128(largest) * i128(order))
+    entries += reach + 1
+    if entries > room { return false }
+  }
+
+  true
 }

@@ -12,3 +12,10 @@ test "an odd carrier counts towards the reference only if there's room for it" {
 test "with no two carriers to share one, the reference leaves nothing out" {
   expect best_for([], 1000) == 1 and best_for([2000], 1000) == 1
 }
+
+test "a grid's ceiling is above the highest order, or as high as there's room for" {
+  mixer = mixer_of([2000, 3000, 5000], 10, 0)
+  expect best_grid(mixer, 1000) == (1000, 31)
+  expect best_grid(mixer, 100) == (1000, 7)
+  expect best_grid(mixer, 10) is none and best_grid(mixer_of([], 10, 0), 1000) is none
+}

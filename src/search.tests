@@ -39,6 +39,14 @@ test "it agrees where there's only room for tables that leave the odd carrier ou
   }
 }
 
+test "it agrees on a channel plan, whatever order the rough tables have room for" {
+  mixer = mixer_of([55, 61, 67, 73, 79], 2, 0)
+  tails = tail.tails_of(mixer, 100, each(60, 200, 600))
+  for spur in 0..100 {
+    expect explain(mixer, spur, tails) == exhaustive.explain(mixer, spur)
+  }
+}
+
 test "a huge bound doesn't make it try every coefficient" {
   mixer = mixer_of([1000], max_hertz / 1000, 1)
   expect explained(mixer, max_hertz - 1001) == [max_hertz / 1000 - 1]

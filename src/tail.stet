@@ -11,8 +11,10 @@ import ./mixing {
 import ./reference
 
 // How many steps the whole tables may have in all, at 16 bytes each. Those on a reference may have
-// as many again. It only affects speed and memory.
+// as many again, and the rough ones as much memory. It only affects speed and memory.
 pub const table_room = 1 << 22
+
+const entries_per_step = 8
 
 pub type Tail {
   tolerance: Hertz,
@@ -21,6 +23,7 @@ pub type Tail {
   pub readonly most_drift: DriftCeiling,
   pub readonly spacing: Hertz,  // what every carrier is a multiple of
   lookup: Lookup?,              // none if it's too large, or wouldn't pay for itself
+  rough_lookup: Lookup?,        // none unless it saves work that the other one doesn't
 }
 
 // A tail serves for any window that's at least the tolerance.
@@ -30,7 +33,8 @@ pub spec fn Tail.describes(self, carriers: [Source], window: Int) -> Bool {
     and @most_drift.covers(carriers)
     and mixing.are_at_most(carriers, @largest)
     and is_spacing_of(@spacing, carriers)
-    and if @lookup is some(lookup) { lookup.covers(carriers, @tolerance) }
+    and (if @lookup is some(lookup) { lookup.covers(carriers, @tolerance) })
+    and if @rough_lookup is some(rough) { rough.covers(carriers, @tolerance) }
 }
 
 pub spec fn are_tails(tails: [Tail], carriers: [Source], window: Int) -> Bool {
@@ -46,6 +50,7 @@ pub fn tails_of(mixer: Mixer, spur_count: Size, room: Size) -> List<Tail> {
 
   tolerance = mixer.tolerance
   lookups = lookups_of(mixer, spur_count, room)
+  rough_lookups = rough_lookups_of(mixer, lookups, spur_count, room)
   var tails = List<Tail>(), reach: Hertz = 0, largest: Hertz = 0, spacing: Hertz = 0
   for at, carrier in reverse mixer.carriers {
     invariant tails.size == mixer.carriers.size - at
@@ -58,7 +63,8 @@ pub fn tails_of(mixer: Mixer, spur_count: Size, room: Size) -> List<Tail> {
     }
 
     most_drift = DriftCeiling(mixer.carriers[at + 1..])
-    tails.push(Tail { tolerance, reach, largest, most_drift, spacing, lookup: lookups[tails.size] })
+    (lookup, rough_lookup) = (lookups[tails.size], rough_lookups[tails.size])
+    tails.push(Tail { tolerance, reach, largest, most_drift, spacing, lookup, rough_lookup })
 
     reach += carrier.bound * (carrier.frequency + carrier.drift)
     spacing = grid.narrowed(spacing, mixer.carriers[at..])
@@ -127,8 +133,46 @@ fn lookups_on(shared: PositiveHertz, mixer: Mixer, spur_count: Size, room: Size)
   lookups
 }
 
-// A table is worth about as many steps as the lookups that it saves. Without it, each spur may take
-// one for every combination of the carriers that have no table.
+// Returns a rough lookup for each size of tail that has no exact one, as far as there's room.
+fn rough_lookups_of(mixer: Mixer, exact: [Lookup?], spur_count: Size, room: Size) -> List<Lookup?> {
+  proved require exact.size == mixer.carriers.size
+  claim result.size == exact.size
+  claim every size, found in result {
+    if found is some(lookup) {
+      lookup.covers(mixer.carriers[mixer.carriers.size - size..], mixer.tolerance)
+    }
+  }
+
+  claim never panics
+
+  untabled = mixer.carriers[..exact.count(found => found is none)]
+  entries = worthwhile_size(spur_count, untabled, min(room, table_room) * entries_per_step)
+  rough = lookups_on_grid(mixer, entries)
+  List.filled_by(exact.size, size => if exact[size] is none { rough.get(size) } else { none })
+}
+
+// Returns a rough lookup for each size of tail from 0 up, unless the carriers have no useful grid.
+fn lookups_on_grid(mixer: Mixer, entries: Size) -> List<Lookup> {
+  claim result.size <= mixer.carriers.size + 1
+  claim every size, lookup in result {
+    lookup.covers(mixer.carriers[mixer.carriers.size - size..], mixer.tolerance)
+  }
+
+  claim never panics
+
+  (spacing, ceiling) = reference.best_grid(mixer, entries) else return []
+  var lookups: List<Lookup> = [Lookup.rough(mixer.tolerance, spacing, ceiling)]
+  while lookups.size < mixer.carriers.size {
+    at = mixer.carriers.size - lookups.size
+    longer = lookups[lookups.size - 1].lengthened(mixer.carriers[at..], entries) else break
+    lookups.push(longer)
+  }
+
+  lookups
+}
+
+// A table is worth about as many entries as the lookups that it saves. Without it, each spur may
+// take one for every combination of the carriers that have no table.
 fn worthwhile_size(spur_count: Size, untabled: [Source], room: Size) -> Size {
   min(count_combinations(untabled).checked_mul(spur_count) else room, room)
 }
@@ -145,8 +189,20 @@ pub fn Tail.may_fit(self, window: Window, target: Int, max_order: Bound) -> Bool
   claim terminates
 
   if target.abs() > @furthest_target(window, max_order) { return false }
-  lookup = @lookup else return grid.is_near(target, @spacing, window + @most_drift.at(max_order))
-  lookup.may_fit(target, window - @tolerance, max_order)
+
+  slack = window - @tolerance
+  if @rough_lookup is some(rough) {
+    if not @is_near(window, target, max_order) { return false }
+    if not rough.may_fit(target, slack, max_order) { return false }
+  }
+
+  lookup = @lookup else return @is_near(window, target, max_order)
+  lookup.may_fit(target, slack, max_order)
+}
+
+// Whether the target is within the widest window of a multiple of the spacing.
+fn Tail.is_near(self, window: Window, target: Int, max_order: Bound) -> Bool {
+  grid.is_near(target, @spacing, window + @most_drift.at(max_order))
 }
 
 pub proof fn nothing_fits_further(
@@ -181,29 +237,24 @@ pub proof fn may_fit_is_safe(
 
   if magnitude(target) > tail.furthest_target(window, max_order) {
     nothing_fits_further(tail, carriers, window, target, max_order)
-  } else if tail.lookup is some(found) {
-    lookup.may_fit_is_safe(
-      found,
-      carriers,
-      tail.tolerance,
-      target,
-      window - tail.tolerance,
-      max_order,
-    )
-  } else {
-    prove every combination: List<Int> {
-      if fits(carriers, window, target, combination) and order_of(combination) <= max_order {
-        grid.is_near(target, tail.spacing, window + tail.most_drift.at(max_order))
-      }
-    } by {
-      drift_ceiling.is_safe(tail.most_drift, carriers, max_order, combination)
-      grid.fit_is_near(
-        tail.spacing,
-        carriers,
-        target,
-        window + tail.most_drift.at(max_order),
-        combination,
-      )
+  }
+
+  slack = window - tail.tolerance
+  if tail.lookup is some(exact) {
+    lookup.may_fit_is_safe(exact, carriers, tail.tolerance, target, slack, max_order)
+  }
+
+  if tail.rough_lookup is some(rough) {
+    lookup.may_fit_is_safe(rough, carriers, tail.tolerance, target, slack, max_order)
+  }
+
+  prove every combination: List<Int> {
+    if fits(carriers, window, target, combination) and order_of(combination) <= max_order {
+      tail.is_near(window, target, max_order)
     }
+  } by {
+    drift_ceiling.is_safe(tail.most_drift, carriers, max_order, combination)
+    widest = window + tail.most_drift.at(max_order)
+    grid.fit_is_near(tail.spacing, carriers, target, widest, combination)
   }
 }

@@ -3,7 +3,7 @@
 import math
 import random
 
-from timed import rows
+from timed import expect_formulas, rows
 
 
 def television(count):
@@ -20,6 +20,19 @@ assert explained(found) == {"26000.000": "2*f50 - f1 - 3*f2 - 2*f3 - 3*f4 - f5",
 
 found = rows("-t 5 -f -100 -m 3 --max-order 7", television(80), seconds=10)
 assert len(found) == 136 and explained(found)["78000.000"] == "f80 - f67"
+
+expect_formulas("-t 5 -m 3", television(50), {
+    26_000: "2*f50 - f1 - 3*f2 - 2*f3 - 3*f4 - f5",
+    29_000: "3*f1 + 2*f2 - f35",
+    42_000: "f50 - f43",
+    78_000: "f50 - f37",
+})
+expect_formulas("-t 5 -m 3 --max-order 7", television(80), {
+    **dict.fromkeys([72_500, 72_540, 72_750, 72_890], "unexplained"),
+    73_000: "f80 - f6 - 3*f7 - f8",
+    73_250: "f4",
+    **dict.fromkeys([73_390, 73_500], "unexplained"),
+})
 
 
 def lowest_orders(carriers, bound, tolerance, spurs):
