@@ -1,0 +1,41 @@
+#!/usr/bin/env python3
+"""A carrier that's off the others' spacing mustn't make a search slow, wherever it's listed."""
+from timed import expect_formulas, rows
+
+BOX = ["RF=915000", "LO=844550", "REF=26000", "DCDC=2150", "USB=48000", "ETH=25000", "WIFI=2437000"]
+
+
+def orders(options, carriers, seconds):
+    return [row[2] for row in rows(options, carriers, seconds)]
+
+
+for options, shared, odd, seconds in [
+    ("-m 1000", ["125000", "156250"], "32.768", 2),
+    ("-m 100 -d IF=2ppm -d MAINS=1%", ["DCDC=2150", "IF=10700", "CPU=1200000", "WIFI=2437000"], "MAINS=0.05", 2),
+    ("-m 50", BOX, "MAINS=0.05", 10),
+]:
+    places = range(len(shared) + 1)
+    found = [orders(f"-t 5 -f -100 {options}", [*shared[:at], odd, *shared[at:]], seconds) for at in places]
+    assert len(found[0]) == 136 and all(other == found[0] for other in found), options
+
+# Ties still go by the order of the list.
+expect_formulas("-t 5 -m 50", [*BOX, "MAINS=0.05"], {
+    **dict.fromkeys([70_410, 70_430], "unexplained"),
+    70_450: "RF - LO",
+    70_480: "unexplained",
+    70_500: "3*LO + REF - DCDC - 2*ETH - WIFI",
+    **dict.fromkeys([70_520, 70_540, 70_570], "unexplained"),
+    70_600: "RF + DCDC + USB - LO - 2*ETH",
+    **dict.fromkeys([70_620, 70_640, 70_670], "unexplained"),
+    70_700: "3*ETH - 2*DCDC",
+})
+expect_formulas("-t 0.025 -m 50", [*BOX, "MAINS=0.05"], {
+    70_400: "LO + 3*USB + ETH - RF - REF - DCDC",
+    70_400.1: "LO + 3*USB + ETH + 2*MAINS - RF - REF - DCDC",
+    **dict.fromkeys([70_405, 70_415, 70_425, 70_435], "unexplained"),
+    70_449.7: "RF - LO - 6*MAINS",
+    70_449.85: "RF - LO - 3*MAINS",
+    70_450: "RF - LO",
+    70_450.15: "RF + 3*MAINS - LO",
+    70_450.3: "RF + 6*MAINS - LO",
+})
