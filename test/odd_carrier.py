@@ -1,5 +1,7 @@
 #!/usr/bin/env python3
 """A carrier that's off the others' spacing mustn't make a search slow, wherever it's listed."""
+import random
+
 from timed import expect_formulas, rows
 
 BOX = ["RF=915000", "LO=844550", "REF=26000", "DCDC=2150", "USB=48000", "ETH=25000", "WIFI=2437000"]
@@ -39,3 +41,17 @@ expect_formulas("-t 0.025 -m 50", [*BOX, "MAINS=0.05"], {
     70_450.15: "RF + 3*MAINS - LO",
     70_450.3: "RF + 6*MAINS - LO",
 })
+
+# Usual clocks and oscillators, all on multiples of 50 kHz, and one or two that aren't.
+CLOCKS = [2150, 10_700, 19_200, 25_000, 26_000, 48_000, 125_000, 156_250, 844_550, 915_000, 1_200_000, 2_437_000]
+ODD = [0.05, 0.06, 0.4, 32.768, 3579.545, 12_288, 14_318.18, 22_579.2]
+
+for seed in range(16):
+    rng = random.Random(seed)
+    shared = rng.sample(CLOCKS, rng.randint(4, 9))
+    odd = rng.sample(ODD, 1 + seed % 2)
+    options = f"-t {rng.choice([1, 5])} -f -100 -m {rng.choice([30, 50, 100] + [1000] * (len(odd) == 1))}"
+
+    expected = orders(options, odd + shared, seconds=10)
+    assert orders(options, shared + odd, seconds=10) == expected, seed
+    assert orders(options, rng.sample(shared + odd, len(shared + odd)), seconds=10) == expected, seed
