@@ -10,6 +10,12 @@ const max_reads = 1 << 22
 // of any use is shared by several of the last ones.
 const sampled_carriers = 16
 
+// How many carriers may be off a grid table's spacing.
+type OddCount = Int where 0 <= it <= 3
+
+// Few spurs need a higher order than this of the carriers that are on a grid.
+const ample_order = 64
+
 // Returns the reference that lets tables of `room` steps in all hold the most carriers.
 pub fn best(mixer: Mixer, room: Size) -> PositiveHertz {
   claim never panics
@@ -50,18 +56,47 @@ fn carriers_held(mixer: Mixer, reference: PositiveHertz, room: Size) -> Size {
 
 // Returns the spacing and the ceiling for grid tables of `room` entries in all, or none if they
 // couldn't even hold the first order.
+//
+// A wider spacing leaves room for higher orders, but each carrier that's off it multiplies the
+// reads of a lookup. So leaving one out has to at least triple the order that's held.
 pub fn best_grid(mixer: Mixer, room: Size) -> (PositiveHertz, Ceiling)? {
   claim never panics
   claim terminates
 
-  var shared: Hertz = 0
-  for carrier in mixer.carriers.filter(used => used.bound > 0) {
-    shared = shared.gcd(carrier.frequency)
+  var best: (PositiveHertz, Ceiling)? = none, most = 0.0
+  for shared, odd in spacings_of(mixer.carriers) {
+    spacing = PositiveHertz.of(shared) else continue
+    order = highest_order_held(mixer, spacing, room)
+    merit = F64(min(order, ample_order)) / 3.0.powi(odd)
+    if merit > most { (best, most) = ((spacing, order + 1), merit) }
   }
 
-  spacing = try PositiveHertz.of(shared)
-  order = highest_order_held(mixer, spacing, room)
-  if order > 0 { (spacing, order + 1) } else { none }
+  best
+}
+
+// Returns each spacing that all but a few of the carriers share, with how many are off it.
+fn spacings_of(carriers: [Source]) -> Map<Hertz, OddCount> {
+  claim never panics
+  claim terminates
+
+  var spacings = Map<Hertz, OddCount>()
+  spacings[0] = 0
+  for carrier in carriers.filter(used => used.bound > 0) {
+    var next = Map<Hertz, OddCount>()
+    for spacing, odd in spacings {
+      keep_fewest(edit next, spacing.gcd(carrier.frequency), odd)
+      if OddCount.of(odd + 1) is some(more) { keep_fewest(edit next, spacing, more) }
+    }
+
+    spacings = next
+  }
+
+  spacings
+}
+
+fn keep_fewest(edit spacings: Map<Hertz, OddCount>, spacing: Hertz, odd: OddCount) {
+  edit fewest = spacings.get_or_insert(spacing, odd)
+  fewest = min(fewest, odd)
 }
 
 fn highest_order_held(mixer: Mixer, spacing: PositiveHertz, room: Size) -> u16 {

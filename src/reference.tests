@@ -17,5 +17,15 @@ test "a grid's ceiling is above the highest order, or as high as there's room fo
   mixer = mixer_of([2000, 3000, 5000], 10, 0)
   expect best_grid(mixer, 1000) == (1000, 31)
   expect best_grid(mixer, 100) == (1000, 7)
-  expect best_grid(mixer, 10) is none and best_grid(mixer_of([], 10, 0), 1000) is none
+  expect best_grid(mixer, 1) is none and best_grid(mixer_of([], 10, 0), 1000) is none
+}
+
+test "a grid leaves odd carriers out only if that makes room for much higher orders" {
+  mixer = mixer_of(each([7, 2000, 3000, 5000], [2000, 7, 3000, 5000], [2000, 3000, 5000, 7]), 10, 0)
+  expect best_grid(mixer, 1_000_000) == (1, 41)
+  expect best_grid(mixer, 50_000) == (1000, 41)
+}
+
+test "a grid's spacing needn't be that of any two carriers" {
+  expect best_grid(mixer_of([6000, 7, 10_000, 15_000, 11], 10, 0), 1000) == (1000, 51)
 }

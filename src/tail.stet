@@ -16,6 +16,10 @@ pub const table_room = 1 << 22
 
 const entries_per_step = 8
 
+// Most spurs are explained long before a generous bound is reached, so work is estimated as if no
+// bound were above this.
+const usual_bound = 16
+
 pub type Tail {
   tolerance: Hertz,
   reach: Hertz,    // the highest frequency that any combination may really have
@@ -133,7 +137,8 @@ fn lookups_on(shared: PositiveHertz, mixer: Mixer, spur_count: Size, room: Size)
   lookups
 }
 
-// Returns a rough lookup for each size of tail that has no exact one, as far as there's room.
+// Returns a rough lookup for each size of tail where it takes at most half the work that the search
+// would otherwise do. So one that rules nothing out doesn't make the search much slower.
 fn rough_lookups_of(mixer: Mixer, exact: [Lookup?], spur_count: Size, room: Size) -> List<Lookup?> {
   proved require exact.size == mixer.carriers.size
   claim result.size == exact.size
@@ -145,10 +150,32 @@ fn rough_lookups_of(mixer: Mixer, exact: [Lookup?], spur_count: Size, room: Size
 
   claim never panics
 
-  untabled = mixer.carriers[..exact.count(found => found is none)]
+  whole_count = exact.count(found => found is some(lookup) and lookup.left_out.is_empty())
+  untabled = mixer.carriers.first_items(exact.size - whole_count)
   entries = worthwhile_size(spur_count, untabled, min(room, table_room) * entries_per_step)
   rough = lookups_on_grid(mixer, entries)
-  List.filled_by(exact.size, size => if exact[size] is none { rough.get(size) } else { none })
+
+  var chosen = List<Lookup?>.filled(exact.size, none), work = 1.0, reach = 0.0
+  for size in 1..min(rough.size, exact.size) {
+    // The search only tries the coefficients that leave the later carriers a target in their reach.
+    first = mixer.carriers[mixer.carriers.size - size]
+    (bound, frequency) = (F64(min(first.bound, usual_bound)), F64(first.frequency))
+    work *= 2.0 * min(bound, reach / frequency) + 1.0
+    reach += bound * frequency
+
+    if exact[size] is some(lookup) { work = usual_reads(lookup) }
+    if 2.0 * usual_reads(rough[size]) <= work {
+      chosen[size] = rough[size]
+      work = usual_reads(rough[size])
+    }
+  }
+
+  chosen
+}
+
+fn usual_reads(lookup: Lookup) -> F64 {
+  usual = lookup.left_out.map(odd => Source { ..odd, bound: min(odd.bound, usual_bound) })
+  F64(count_combinations(usual))
 }
 
 // Returns a rough lookup for each size of tail from 0 up, unless the carriers have no useful grid.
