@@ -1,16 +1,14 @@
 // The pruned search. It gives the answers that src/exhaustive.stet does, and skips what can't fit.
-import ./drift_ceiling
 import ./exhaustive
-import ./grid
 import ./hertz { Hertz, max_hertz }
 import ./mixing { Bound, Mixer, Source, Window, magnitude, reach_of }
 import ./tail { Tail, are_tails }
 
 part proofs/search
 
-// Where the plain search tries each order in turn, this takes growing strides until something
-// fits, and then bisects the last stride. A search costs much more at a higher order, so the
-// strides start short.
+// Where the plain search tries each order in turn, this starts from the lowest that the tables
+// allow, takes growing strides until something fits, and then bisects the last stride. A search
+// costs much more at a higher order, so the strides start short.
 pub fn explain(mixer: Mixer, spur: Hertz, tails: [Tail]) -> List<Int>? {
   proved require are_tails(tails, mixer.carriers, mixer.tolerance)
   claim same as exhaustive.explain except ["deep recursion"]
@@ -18,16 +16,11 @@ pub fn explain(mixer: Mixer, spur: Hertz, tails: [Tail]) -> List<Int>? {
   claim terminates
 
   highest = mixer.highest_order()
-  if tails.first() is some(rest) {
-    first = mixer.carriers[0]
-    spacing = grid.narrowed(rest.spacing, mixer.carriers)
-    widest = mixer.tolerance + first.bound * first.drift + rest.most_drift.at(highest)
-    proof fits_are_near(mixer, spur, rest, spacing, widest)
-    if not grid.is_near(spur, spacing, widest) { return none }
-  }
+  lowest = tails[0].lowest_order(mixer.tolerance, spur, highest)
+  proof passes_over_orders(mixer, spur, tails[0], lowest else highest + 1)
 
   // Nothing fits below the order `low`, and `best` is the first fit up to the order `high`.
-  var low: Bound = 0, high: Bound = 0
+  var low: Bound = try lowest, high: Bound = low
   var best = first_fit(mixer.carriers, mixer.tolerance, spur, high, tails)
   while best is none {
     // The plain run gets as far as the order `low` without finding anything.
@@ -75,13 +68,13 @@ fn first_fit(
 
   // Only the coefficients from low to high leave a target that the other carriers can reach.
   most = min(carriers[0].bound, max_order)
-  furthest = tails[0].furthest_target(window, max_order)
+  furthest = tails[1].furthest_target(window, max_order)
   low = max(-most, least_to_reach(carriers[0], target - furthest))
   high = min(most, -least_to_reach(carriers[0], -(target + furthest)))
 
   // The plain loop's pass p tries the coefficient most - p. It gets past those above the range.
   spec skipped = min(most - high, 2 * most + 1)
-  proof passes_over(carriers, window, target, max_order, tails[0], 0, skipped)
+  proof passes_over(carriers, window, target, max_order, tails[1], 0, skipped)
 
   for coefficient in reverse low..high + 1 {
     invariant exhaustive.first_fit.reaches(skipped + high + 1 - coefficient)
@@ -90,8 +83,8 @@ fn first_fit(
     left = target - coefficient * carriers[0].frequency
     wider = window + coefficient.abs() * carriers[0].drift
     order_left = max_order - coefficient.abs()
-    proof tail.may_fit_is_safe(tails[0], carriers[1..], wider, left, order_left)
-    if not tails[0].may_fit(wider, left, order_left) { continue }
+    proof tail.may_fit_is_safe(tails[1], carriers[1..], wider, left, order_left)
+    if not tails[1].may_fit(wider, left, order_left) { continue }
     if first_fit(carriers[1..], wider, left, order_left, tails[1..]) is some(rest) {
       return [coefficient] + rest
     }
@@ -99,7 +92,7 @@ fn first_fit(
 
   // It gets past those below the range too, and so finds nothing either.
   spec tried = max(high + 1 - low, 0)
-  proof passes_over(carriers, window, target, max_order, tails[0], skipped + tried, 2 * most + 1)
+  proof passes_over(carriers, window, target, max_order, tails[1], skipped + tried, 2 * most + 1)
   none
 }
 

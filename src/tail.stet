@@ -42,37 +42,41 @@ pub spec fn Tail.describes(self, carriers: [Source], window: Int) -> Bool {
 }
 
 pub spec fn are_tails(tails: [Tail], carriers: [Source], window: Int) -> Bool {
-  tails.size == carriers.size
-    and every at, tail in tails { tail.describes(carriers[at + 1..], window) }
+  tails.size == carriers.size + 1
+    and every at, tail in tails { tail.describes(carriers[at..], window) }
 }
 
-// Returns a tail for each carrier, which describes those after it.
+// Returns a tail for all the carriers, one for all but the first, and so on down to none of them.
 pub fn tails_of(mixer: Mixer, spur_count: Size, room: Size) -> List<Tail> {
   claim are_tails(result, mixer.carriers, mixer.tolerance)
   claim never panics
   claim terminates
 
-  tolerance = mixer.tolerance
-  lookups = lookups_of(mixer, spur_count, room)
+  // The tail of all the carriers has no exact lookup, since its table would be the largest.
+  lookups = lookups_of(mixer, spur_count, room) + [none]
   rough_lookups = rough_lookups_of(mixer, lookups, spur_count, room)
+
+  (count, tolerance) = (mixer.carriers.size, mixer.tolerance)
   var tails = List<Tail>(), reach: Hertz = 0, largest: Hertz = 0, spacing: Hertz = 0
-  for at, carrier in reverse mixer.carriers {
-    invariant tails.size == mixer.carriers.size - at
-    invariant reach == reach_of(mixer.carriers[at..])
-    invariant mixing.are_at_most(mixer.carriers[at..], largest)
+  for size in 0..count + 1 {
+    spec shorter = mixer.carriers[count - max(size - 1, 0)..]
+
+    invariant tails.size == size and reach == reach_of(shorter)
+    invariant mixing.are_at_most(shorter, largest) and is_spacing_of(spacing, shorter)
 
     // The tails are made shortest first, so each one's place in the list is its size.
-    invariant every size, tail in tails {
-      tail.describes(mixer.carriers[mixer.carriers.size - size..], mixer.tolerance)
+    invariant every at, tail in tails { tail.describes(mixer.carriers[count - at..], tolerance) }
+
+    carriers = mixer.carriers[count - size..]
+    if carriers.first() is some(first) {
+      reach += first.bound * (first.frequency + first.drift)
+      spacing = grid.narrowed(spacing, carriers)
+      if first.bound > 0 { largest = max(largest, first.frequency + first.drift) }
     }
 
-    most_drift = DriftCeiling(mixer.carriers[at + 1..])
-    (lookup, rough_lookup) = (lookups[tails.size], rough_lookups[tails.size])
+    most_drift = DriftCeiling(carriers)
+    (lookup, rough_lookup) = (lookups[size], rough_lookups[size])
     tails.push(Tail { tolerance, reach, largest, most_drift, spacing, lookup, rough_lookup })
-
-    reach += carrier.bound * (carrier.frequency + carrier.drift)
-    spacing = grid.narrowed(spacing, mixer.carriers[at..])
-    if carrier.bound > 0 { largest = max(largest, carrier.frequency + carrier.drift) }
   }
 
   tails.reverse()
@@ -140,7 +144,7 @@ fn lookups_on(shared: PositiveHertz, mixer: Mixer, spur_count: Size, room: Size)
 // Returns a rough lookup for each size of tail where it takes at most half the work that the search
 // would otherwise do. So one that rules nothing out doesn't make the search much slower.
 fn rough_lookups_of(mixer: Mixer, exact: [Lookup?], spur_count: Size, room: Size) -> List<Lookup?> {
-  proved require exact.size == mixer.carriers.size
+  proved require exact.size == mixer.carriers.size + 1
   claim result.size == exact.size
   claim every size, found in result {
     if found is some(lookup) {
@@ -156,7 +160,7 @@ fn rough_lookups_of(mixer: Mixer, exact: [Lookup?], spur_count: Size, room: Size
   rough = lookups_on_grid(mixer, entries)
 
   var chosen = List<Lookup?>.filled(exact.size, none), work = 1.0, reach = 0.0
-  for size in 1..min(rough.size, exact.size) {
+  for size in 1..rough.size {
     // The search only tries the coefficients that leave the later carriers a target in their reach.
     first = mixer.carriers[mixer.carriers.size - size]
     (bound, frequency) = (F64(min(first.bound, usual_bound)), F64(first.frequency))
@@ -189,7 +193,7 @@ fn lookups_on_grid(mixer: Mixer, entries: Size) -> List<Lookup> {
 
   (spacing, ceiling) = reference.best_grid(mixer, entries) else return []
   var lookups: List<Lookup> = [Lookup.rough(mixer.tolerance, spacing, ceiling)]
-  while lookups.size < mixer.carriers.size {
+  while lookups.size <= mixer.carriers.size {
     at = mixer.carriers.size - lookups.size
     longer = lookups[lookups.size - 1].lengthened(mixer.carriers[at..], entries) else break
     lookups.push(longer)
@@ -225,6 +229,37 @@ pub fn Tail.may_fit(self, window: Window, target: Int, max_order: Bound) -> Bool
 
   lookup = @lookup else return @is_near(window, target, max_order)
   lookup.may_fit(target, slack, max_order)
+}
+
+// Returns the lowest order at which the target may fit, or none if it can't up to the highest.
+pub fn Tail.lowest_order(self, window: Window, target: Int, highest: Bound) -> Bound? {
+  proved require @tolerance <= window and magnitude(target) + window <= 3 * max_hertz
+  claim match result {
+    none => not @may_fit(window, target, highest)
+    some(order) => order <= highest and (order == 0 or not @may_fit(window, target, order - 1))
+  }
+
+  claim never panics except ["deep recursion"]
+  claim terminates
+
+  // A lookup takes more reads at a higher order, so this works up from 0.
+  var low: Bound = 0, high: Bound = 0
+  while not @may_fit(window, target, high) {
+    invariant low <= high <= highest and (low == 0 or not @may_fit(window, target, low - 1))
+    decreases highest - high
+
+    if high == highest { return none }
+    (low, high) = (high + 1, min(2 * high + 1, highest))
+  }
+
+  while low < high {
+    invariant low <= high <= highest and (low == 0 or not @may_fit(window, target, low - 1))
+
+    middle = (low + high) / 2
+    if @may_fit(window, target, middle) { high = middle } else { low = middle + 1 }
+  }
+
+  low
 }
 
 // Whether the target is within the widest window of a multiple of the spacing.

@@ -47,24 +47,15 @@ proof fn falls_short(carrier: Source, target: Int, coefficient: Int) {
   }
 }
 
-// A spur that's explained is within the widest window of a multiple of the carriers' spacing.
-proof fn fits_are_near(mixer: Mixer, spur: Hertz, rest: Tail, spacing: Hertz, widest: Int) {
-  require mixer.carriers.size > 0 and rest.describes(mixer.carriers[1..], mixer.tolerance)
-  require grid.is_spacing_of(spacing, mixer.carriers)
-  require widest
-    == mixer.tolerance
-      + mixer.carriers[0].bound * mixer.carriers[0].drift
-      + rest.most_drift.at(mixer.highest_order())
-  claim every combination: List<Int> {
-    if mixer.explains(spur, combination) { grid.is_near(spur, spacing, widest) }
-  } by {
-    mixing.order_is_bounded(mixer.carriers, combination)
-    drift_ceiling.is_safe(
-      rest.most_drift,
-      mixer.carriers[1..],
-      mixer.highest_order(),
-      combination[1..],
-    )
-    grid.fit_is_near(spacing, mixer.carriers, spur, widest, combination)
+// The plain search finds nothing at an order that's below one that the tables rule out.
+proof fn passes_over_orders(mixer: Mixer, spur: Hertz, all: Tail, to: Int) {
+  require all.describes(mixer.carriers, mixer.tolerance), 0 <= to <= mixer.highest_order() + 1
+  require to == 0 or not all.may_fit(mixer.tolerance, spur, to - 1)
+  claim exhaustive.explain.given(mixer, spur).reaches(to)
+
+  if to > 0 {
+    tail.may_fit_is_safe(all, mixer.carriers, mixer.tolerance, spur, to - 1)
   }
+
+  prove every order in 0..to + 1 { exhaustive.explain.given(mixer, spur).reaches(order) }
 }
