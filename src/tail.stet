@@ -16,8 +16,7 @@ pub const table_room = 1 << 22
 
 const entries_per_step = 8
 
-// Most spurs are explained long before a generous bound is reached, so work is estimated as if no
-// bound were above this.
+// Most spurs are explained long before a generous bound is reached, as if it were about this.
 const usual_bound = 16
 
 pub type Tail {
@@ -141,8 +140,8 @@ fn lookups_on(shared: PositiveHertz, mixer: Mixer, spur_count: Size, room: Size)
   lookups
 }
 
-// Returns a rough lookup for each size of tail where it takes at most half the work that the search
-// would otherwise do. So one that rules nothing out doesn't make the search much slower.
+// Returns a rough lookup for each size of tail where it saves work, both on a spur that's soon
+// explained and on one that takes the search to the bounds.
 fn rough_lookups_of(mixer: Mixer, exact: [Lookup?], spur_count: Size, room: Size) -> List<Lookup?> {
   proved require exact.size == mixer.carriers.size + 1
   claim result.size == exact.size
@@ -159,27 +158,38 @@ fn rough_lookups_of(mixer: Mixer, exact: [Lookup?], spur_count: Size, room: Size
   entries = worthwhile_size(spur_count, untabled, min(room, table_room) * entries_per_step)
   rough = lookups_on_grid(mixer, entries)
 
-  var chosen = List<Lookup?>.filled(exact.size, none), work = 1.0, reach = 0.0
+  usually = where_quicker(mixer.carriers, exact, rough, usual_bound)
+  at_bounds = where_quicker(mixer.carriers, exact, rough, max_hertz)
+  List.filled_by(exact.size, size => {
+    if size < rough.size and usually[size] and at_bounds[size] { rough[size] } else { none }
+  })
+}
+
+// For each rough lookup, whether it takes at most half the work that the search would otherwise do
+// on its tail, with coefficients up to `most`. Then even one that rules nothing out costs little.
+fn where_quicker(carriers: [Source], exact: [Lookup?], rough: [Lookup], most: Bound) -> List<Bool> {
+  proved require rough.size <= exact.size == carriers.size + 1
+  claim result.size == rough.size
+  claim never panics
+
+  var saves = List.filled(rough.size, false), work = 1.0, reach = 0.0
   for size in 1..rough.size {
     // The search only tries the coefficients that leave the later carriers a target in their reach.
-    first = mixer.carriers[mixer.carriers.size - size]
-    (bound, frequency) = (F64(min(first.bound, usual_bound)), F64(first.frequency))
+    first = carriers[carriers.size - size]
+    (bound, frequency) = (F64(min(first.bound, most)), F64(first.frequency))
     work *= 2.0 * min(bound, reach / frequency) + 1.0
     reach += bound * frequency
 
-    if exact[size] is some(lookup) { work = usual_reads(lookup) }
-    if 2.0 * usual_reads(rough[size]) <= work {
-      chosen[size] = rough[size]
-      work = usual_reads(rough[size])
-    }
+    if exact[size] is some(lookup) { work = reads(lookup, most) }
+    saves[size] = 2.0 * reads(rough[size], most) <= work
+    if saves[size] { work = reads(rough[size], most) }
   }
 
-  chosen
+  saves
 }
 
-fn usual_reads(lookup: Lookup) -> F64 {
-  usual = lookup.left_out.map(odd => Source { ..odd, bound: min(odd.bound, usual_bound) })
-  F64(count_combinations(usual))
+fn reads(lookup: Lookup, most: Bound) -> F64 {
+  F64(count_combinations(lookup.left_out.map(odd => Source { ..odd, bound: min(odd.bound, most) })))
 }
 
 // Returns a rough lookup for each size of tail from 0 up, unless the carriers have no useful grid.
@@ -214,20 +224,17 @@ pub fn Tail.furthest_target(self, window: Window, max_order: Bound) -> Int {
 }
 
 // Returns false only if no combination up to max_order fits the target.
-pub fn Tail.may_fit(self, window: Window, target: Int, max_order: Bound) -> Bool {
+pub inline fn Tail.may_fit(self, window: Window, target: Int, max_order: Bound) -> Bool {
   proved require @tolerance <= window and magnitude(target) + window <= 3 * max_hertz
   claim never panics except ["deep recursion"]
   claim terminates
 
   if target.abs() > @furthest_target(window, max_order) { return false }
+  if @lookup is none and not @is_near(window, target, max_order) { return false }
 
   slack = window - @tolerance
-  if @rough_lookup is some(rough) {
-    if not @is_near(window, target, max_order) { return false }
-    if not rough.may_fit(target, slack, max_order) { return false }
-  }
-
-  lookup = @lookup else return @is_near(window, target, max_order)
+  if @rough_lookup is some(rough) and not rough.may_fit(target, slack, max_order) { return false }
+  lookup = @lookup else return true
   lookup.may_fit(target, slack, max_order)
 }
 

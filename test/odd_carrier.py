@@ -42,6 +42,9 @@ expect_formulas("-t 0.025 -m 50", [*BOX, "MAINS=0.05"], {
     70_450.3: "RF + 6*MAINS - LO",
 })
 
+# An odd carrier with a far higher bound than the others has too many multiples to try in each lookup.
+rows("-t 0.1 -f -120 -m 3 -b f1=10 -b f3=2 -b f5=100000", [24_000, 844_550, 25_000, 38_400, 3579.545], seconds=5)
+
 # Usual clocks and oscillators, all on multiples of 50 kHz, and one or two that aren't.
 CLOCKS = [2150, 10_700, 19_200, 25_000, 26_000, 48_000, 125_000, 156_250, 844_550, 915_000, 1_200_000, 2_437_000]
 ODD = [0.05, 0.06, 0.4, 32.768, 3579.545, 12_288, 14_318.18, 22_579.2]
