@@ -13,7 +13,8 @@ const sampled_carriers = 16
 // How many carriers may be off a grid table's spacing.
 type OddCount = Int where 0 <= it <= 3
 
-// Few spurs need a higher order than this of the carriers that are on a grid.
+// Few spurs need a higher order than this of the carriers that are on a grid, so holding it is as
+// good as holding every order.
 const ample_order = 64
 
 // Returns the reference that lets tables of `room` steps in all hold the most carriers.
@@ -58,7 +59,7 @@ fn carriers_held(mixer: Mixer, reference: PositiveHertz, room: Size) -> Size {
 // couldn't even hold the first order.
 //
 // A wider spacing leaves room for higher orders, but each carrier that's off it multiplies the
-// reads of a lookup. So leaving one out has to at least triple the order that's held.
+// reads of a lookup. So leaving one out has to at least double the order that's held.
 pub fn best_grid(mixer: Mixer, room: Size) -> (PositiveHertz, Ceiling)? {
   claim never panics
   claim terminates
@@ -67,7 +68,8 @@ pub fn best_grid(mixer: Mixer, room: Size) -> (PositiveHertz, Ceiling)? {
   for shared, odd in spacings_of(mixer.carriers) {
     spacing = PositiveHertz.of(shared) else continue
     order = highest_order_held(mixer, spacing, room)
-    merit = F64(min(order, ample_order)) / 3.0.powi(odd)
+    held = if order == mixer.highest_order() { ample_order } else { min(order, ample_order) }
+    merit = F64(held) / 2.0.powi(odd)
     if merit > most { (best, most) = ((spacing, order + 1), merit) }
   }
 

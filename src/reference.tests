@@ -14,10 +14,10 @@ test "with no two carriers to share one, the reference leaves nothing out" {
 }
 
 test "a grid's ceiling is above the highest order, or as high as there's room for" {
-  mixer = mixer_of([2000, 3000, 5000], 10, 0)
-  expect best_grid(mixer, 1000) == (1000, 31)
-  expect best_grid(mixer, 100) == (1000, 7)
-  expect best_grid(mixer, 1) is none and best_grid(mixer_of([], 10, 0), 1000) is none
+  mixer = mixer_of([2000, 3000, 5000, 7000, 11_000], 10, 0)
+  expect best_grid(mixer, 10_000) == (1000, 51)
+  expect best_grid(mixer, 400) == (1000, 8)
+  expect best_grid(mixer, 10) is none and best_grid(mixer_of([], 10, 0), 1000) is none
 }
 
 test "a grid leaves odd carriers out only if that makes room for much higher orders" {

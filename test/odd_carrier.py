@@ -42,6 +42,9 @@ expect_formulas("-t 0.025 -m 50", [*BOX, "MAINS=0.05"], {
     70_450.3: "RF + 6*MAINS - LO",
 })
 
+# A line frequency divides these channels, but there's only room for low orders on a grid that fine.
+rows("-t 5 -f -95 -m 10 --max-order 30", [*range(471_250, 790_000, 8000), 15.625], seconds=10)
+
 # An odd carrier with a far higher bound than the others has too many multiples to try in each lookup.
 rows("-t 0.1 -f -120 -m 3 -b f1=10 -b f3=2 -b f5=100000", [24_000, 844_550, 25_000, 38_400, 3579.545], seconds=5)
 
