@@ -3,7 +3,7 @@ import ./hertz { PositiveHertz }
 import ./rig { any_source, mixer_for, mixer_of, sources }
 
 // The room decides how many of the tails have tables.
-fn explained(mixer: Mixer, spur: Hertz, room: Size = 1000) -> List<Int>? {
+fn explained(mixer: Mixer, spur: Hertz, room: tail.Room = 1000) -> List<Int>? {
   explain(mixer, spur, tail.tails_of(mixer, 100, room))
 }
 

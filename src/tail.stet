@@ -14,19 +14,22 @@ import ./reference
 // as many again, and the rough ones as much memory. It only affects speed and memory.
 pub const table_room = 1 << 22
 
+pub type Room = Int where 0 <= it <= table_room
+
+// A rough table's entries take 2 bytes each.
 const entries_per_step = 8
 
-// Most spurs are explained long before a generous bound is reached, as if it were about this.
+// About the largest coefficient that a search usually gets to, however generous the bound is.
 const usual_bound = 16
 
 pub type Tail {
   tolerance: Hertz,
   reach: Hertz,    // the highest frequency that any combination may really have
   largest: Hertz,  // the highest that any carrier may really be, unless its bound is 0
-  pub readonly most_drift: DriftCeiling,
-  pub readonly spacing: Hertz,  // what every carrier is a multiple of
-  lookup: Lookup?,              // none if it's too large, or wouldn't pay for itself
-  rough_lookup: Lookup?,        // none unless it saves work that the other one doesn't
+  most_drift: DriftCeiling,
+  spacing: Hertz,         // what every carrier is a multiple of
+  lookup: Lookup?,        // none if it's too large, or wouldn't pay for itself
+  rough_lookup: Lookup?,  // none unless it saves work that the other one doesn't
 }
 
 // A tail serves for any window that's at least the tolerance.
@@ -46,7 +49,7 @@ pub spec fn are_tails(tails: [Tail], carriers: [Source], window: Int) -> Bool {
 }
 
 // Returns a tail for all the carriers, one for all but the first, and so on down to none of them.
-pub fn tails_of(mixer: Mixer, spur_count: Size, room: Size) -> List<Tail> {
+pub fn tails_of(mixer: Mixer, spur_count: Size, room: Room) -> List<Tail> {
   claim are_tails(result, mixer.carriers, mixer.tolerance)
   claim never panics
   claim terminates
@@ -142,7 +145,7 @@ fn lookups_on(shared: PositiveHertz, mixer: Mixer, spur_count: Size, room: Size)
 
 // Returns a rough lookup for each size of tail where it saves work, both on a spur that's soon
 // explained and on one that takes the search to the bounds.
-fn rough_lookups_of(mixer: Mixer, exact: [Lookup?], spur_count: Size, room: Size) -> List<Lookup?> {
+fn rough_lookups_of(mixer: Mixer, exact: [Lookup?], spur_count: Size, room: Room) -> List<Lookup?> {
   proved require exact.size == mixer.carriers.size + 1
   claim result.size == exact.size
   claim every size, found in result {
@@ -155,7 +158,7 @@ fn rough_lookups_of(mixer: Mixer, exact: [Lookup?], spur_count: Size, room: Size
 
   whole_count = exact.count(found => found is some(lookup) and lookup.left_out.is_empty())
   untabled = mixer.carriers.first_items(exact.size - whole_count)
-  entries = worthwhile_size(spur_count, untabled, min(room, table_room) * entries_per_step)
+  entries = worthwhile_size(spur_count, untabled, room * entries_per_step)
   rough = lookups_on_grid(mixer, entries)
 
   usually = where_quicker(mixer.carriers, exact, rough, usual_bound)
