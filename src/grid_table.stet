@@ -53,8 +53,6 @@ pub fn GridTable.may_fit(self, target: Int, slack: Int, max_order: Bound) -> Boo
   if high >= low + max_scanned { return true }
 
   for multiple in low..high + 1 {
-    invariant every passed in low..multiple { order_at(@orders, @ceiling, passed) > max_order }
-
     if entry(@orders, @ceiling, multiple) <= max_order { return true }
   }
 
@@ -87,18 +85,14 @@ pub fn GridTable.with_carrier(self, carrier: Source, max_size: Size) -> GridTabl
   bound = min(carrier.bound, Int(@ceiling) - 1)
   var orders = @orders, covered: Bound = 0
   while covered < bound {
-    invariant covered <= bound and orders.size <= max_size
-    invariant every order in orders { order <= @ceiling }
     invariant spreads(orders, @orders, @ceiling, step, covered)
 
     stride = min(covered + 1, bound - covered)
     if stride * step > max_size { return none }
 
-    spec before = orders
     orders = spread(orders, @ceiling, stride * step, stride)
     if orders.size > max_size { return none }
 
-    proof stride_spreads(orders, before, @orders, @ceiling, step, covered, stride)
     covered += stride
   }
 

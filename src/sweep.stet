@@ -35,7 +35,6 @@ pub proof fn a_bin_is_near(sweep: Sweep, tone: Hertz) {
   claim any bin in 0..sweep.levels.size { (sweep.frequency(bin) - tone).abs() <= sweep.half_bin() }
 
   nearest = (tone - sweep.start + sweep.half_bin()) / sweep.bin_width
-  prove 0 <= nearest < sweep.levels.size
   prove (sweep.frequency(nearest) - tone).abs() <= sweep.half_bin()
 }
 

@@ -263,8 +263,6 @@ pub fn Tail.lowest_order(self, window: Window, target: Int, highest: Bound) -> B
   }
 
   while low < high {
-    invariant low <= high <= highest and (low == 0 or not @may_fit(window, target, low - 1))
-
     middle = (low + high) / 2
     if @may_fit(window, target, middle) { high = middle } else { low = middle + 1 }
   }

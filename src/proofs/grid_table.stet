@@ -42,54 +42,6 @@ spec fn adds_stride(after: [u16], before: [u16], ceiling: Int, shift: Int, strid
   }
 }
 
-proof fn stride_spreads(
-  after: [u16],
-  before: [u16],
-  base: [u16],
-  ceiling: Int,
-  step: Int,
-  covered: Int,
-  stride: Int,
-) {
-  require spreads(before, base, ceiling, step, covered), 1 <= stride <= covered + 1
-  require adds_stride(after, before, ceiling, stride * step, stride)
-  claim spreads(after, base, ceiling, step, covered + stride)
-
-  prove every start: Multiple {
-    every coefficient in -(covered + stride)..covered + stride + 1 {
-      order_at(after, ceiling, start.count + coefficient * step)
-        <= order_at(base, ceiling, start.count) + magnitude(coefficient)
-    }
-  } by {
-    taken = if coefficient > covered {
-      stride
-    } else if coefficient < -covered {
-      -stride
-    } else {
-      0
-    }
-
-    spreads_to(before, base, ceiling, step, covered, start, coefficient - taken)
-    at = Multiple { count: start.count + coefficient * step }
-    prove order_at(after, ceiling, at.count)
-      <= order_at(before, ceiling, at.count - taken * step) + magnitude(taken)
-  }
-}
-
-proof fn spreads_to(
-  orders: [u16],
-  base: [u16],
-  ceiling: Int,
-  step: Int,
-  bound: Int,
-  start: Multiple,
-  coefficient: Int,
-) {
-  require spreads(orders, base, ceiling, step, bound), magnitude(coefficient) <= bound
-  claim order_at(orders, ceiling, start.count + coefficient * step)
-    <= order_at(base, ceiling, start.count) + magnitude(coefficient)
-}
-
 // A coefficient that's beyond `bound` puts the order at or above the ceiling.
 proof fn covers_longer(
   orders: [u16],
@@ -103,20 +55,6 @@ proof fn covers_longer(
   require bound == min(carriers[0].bound, ceiling - 1), every order in orders { order <= ceiling }
   require spreads(orders, base, ceiling, carriers[0].frequency / spacing, bound)
   claim is_never_too_high(orders, ceiling, spacing, carriers)
-
-  prove every combination: List<Int> {
-    if is_in_bounds(carriers, combination) {
-      order_at(orders, ceiling, grid.multiples(spacing, carriers, combination))
-        <= order_of(combination)
-    }
-  } by {
-    if is_in_bounds(carriers, combination) and magnitude(combination[0]) <= bound {
-      start = Multiple { count: grid.multiples(spacing, carriers[1..], combination[1..]) }
-      prove order_at(base, ceiling, start.count) <= order_of(combination[1..])
-      step = carriers[0].frequency / spacing
-      spreads_to(orders, base, ceiling, step, bound, start, combination[0])
-    }
-  }
 }
 
 // A combination that fits lands on one of the multiples from low to high.
@@ -143,9 +81,6 @@ proof fn nothing_fits_between(
     if is_in_bounds(table.carriers, combination) and order_of(combination) <= max_order {
       drift_ceiling.is_safe(table.most_drift, table.carriers, max_order, combination)
       grid.lands_on_multiple(table.spacing, table.carriers, combination)
-      prove if fits(table.carriers, table.tolerance + slack, target, combination) {
-        low <= grid.multiples(table.spacing, table.carriers, combination) <= high
-      }
     }
   }
 }

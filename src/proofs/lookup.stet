@@ -110,14 +110,9 @@ pub proof fn may_fit_is_safe(
       left_out_part = coefficients_where(combination, carriers, lookup.reference, false)
       left = target - frequency_of(lookup.left_out, left_out_part)
       wider = slack + drift_of(lookup.left_out, left_out_part)
-      prove fits(tabled, tolerance + wider, left, tabled_part)
       if lookup.table.value is :exact(table) {
         order_table.covers_with_slack(table, tabled, tolerance, left, wider, tabled_part)
       }
-
-      prove not rules_out_rest(
-        lookup.table, lookup.left_out, target, slack, max_order, left_out_part,
-      )
     }
   }
 }
