@@ -5,7 +5,7 @@ None.
 
 ## Rules that must always hold
 1. The combination that I'm shown lands within its own window of its spur, and that's the window that's printed. A window is the tolerance plus each carrier's drift times its absolute coefficient.
-2. No allowed combination of lower order fits too, and a tie always goes the same way, whichever is closer or has the narrower window.
+2. No allowed combination of lower order fits too, and a tie always goes by the order in which I listed the carriers, whichever is closer or has the narrower window.
 3. The combination that I'm shown is allowed: it keeps to each carrier's bound, and to the highest order.
 4. A spur is called unexplained only if no allowed combination fits it. So if every carrier is really within its drift, a spur within the tolerance of where an allowed product really lands is never called unexplained.
 5. Every reported spur is a local maximum above my floor, and every such peak is reported once: on its own line or, with `--skirt`, in one line's count of ripples.
@@ -20,7 +20,7 @@ None.
 - The first or last bin is a peak when it's above its only neighbor.
 - Neighboring bins that tie at the top of a peak are one spur, at the middle bin, or the lower of two middle ones. A flat stretch with a higher bin beside it isn't a peak.
 - A spur's frequency is its bin's. It isn't interpolated between bins.
-- A peak is a ripple even if the only stronger peak near it is a ripple too. Only peaks count as stronger, and not the bins on a tone's slope.
+- A peak is a ripple even if the only stronger peak near it is a ripple too. Both are then counted on the same line. Only peaks count as stronger, and not the bins on a tone's slope.
 - The levels 0 and -0 are the same level, as are two infinite ones, so the lower in frequency is the stronger.
 - A combination that's exactly its window away fits.
 - The combination with no carriers counts. It has order 0 and lands on 0 Hz, so a spur that's within the tolerance of 0 Hz is explained as `DC`.
