@@ -2,6 +2,8 @@
 import server/scenarios { CommandResult, run_command, start_command, write_file }
 import ./recorder { file_of }
 
+const two_carriers = "-c LO=30000 -c 2150 -t 10 -f 30 -m 2"
+
 // Runs a test's commands on a machine that has this sweep in the file "in".
 fn with_sweep(file: [u8], scene: fn()) {
   scenarios.run(main, autostart: false, () => {
@@ -27,9 +29,35 @@ fn warning(half_bin: Str) -> Text {
     + "since the tolerance is less than half a bin, which is {half_bin} kHz\n"
 }
 
-fn expect_report(file: [u8], options: Str, expected: Str, stderr: Str = "") {
+// The warning that these options call for on this sweep, or "" if they call for none.
+fn due_warning(file: [u8], options: Str) -> Text {
+  words = options.words().list()
+  at = words.find_where(word => word is "-t" | "--tolerance") else panic("it's required")
+  tolerance = Kilohertz.read(words[at + 1]) else panic("it's a number")
+  half_bin = Int(file.load_le64(12) / 2)
+  if tolerance.units < half_bin { warning(to_kilohertz(half_bin).text()) } else { "" }
+}
+
+fn expect_output(file: [u8], options: Str, report: Str, stderr: Str) {
   with_sweep(file, () => {
-    expect run_command("in {options}") == CommandResult { stdout: "{expected}\n", stderr }
+    expect run_command("in {options}") == CommandResult { stdout: "{report}\n", stderr }
+  })
+}
+
+// For tests that aren't about the warning, which many of their coarse sweeps get.
+fn expect_report(file: [u8], options: Str, report: Str) {
+  expect_output(file, options, report, due_warning(file, options))
+}
+
+// Each case is some more options, and a part of their refusal. There's no sweep, so a command that
+// got as far as reading it would exit with 1.
+fn expect_refusals(options: Str, cases: [(Str, Str)]) {
+  scenarios.run(main, autostart: false, () => {
+    for (more, message) in cases {
+      outcome = run_command("in {options} {more}")
+      expect outcome.exit_code == 2 and outcome.stdout == ""
+      expect outcome.stderr.contains(message)
+    }
   })
 }
 
@@ -41,10 +69,7 @@ test "each spur is explained, or reported as unexplained" with scenarios {
       50.000  -61.25      -           -  unexplained
       80.000  -70.00      3       0.250  2*LO - f2
     """
-  with_sweep(small_sweep(), () => {
-    expect run_command("in -c LO=100 -c 120.25 -t 0.25 -f -80 -m 3")
-      == CommandResult { stdout: "{expected}\n", stderr: warning("5.000") }
-  })
+  expect_report(small_sweep(), "-c LO=100 -c 120.25 -t 0.25 -f -80 -m 3", expected)
 }
 
 test "an overloaded bin is a spur like any other" with scenarios {
@@ -55,10 +80,8 @@ test "an overloaded bin is a spur like any other" with scenarios {
 }
 
 test "a quiet sweep says so" with scenarios {
-  with_sweep(small_sweep(), () => {
-    expect run_command("in --carrier 100 --tolerance 1 --floor -20 --max-coefficient 3")
-      == CommandResult { stdout: "No peak is above the floor.\n", stderr: warning("5.000") }
-  })
+  options = "--carrier 100 --tolerance 1 --floor -20 --max-coefficient 3"
+  expect_report(small_sweep(), options, "No peak is above the floor.")
 }
 
 test "a missing or malformed file is refused" with scenarios {
@@ -91,7 +114,7 @@ test "each kind of malformed file has its reason, and no part of a report" with 
 }
 
 test "a wrong option is refused, with a message that names it" with scenarios {
-  cases = [
+  expect_refusals("", [
     ("-t 1 -f -80 -m 3", "--carrier"),
     ("-c 0 -t 1 -f -80 -m 3", "--carrier"),
     ("-c 5 -f -80 -m 3", "--tolerance"),
@@ -104,15 +127,7 @@ test "a wrong option is refused, with a message that names it" with scenarios {
     ("-c DC=20 -t 1 -f -80 -m 3", "a carrier can't be called DC"),
     ("-c unexplained=20 -t 1 -f -80 -m 3", "a carrier can't be called unexplained"),
     ("-c 1000000000 -t 1 -f -80 -m 1000001", "above 10^15 kHz"),
-  ]
-
-  with_sweep(small_sweep(), () => {
-    for (options, message) in cases {
-      outcome = run_command("in {options}")
-      expect outcome.exit_code == 2 and outcome.stdout == ""
-      expect outcome.stderr.contains(message)
-    }
-  })
+  ])
 }
 
 test "a report that can't be written isn't taken for a success" with scenarios {
@@ -134,7 +149,7 @@ test "a carrier's own bound may be higher or lower than -m" with scenarios {
     60000.000  51.00      -           -  unexplained
     """
   options = "-c LO=30000 -c 4000 -t 10 -f 30 -m 2 -b f2=9 --bound LO=1"
-  expect_report(sweep_with(25_000_000, 1_000_000, 38, peaks), options, expected, warning("500.000"))
+  expect_report(sweep_with(25_000_000, 1_000_000, 38, peaks), options, expected)
 }
 
 test "a bound may have a sign or leading zeros, but no point or exponent" with scenarios {
@@ -158,19 +173,8 @@ test "the limit of 10^15 kHz counts each carrier's own bound" with scenarios {
   })
 }
 
-// There's no sweep, so a command that got as far as reading it would exit with 1.
-fn expect_refusals(cases: [(Str, Str)]) {
-  scenarios.run(main, autostart: false, () => {
-    for (options, message) in cases {
-      outcome = run_command("in -c LO=30000 -c 2150 -t 10 -f 30 -m 2 {options}")
-      expect outcome.exit_code == 2 and outcome.stdout == ""
-      expect outcome.stderr.contains(message)
-    }
-  })
-}
-
 test "a wrong bound is refused before the sweep is read" with scenarios {
-  expect_refusals([
+  expect_refusals(two_carriers, [
     ("-b LO", "--bound"),
     ("-b =1", "--bound"),
     ("-b LO=", "--bound"),
@@ -185,7 +189,7 @@ test "a wrong bound is refused before the sweep is read" with scenarios {
 }
 
 test "a wrong frequency or bound is refused with its carrier's name" with scenarios {
-  expect_refusals([
+  expect_refusals(two_carriers, [
     ("-c SYNTH=26000 -b LO=2 -b SYNTH=1.5", "SYNTH"),
     ("-c SYNTH=26000 -b SYNTH=-1", "SYNTH"),
     ("-c SYNTH=26000 -c CLK=32.7681", "CLK"),
@@ -244,17 +248,12 @@ test "nothing above the highest order is shown, and the last one that's given co
     """
   for earlier in ["", "--max-order 0 ", "--max-order 9 "] {
     options = "{earlier}-c LO=30000 -c REF=4000 -t 10 -f 30 -m 5 --max-order 3"
-    expect_report(
-      sweep_with(25_000_000, 1_000_000, 38, peaks),
-      options,
-      expected,
-      warning("500.000"),
-    )
+    expect_report(sweep_with(25_000_000, 1_000_000, 38, peaks), options, expected)
   }
 }
 
 test "a wrong highest order is refused, and a right one doesn't relax the limit" with scenarios {
-  expect_refusals([
+  expect_refusals(two_carriers, [
     ("--max-order -1", "--max-order"),
     ("--max-order 1.5", "--max-order"),
     ("--max-order 1000000000000000001", "--max-order"),
@@ -298,7 +297,7 @@ test "a wide drift and a bound of 0 together" with scenarios {
     23000.000  33.00      3       0.000    2005.000  2*SW + REF
     """
   options = "-c SW=10000 -c REF=3000 -c USB=7000 -t 5 -f 30 -m 3 -d SW=1000 -d REF=0 -b USB=0"
-  expect_report(sweep_with(0, 1_000_000, 24, peaks), options, expected, warning("500.000"))
+  expect_report(sweep_with(0, 1_000_000, 24, peaks), options, expected)
 }
 
 test "a drift of 0 is enough to show the windows" with scenarios {
@@ -322,7 +321,7 @@ test "a drift may be a hertz less than its carrier, and counts towards the limit
 }
 
 test "a wrong drift is refused before the sweep is read" with scenarios {
-  expect_refusals([
+  expect_refusals(two_carriers, [
     ("-d LO", "--drift"),
     ("-d =5", "--drift"),
     ("-d LO=", "--drift for LO must be like"),
@@ -383,7 +382,7 @@ test "a ripple is counted on the strongest peak near it, or the lower of two tha
     44000.000  50.00        0      -           -  unexplained
     """
   options = "-c REF=26000 -c X=5000 -t 0 -f 30 -m 2 --skirt 4000"
-  expect_report(sweep_with(25_000_000, 1_000_000, 24, peaks), options, expected, warning("500.000"))
+  expect_report(sweep_with(25_000_000, 1_000_000, 24, peaks), options, expected)
 }
 
 test "a flat top is measured from its middle, and levels are compared in full precision"
@@ -407,7 +406,7 @@ test "a flat top is measured from its middle, and levels are compared in full pr
     47000.000  48.03        1      -           -  unexplained
     """
   options = "-c REF=26000 -c X=9000 -t 0 -f 30 -m 3 --skirt 3000"
-  expect_report(sweep_with(25_000_000, 1_000_000, 26, peaks), options, expected, warning("500.000"))
+  expect_report(sweep_with(25_000_000, 1_000_000, 26, peaks), options, expected)
 }
 
 test "a skirt changes no window, and a ripple gets no line even if it has a formula"
@@ -431,17 +430,12 @@ test "a skirt of 0 is enough to show the counts" with scenarios {
     28000.000  50.00        0      -           -  unexplained
     """
   options = "-c REF=26000 -t 0 -f 30 -m 1 --skirt 0"
-  expect_report(sweep_with(25_000_000, 1_000_000, 5, peaks), options, expected, warning("500.000"))
+  expect_report(sweep_with(25_000_000, 1_000_000, 5, peaks), options, expected)
 }
 
 test "a quiet sweep says so with a skirt too" with scenarios {
   file = sweep_with(25_000_000, 1_000_000, 5, [(1, 40.0), (3, 50.0)])
-  expect_report(
-    file,
-    "-c REF=26000 -t 0 -f 50 -m 1 --skirt 5000",
-    "No peak is above the floor.",
-    warning("500.000"),
-  )
+  expect_report(file, "-c REF=26000 -t 0 -f 50 -m 1 --skirt 5000", "No peak is above the floor.")
 }
 
 test "a skirt may be as wide as a tolerance, and span the widest sweep" with scenarios {
@@ -450,11 +444,11 @@ test "a skirt may be as wide as a tolerance, and span the widest sweep" with sce
     1000000000000000.000  50.00        1      -           -  unexplained
     """
   file = sweep_with(0, 500_000_000_000_000_000, 3, [(0, 40.0), (2, 50.0)])
-  expect_report(file, "-c 5 -t 0 -f 30 -m 1 --skirt 1e15", expected, warning("250000000000000.000"))
+  expect_report(file, "-c 5 -t 0 -f 30 -m 1 --skirt 1e15", expected)
 }
 
 test "a wrong skirt is refused before the sweep is read" with scenarios {
-  expect_refusals([
+  expect_refusals(two_carriers, [
     ("--skirt", "--skirt"),
     ("--skirt=", "--skirt"),
     ("--skirt 0.0005", "--skirt"),
@@ -469,10 +463,8 @@ test "a tolerance below half a bin gets a warning, and the same report" with sce
      spur kHz  level  order  offset kHz  combination
     70454.096  64.00      -           -  unexplained
     """
-  with_sweep(sweep_with(70_404_096, 10_000, 8, [(5, 64.0)]), () => {
-    expect run_command("in -c RF=915000 -c LO=844550 -t 3 -f 30 -m 3")
-      == CommandResult { stdout: "{expected}\n", stderr: warning("5.000") }
-  })
+  file = sweep_with(70_404_096, 10_000, 8, [(5, 64.0)])
+  expect_output(file, "-c RF=915000 -c LO=844550 -t 3 -f 30 -m 3", expected, warning("5.000"))
 }
 
 test "half a bin is rounded down, and drift and a lack of bins make no difference" with scenarios {
@@ -487,7 +479,7 @@ test "half a bin is rounded down, and drift and a lack of bins make no differenc
 
   for (bin_width, options, stderr) in cases {
     file = file_of(0, bin_width, [])
-    expect_report(file, "-c 100 -f 30 -m 1 {options}", "No peak is above the floor.", stderr)
+    expect_output(file, "-c 100 -f 30 -m 1 {options}", "No peak is above the floor.", stderr)
   }
 }
 
@@ -502,7 +494,7 @@ test "a true product is explained, or I'm warned that it may not be" (
   bin = if 2 * above_bin > bin_width { 2 } else { 1 }
   file = sweep_with(70_450_000 - above_bin - bin_width, bin_width, 4, [(bin, 64.0)])
   with_sweep(file, () => {
-    kilohertz = hertz.to_kilohertz(tolerance)
+    kilohertz = to_kilohertz(tolerance)
     outcome = run_command("in -c RF=915000 -c LO=844550 -t {kilohertz} -f 30 -m 3")
     expect outcome.stdout.contains("RF - LO") or outcome.stderr.contains("may be missed")
   })
