@@ -61,6 +61,30 @@ test "each spur is explained, or reported as unexplained" with scenarios {
   expect_report(small_sweep(), "-c LO=100 -c 120.25 -t 0.25 -f -80 -m 3", expected)
 }
 
+test "a tie goes to the carrier that's listed first, even if another is closer" with scenarios {
+  expected = """
+     spur kHz  level  order  offset kHz  combination
+    26000.000  50.00      1    -400.000  FAR
+    52000.000  42.00      2    -400.000  FAR + NEAR
+    """
+  file = sweep_with(25_000_000, 1_000_000, 30, [(1, 50.0), (27, 42.0)])
+  expect_report(file, "-c FAR=26400 -c NEAR=26000 -t 500 -f 30 -m 2", expected)
+}
+
+test "a flat top of any width is one spur, and a ledge is none" with scenarios {
+  var peaks: List<(Size, F32)> = [(1, 40.125), (53, 41.0), (54, 41.0), (55, 51.0)]
+  for bin in 4..=51 { peaks.push((bin, 35.0)) }
+
+  expected = """
+     spur kHz  level  order  offset kHz  combination
+    26000.000  40.13      1       0.000  REF
+    52000.000  35.00      2       0.000  2*REF
+    80000.000  51.00      -           -  unexplained
+    """
+  file = sweep_with(25_000_000, 1_000_000, 58, peaks)
+  expect_report(file, "-c REF=26000 -t 500 -f 30 -m 3", expected)
+}
+
 test "an overloaded bin is a spur like any other" with scenarios {
   with_sweep(file_of(5000, 1, [F32.infinity(), -F32.infinity()]), () => {
     expect run_command("in -c 5 -t 0 -f -80 -m 1").stdout
@@ -100,6 +124,15 @@ test "each kind of malformed file has its reason, and no part of a report" with 
         == CommandResult { exit_code: 1, stderr: "spurs: in: {reason}\n" }
     })
   }
+}
+
+test "a malformed file gets only its refusal, even if the tolerance is too tight" with scenarios {
+  with_sweep(sweep_with(25_000_000, 1_000_000, 5, [(1, 40.0)])[..33], () => {
+    expect run_command("in -c REF=26000 -t 0 -f 30 -m 1") == CommandResult {
+      exit_code: 1,
+      stderr: "spurs: in: its header calls for 10 bytes of levels, but it has 9\n",
+    }
+  })
 }
 
 test "a report that can't be written isn't taken for a success" with scenarios {

@@ -41,6 +41,16 @@ test "a wide drift and a bound of 0 together" with scenarios {
   expect_report(sweep_with(0, 1_000_000, 24, peaks), options, expected)
 }
 
+test "a combination that's stated to be below 0 Hz may drift above it" with scenarios {
+  expected = """
+    spur kHz  level  order  offset kHz  window kHz  combination
+    1000.000  48.00      2    1200.000    1400.000  SW - CLK
+    4000.000  40.00      -           -           -  unexplained
+    """
+  options = "-c SW=10000 -c CLK=10200 -t 500 -f 30 -m 1 -d SW=900"
+  expect_report(sweep_with(0, 1_000_000, 6, [(1, 48.0), (4, 40.0)]), options, expected)
+}
+
 test "a drift of 0 is enough to show the windows" with scenarios {
   expected = """
     spur kHz  level  order  offset kHz  window kHz  combination

@@ -45,6 +45,16 @@ test "a wrong frequency or bound is refused with its carrier's name" with scenar
   ])
 }
 
+test "a name can't be the one that another carrier has from its place" with scenarios {
+  expect_refusals("-t 500 -f 30 -m 1", [("-c f2=26000 -c 2150", "two carriers are called f2")])
+}
+
+test "a total that's too high is blamed on the carrier that adds the most" with scenarios {
+  expect_refusals("-c LO=400000000000000 -c SYNTH=100000000000000 -t 500 -f 30 -m 1", [
+    ("-b SYNTH=7", "SYNTH adds the most"),
+  ])
+}
+
 test "a wrong bound is refused before the sweep is read" with scenarios {
   expect_refusals(two_carriers, [
     ("-b LO", "--bound"),

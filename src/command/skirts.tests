@@ -49,6 +49,27 @@ test "a ripple is counted on the strongest peak near it, or the lower of two tha
   expect_report(sweep_with(25_000_000, 1_000_000, 24, peaks), options, expected)
 }
 
+test "a ripple of a ripple is counted on the same line, however far off that is" with scenarios {
+  peaks: List<(Size, F32)> = [(5, 68.0), (7, 56.0), (9, 50.0), (11, 42.0), (13, 35.0), (16, 33.0)]
+  expected = """
+     spur kHz  level  ripples  order  offset kHz  combination
+    70450.000  68.00        4      2       0.000  RF - LO
+    70560.000  33.00        0      -           -  unexplained
+    """
+  options = "-c RF=915000 -c LO=844550 -t 5 -f 30 -m 3 --skirt 20"
+  expect_report(sweep_with(70_400_000, 10_000, 20, peaks), options, expected)
+}
+
+test "an end bin can be the stronger peak that makes a real spur a ripple" with scenarios {
+  expected = """
+     spur kHz  level  ripples  order  offset kHz  combination
+    25000.000  56.00        0      -           -  unexplained
+    54000.000  64.00        1      -           -  unexplained
+    """
+  file = sweep_with(25_000_000, 1_000_000, 30, [(0, 56.0), (27, 40.0), (29, 64.0)])
+  expect_report(file, "-c REF=26000 -t 500 -f 30 -m 2 --skirt 3000", expected)
+}
+
 test "a flat top is measured from its middle, and levels are compared in full precision"
     with scenarios {
   peaks: List<(Size, F32)> = [
