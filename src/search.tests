@@ -1,9 +1,10 @@
 import random
 import ./hertz { PositiveHertz }
 import ./rig { any_source, mixer_for, mixer_of, sources }
+import ./table_choice
 
 // The room decides how many of the tails have tables.
-fn explained(mixer: Mixer, spur: Hertz, room: tail.Room = 1000) -> List<Int>? {
+fn explained(mixer: Mixer, spur: Hertz, room: table_choice.Room = 1000) -> List<Int>? {
   explain(mixer, spur, tail.tails_of(mixer, 100, room))
 }
 

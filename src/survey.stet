@@ -7,6 +7,7 @@ import ./search
 import ./skirt { Line, Tone, are_in_order, are_lines_of, lines_of }
 import ./sweep { Sweep }
 import ./tail
+import ./table_choice
 
 // The combination is none if the spur is unexplained.
 pub data Spur { frequency: Hertz, level: F32, ripples: Size, combination: List<Int>? }
@@ -19,7 +20,7 @@ pub fn find_spurs(sweep: Sweep, floor: F64, skirt: Hertz, mixer: Mixer) -> List<
 
   // The tables are sized for all the peaks, so a skirt only ever takes work away from the search.
   tight = mixer.tightened()
-  tails = tail.tails_of(tight, tones.size, tail.table_room)
+  tails = tail.tails_of(tight, tones.size, table_choice.table_room)
   parallel.map(lines_of(tones, skirt), line => {
     Tone { frequency, level } = tones[line.place]
     combination = search.explain(tight, frequency, tails)
