@@ -1,4 +1,19 @@
 // Chooses which tail gets which table. That only affects speed and memory, and never an answer.
+//
+// A tail's table is made from that of the tail that's one carrier shorter, so they're built from
+// the end of the list, until they run out of room or would cost more than they save.
+//
+// 1. The shortest tails get a whole table, which is an exact one of all their carriers. It rules
+//    out every miss in one read.
+// 2. Where those stop, an odd carrier may be to blame, since one that's off the others' spacing
+//    makes a table many times larger. Then longer tails get a partial table, which is an exact one
+//    that leaves the odd carriers out. A lookup reads it once for each combination of those, so a
+//    tail only gets one if that's fewer than the search would try.
+// 3. Any tail may get a rough table too, if that at least halves the work on it. Those hold far
+//    more carriers, and let some misses through. They leave out up to three odd carriers.
+//
+// The tail of all the carriers never gets an exact table. That would be the largest, and each spur
+// only asks it where to start.
 import ./grid_table { Ceiling }
 import ./hertz { Hertz, PositiveHertz, max_hertz }
 import ./lookup { Lookup }
@@ -30,6 +45,157 @@ type OddCount = Int where 0 <= it <= 3
 // good as holding every order.
 const ample_order = 64
 
+// What one kind of lookup may cost. Exact tables use up their room as they're built. Rough ones
+// don't have to, since their spacing and ceiling were chosen so that they all fit.
+type Budget = exact(spur_count: Size, room_left: Size) | rough(room: Size)
+
+// The list has a place for each size of tail, from no carriers to all of them. Any lookup there is
+// for just that tail's carriers.
+pub spec fn are_lookups_of(lookups: [Lookup?], mixer: Mixer) -> Bool {
+  lookups.size == mixer.carriers.size + 1 and every size, found in lookups {
+    if found is some(lookup) {
+      lookup.covers(mixer.carriers[mixer.carriers.size - size..], mixer.tolerance)
+    }
+  }
+}
+
+// Gives tails their whole tables, and then their partial ones.
+pub fn exact_lookups_of(mixer: Mixer, spur_count: Size, room: Room) -> List<Lookup?> {
+  claim are_lookups_of(result, mixer)
+  claim never panics
+
+  count = mixer.carriers.size
+  budget = Budget.exact(spur_count, room)
+  var lookups = lookups_from(Lookup(mixer.tolerance, 1), mixer, budget)
+  whole_count = lookups.find_where(found => found is none) else return lookups
+
+  spacing = best(mixer, room)
+  is_spoiled = whole_count < count
+    and mixer.carriers.last_items(whole_count).any(carrier => not carrier.is_on(spacing))
+  if not is_spoiled { return lookups }
+
+  partial = lookups_from(Lookup(mixer.tolerance, spacing), mixer, budget)
+  for size in whole_count..count {
+    // The search would itself try the carriers that come before the last whole table. A lookup has
+    // to try fewer combinations, and not begin with one of them, since the search is better at
+    // skipping.
+    lookup = partial[size] else break
+    untabled = mixer.carriers[count - size..count - whole_count + 1]
+    saves_work = count_combinations(lookup.left_out) < count_combinations(untabled)
+      and untabled[0].is_on(spacing)
+    if saves_work { lookups[size] = lookup }
+  }
+
+  lookups
+}
+
+// Gives a tail a rough table if that saves work, both on a spur that's soon explained and on one
+// that takes the search to the bounds.
+pub fn rough_lookups_of(
+  mixer: Mixer,
+  exact: [Lookup?],
+  spur_count: Size,
+  room: Room,
+) -> List<Lookup?> {
+  proved require exact.size == mixer.carriers.size + 1
+  claim are_lookups_of(result, mixer)
+  claim never panics
+
+  whole_count = exact.count(found => found is some(lookup) and lookup.left_out.is_empty())
+  untabled = mixer.carriers.first_items(exact.size - whole_count)
+  entries = worthwhile_size(spur_count, untabled, room * entries_per_step)
+  (spacing, ceiling) = best_grid(mixer, entries) else return List.filled(exact.size, none)
+  rough = lookups_from(Lookup.rough(mixer.tolerance, spacing, ceiling), mixer, :rough(entries))
+
+  usually = where_quicker(mixer.carriers, exact, rough, usual_bound)
+  at_bounds = where_quicker(mixer.carriers, exact, rough, max_hertz)
+  List.filled_by(exact.size, size => {
+    if usually[size] and at_bounds[size] { rough[size] } else { none }
+  })
+}
+
+// Lengthens the lookup for no carriers by one carrier at a time, as far as the budget goes.
+fn lookups_from(take empty: Lookup, mixer: Mixer, budget: Budget) -> List<Lookup?> {
+  proved require empty.covers([], mixer.tolerance)
+  claim are_lookups_of(result, mixer) and result[0] is not none
+  claim never panics
+
+  count = mixer.carriers.size
+  var lookups = List<Lookup?>.filled(count + 1, none), unspent = budget
+  lookups[0] = empty
+  for size in 1..count + 1 {
+    shorter = lookups[size - 1] else break
+    max_size = unspent.max_size(mixer.carriers, count - size, shorter) else break
+    longer = shorter.lengthened(mixer.carriers[count - size..], max_size) else break
+    if unspent.spend(longer) { lookups[size] = longer }
+  }
+
+  lookups
+}
+
+// How large a table may be for the tail that starts at this carrier, or none if it gets no table.
+fn Budget.max_size(self, carriers: [Source], at: Size, shorter: Lookup) -> Size? {
+  proved require at < carriers.size <= mixing.max_carriers
+
+  match self {
+    :exact(_, _) if at == 0 => none
+    :exact(spur_count, room_left) =>
+      worthwhile_size(spur_count, carriers[..at + 1] + shorter.left_out, room_left)
+    :rough(room) => room
+  }
+}
+
+// Returns false if the lookup costs too much.
+fn Budget.spend(edit self, lookup: Lookup) -> Bool {
+  :exact(spur_count, room_left) = self else return true
+  if lookup.size() > room_left or not can_leave_out(lookup.left_out) { return false }
+
+  self = :exact(spur_count, room_left - lookup.size())
+  true
+}
+
+// A table is worth about as many entries as the lookups that it saves. Without it, each spur may
+// take one for every combination of the carriers that have no table.
+fn worthwhile_size(spur_count: Size, untabled: [Source], room: Size) -> Size {
+  min(count_combinations(untabled).checked_mul(spur_count) else room, room)
+}
+
+fn can_leave_out(carriers: [Source]) -> Bool { count_combinations(carriers) <= max_reads }
+
+// For each size of tail, whether its rough lookup takes at most half the work that the search would
+// otherwise do, with coefficients up to `most`. Then even one that rules nothing out costs little.
+fn where_quicker(
+  carriers: [Source],
+  exact: [Lookup?],
+  rough: [Lookup?],
+  most: Bound,
+) -> List<Bool> {
+  proved require rough.size == exact.size == carriers.size + 1
+  claim result.size == rough.size
+  claim never panics
+
+  var saves = List.filled(rough.size, false), work = 1.0, reach = 0.0
+  for size in 1..rough.size {
+    candidate = rough[size] else break
+
+    // The search only tries the coefficients that leave the later carriers a target in their reach.
+    first = carriers[carriers.size - size]
+    (bound, frequency) = (F64(min(first.bound, most)), F64(first.frequency))
+    work *= 2.0 * min(bound, reach / frequency) + 1.0
+    reach += bound * frequency
+
+    if exact[size] is some(lookup) { work = reads(lookup, most) }
+    saves[size] = 2.0 * reads(candidate, most) <= work
+    if saves[size] { work = reads(candidate, most) }
+  }
+
+  saves
+}
+
+fn reads(lookup: Lookup, most: Bound) -> F64 {
+  F64(count_combinations(lookup.left_out.map(odd => Source { ..odd, bound: min(odd.bound, most) })))
+}
+
 // Returns the reference that lets tables of `room` steps in all hold the most carriers.
 fn best(mixer: Mixer, room: Size) -> PositiveHertz {
   claim never panics
@@ -47,8 +213,6 @@ fn best(mixer: Mixer, room: Size) -> PositiveHertz {
 
   reference
 }
-
-fn can_leave_out(carriers: [Source]) -> Bool { count_combinations(carriers) <= max_reads }
 
 // A table has at most two steps for each multiple of the reference that its carriers can reach.
 fn carriers_held(mixer: Mixer, reference: PositiveHertz, room: Size) -> Size {
@@ -145,145 +309,4 @@ fn grids_fit(carriers: [Source], spacing: PositiveHertz, order: u16, room: Size)
   }
 
   true
-}
-
-// Returns the best lookup for each size of tail, if it has one. The shortest tails get tables of
-// all their carriers. Where those stop, a table of just the carriers on a reference may go further.
-pub fn lookups_of(mixer: Mixer, spur_count: Size, room: Size) -> List<Lookup?> {
-  claim result.size == mixer.carriers.size
-  claim every size, found in result {
-    if found is some(lookup) {
-      lookup.covers(mixer.carriers[mixer.carriers.size - size..], mixer.tolerance)
-    }
-  }
-
-  claim never panics
-
-  count = mixer.carriers.size
-  whole = lookups_on(1, mixer, spur_count, room)
-  shared = best(mixer, room)
-  is_spoiled = whole.size < count
-    and mixer.carriers.last_items(whole.size).any(carrier => not carrier.is_on(shared))
-  partial = if is_spoiled { lookups_on(shared, mixer, spur_count, room) } else { [] }
-
-  List.filled_by(count, size => {
-    if size < whole.size { return whole[size] }
-
-    // The search would itself try the carriers that come before the last whole table. A lookup has
-    // to try fewer combinations, and not begin with one of them, since the search is better at
-    // skipping.
-    lookup = try partial.get(size)
-    untabled = mixer.carriers[count - size..count - whole.size + 1]
-    saves_work = count_combinations(lookup.left_out) < count_combinations(untabled)
-      and untabled[0].is_on(shared)
-    if saves_work { lookup } else { none }
-  })
-}
-
-// Returns a lookup for each size of tail from 0 up, as far as there's room for them, and they save
-// more work on this many spurs than they take.
-fn lookups_on(shared: PositiveHertz, mixer: Mixer, spur_count: Size, room: Size) -> List<Lookup> {
-  claim 1 <= result.size <= max(mixer.carriers.size, 1)
-  claim every size, lookup in result {
-    lookup.covers(mixer.carriers[mixer.carriers.size - size..], mixer.tolerance)
-  }
-
-  claim never panics
-
-  var lookups: List<Lookup> = [Lookup(mixer.tolerance, shared)], room_left = room
-  while lookups.size < mixer.carriers.size {
-    at = mixer.carriers.size - lookups.size
-    shorter = lookups[lookups.size - 1]
-    max_size = worthwhile_size(spur_count, mixer.carriers[..at + 1] + shorter.left_out, room_left)
-    longer = shorter.lengthened(mixer.carriers[at..], max_size) else break
-    if not can_leave_out(longer.left_out) { break }
-
-    room_left -= longer.size()
-    lookups.push(longer)
-  }
-
-  lookups
-}
-
-// Returns a rough lookup for each size of tail where it saves work, both on a spur that's soon
-// explained and on one that takes the search to the bounds.
-pub fn rough_lookups_of(
-  mixer: Mixer,
-  exact: [Lookup?],
-  spur_count: Size,
-  room: Room,
-) -> List<Lookup?> {
-  proved require exact.size == mixer.carriers.size + 1
-  claim result.size == exact.size
-  claim every size, found in result {
-    if found is some(lookup) {
-      lookup.covers(mixer.carriers[mixer.carriers.size - size..], mixer.tolerance)
-    }
-  }
-
-  claim never panics
-
-  whole_count = exact.count(found => found is some(lookup) and lookup.left_out.is_empty())
-  untabled = mixer.carriers.first_items(exact.size - whole_count)
-  entries = worthwhile_size(spur_count, untabled, room * entries_per_step)
-  rough = lookups_on_grid(mixer, entries)
-
-  usually = where_quicker(mixer.carriers, exact, rough, usual_bound)
-  at_bounds = where_quicker(mixer.carriers, exact, rough, max_hertz)
-  List.filled_by(exact.size, size => {
-    if size < rough.size and usually[size] and at_bounds[size] { rough[size] } else { none }
-  })
-}
-
-// For each rough lookup, whether it takes at most half the work that the search would otherwise do
-// on its tail, with coefficients up to `most`. Then even one that rules nothing out costs little.
-fn where_quicker(carriers: [Source], exact: [Lookup?], rough: [Lookup], most: Bound) -> List<Bool> {
-  proved require rough.size <= exact.size == carriers.size + 1
-  claim result.size == rough.size
-  claim never panics
-
-  var saves = List.filled(rough.size, false), work = 1.0, reach = 0.0
-  for size in 1..rough.size {
-    // The search only tries the coefficients that leave the later carriers a target in their reach.
-    first = carriers[carriers.size - size]
-    (bound, frequency) = (F64(min(first.bound, most)), F64(first.frequency))
-    work *= 2.0 * min(bound, reach / frequency) + 1.0
-    reach += bound * frequency
-
-    if exact[size] is some(lookup) { work = reads(lookup, most) }
-    saves[size] = 2.0 * reads(rough[size], most) <= work
-    if saves[size] { work = reads(rough[size], most) }
-  }
-
-  saves
-}
-
-fn reads(lookup: Lookup, most: Bound) -> F64 {
-  F64(count_combinations(lookup.left_out.map(odd => Source { ..odd, bound: min(odd.bound, most) })))
-}
-
-// Returns a rough lookup for each size of tail from 0 up, unless the carriers have no useful grid.
-fn lookups_on_grid(mixer: Mixer, entries: Size) -> List<Lookup> {
-  claim result.size <= mixer.carriers.size + 1
-  claim every size, lookup in result {
-    lookup.covers(mixer.carriers[mixer.carriers.size - size..], mixer.tolerance)
-  }
-
-  claim never panics
-
-  (spacing, ceiling) = best_grid(mixer, entries) else return []
-  var lookups: List<Lookup> = [Lookup.rough(mixer.tolerance, spacing, ceiling)]
-  while lookups.size <= mixer.carriers.size {
-    at = mixer.carriers.size - lookups.size
-    longer = lookups[lookups.size - 1].lengthened(mixer.carriers[at..], entries) else break
-    lookups.push(longer)
-  }
-
-  lookups
-}
-
-// A table is worth about as many entries as the lookups that it saves. Without it, each spur may
-// take one for every combination of the carriers that have no table.
-fn worthwhile_size(spur_count: Size, untabled: [Source], room: Size) -> Size {
-  min(count_combinations(untabled).checked_mul(spur_count) else room, room)
 }

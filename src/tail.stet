@@ -46,8 +46,7 @@ pub fn tails_of(mixer: Mixer, spur_count: Size, room: Room) -> List<Tail> {
   claim never panics
   claim terminates
 
-  // The tail of all the carriers has no exact lookup, since its table would be the largest.
-  lookups = table_choice.lookups_of(mixer, spur_count, room) + [none]
+  lookups = table_choice.exact_lookups_of(mixer, spur_count, room)
   rough_lookups = table_choice.rough_lookups_of(mixer, lookups, spur_count, room)
 
   (count, tolerance) = (mixer.carriers.size, mixer.tolerance)
