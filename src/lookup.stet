@@ -1,59 +1,59 @@
 // Finds out from a table whether some carriers can fit a target.
 //
-// A table stays small while its carriers are multiples of one reference, and a single carrier that
+// A table stays small while its carriers are multiples of one spacing, and a single carrier that
 // isn't makes it many times larger. So such carriers are left out of it, and a lookup tries each
-// combination of them. The reference 1 Hz leaves none out.
-import ./grid_table { Ceiling, GridTable }
+// combination of them. A spacing of 1 Hz leaves none out.
+import ./rough_table { OrderCeiling, RoughTable }
 import ./hertz { Hertz, PositiveHertz, max_hertz }
 import ./mixing {
   Bound, Source, Window, drift_of, fits, frequency_of, is_in_bounds, magnitude, nothing_fits,
   order_of, reach_of,
 }
-import ./order_table { OrderTable }
+import ./exact_table { ExactTable }
 
 part proofs/lookup
 
-type Table = exact(OrderTable) | rough(GridTable)
+type Table = exact(ExactTable) | rough(RoughTable)
 
 pub type Lookup {
   tolerance: Hertz,
-  reference: PositiveHertz,
+  spacing: PositiveHertz,
   table: Frozen<Table>,
   pub readonly left_out: List<Source>,
 }
   claim reach_of(@left_out) <= max_hertz
 
 pub spec fn Lookup.covers(self, carriers: [Source], tolerance: Hertz) -> Bool {
-  tabled = carriers_where(carriers, @reference, true)
+  tabled = carriers_where(carriers, @spacing, true)
   @tolerance == tolerance
-    and @left_out == carriers_where(carriers, @reference, false)
+    and @left_out == carriers_where(carriers, @spacing, false)
     and reach_of(@left_out) <= reach_of(carriers)
     and match @table.value {
       :exact(table) => table.covers(tabled, tolerance)
         and table.extent() + reach_of(@left_out) <= tolerance + reach_of(carriers)
       :rough(table) => table.carriers == tabled
         and table.tolerance == tolerance
-        and table.spacing == @reference
+        and table.spacing == @spacing
         and reach_of(tabled) <= reach_of(carriers)
     }
 }
 
-// The lookup for no carriers.
-pub fn Lookup.new(tolerance: Hertz, reference: PositiveHertz) -> Lookup {
+// The lookup for no carriers, with an exact table.
+pub fn Lookup.exact(tolerance: Hertz, spacing: PositiveHertz) -> Lookup {
   claim result.covers([], tolerance)
   claim never panics
 
-  table = Table.exact(OrderTable(tolerance))
-  Lookup { tolerance, reference, table: Frozen.of(table), left_out: [] }
+  table = Table.exact(ExactTable(tolerance))
+  Lookup { tolerance, spacing, table: Frozen.of(table), left_out: [] }
 }
 
-// The same with a GridTable, which holds more carriers, and lets some misses through.
-pub fn Lookup.rough(tolerance: Hertz, reference: PositiveHertz, ceiling: Ceiling) -> Lookup {
+// The same with a rough table, which holds more carriers, and lets some misses through.
+pub fn Lookup.rough(tolerance: Hertz, spacing: PositiveHertz, ceiling: OrderCeiling) -> Lookup {
   claim result.covers([], tolerance)
   claim never panics
 
-  table = Table.rough(GridTable(tolerance, reference, ceiling))
-  Lookup { tolerance, reference, table: Frozen.of(table), left_out: [] }
+  table = Table.rough(RoughTable(tolerance, spacing, ceiling))
+  Lookup { tolerance, spacing, table: Frozen.of(table), left_out: [] }
 }
 
 pub fn Lookup.size(self) -> Size {
@@ -75,15 +75,15 @@ pub fn Lookup.lengthened(self, carriers: [Source], max_size: Size) -> Lookup? {
   claim never panics
 
   if @size() > max_size { return none }
-  if not carriers[0].is_on(@reference) {
+  if not carriers[0].is_on(@spacing) {
     return Lookup { ..self, left_out: [carriers[0]] + @left_out }
   }
 
   table: Table = match @table.value {
     :exact(shorter) => {
       longer = try shorter.with_carrier(carriers[0], max_size)
-      spec tabled = carriers_where(carriers, @reference, true)
-      proof order_table.extension_covers(longer, shorter, tabled, @tolerance)
+      spec tabled = carriers_where(carriers, @spacing, true)
+      proof exact_table.extension_covers(longer, shorter, tabled, @tolerance)
       :exact(longer)
     }
     :rough(shorter) => :rough(try shorter.with_carrier(carriers[0], max_size))

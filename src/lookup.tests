@@ -9,7 +9,7 @@ test "a lookup is exact, whichever carriers it leaves out" (seed: u32) {
   for _ in 0..rng.below(5) { carriers.push(any_source(edit rng, 12, 2)) }
 
   tolerance = rng.below(2)
-  var built = Lookup(tolerance, 1 + rng.below(4))
+  var built = Lookup.exact(tolerance, 1 + rng.below(4))
   for at in reverse 0..carriers.size {
     built = built.lengthened(carriers[at..], 1000) else panic("the table is small")
   }
@@ -23,15 +23,15 @@ test "a lookup is exact, whichever carriers it leaves out" (seed: u32) {
 
 test "a rough lookup is exact too, if only the carriers that it leaves out drift" (seed: u32) {
   var rng = random.new(seed)
-  reference = 1 + rng.below(4)
+  spacing = 1 + rng.below(4)
   var carriers = List<Source>()
   for _ in 0..rng.below(5) {
     carrier = any_source(edit rng, 12, 2)
-    carriers.push(if carrier.is_on(reference) { Source { ..carrier, drift: 0 } } else { carrier })
+    carriers.push(if carrier.is_on(spacing) { Source { ..carrier, drift: 0 } } else { carrier })
   }
 
   tolerance = rng.below(2)
-  var built = Lookup.rough(tolerance, reference, 6)
+  var built = Lookup.rough(tolerance, spacing, 6)
   for at in reverse 0..carriers.size {
     built = built.lengthened(carriers[at..], 1000) else panic("the table is small")
   }

@@ -72,7 +72,7 @@ test "so many combinations that they can't be counted in 64 bits" {
   expect explained(mixer, 2000) == [1, 1] + List.filled(43, 0)
 }
 
-test "a spur between the multiples of a shared reference is soon found to be unexplained" {
+test "a spur between the multiples of the spacing is soon found to be unexplained" {
   mixer = mixer_of(List.filled_by(12, i => 1000 * (i + 1)), 10, 5)
   expect explained(mixer, 20_006, 100_000) is none
   expect explained(mixer, 20_005, 100_000) == [0, 0, 0, 0, 0, 0, 0, 1, 0, 0, 0, 1]

@@ -14,12 +14,12 @@
 //
 // The tail of all the carriers never gets an exact table. That would be the largest, and each spur
 // only asks it where to start.
-import ./grid_table { Ceiling }
+import ./rough_table { OrderCeiling }
 import ./hertz { Hertz, PositiveHertz, max_hertz }
 import ./lookup { Lookup }
 import ./mixing { Bound, Mixer, Source, count_combinations }
 
-// How many steps the whole tables may have in all, at 16 bytes each. Those on a reference may have
+// How many steps the whole tables may have in all, at 16 bytes each. The partial ones may have
 // as many again, and the rough ones as much memory. It only affects speed and memory.
 pub const table_room = 1 << 22
 
@@ -34,14 +34,14 @@ const usual_bound = 16
 // The most times that one lookup may read its table.
 const max_reads = 1 << 22
 
-// Tables are built from the last carrier back, and can leave out only a few. So a reference that's
+// Tables are built from the last carrier back, and can leave out only a few. So a spacing that's
 // of any use is shared by several of the last ones.
 const sampled_carriers = 16
 
-// How many carriers may be off a grid table's spacing.
+// How many carriers may be off a rough table's spacing.
 type OddCount = Int where 0 <= it <= 3
 
-// Few spurs need a higher order than this of the carriers that are on a grid, so holding it is as
+// Few spurs need a higher order than this of the carriers in a rough table, so holding it is as
 // good as holding every order.
 const ample_order = 64
 
@@ -66,15 +66,15 @@ pub fn exact_lookups_of(mixer: Mixer, spur_count: Size, room: Room) -> List<Look
 
   count = mixer.carriers.size
   budget = Budget.exact(spur_count, room)
-  var lookups = lookups_from(Lookup(mixer.tolerance, 1), mixer, budget)
+  var lookups = lookups_from(Lookup.exact(mixer.tolerance, 1), mixer, budget)
   whole_count = lookups.find_where(found => found is none) else return lookups
 
-  spacing = best(mixer, room)
+  spacing = best_exact_spacing(mixer, room)
   is_spoiled = whole_count < count
     and mixer.carriers.last_items(whole_count).any(carrier => not carrier.is_on(spacing))
   if not is_spoiled { return lookups }
 
-  partial = lookups_from(Lookup(mixer.tolerance, spacing), mixer, budget)
+  partial = lookups_from(Lookup.exact(mixer.tolerance, spacing), mixer, budget)
   for size in whole_count..count {
     // The search would itself try the carriers that come before the last whole table. A lookup has
     // to try fewer combinations, and not begin with one of them, since the search is better at
@@ -104,7 +104,7 @@ pub fn rough_lookups_of(
   whole_count = exact.count(found => found is some(lookup) and lookup.left_out.is_empty())
   untabled = mixer.carriers.first_items(exact.size - whole_count)
   entries = worthwhile_size(spur_count, untabled, room * entries_per_step)
-  (spacing, ceiling) = best_grid(mixer, entries) else return List.filled(exact.size, none)
+  (spacing, ceiling) = best_rough_spacing(mixer, entries) else return List.filled(exact.size, none)
   rough = lookups_from(Lookup.rough(mixer.tolerance, spacing, ceiling), mixer, :rough(entries))
 
   usually = where_quicker(mixer.carriers, exact, rough, usual_bound)
@@ -196,33 +196,33 @@ fn reads(lookup: Lookup, most: Bound) -> F64 {
   F64(count_combinations(lookup.left_out.map(odd => Source { ..odd, bound: min(odd.bound, most) })))
 }
 
-// Returns the reference that lets tables of `room` steps in all hold the most carriers.
-fn best(mixer: Mixer, room: Size) -> PositiveHertz {
+// Returns the spacing that lets exact tables of `room` steps in all hold the most carriers.
+fn best_exact_spacing(mixer: Mixer, room: Size) -> PositiveHertz {
   claim never panics
   claim terminates
 
-  var reference: PositiveHertz = 1, most: Size = 0
+  var best: PositiveHertz = 1, most: Size = 0
   sample = mixer.carriers.last_items(sampled_carriers)
   for at, a in sample {
     for b in sample[..at] {
-      shared = a.frequency.gcd(b.frequency)
-      held = carriers_held(mixer, shared, room)
-      if held > most { (reference, most) = (shared, held) }
+      spacing = a.frequency.gcd(b.frequency)
+      held = carriers_held(mixer, spacing, room)
+      if held > most { (best, most) = (spacing, held) }
     }
   }
 
-  reference
+  best
 }
 
-// A table has at most two steps for each multiple of the reference that its carriers can reach.
-fn carriers_held(mixer: Mixer, reference: PositiveHertz, room: Size) -> Size {
+// An exact table has at most two steps for each multiple of the spacing within its carriers' reach.
+fn carriers_held(mixer: Mixer, spacing: PositiveHertz, room: Size) -> Size {
   var held: Size = 0, left_out = List<Source>(), multiples: i128 = 1, steps: i128 = 0
   for _, carrier in reverse mixer.carriers {
-    if not carrier.is_on(reference) {
+    if not carrier.is_on(spacing) {
       left_out.push(carrier)
       if not can_leave_out(left_out) { break }
     } else {
-      multiples += 2 * i128(carrier.bound) * i128(carrier.frequency / reference)
+      multiples += 2 * i128(carrier.bound) * i128(carrier.frequency / spacing)
       steps += 2 * multiples
       if steps > room { break }
       held += 1
@@ -232,18 +232,18 @@ fn carriers_held(mixer: Mixer, reference: PositiveHertz, room: Size) -> Size {
   held
 }
 
-// Returns the spacing and the ceiling for grid tables of `room` entries in all, or none if they
+// Returns the spacing and the ceiling for rough tables of `room` entries in all, or none if they
 // couldn't even hold the first order.
 //
 // A wider spacing leaves room for higher orders, but each carrier that's off it multiplies the
 // reads of a lookup. So leaving one out has to at least double the order that's held.
-fn best_grid(mixer: Mixer, room: Size) -> (PositiveHertz, Ceiling)? {
+fn best_rough_spacing(mixer: Mixer, room: Size) -> (PositiveHertz, OrderCeiling)? {
   claim never panics
   claim terminates
 
-  var best: (PositiveHertz, Ceiling)? = none, most = 0.0
-  for shared, odd in spacings_of(mixer.carriers) {
-    spacing = PositiveHertz.of(shared) else continue
+  var best: (PositiveHertz, OrderCeiling)? = none, most = 0.0
+  for candidate, odd in spacings_of(mixer.carriers) {
+    spacing = PositiveHertz.of(candidate) else continue
     order = highest_order_held(mixer, spacing, room)
     held = if order == mixer.highest_order() { ample_order } else { min(order, ample_order) }
     merit = F64(held) / 2.0.powi(odd)
@@ -284,7 +284,7 @@ fn highest_order_held(mixer: Mixer, spacing: PositiveHertz, room: Size) -> u16 {
   claim terminates
 
   var order = min(mixer.highest_order(), Int(u16.max_value()) - 1)
-  while order > 0 and not grids_fit(mixer.carriers, spacing, u16(order), room) {
+  while order > 0 and not is_room_for_order(mixer.carriers, spacing, u16(order), room) {
     decreases order
 
     order = order * 7 / 8
@@ -293,17 +293,17 @@ fn highest_order_held(mixer: Mixer, spacing: PositiveHertz, room: Size) -> u16 {
   u16(order)
 }
 
-// Each table runs from 0 Hz to as far as its carriers can reach within the order.
-fn grids_fit(carriers: [Source], spacing: PositiveHertz, order: u16, room: Size) -> Bool {
+// Each rough table runs from 0 Hz to as far as its carriers can reach within the order.
+fn is_room_for_order(carriers: [Source], spacing: PositiveHertz, order: u16, room: Size) -> Bool {
   claim never panics
 
   var entries: i128 = 0, reach: i128 = 0, largest: Hertz = 0
   for _, carrier in reverse carriers {
     if carrier.bound == 0 or not carrier.is_on(spacing) { continue }
 
-    step = carrier.frequency / spacing
-    largest = max(largest, step)
-    reach = min(reach + i128(step) * i128(carrier.bound), i128(largest) * i128(order))
+    own_multiple = carrier.frequency / spacing
+    largest = max(largest, own_multiple)
+    reach = min(reach + i128(own_multiple) * i128(carrier.bound), i128(largest) * i128(order))
     entries += reach + 1
     if entries > room { return false }
   }

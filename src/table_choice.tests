@@ -1,33 +1,34 @@
 import ./rig { mixer_of }
 
 fn best_for(carriers: List<PositiveHertz>, room: Size) -> PositiveHertz {
-  best(mixer_of(carriers, 10, 0), room)
+  best_exact_spacing(mixer_of(carriers, 10, 0), room)
 }
 
-test "an odd carrier counts towards the reference only if there's room for it" {
+test "an odd carrier counts towards the spacing only if there's room for it" {
   expect best_for([2000, 3000, 5000, 7], 1000) == 1000
   expect best_for([2000, 3000, 5000, 7], 1_000_000) == 1
 }
 
-test "with no two carriers to share one, the reference leaves nothing out" {
+test "with no two carriers to share one, the spacing leaves nothing out" {
   expect best_for([], 1000) == 1 and best_for([2000], 1000) == 1
 }
 
-test "a grid's ceiling is above the highest order, or as high as there's room for" {
+test "a rough table's ceiling is above the highest order, or as high as there's room for" {
   mixer = mixer_of([2000, 3000, 5000, 7000, 11_000], 10, 0)
-  expect best_grid(mixer, 10_000) == (1000, 51)
-  expect best_grid(mixer, 400) == (1000, 8)
-  expect best_grid(mixer, 10) is none and best_grid(mixer_of([], 10, 0), 1000) is none
+  expect best_rough_spacing(mixer, 10_000) == (1000, 51)
+  expect best_rough_spacing(mixer, 400) == (1000, 8)
+  expect best_rough_spacing(mixer, 10) is none
+  expect best_rough_spacing(mixer_of([], 10, 0), 1000) is none
 }
 
-test "a grid leaves odd carriers out only if that makes room for much higher orders" {
+test "a rough table leaves odd carriers out only to make room for much higher orders" {
   mixer = mixer_of(each([7, 2000, 3000, 5000], [2000, 7, 3000, 5000], [2000, 3000, 5000, 7]), 10, 0)
-  expect best_grid(mixer, 1_000_000) == (1, 41)
-  expect best_grid(mixer, 50_000) == (1000, 41)
+  expect best_rough_spacing(mixer, 1_000_000) == (1, 41)
+  expect best_rough_spacing(mixer, 50_000) == (1000, 41)
 }
 
-test "a grid's spacing needn't be that of any two carriers" {
-  expect best_grid(mixer_of([6000, 7, 10_000, 15_000, 11], 10, 0), 1000) == (1000, 51)
+test "a rough table's spacing needn't be that of any two carriers" {
+  expect best_rough_spacing(mixer_of([6000, 7, 10_000, 15_000, 11], 10, 0), 1000) == (1000, 51)
 }
 
 // For each size of tail, how many carriers its table leaves out, or none if it has no table.

@@ -2,8 +2,8 @@
 //
 // The tail of all the carriers tells it which order to start from. The tail after a carrier lets it
 // skip any coefficient of that carrier which leaves the rest something that they can't make up.
-import ./drift_ceiling { DriftCeiling }
-import ./grid { is_spacing_of }
+import ./most_drift { MostDrift, drift_is_limited }
+import ./spacing { fit_is_near, is_near_multiple, is_spacing_of, narrowed_spacing }
 import ./hertz { Hertz, PositiveHertz, max_hertz }
 import ./lookup { Lookup }
 import ./mixing {
@@ -18,9 +18,9 @@ pub type Tail {
   tolerance: Hertz,
   reach: Hertz,    // the highest frequency that any combination may really have
   largest: Hertz,  // the highest that any carrier may really be, unless its bound is 0
-  most_drift: DriftCeiling,
+  most_drift: MostDrift,
   spacing: Hertz,         // what every carrier is a multiple of
-  lookup: Lookup?,        // none if it's too large, or wouldn't pay for itself
+  exact_lookup: Lookup?,  // none if it's too large, or wouldn't pay for itself
   rough_lookup: Lookup?,  // none unless it saves work that the other one doesn't
 }
 
@@ -31,7 +31,7 @@ pub spec fn Tail.describes(self, carriers: [Source], window: Int) -> Bool {
     and @most_drift.covers(carriers)
     and mixing.are_at_most(carriers, @largest)
     and is_spacing_of(@spacing, carriers)
-    and (if @lookup is some(lookup) { lookup.covers(carriers, @tolerance) })
+    and (if @exact_lookup is some(exact) { exact.covers(carriers, @tolerance) })
     and if @rough_lookup is some(rough) { rough.covers(carriers, @tolerance) }
 }
 
@@ -46,8 +46,8 @@ pub fn tails_of(mixer: Mixer, spur_count: Size, room: Room) -> List<Tail> {
   claim never panics
   claim terminates
 
-  lookups = table_choice.exact_lookups_of(mixer, spur_count, room)
-  rough_lookups = table_choice.rough_lookups_of(mixer, lookups, spur_count, room)
+  exact_lookups = table_choice.exact_lookups_of(mixer, spur_count, room)
+  rough_lookups = table_choice.rough_lookups_of(mixer, exact_lookups, spur_count, room)
 
   (count, tolerance) = (mixer.carriers.size, mixer.tolerance)
   var tails = List<Tail>(), reach: Hertz = 0, largest: Hertz = 0, spacing: Hertz = 0
@@ -63,13 +63,13 @@ pub fn tails_of(mixer: Mixer, spur_count: Size, room: Room) -> List<Tail> {
     carriers = mixer.carriers[count - size..]
     if carriers.first() is some(first) {
       reach += first.bound * (first.frequency + first.drift)
-      spacing = grid.narrowed(spacing, carriers)
+      spacing = narrowed_spacing(spacing, carriers)
       if first.bound > 0 { largest = max(largest, first.frequency + first.drift) }
     }
 
-    most_drift = DriftCeiling(carriers)
-    (lookup, rough_lookup) = (lookups[size], rough_lookups[size])
-    tails.push(Tail { tolerance, reach, largest, most_drift, spacing, lookup, rough_lookup })
+    most_drift = MostDrift(carriers)
+    (exact_lookup, rough_lookup) = (exact_lookups[size], rough_lookups[size])
+    tails.push(Tail { tolerance, reach, largest, most_drift, spacing, exact_lookup, rough_lookup })
   }
 
   tails.reverse()
@@ -88,12 +88,12 @@ pub inline fn Tail.may_fit(self, window: Window, target: Int, max_order: Bound) 
   claim terminates
 
   if target.abs() > @furthest_target(window, max_order) { return false }
-  if @lookup is none and not @is_near(window, target, max_order) { return false }
+  if @exact_lookup is none and not @is_near(window, target, max_order) { return false }
 
   slack = window - @tolerance
   if @rough_lookup is some(rough) and not rough.may_fit(target, slack, max_order) { return false }
-  lookup = @lookup else return true
-  lookup.may_fit(target, slack, max_order)
+  exact = @exact_lookup else return true
+  exact.may_fit(target, slack, max_order)
 }
 
 // Returns the lowest order at which the target may fit, or none if it can't up to the highest.
@@ -127,5 +127,5 @@ pub fn Tail.lowest_order(self, window: Window, target: Int, highest: Bound) -> B
 
 // Whether the target is within the widest window of a multiple of the spacing.
 fn Tail.is_near(self, window: Window, target: Int, max_order: Bound) -> Bool {
-  grid.is_near(target, @spacing, window + @most_drift.at(max_order))
+  is_near_multiple(target, @spacing, window + @most_drift.at(max_order))
 }

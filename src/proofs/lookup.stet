@@ -2,29 +2,25 @@
 // a part for the others, whose frequencies, drifts and orders add up.
 part of lookup
 
-// The carriers that are on the reference, or else those that aren't.
-spec fn carriers_where(
-  carriers: [Source],
-  reference: PositiveHertz,
-  is_multiple: Bool,
-) -> [Source] {
+// The carriers that are on the spacing, or else those that aren't.
+spec fn carriers_where(carriers: [Source], spacing: PositiveHertz, is_multiple: Bool) -> [Source] {
   if carriers.size == 0 { return [] }
 
-  later = carriers_where(carriers[1..], reference, is_multiple)
-  if carriers[0].is_on(reference) == is_multiple { [carriers[0]] + later } else { later }
+  later = carriers_where(carriers[1..], spacing, is_multiple)
+  if carriers[0].is_on(spacing) == is_multiple { [carriers[0]] + later } else { later }
 }
 
 // A combination's coefficients for those carriers.
 spec fn coefficients_where(
   combination: [Int],
   carriers: [Source],
-  reference: PositiveHertz,
+  spacing: PositiveHertz,
   is_multiple: Bool,
 ) -> [Int] {
   if carriers.size == 0 or combination.size == 0 { return [] }
 
-  later = coefficients_where(combination[1..], carriers[1..], reference, is_multiple)
-  if carriers[0].is_on(reference) == is_multiple { [combination[0]] + later } else { later }
+  later = coefficients_where(combination[1..], carriers[1..], spacing, is_multiple)
+  if carriers[0].is_on(spacing) == is_multiple { [combination[0]] + later } else { later }
 }
 
 spec fn Table.rules_out(self, target: Int, slack: Int, max_order: Int) -> Bool {
@@ -65,11 +61,11 @@ spec fn rules_out(
   }
 }
 
-proof fn splits(carriers: [Source], reference: PositiveHertz, combination: [Int]) {
-  spec tabled = carriers_where(carriers, reference, true)
-  spec left_out = carriers_where(carriers, reference, false)
-  spec tabled_part = coefficients_where(combination, carriers, reference, true)
-  spec left_out_part = coefficients_where(combination, carriers, reference, false)
+proof fn splits(carriers: [Source], spacing: PositiveHertz, combination: [Int]) {
+  spec tabled = carriers_where(carriers, spacing, true)
+  spec left_out = carriers_where(carriers, spacing, false)
+  spec tabled_part = coefficients_where(combination, carriers, spacing, true)
+  spec left_out_part = coefficients_where(combination, carriers, spacing, false)
 
   require is_in_bounds(carriers, combination)
 
@@ -81,7 +77,7 @@ proof fn splits(carriers: [Source], reference: PositiveHertz, combination: [Int]
   claim frequency_of(carriers, combination)
     == frequency_of(tabled, tabled_part) + frequency_of(left_out, left_out_part)
 
-  if carriers.size > 0 { splits(carriers[1..], reference, combination[1..]) }
+  if carriers.size > 0 { splits(carriers[1..], spacing, combination[1..]) }
 }
 
 pub proof fn may_fit_is_safe(
@@ -104,14 +100,14 @@ pub proof fn may_fit_is_safe(
   } by {
     if fits(carriers, tolerance + slack, target, combination)
         and order_of(combination) <= max_order {
-      splits(carriers, lookup.reference, combination)
-      tabled = carriers_where(carriers, lookup.reference, true)
-      tabled_part = coefficients_where(combination, carriers, lookup.reference, true)
-      left_out_part = coefficients_where(combination, carriers, lookup.reference, false)
+      splits(carriers, lookup.spacing, combination)
+      tabled = carriers_where(carriers, lookup.spacing, true)
+      tabled_part = coefficients_where(combination, carriers, lookup.spacing, true)
+      left_out_part = coefficients_where(combination, carriers, lookup.spacing, false)
       left = target - frequency_of(lookup.left_out, left_out_part)
       wider = slack + drift_of(lookup.left_out, left_out_part)
       if lookup.table.value is :exact(table) {
-        order_table.covers_with_slack(table, tabled, tolerance, left, wider, tabled_part)
+        exact_table.covers_with_slack(table, tabled, tolerance, left, wider, tabled_part)
       }
     }
   }

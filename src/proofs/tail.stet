@@ -36,7 +36,7 @@ pub proof fn may_fit_is_safe(
   }
 
   slack = window - tail.tolerance
-  if tail.lookup is some(exact) {
+  if tail.exact_lookup is some(exact) {
     lookup.may_fit_is_safe(exact, carriers, tail.tolerance, target, slack, max_order)
   }
 
@@ -49,8 +49,8 @@ pub proof fn may_fit_is_safe(
       tail.is_near(window, target, max_order)
     }
   } by {
-    drift_ceiling.is_safe(tail.most_drift, carriers, max_order, combination)
+    drift_is_limited(tail.most_drift, carriers, max_order, combination)
     widest = window + tail.most_drift.at(max_order)
-    grid.fit_is_near(tail.spacing, carriers, target, widest, combination)
+    fit_is_near(tail.spacing, carriers, target, widest, combination)
   }
 }

@@ -1,5 +1,5 @@
 // The terms in which the proofs about a table's steps are stated.
-part of order_table
+part of exact_table
 
 spec fn is_sorted(steps: [Step]) -> Bool {
   every j in 0..steps.size {
@@ -144,8 +144,8 @@ proof fn stride_spreads(
 }
 
 proof fn extension_has(
-  longer: OrderTable,
-  shorter: OrderTable,
+  longer: ExactTable,
+  shorter: ExactTable,
   carriers: [Source],
   tolerance: Hertz,
   target: Target,

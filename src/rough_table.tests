@@ -2,8 +2,8 @@ import random
 import ./exhaustive
 import ./rig { any_source }
 
-fn table_of(carriers: [Source], tolerance: Hertz, ceiling: Ceiling) -> GridTable {
-  var built = GridTable(tolerance, 10, ceiling)
+fn table_of(carriers: [Source], tolerance: Hertz, ceiling: OrderCeiling) -> RoughTable {
+  var built = RoughTable(tolerance, 10, ceiling)
   for _, carrier in reverse carriers {
     built = built.with_carrier(carrier, 10_000) else panic("the table is small")
   }
@@ -39,7 +39,7 @@ test "the ceiling limits its size, however large the bound is" {
 
 test "a table that would be too large isn't made" {
   carrier = Source { frequency: 70, bound: 3 }
-  expect GridTable(0, 10, 100).with_carrier(carrier, 22) is not none
-  expect GridTable(0, 10, 100).with_carrier(carrier, 21) is none
-  expect GridTable(0, 1, 2).with_carrier(Source { frequency: max_hertz, bound: 1 }, 1000) is none
+  expect RoughTable(0, 10, 100).with_carrier(carrier, 22) is not none
+  expect RoughTable(0, 10, 100).with_carrier(carrier, 21) is none
+  expect RoughTable(0, 1, 2).with_carrier(Source { frequency: max_hertz, bound: 1 }, 1000) is none
 }

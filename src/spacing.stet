@@ -9,7 +9,7 @@ pub spec fn is_spacing_of(spacing: Hertz, carriers: [Source]) -> Bool {
 }
 
 // Given the spacing of all of these carriers but the first, returns the spacing of all of them.
-pub fn narrowed(spacing: Hertz, carriers: [Source]) -> Hertz {
+pub fn narrowed_spacing(spacing: Hertz, carriers: [Source]) -> Hertz {
   proved require carriers.size > 0 and is_spacing_of(spacing, carriers[1..])
   claim is_spacing_of(result, carriers)
   claim never panics
@@ -18,7 +18,7 @@ pub fn narrowed(spacing: Hertz, carriers: [Source]) -> Hertz {
 }
 
 // Whether the target is within the window of a multiple of the spacing.
-pub fn is_near(target: Int, spacing: Hertz, window: Int) -> Bool {
+pub fn is_near_multiple(target: Int, spacing: Hertz, window: Int) -> Bool {
   proved require window >= 0
 
   if spacing == 0 { return -window <= target <= window }
@@ -37,26 +37,28 @@ pub proof fn fit_is_near(
   require is_spacing_of(spacing, carriers), is_in_bounds(carriers, combination)
   require magnitude(target) <= 3 * max_hertz, 0 <= window <= 4 * max_hertz
   require magnitude(frequency_of(carriers, combination) - target) <= window
-  claim is_near(target, spacing, window)
+  claim is_near_multiple(target, spacing, window)
 
   if spacing > 0 { lands_on_multiple(spacing, carriers, combination) }
 }
 
-pub spec fn multiples(spacing: PositiveHertz, carriers: [Source], combination: [Int]) -> Int {
+// Which multiple of the spacing a combination lands on.
+pub spec fn multiple_of(spacing: PositiveHertz, carriers: [Source], combination: [Int]) -> Int {
   if carriers.size == 0 or combination.size == 0 { return 0 }
   combination[0] * (carriers[0].frequency / spacing)
-    + multiples(spacing, carriers[1..], combination[1..])
+    + multiple_of(spacing, carriers[1..], combination[1..])
 }
 
 pub proof fn lands_on_multiple(spacing: PositiveHertz, carriers: [Source], combination: [Int]) {
   require is_spacing_of(spacing, carriers), is_in_bounds(carriers, combination)
-  claim frequency_of(carriers, combination) == multiples(spacing, carriers, combination) * spacing
+  claim frequency_of(carriers, combination) == multiple_of(spacing, carriers, combination) * spacing
 
   if carriers.size > 0 and combination.size > 0 {
     lands_on_multiple(spacing, carriers[1..], combination[1..])
   }
 }
 
-expect is_near(2005, 1000, 5) and is_near(-2005, 1000, 5) and is_near(1995, 1000, 5)
-expect not is_near(2006, 1000, 5) and not is_near(-1994, 1000, 5)
-expect is_near(-5, 0, 5) and not is_near(6, 0, 5)
+expect is_near_multiple(2005, 1000, 5) and is_near_multiple(-2005, 1000, 5)
+expect is_near_multiple(1995, 1000, 5)
+expect not is_near_multiple(2006, 1000, 5) and not is_near_multiple(-1994, 1000, 5)
+expect is_near_multiple(-5, 0, 5) and not is_near_multiple(6, 0, 5)

@@ -1,8 +1,8 @@
 import ./hertz { PositiveHertz }
 import ./rig { sources }
 
-fn table_of(carriers: [PositiveHertz], max_coefficient: Bound, tolerance: Hertz) -> OrderTable {
-  var built = OrderTable(tolerance)
+fn table_of(carriers: [PositiveHertz], max_coefficient: Bound, tolerance: Hertz) -> ExactTable {
+  var built = ExactTable(tolerance)
   for carrier in sources(carriers, max_coefficient) {
     built = built.with_carrier(carrier, 10_000) else panic("the table is small")
   }
@@ -43,7 +43,7 @@ test "a drifting carrier's multiples are exactly as wide as their windows" (
   a_drift: Few,
   b_drift: Few,
 ) {
-  var built = OrderTable(0)
+  var built = ExactTable(0)
   for (frequency, drift) in [(7 * a, a_drift), (7 * b + 1, b_drift)] {
     carrier = Source { frequency, bound, drift }
     built = built.with_carrier(carrier, 10_000) else panic("the table is small")

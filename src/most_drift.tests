@@ -2,7 +2,7 @@ import random
 import ./rig { any_source }
 
 // The search only needs it never to be too low, but it's slow if it's too high.
-test "the ceiling is what the carriers that drift most add up to" (seed: u32) {
+test "the most drift is what the carriers that drift most add up to" (seed: u32) {
   var rng = random.new(seed)
   var carriers = List<Source>(), drifts = List<Int>()
   for _ in 0..rng.below(6) {
@@ -13,6 +13,6 @@ test "the ceiling is what the carriers that drift most add up to" (seed: u32) {
 
   drifts.sort()
   for order in 0..17 {
-    expect DriftCeiling(carriers).at(order) == drifts.last_items(order).sum()
+    expect MostDrift(carriers).at(order) == drifts.last_items(order).sum()
   }
 }

@@ -1,12 +1,12 @@
-// A table of the lowest order at which some carriers fit each target.
+// An exact table of the lowest order at which some carriers fit each target.
 //
 // That's a step function of the target, so it's kept as a sorted list of the places where it
 // changes. Combinations that land on or near one another share their steps. So the table stays
-// small where a search is slowest, as when every carrier is a multiple of one reference.
+// small where a search is slowest, as when every carrier is a multiple of one spacing.
 import ./hertz { Hertz, max_hertz }
 import ./mixing { Bound, Source, fits, frequency_of, magnitude, nothing_fits, order_of }
 
-part proofs/order_table
+part proofs/exact_table
 
 // The order of a target that nothing fits. It's above every real one.
 const no_fit = max_hertz + 1
@@ -18,7 +18,7 @@ data Step { from: Int, order: Order }
 
 // A binary search of a whole table mostly waits for memory. So the targets are cut into buckets of
 // equal width, and `edges` has the number of steps that start at or before each bucket's edge.
-pub type OrderTable { steps: List<Step>, origin: Origin, bucket_width: Width, edges: List<Size> }
+pub type ExactTable { steps: List<Step>, origin: Origin, bucket_width: Width, edges: List<Size> }
   claim @steps.size > 0 and is_sorted(@steps) and @origin == @steps[0].from
   claim every edge, count in @edges { is_split(@steps, @origin + edge * @bucket_width, count) }
   claim @edges.size > 0 and @edges[@edges.size - 1] == @steps.size
@@ -32,19 +32,19 @@ const steps_per_bucket = 4
 
 // The table never asks for a higher order than some combination of these carriers has. That's all
 // that the search needs, in order to skip a target safely.
-pub spec fn OrderTable.covers(self, carriers: [Source], tolerance: Hertz) -> Bool {
+pub spec fn ExactTable.covers(self, carriers: [Source], tolerance: Hertz) -> Bool {
   every target: Target {
     nothing_fits(carriers, tolerance, target.hertz, order_at(@steps, target.hertz) - 1)
   }
 }
 
 // The table's lowest entry within `slack` of a target, for proofs in other modules.
-pub spec fn OrderTable.order_for(self, target: Int, slack: Int) -> Int {
+pub spec fn ExactTable.order_for(self, target: Int, slack: Int) -> Int {
   order_between(@steps, target - slack, target + slack)
 }
 
 // How far from 0 Hz the table's targets go. It's what keeps the sums on its steps within 64 bits.
-pub spec fn OrderTable.extent(self) -> Int { extent_of(@steps) }
+pub spec fn ExactTable.extent(self) -> Int { extent_of(@steps) }
 
 // Any target at all, even one that 64 bits can't hold.
 spec data Target { hertz: Int }
@@ -68,14 +68,14 @@ spec fn order_between(steps: [Step], low: Int, high: Int) -> Int {
 }
 
 // The table for no carriers, whose only combination lands on 0 Hz.
-pub fn OrderTable.new(tolerance: Hertz) -> OrderTable {
+pub fn ExactTable.new(tolerance: Hertz) -> ExactTable {
   claim result.covers([], tolerance) and result.extent() == tolerance
   claim never panics
 
   indexed([Step { from: -tolerance, order: 0 }, Step { from: tolerance + 1, order: no_fit }])
 }
 
-fn indexed(take steps: List<Step>) -> OrderTable {
+fn indexed(take steps: List<Step>) -> ExactTable {
   proved require is_sorted(steps) and order_at(steps, 0) == 0
   proved require extent_of(steps) <= 2 * max_hertz
   claim result.steps == old steps
@@ -85,7 +85,7 @@ fn indexed(take steps: List<Step>) -> OrderTable {
   buckets = steps.size.ceil_div(steps_per_bucket)
   bucket_width = (steps[steps.size - 1].from - origin) / buckets + 1
   edges = List.filled_by(buckets + 1, edge => steps_up_to(steps, origin + edge * bucket_width))
-  OrderTable { steps, origin, bucket_width, edges }
+  ExactTable { steps, origin, bucket_width, edges }
 }
 
 fn steps_up_to(steps: [Step], target: Int) -> Size {
@@ -94,10 +94,10 @@ fn steps_up_to(steps: [Step], target: Int) -> Size {
   steps.partition_point(step => step.from <= target)
 }
 
-pub fn OrderTable.size(self) -> Size { @steps.size }
+pub fn ExactTable.size(self) -> Size { @steps.size }
 
 // The lowest order of any target that's within `slack` of this one.
-pub inline fn OrderTable.lowest_order(self, target: Int, slack: Int) -> Int {
+pub inline fn ExactTable.lowest_order(self, target: Int, slack: Int) -> Int {
   proved require slack >= 0 and magnitude(target) + slack <= 4 * max_hertz
   claim result == @order_for(target, slack)
   claim never panics
@@ -125,7 +125,7 @@ fn lowest_between(steps: [Step], low: Int, high: Int) -> Int {
   lowest
 }
 
-inline fn OrderTable.count_up_to(self, target: Int) -> Size {
+inline fn ExactTable.count_up_to(self, target: Int) -> Size {
   proved require magnitude(target) <= 4 * max_hertz
   claim is_split(@steps, target, result)
   claim never panics
@@ -138,7 +138,7 @@ inline fn OrderTable.count_up_to(self, target: Int) -> Size {
 }
 
 // Returns the table with one more carrier, or none if that would take more than max_size steps.
-pub fn OrderTable.with_carrier(self, carrier: Source, max_size: Size) -> OrderTable? {
+pub fn ExactTable.with_carrier(self, carrier: Source, max_size: Size) -> ExactTable? {
   proved require @extent() + carrier.reach() <= 2 * max_hertz
   proved require carrier.reach() <= max_hertz
   claim if result is some(made) { made.size() <= max_size }
@@ -335,14 +335,14 @@ fn merge(own: [Step], moved: [Step], shift: Int, extra: Bound, max_size: Size) -
 }
 
 // Each entry allows for every multiple of one more carrier, at that multiple's cost.
-pub spec fn OrderTable.extends(self, shorter: OrderTable, carrier: Source) -> Bool {
+pub spec fn ExactTable.extends(self, shorter: ExactTable, carrier: Source) -> Bool {
   spreads(@steps, shorter.steps, carrier.frequency, carrier.drift, carrier.bound)
     and spreads(@steps, shorter.steps, -carrier.frequency, carrier.drift, carrier.bound)
 }
 
 pub proof fn extension_covers(
-  longer: OrderTable,
-  shorter: OrderTable,
+  longer: ExactTable,
+  shorter: ExactTable,
   carriers: [Source],
   tolerance: Hertz,
 ) {
@@ -363,7 +363,7 @@ pub proof fn extension_covers(
 
 // The table's lowest entry within the slack is no higher than a fit that needs that slack.
 pub proof fn covers_with_slack(
-  table: OrderTable,
+  table: ExactTable,
   carriers: [Source],
   tolerance: Hertz,
   target: Int,

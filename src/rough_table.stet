@@ -1,29 +1,29 @@
-// A table of the lowest order at which some carriers land on each multiple of their spacing.
+// A rough table of the lowest order at which some carriers land on each multiple of their spacing.
 //
-// It's rougher than an OrderTable, since it leaves out drift and orders above a ceiling. But it
+// It's rougher than an ExactTable, since it leaves out drift and orders above a ceiling. But it
 // takes 2 bytes where that takes 64, so it has room for dozens of carriers on one channel plan.
 import parallel
-import ./drift_ceiling { DriftCeiling }
-import ./grid { is_spacing_of }
+import ./most_drift { MostDrift, drift_is_limited }
+import ./spacing { is_spacing_of, lands_on_multiple, multiple_of }
 import ./hertz { Hertz, PositiveHertz, max_hertz }
 import ./mixing { Bound, Source, fits, is_in_bounds, magnitude, nothing_fits, order_of, reach_of }
 
-part proofs/grid_table
+part proofs/rough_table
 
 // A window that spans more multiples than this isn't worth a look, as it's seldom empty.
 const max_scanned = 64
 
 // An entry that's at the ceiling stands for that order or any higher one.
-pub type Ceiling = u16 where it >= 1
+pub type OrderCeiling = u16 where it >= 1
 
 // A multiple has the same order as its negative, so `orders` starts from 0 Hz. All that's past its
 // end is at the ceiling.
-pub type GridTable {
+pub type RoughTable {
   pub readonly carriers: List<Source>,
   pub readonly tolerance: Hertz,
   pub readonly spacing: PositiveHertz,
-  most_drift: DriftCeiling,
-  ceiling: Ceiling,
+  most_drift: MostDrift,
+  ceiling: OrderCeiling,
   orders: List<u16>,
 }
   claim is_spacing_of(@spacing, @carriers) and @most_drift.covers(@carriers)
@@ -31,18 +31,22 @@ pub type GridTable {
   claim is_never_too_high(@orders, @ceiling, @spacing, @carriers)
 
 // The table for no carriers, whose only combination lands on 0 Hz.
-pub fn GridTable.new(tolerance: Hertz, spacing: PositiveHertz, ceiling: Ceiling) -> GridTable {
+pub fn RoughTable.new(
+  tolerance: Hertz,
+  spacing: PositiveHertz,
+  ceiling: OrderCeiling,
+) -> RoughTable {
   claim result.carriers == [] and result.tolerance == tolerance and result.spacing == spacing
   claim never panics
 
-  GridTable { carriers: [], tolerance, spacing, most_drift: DriftCeiling([]), ceiling, orders: [0] }
+  RoughTable { carriers: [], tolerance, spacing, most_drift: MostDrift([]), ceiling, orders: [0] }
 }
 
-pub fn GridTable.size(self) -> Size { @orders.size }
+pub fn RoughTable.size(self) -> Size { @orders.size }
 
 // Returns false only if no combination up to max_order fits the target, with a tolerance that's
 // wider by `slack`.
-pub fn GridTable.may_fit(self, target: Int, slack: Int, max_order: Bound) -> Bool {
+pub fn RoughTable.may_fit(self, target: Int, slack: Int, max_order: Bound) -> Bool {
   proved require slack >= 0 and magnitude(target) + slack <= 4 * max_hertz
   claim result or nothing_fits(@carriers, @tolerance + slack, target, max_order)
   claim never panics
@@ -60,13 +64,13 @@ pub fn GridTable.may_fit(self, target: Int, slack: Int, max_order: Bound) -> Boo
   false
 }
 
-inline fn entry(orders: [u16], ceiling: Ceiling, multiple: Int) -> u16 {
+inline fn entry(orders: [u16], ceiling: OrderCeiling, multiple: Int) -> u16 {
   orders.get(multiple.abs()) else ceiling
 }
 
 // Returns the table with one more carrier in front, or none if that would take more than max_size
 // entries.
-pub fn GridTable.with_carrier(self, carrier: Source, max_size: Size) -> GridTable? {
+pub fn RoughTable.with_carrier(self, carrier: Source, max_size: Size) -> RoughTable? {
   proved require carrier.is_on(@spacing) and carrier.reach() + reach_of(@carriers) <= max_hertz
   claim if result is some(made) {
     made.carriers == [carrier] + @carriers
@@ -81,16 +85,16 @@ pub fn GridTable.with_carrier(self, carrier: Source, max_size: Size) -> GridTabl
 
   // Each round lets the coefficient grow by a stride. The strides are 1, 2, 4 and so on, and add up
   // to the bound, so a large bound takes few rounds.
-  step = carrier.frequency / @spacing
+  own_multiple = carrier.frequency / @spacing
   bound = min(carrier.bound, Int(@ceiling) - 1)
   var orders = @orders, covered: Bound = 0
   while covered < bound {
-    invariant spreads(orders, @orders, @ceiling, step, covered)
+    invariant spreads(orders, @orders, @ceiling, own_multiple, covered)
 
     stride = min(covered + 1, bound - covered)
-    if stride * step > max_size { return none }
+    if stride * own_multiple > max_size { return none }
 
-    orders = spread(orders, @ceiling, stride * step, stride)
+    orders = spread(orders, @ceiling, stride * own_multiple, stride)
     if orders.size > max_size { return none }
 
     covered += stride
@@ -98,11 +102,11 @@ pub fn GridTable.with_carrier(self, carrier: Source, max_size: Size) -> GridTabl
 
   carriers = [carrier] + @carriers
   proof covers_longer(orders, @orders, @ceiling, @spacing, carriers, bound)
-  GridTable { ..self, carriers, most_drift: DriftCeiling(carriers), orders }
+  RoughTable { ..self, carriers, most_drift: MostDrift(carriers), orders }
 }
 
 // Allows for moving by `shift` multiples, either way, for `extra` more orders.
-fn spread(orders: [u16], ceiling: Ceiling, shift: Size, extra: Bound) -> List<u16> {
+fn spread(orders: [u16], ceiling: OrderCeiling, shift: Size, extra: Bound) -> List<u16> {
   proved require every order in orders { order <= ceiling }
   claim every order in result { order <= ceiling }
   claim adds_stride(result, orders, ceiling, shift, extra)

@@ -6,11 +6,11 @@
 import ./hertz { Hertz, max_hertz }
 import ./mixing { Bound, Source, drift_of, is_in_bounds, order_of, reach_of }
 
-pub type DriftCeiling { total: Hertz, lines: List<Line> }
+pub type MostDrift { total: Hertz, lines: List<Line> }
 
 data Line { rate: Hertz, excess: Hertz }
 
-pub spec fn DriftCeiling.covers(self, carriers: [Source]) -> Bool {
+pub spec fn MostDrift.covers(self, carriers: [Source]) -> Bool {
   @total == excess_of(carriers, 0)
     and every line in @lines { line.excess == excess_of(carriers, line.rate) }
 }
@@ -22,7 +22,7 @@ spec fn excess_of(carriers: [Source], rate: Hertz) -> Int {
   carriers[0].bound * max(carriers[0].drift - rate, 0) + excess_of(carriers[1..], rate)
 }
 
-pub fn DriftCeiling.new(carriers: [Source]) -> DriftCeiling {
+pub fn MostDrift.new(carriers: [Source]) -> MostDrift {
   proved require reach_of(carriers) <= max_hertz
   claim result.covers(carriers)
   claim never panics
@@ -35,7 +35,7 @@ pub fn DriftCeiling.new(carriers: [Source]) -> DriftCeiling {
     }
   }
 
-  DriftCeiling { total: excess_above(carriers, 0), lines }
+  MostDrift { total: excess_above(carriers, 0), lines }
 }
 
 fn excess_above(carriers: [Source], rate: Hertz) -> Hertz {
@@ -53,7 +53,7 @@ fn excess_above(carriers: [Source], rate: Hertz) -> Hertz {
   excess
 }
 
-pub fn DriftCeiling.at(self, max_order: Bound) -> Hertz {
+pub fn MostDrift.at(self, max_order: Bound) -> Hertz {
   claim result == @total or any line in @lines { result == max_order * line.rate + line.excess }
   claim never panics
 
@@ -65,19 +65,19 @@ pub fn DriftCeiling.at(self, max_order: Bound) -> Hertz {
   least
 }
 
-pub proof fn is_safe(
-  ceiling: DriftCeiling,
+pub proof fn drift_is_limited(
+  most_drift: MostDrift,
   carriers: [Source],
   max_order: Bound,
   combination: [Int],
 ) {
-  require ceiling.covers(carriers), is_in_bounds(carriers, combination)
+  require most_drift.covers(carriers), is_in_bounds(carriers, combination)
   require order_of(combination) <= max_order
-  claim drift_of(carriers, combination) <= ceiling.at(max_order)
+  claim drift_of(carriers, combination) <= most_drift.at(max_order)
 
-  // The ceiling is the total or a point on one of the lines, and the drift is below each of those.
+  // The most is the total or a point on one of the lines, and the drift is below each of those.
   is_below_line(carriers, 0, combination)
-  prove every line in ceiling.lines {
+  prove every line in most_drift.lines {
     drift_of(carriers, combination) <= max_order * line.rate + line.excess
   } by {
     is_below_line(carriers, line.rate, combination)

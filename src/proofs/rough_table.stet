@@ -1,5 +1,5 @@
-// Why a grid table never asks for a higher order than some combination has.
-part of grid_table
+// Why a rough table never asks for a higher order than some combination has.
+part of rough_table
 
 // Any multiple at all, even one that 64 bits can't hold.
 spec data Multiple { count: Int }
@@ -16,17 +16,18 @@ spec fn is_never_too_high(
 ) -> Bool {
   every combination: List<Int> {
     if is_in_bounds(carriers, combination) {
-      order_at(orders, ceiling, grid.multiples(spacing, carriers, combination))
+      order_at(orders, ceiling, multiple_of(spacing, carriers, combination))
         <= order_of(combination)
     }
   }
 }
 
-// `orders` allows for adding or subtracting the step up to `bound` times to what `base` allows for.
-spec fn spreads(orders: [u16], base: [u16], ceiling: Int, step: Int, bound: Int) -> Bool {
+// `orders` allows for adding or subtracting a carrier up to `bound` times to what `base` allows
+// for. The carrier is `own_multiple` times the spacing.
+spec fn spreads(orders: [u16], base: [u16], ceiling: Int, own_multiple: Int, bound: Int) -> Bool {
   every start: Multiple {
     every coefficient in -bound..bound + 1 {
-      order_at(orders, ceiling, start.count + coefficient * step)
+      order_at(orders, ceiling, start.count + coefficient * own_multiple)
         <= order_at(base, ceiling, start.count) + magnitude(coefficient)
     }
   }
@@ -59,7 +60,7 @@ proof fn covers_longer(
 
 // A combination that fits lands on one of the multiples from low to high.
 proof fn nothing_fits_between(
-  table: GridTable,
+  table: RoughTable,
   target: Int,
   slack: Int,
   max_order: Bound,
@@ -79,8 +80,8 @@ proof fn nothing_fits_between(
     }
   } by {
     if is_in_bounds(table.carriers, combination) and order_of(combination) <= max_order {
-      drift_ceiling.is_safe(table.most_drift, table.carriers, max_order, combination)
-      grid.lands_on_multiple(table.spacing, table.carriers, combination)
+      drift_is_limited(table.most_drift, table.carriers, max_order, combination)
+      lands_on_multiple(table.spacing, table.carriers, combination)
     }
   }
 }
