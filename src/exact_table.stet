@@ -4,17 +4,17 @@
 // changes. Combinations that land on or near one another share their steps. So the table stays
 // small where a search is slowest, as when every carrier is a multiple of one spacing.
 import ./hertz { Hertz, max_hertz }
-import ./mixing { Bound, Source, fits, frequency_of, magnitude, nothing_fits, order_of }
+import ./mixing { Bound, Order, Source, fits, frequency_of, magnitude, nothing_fits, order_of }
 
 part proofs/exact_table
 
 // The order of a target that nothing fits. It's above every real one.
 const no_fit = max_hertz + 1
 
-type Order = Int where 0 <= it <= no_fit
+type OrderOrNoFit = Int where 0 <= it <= no_fit
 
 // The order holds from this target up to the next step. Before the first step, nothing fits.
-data Step { from: Int, order: Order }
+data Step { from: Int, order: OrderOrNoFit }
 
 // A binary search of a whole table mostly waits for memory. So the targets are cut into buckets of
 // equal width, and `edges` has the number of steps that start at or before each bucket's edge.
@@ -267,7 +267,7 @@ fn add_widened(edit wide: List<Step>, step: Step, margin: Hertz) {
 
 // At each target, takes the lower of two tables, of which the second is moved by `shift` and costs
 // `extra` more orders. Returns none if that has more than max_size steps.
-fn merge(own: [Step], moved: [Step], shift: Int, extra: Bound, max_size: Size) -> List<Step>? {
+fn merge(own: [Step], moved: [Step], shift: Int, extra: Order, max_size: Size) -> List<Step>? {
   proved require is_sorted(own) and own.size > 0 and extent_of(own) <= 2 * max_hertz
   proved require is_sorted(moved) and moved.size > 0 and extent_of(moved) <= 2 * max_hertz
   proved require magnitude(shift) <= max_hertz

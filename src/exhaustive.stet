@@ -1,6 +1,8 @@
 // The plain search, which tries every combination, lowest order first.
 import ./hertz { Hertz, max_hertz }
-import ./mixing { Bound, Mixer, Source, Window, fits, magnitude, order_of, reach_of, wins_tie }
+import ./mixing {
+  Bound, Mixer, Order, Source, Window, fits, magnitude, order_of, reach_of, wins_tie,
+}
 
 pub fn explain(mixer: Mixer, spur: Hertz) -> List<Int>? {
   claim mixer.is_answer(spur, result)
@@ -20,15 +22,15 @@ pub fn explain(mixer: Mixer, spur: Hertz) -> List<Int>? {
   none
 }
 
-// Returns the first combination in the fixed order that fits, of those up to max_order.
-pub fn first_fit(carriers: [Source], window: Window, target: Int, max_order: Bound) -> List<Int>? {
+// Returns the first combination in the fixed order that fits, of those up to order_left.
+pub fn first_fit(carriers: [Source], window: Window, target: Int, order_left: Order) -> List<Int>? {
   proved require magnitude(target) + window + reach_of(carriers) <= 3 * max_hertz
   claim if result is some(found) {
-    fits(carriers, window, target, found) and order_of(found) <= max_order
+    fits(carriers, window, target, found) and order_of(found) <= order_left
   }
 
   claim every other: List<Int> {
-    if fits(carriers, window, target, other) and order_of(other) <= max_order {
+    if fits(carriers, window, target, other) and order_of(other) <= order_left {
       result is some(found) and wins_tie(found, other)
     }
   }
@@ -40,20 +42,20 @@ pub fn first_fit(carriers: [Source], window: Window, target: Int, max_order: Bou
     return if target.abs() <= window { List<Int>() } else { none }
   }
 
-  most = min(carriers[0].bound, max_order)
+  most = min(carriers[0].bound, order_left)
   for coefficient in reverse -most..most + 1 {
     invariant every other: List<Int> {
-      if fits(carriers, window, target, other) and order_of(other) <= max_order {
+      if fits(carriers, window, target, other) and order_of(other) <= order_left {
         other[0] < coefficient
       }
     }
 
     left = target - coefficient * carriers[0].frequency
     wider = window + coefficient.abs() * carriers[0].drift
-    rest = first_fit(carriers[1..], wider, left, max_order - coefficient.abs())
+    rest = first_fit(carriers[1..], wider, left, order_left - coefficient.abs())
     prove every other: List<Int> {
       if fits(carriers, window, target, other)
-          and order_of(other) <= max_order
+          and order_of(other) <= order_left
           and other[0] == coefficient {
         rest is some(found) and wins_tie(found, other[1..])
       }

@@ -3,13 +3,13 @@
 // A table stays small while its carriers are multiples of one spacing, and a single carrier that
 // isn't makes it many times larger. So such carriers are left out of it, and a lookup tries each
 // combination of them. A spacing of 1 Hz leaves none out.
-import ./rough_table { OrderCeiling, RoughTable }
+import ./exact_table { ExactTable }
 import ./hertz { Hertz, PositiveHertz, max_hertz }
 import ./mixing {
-  Bound, Source, Window, drift_of, fits, frequency_of, is_in_bounds, magnitude, nothing_fits,
+  Order, Source, Window, drift_of, fits, frequency_of, is_in_bounds, magnitude, nothing_fits,
   order_of, reach_of,
 }
-import ./exact_table { ExactTable }
+import ./rough_table { OrderCeiling, RoughTable }
 
 part proofs/lookup
 
@@ -92,17 +92,17 @@ pub fn Lookup.lengthened(self, carriers: [Source], max_size: Size) -> Lookup? {
   Lookup { ..self, table: Frozen.of(table) }
 }
 
-// Returns false only if no combination up to max_order fits the target, with a tolerance that's
+// Returns false only if no combination up to order_left fits the target, with a tolerance that's
 // wider by `slack`.
-pub fn Lookup.may_fit(self, target: Int, slack: Window, max_order: Bound) -> Bool {
+pub fn Lookup.may_fit(self, target: Int, slack: Window, order_left: Order) -> Bool {
   proved require magnitude(target) + slack <= 3 * max_hertz
-  claim result or rules_out(@table, @left_out, target, slack, max_order)
+  claim result or rules_out(@table, @left_out, target, slack, order_left)
   claim never panics except ["deep recursion"]
   claim terminates
 
   // Most lookups leave nothing out, and they're quicker without the recursive call.
-  if @left_out.is_empty() { return @table.may_fit(target, slack, max_order) }
-  is_in_table(@table, @left_out, target, slack, max_order)
+  if @left_out.is_empty() { return @table.may_fit(target, slack, order_left) }
+  is_in_table(@table, @left_out, target, slack, order_left)
 }
 
 // Whether some combination of the carriers that were left out leaves a target that the table has,
@@ -112,38 +112,40 @@ fn is_in_table(
   left_out: [Source],
   target: Int,
   slack: Int,
-  max_order: Bound,
+  order_left: Order,
 ) -> Bool {
   proved require slack >= 0 and magnitude(target) + slack + reach_of(left_out) <= 4 * max_hertz
-  claim result or rules_out(table, left_out, target, slack, max_order)
+  claim result or rules_out(table, left_out, target, slack, order_left)
   claim never panics except ["deep recursion"]
   claim terminates
 
-  if left_out.is_empty() { return table.may_fit(target, slack, max_order) }
+  if left_out.is_empty() { return table.may_fit(target, slack, order_left) }
 
-  most = min(left_out[0].bound, max_order)
+  most = min(left_out[0].bound, order_left)
   for coefficient in -most..most + 1 {
     invariant every other: List<Int> {
       if is_in_bounds(left_out, other) and other[0] < coefficient {
-        rules_out_rest(table, left_out, target, slack, max_order, other)
+        rules_out_rest(table, left_out, target, slack, order_left, other)
       }
     }
 
     left = target - coefficient * left_out[0].frequency
     wider = slack + coefficient.abs() * left_out[0].drift
-    if is_in_table(table, left_out[1..], left, wider, max_order - coefficient.abs()) { return true }
+    if is_in_table(table, left_out[1..], left, wider, order_left - coefficient.abs()) {
+      return true
+    }
   }
 
   false
 }
 
-inline fn Table.may_fit(self, target: Int, slack: Int, max_order: Bound) -> Bool {
+inline fn Table.may_fit(self, target: Int, slack: Int, order_left: Order) -> Bool {
   proved require slack >= 0 and magnitude(target) + slack <= 4 * max_hertz
-  claim result or @rules_out(target, slack, max_order)
+  claim result or @rules_out(target, slack, order_left)
   claim never panics
 
   match self {
-    :exact(table) => table.lowest_order(target, slack) <= max_order
-    :rough(table) => table.may_fit(target, slack, max_order)
+    :exact(table) => table.lowest_order(target, slack) <= order_left
+    :rough(table) => table.may_fit(target, slack, order_left)
   }
 }

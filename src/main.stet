@@ -4,7 +4,7 @@ import io
 import system
 import ./carrier { Carrier, Name }
 import ./hertz { Hertz, Kilohertz, to_kilohertz }
-import ./mixing { Bound, Mixer, Source }
+import ./mixing { Bound, Mixer, Order, Source }
 import ./report { Columns }
 import ./setup { Choices, name_and_value }
 import ./survey { Spur }
@@ -28,7 +28,7 @@ data Options {
   max_coefficient: Bound,  // the largest multiple of any one carrier
   bounds: List<Text>,      // one carrier's own -m, higher or lower; 0 leaves it out
   drifts: List<Text>,      // how far one carrier may be off, as in 43 (kHz), 20ppm or 2%
-  max_order: Bound?,       // the highest order of any combination, even a plain harmonic
+  max_order: Order?,       // the highest order of any combination, even a plain harmonic
   skirt: Distance?,        // count a peak this near a stronger one as a ripple, in kHz
 }
 

@@ -7,7 +7,12 @@ part proofs/mixing
 // The search recurses once for each carrier, so this keeps it well within the stack.
 pub const max_carriers = 1000
 
+// A carrier's largest coefficient, added or subtracted.
 pub type Bound = Int where 0 <= it <= max_hertz
+
+// The sum of a combination's absolute coefficients. `max_order` is always the user's limit on it,
+// and `order_left` is how much of it a search may still spend.
+pub type Order = Int where 0 <= it <= max_hertz
 
 // The tolerance, and the drift of the coefficients that have been chosen so far.
 pub type Window = Int where 0 <= it <= 3 * max_hertz
@@ -27,7 +32,7 @@ pub spec fn Source.reach(self) -> Int {
 pub type Mixer {
   pub readonly carriers: List<Source>,
   pub readonly tolerance: Hertz,
-  pub readonly max_order: Bound?,
+  pub readonly max_order: Order?,
 }
   claim @carriers.size <= max_carriers and reach_of(@carriers) <= max_hertz
 
@@ -36,7 +41,7 @@ pub table Unsearchable | message: Str {
   too_high             | "the total of bound * (frequency + drift) over the carriers is above 10^15 kHz"
 }
 
-pub fn Mixer.new(take carriers: List<Source>, tolerance: Hertz, max_order: Bound? = none) -> Mixer
+pub fn Mixer.new(take carriers: List<Source>, tolerance: Hertz, max_order: Order? = none) -> Mixer
     fails Unsearchable {
   claim succeeds == ((old carriers).size <= 1000 and reach_of(old carriers) <= max_hertz)
   claim if succeeds {
@@ -75,13 +80,13 @@ pub fn Mixer.tightened(self) -> Mixer {
 }
 
 // The highest order of any allowed combination.
-pub fn Mixer.highest_order(self) -> Bound {
+pub fn Mixer.highest_order(self) -> Order {
   spec total = @carriers.sum(carrier => carrier.bound)
 
   claim result == if @max_order is some(limit) { min(limit, total) } else { total }
   claim never panics
 
-  var at_bounds: Bound = 0
+  var at_bounds: Order = 0
   for at, carrier in @carriers {
     invariant at_bounds == @carriers[..at].sum(earlier => earlier.bound)
       and at_bounds <= reach_of(@carriers[..at])
@@ -198,9 +203,9 @@ pub spec fn fits(carriers: [Source], tolerance: Int, target: Int, combination: [
 }
 
 // Whether no combination up to this order fits the target.
-pub spec fn nothing_fits(carriers: [Source], tolerance: Int, target: Int, max_order: Int) -> Bool {
+pub spec fn nothing_fits(carriers: [Source], tolerance: Int, target: Int, order_left: Int) -> Bool {
   every combination: List<Int> {
-    if fits(carriers, tolerance, target, combination) { order_of(combination) > max_order }
+    if fits(carriers, tolerance, target, combination) { order_of(combination) > order_left }
   }
 }
 

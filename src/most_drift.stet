@@ -4,7 +4,7 @@
 // carrier's drift is above it, and the bounds limit those excesses. Trying each carrier's drift as
 // the rate gives the exact answer, which is to spend the order on the carriers that drift most.
 import ./hertz { Hertz, max_hertz }
-import ./mixing { Bound, Source, drift_of, is_in_bounds, order_of, reach_of }
+import ./mixing { Order, Source, drift_of, is_in_bounds, order_of, reach_of }
 
 pub type MostDrift { total: Hertz, lines: List<Line> }
 
@@ -53,13 +53,13 @@ fn excess_above(carriers: [Source], rate: Hertz) -> Hertz {
   excess
 }
 
-pub fn MostDrift.at(self, max_order: Bound) -> Hertz {
-  claim result == @total or any line in @lines { result == max_order * line.rate + line.excess }
+pub fn MostDrift.at(self, order_left: Order) -> Hertz {
+  claim result == @total or any line in @lines { result == order_left * line.rate + line.excess }
   claim never panics
 
   var least = @total
   for line in @lines {
-    least = Int(min(i128(least), i128(max_order) * i128(line.rate) + i128(line.excess)))
+    least = Int(min(i128(least), i128(order_left) * i128(line.rate) + i128(line.excess)))
   }
 
   least
@@ -68,17 +68,17 @@ pub fn MostDrift.at(self, max_order: Bound) -> Hertz {
 pub proof fn drift_is_limited(
   most_drift: MostDrift,
   carriers: [Source],
-  max_order: Bound,
+  order_left: Order,
   combination: [Int],
 ) {
   require most_drift.covers(carriers), is_in_bounds(carriers, combination)
-  require order_of(combination) <= max_order
-  claim drift_of(carriers, combination) <= most_drift.at(max_order)
+  require order_of(combination) <= order_left
+  claim drift_of(carriers, combination) <= most_drift.at(order_left)
 
   // The most is the total or a point on one of the lines, and the drift is below each of those.
   is_below_line(carriers, 0, combination)
   prove every line in most_drift.lines {
-    drift_of(carriers, combination) <= max_order * line.rate + line.excess
+    drift_of(carriers, combination) <= order_left * line.rate + line.excess
   } by {
     is_below_line(carriers, line.rate, combination)
   }

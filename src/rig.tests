@@ -1,7 +1,7 @@
 // Sets carriers up for tests.
 import random
 import ./hertz { Hertz, PositiveHertz }
-import ./mixing { Bound, Mixer, Source }
+import ./mixing { Bound, Mixer, Order, Source }
 
 // Carriers that all have the same bound.
 pub fn sources(frequencies: [PositiveHertz], bound: Bound) -> List<Source> {
@@ -15,7 +15,7 @@ pub fn any_source(edit rng: random.Rng, highest: PositiveHertz, max_bound: Size)
   Source { frequency, bound: rng.below(max_bound + 1), drift }
 }
 
-pub fn mixer_for(carriers: List<Source>, tolerance: Hertz, max_order: Bound? = none) -> Mixer {
+pub fn mixer_for(carriers: List<Source>, tolerance: Hertz, max_order: Order? = none) -> Mixer {
   Mixer(carriers, tolerance, max_order) catch e { panic("{e.message}") }
 }
 

@@ -3,10 +3,12 @@
 // It's rougher than an ExactTable, since it leaves out drift and orders above a ceiling. But it
 // takes 2 bytes where that takes 64, so it has room for dozens of carriers on one channel plan.
 import parallel
+import ./hertz { Hertz, PositiveHertz, max_hertz }
+import ./mixing {
+  Bound, Order, Source, fits, is_in_bounds, magnitude, nothing_fits, order_of, reach_of,
+}
 import ./most_drift { MostDrift, drift_is_limited }
 import ./spacing { is_spacing_of, lands_on_multiple, multiple_of }
-import ./hertz { Hertz, PositiveHertz, max_hertz }
-import ./mixing { Bound, Source, fits, is_in_bounds, magnitude, nothing_fits, order_of, reach_of }
 
 part proofs/rough_table
 
@@ -44,23 +46,23 @@ pub fn RoughTable.new(
 
 pub fn RoughTable.size(self) -> Size { @orders.size }
 
-// Returns false only if no combination up to max_order fits the target, with a tolerance that's
+// Returns false only if no combination up to order_left fits the target, with a tolerance that's
 // wider by `slack`.
-pub fn RoughTable.may_fit(self, target: Int, slack: Int, max_order: Bound) -> Bool {
+pub fn RoughTable.may_fit(self, target: Int, slack: Int, order_left: Order) -> Bool {
   proved require slack >= 0 and magnitude(target) + slack <= 4 * max_hertz
-  claim result or nothing_fits(@carriers, @tolerance + slack, target, max_order)
+  claim result or nothing_fits(@carriers, @tolerance + slack, target, order_left)
   claim never panics
 
-  widest = @tolerance + slack + @most_drift.at(max_order)
+  widest = @tolerance + slack + @most_drift.at(order_left)
   low = (target - widest).ceil_div(@spacing)
   high = (target + widest).floor_div(@spacing)
   if high >= low + max_scanned { return true }
 
   for multiple in low..high + 1 {
-    if entry(@orders, @ceiling, multiple) <= max_order { return true }
+    if entry(@orders, @ceiling, multiple) <= order_left { return true }
   }
 
-  proof nothing_fits_between(self, target, slack, max_order, low, high)
+  proof nothing_fits_between(self, target, slack, order_left, low, high)
   false
 }
 
@@ -106,7 +108,7 @@ pub fn RoughTable.with_carrier(self, carrier: Source, max_size: Size) -> RoughTa
 }
 
 // Allows for moving by `shift` multiples, either way, for `extra` more orders.
-fn spread(orders: [u16], ceiling: OrderCeiling, shift: Size, extra: Bound) -> List<u16> {
+fn spread(orders: [u16], ceiling: OrderCeiling, shift: Size, extra: Order) -> List<u16> {
   proved require every order in orders { order <= ceiling }
   claim every order in result { order <= ceiling }
   claim adds_stride(result, orders, ceiling, shift, extra)

@@ -1,7 +1,7 @@
 // The pruned search. It gives the answers that src/exhaustive.stet does, and skips what can't fit.
 import ./exhaustive
 import ./hertz { Hertz, max_hertz }
-import ./mixing { Bound, Mixer, Source, Window, magnitude, reach_of }
+import ./mixing { Mixer, Order, Source, Window, magnitude, reach_of }
 import ./tail { Tail, are_tails }
 
 part proofs/search
@@ -20,7 +20,7 @@ pub fn explain(mixer: Mixer, spur: Hertz, tails: [Tail]) -> List<Int>? {
   proof passes_over_orders(mixer, spur, tails[0], lowest else highest + 1)
 
   // Nothing fits below the order `low`, and `best` is the first fit up to the order `high`.
-  var low: Bound = try lowest, high: Bound = low
+  var low: Order = try lowest, high: Order = low
   var best = first_fit(mixer.carriers, mixer.tolerance, spur, high, tails)
   while best is none {
     // The plain run gets as far as the order `low` without finding anything.
@@ -55,7 +55,7 @@ fn first_fit(
   carriers: [Source],
   window: Window,
   target: Int,
-  max_order: Bound,
+  order_left: Order,
   tails: [Tail],
 ) -> List<Int>? {
   proved require magnitude(target) + window + reach_of(carriers) <= 3 * max_hertz
@@ -67,14 +67,14 @@ fn first_fit(
   }
 
   // Only the coefficients from low to high leave a target that the other carriers can reach.
-  most = min(carriers[0].bound, max_order)
-  furthest = tails[1].furthest_target(window, max_order)
+  most = min(carriers[0].bound, order_left)
+  furthest = tails[1].furthest_target(window, order_left)
   low = max(-most, least_to_reach(carriers[0], target - furthest))
   high = min(most, -least_to_reach(carriers[0], -(target + furthest)))
 
   // The plain loop's pass p tries the coefficient most - p. It gets past those above the range.
   spec skipped = min(most - high, 2 * most + 1)
-  proof passes_over(carriers, window, target, max_order, tails[1], 0, skipped)
+  proof passes_over(carriers, window, target, order_left, tails[1], 0, skipped)
 
   for coefficient in reverse low..high + 1 {
     invariant exhaustive.first_fit.reaches(skipped + high + 1 - coefficient)
@@ -82,17 +82,17 @@ fn first_fit(
     proof mixing.first_uses_reach(carriers, coefficient)
     left = target - coefficient * carriers[0].frequency
     wider = window + coefficient.abs() * carriers[0].drift
-    order_left = max_order - coefficient.abs()
-    proof tail.may_fit_is_safe(tails[1], carriers[1..], wider, left, order_left)
-    if not tails[1].may_fit(wider, left, order_left) { continue }
-    if first_fit(carriers[1..], wider, left, order_left, tails[1..]) is some(rest) {
+    lower = order_left - coefficient.abs()
+    proof tail.may_fit_is_safe(tails[1], carriers[1..], wider, left, lower)
+    if not tails[1].may_fit(wider, left, lower) { continue }
+    if first_fit(carriers[1..], wider, left, lower, tails[1..]) is some(rest) {
       return [coefficient] + rest
     }
   }
 
   // It gets past those below the range too, and so finds nothing either.
   spec tried = max(high + 1 - low, 0)
-  proof passes_over(carriers, window, target, max_order, tails[1], skipped + tried, 2 * most + 1)
+  proof passes_over(carriers, window, target, order_left, tails[1], skipped + tried, 2 * most + 1)
   none
 }
 

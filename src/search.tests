@@ -15,7 +15,7 @@ test "it finds what exhaustive enumeration does" (seed: u32) {
   var carriers = List<Source>()
   for _ in 0..rng.below(5) { carriers.push(any_source(edit rng, highest, 3)) }
 
-  max_order: Bound? = if rng.below(2) == 0 { rng.below(8) } else { none }
+  max_order: Order? = if rng.below(2) == 0 { rng.below(8) } else { none }
   mixer = mixer_for(carriers, rng.below(4), max_order)
   for _ in 0..4 {
     spur = rng.below(5 * highest)

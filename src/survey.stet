@@ -6,8 +6,8 @@ import ./peaks { Peak }
 import ./search
 import ./skirt { Line, Tone, are_in_order, are_lines_of, lines_of }
 import ./sweep { Sweep }
-import ./tail
 import ./table_choice
+import ./tail
 
 // The combination is none if the spur is unexplained.
 pub data Spur { frequency: Hertz, level: F32, ripples: Size, combination: List<Int>? }

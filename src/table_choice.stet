@@ -14,10 +14,10 @@
 //
 // The tail of all the carriers never gets an exact table. That would be the largest, and each spur
 // only asks it where to start.
-import ./rough_table { OrderCeiling }
 import ./hertz { Hertz, PositiveHertz, max_hertz }
 import ./lookup { Lookup }
 import ./mixing { Bound, Mixer, Source, count_combinations }
+import ./rough_table { OrderCeiling }
 
 // How many steps the whole tables may have in all, at 16 bytes each. The partial ones may have
 // as many again, and the rough ones as much memory. It only affects speed and memory.

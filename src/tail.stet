@@ -2,14 +2,11 @@
 //
 // The tail of all the carriers tells it which order to start from. The tail after a carrier lets it
 // skip any coefficient of that carrier which leaves the rest something that they can't make up.
+import ./hertz { Hertz, max_hertz }
+import ./lookup { Lookup }
+import ./mixing { Mixer, Order, Source, Window, fits, magnitude, nothing_fits, order_of, reach_of }
 import ./most_drift { MostDrift, drift_is_limited }
 import ./spacing { fit_is_near, is_near_multiple, is_spacing_of, narrowed_spacing }
-import ./hertz { Hertz, PositiveHertz, max_hertz }
-import ./lookup { Lookup }
-import ./mixing {
-  Bound, Mixer, Source, Window, count_combinations, fits, magnitude, nothing_fits, order_of,
-  reach_of,
-}
 import ./table_choice { Room }
 
 part proofs/tail
@@ -76,28 +73,28 @@ pub fn tails_of(mixer: Mixer, spur_count: Size, room: Room) -> List<Tail> {
   tails
 }
 
-// No combination up to max_order fits a target that's further than this from 0 Hz.
-pub fn Tail.furthest_target(self, window: Window, max_order: Bound) -> Int {
-  window + min(@reach, max_order.checked_mul(@largest) else @reach)
+// No combination up to order_left fits a target that's further than this from 0 Hz.
+pub fn Tail.furthest_target(self, window: Window, order_left: Order) -> Int {
+  window + min(@reach, order_left.checked_mul(@largest) else @reach)
 }
 
-// Returns false only if no combination up to max_order fits the target.
-pub inline fn Tail.may_fit(self, window: Window, target: Int, max_order: Bound) -> Bool {
+// Returns false only if no combination up to order_left fits the target.
+pub inline fn Tail.may_fit(self, window: Window, target: Int, order_left: Order) -> Bool {
   proved require @tolerance <= window and magnitude(target) + window <= 3 * max_hertz
   claim never panics except ["deep recursion"]
   claim terminates
 
-  if target.abs() > @furthest_target(window, max_order) { return false }
-  if @exact_lookup is none and not @is_near(window, target, max_order) { return false }
+  if target.abs() > @furthest_target(window, order_left) { return false }
+  if @exact_lookup is none and not @is_near(window, target, order_left) { return false }
 
   slack = window - @tolerance
-  if @rough_lookup is some(rough) and not rough.may_fit(target, slack, max_order) { return false }
+  if @rough_lookup is some(rough) and not rough.may_fit(target, slack, order_left) { return false }
   exact = @exact_lookup else return true
-  exact.may_fit(target, slack, max_order)
+  exact.may_fit(target, slack, order_left)
 }
 
 // Returns the lowest order at which the target may fit, or none if it can't up to the highest.
-pub fn Tail.lowest_order(self, window: Window, target: Int, highest: Bound) -> Bound? {
+pub fn Tail.lowest_order(self, window: Window, target: Int, highest: Order) -> Order? {
   proved require @tolerance <= window and magnitude(target) + window <= 3 * max_hertz
   claim match result {
     none => not @may_fit(window, target, highest)
@@ -108,7 +105,7 @@ pub fn Tail.lowest_order(self, window: Window, target: Int, highest: Bound) -> B
   claim terminates
 
   // A lookup takes more reads at a higher order, so this works up from 0.
-  var low: Bound = 0, high: Bound = 0
+  var low: Order = 0, high: Order = 0
   while not @may_fit(window, target, high) {
     invariant low <= high <= highest and (low == 0 or not @may_fit(window, target, low - 1))
     decreases highest - high
@@ -126,6 +123,6 @@ pub fn Tail.lowest_order(self, window: Window, target: Int, highest: Bound) -> B
 }
 
 // Whether the target is within the widest window of a multiple of the spacing.
-fn Tail.is_near(self, window: Window, target: Int, max_order: Bound) -> Bool {
-  is_near_multiple(target, @spacing, window + @most_drift.at(max_order))
+fn Tail.is_near(self, window: Window, target: Int, order_left: Order) -> Bool {
+  is_near_multiple(target, @spacing, window + @most_drift.at(order_left))
 }

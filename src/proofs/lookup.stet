@@ -23,10 +23,10 @@ spec fn coefficients_where(
   if carriers[0].is_on(spacing) == is_multiple { [combination[0]] + later } else { later }
 }
 
-spec fn Table.rules_out(self, target: Int, slack: Int, max_order: Int) -> Bool {
+spec fn Table.rules_out(self, target: Int, slack: Int, order_left: Int) -> Bool {
   match self {
-    :exact(table) => table.order_for(target, slack) > max_order
-    :rough(table) => nothing_fits(table.carriers, table.tolerance + slack, target, max_order)
+    :exact(table) => table.order_for(target, slack) > order_left
+    :rough(table) => nothing_fits(table.carriers, table.tolerance + slack, target, order_left)
   }
 }
 
@@ -36,14 +36,14 @@ spec fn rules_out_rest(
   left_out: [Source],
   target: Int,
   slack: Int,
-  max_order: Int,
+  order_left: Int,
   combination: [Int],
 ) -> Bool {
-  order_of(combination) > max_order
+  order_of(combination) > order_left
     or table.rules_out(
       target - frequency_of(left_out, combination),
       slack + drift_of(left_out, combination),
-      max_order - order_of(combination),
+      order_left - order_of(combination),
     )
 }
 
@@ -52,11 +52,11 @@ spec fn rules_out(
   left_out: [Source],
   target: Int,
   slack: Int,
-  max_order: Int,
+  order_left: Int,
 ) -> Bool {
   every combination: List<Int> {
     if is_in_bounds(left_out, combination) {
-      rules_out_rest(table, left_out, target, slack, max_order, combination)
+      rules_out_rest(table, left_out, target, slack, order_left, combination)
     }
   }
 }
@@ -86,20 +86,20 @@ pub proof fn may_fit_is_safe(
   tolerance: Hertz,
   target: Int,
   slack: Window,
-  max_order: Bound,
+  order_left: Order,
 ) {
   require lookup.covers(carriers, tolerance), magnitude(target) + slack <= 3 * max_hertz
-  claim lookup.may_fit(target, slack, max_order)
-    or nothing_fits(carriers, tolerance + slack, target, max_order)
+  claim lookup.may_fit(target, slack, order_left)
+    or nothing_fits(carriers, tolerance + slack, target, order_left)
 
   prove every combination: List<Int> {
     if fits(carriers, tolerance + slack, target, combination)
-        and order_of(combination) <= max_order {
-      not rules_out(lookup.table, lookup.left_out, target, slack, max_order)
+        and order_of(combination) <= order_left {
+      not rules_out(lookup.table, lookup.left_out, target, slack, order_left)
     }
   } by {
     if fits(carriers, tolerance + slack, target, combination)
-        and order_of(combination) <= max_order {
+        and order_of(combination) <= order_left {
       splits(carriers, lookup.spacing, combination)
       tabled = carriers_where(carriers, lookup.spacing, true)
       tabled_part = coefficients_where(combination, carriers, lookup.spacing, true)

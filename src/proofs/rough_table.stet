@@ -63,24 +63,24 @@ proof fn nothing_fits_between(
   table: RoughTable,
   target: Int,
   slack: Int,
-  max_order: Bound,
+  order_left: Order,
   low: Int,
   high: Int,
 ) {
-  spec widest = table.tolerance + slack + table.most_drift.at(max_order)
+  spec widest = table.tolerance + slack + table.most_drift.at(order_left)
 
   require (low - 1) * table.spacing < target - widest, target + widest < (high + 1) * table.spacing
-  require every at in low..high + 1 { order_at(table.orders, table.ceiling, at) > max_order }
+  require every at in low..high + 1 { order_at(table.orders, table.ceiling, at) > order_left }
 
-  claim nothing_fits(table.carriers, table.tolerance + slack, target, max_order)
+  claim nothing_fits(table.carriers, table.tolerance + slack, target, order_left)
 
   prove every combination: List<Int> {
     if fits(table.carriers, table.tolerance + slack, target, combination) {
-      order_of(combination) > max_order
+      order_of(combination) > order_left
     }
   } by {
-    if is_in_bounds(table.carriers, combination) and order_of(combination) <= max_order {
-      drift_is_limited(table.most_drift, table.carriers, max_order, combination)
+    if is_in_bounds(table.carriers, combination) and order_of(combination) <= order_left {
+      drift_is_limited(table.most_drift, table.carriers, order_left, combination)
       lands_on_multiple(table.spacing, table.carriers, combination)
     }
   }

@@ -6,24 +6,24 @@ proof fn passes_over(
   carriers: [Source],
   window: Window,
   target: Int,
-  max_order: Bound,
+  order_left: Order,
   rest: Tail,
   from: Int,
   to: Int,
 ) {
   require carriers.size > 0
 
-  spec most = min(carriers[0].bound, max_order)
+  spec most = min(carriers[0].bound, order_left)
 
   require magnitude(target) + window + reach_of(carriers) <= 3 * max_hertz
   require rest.describes(carriers[1..], window), 0 <= from <= to <= 2 * most + 1
-  require exhaustive.first_fit.given(carriers, window, target, max_order).reaches(from)
+  require exhaustive.first_fit.given(carriers, window, target, order_left).reaches(from)
   require from == to
     or most - to + 1
-      > -least_to_reach(carriers[0], -(target + rest.furthest_target(window, max_order)))
-    or most - from < least_to_reach(carriers[0], target - rest.furthest_target(window, max_order))
+      > -least_to_reach(carriers[0], -(target + rest.furthest_target(window, order_left)))
+    or most - from < least_to_reach(carriers[0], target - rest.furthest_target(window, order_left))
 
-  claim exhaustive.first_fit.given(carriers, window, target, max_order).reaches(to)
+  claim exhaustive.first_fit.given(carriers, window, target, order_left).reaches(to)
 
   decreases to - from
 
@@ -31,12 +31,12 @@ proof fn passes_over(
     coefficient = most - from
     left = target - coefficient * carriers[0].frequency
     wider = window + magnitude(coefficient) * carriers[0].drift
-    furthest = rest.furthest_target(window, max_order)
+    furthest = rest.furthest_target(window, order_left)
     mixing.first_uses_reach(carriers, coefficient)
     falls_short(carriers[0], target - furthest, coefficient)
     falls_short(carriers[0], -(target + furthest), -coefficient)
-    tail.nothing_fits_further(rest, carriers[1..], wider, left, max_order)
-    passes_over(carriers, window, target, max_order, rest, from + 1, to)
+    tail.nothing_fits_further(rest, carriers[1..], wider, left, order_left)
+    passes_over(carriers, window, target, order_left, rest, from + 1, to)
   }
 }
 
