@@ -3,7 +3,7 @@ import ./hertz { Kilohertz, PositiveHertz, to_kilohertz }
 
 pub type Name = Text where is_name(it)
 
-pub data Carrier { name: Name?, frequency: PositiveHertz }
+pub data Given { name: Name?, frequency: PositiveHertz }
 
 const name_characters = ascii_set_where(c => c is 'a'..='z' | 'A'..='Z' | '0'..='9' | '_')
 
@@ -21,7 +21,7 @@ pub spec fn is_identifier(text: [u8]) -> Bool {
 }
 
 // Whether the text is KHZ or NAME=KHZ for this carrier.
-spec fn spells(text: Str, carrier: Carrier) -> Bool {
+spec fn spells(text: Str, carrier: Given) -> Bool {
   match text.cut('=') {
     (kilohertz, none) => carrier.name is none and is_exactly(kilohertz, carrier.frequency)
     (typed_name, some(kilohertz)) =>
@@ -37,27 +37,27 @@ fn read_frequency(text: Str) -> PositiveHertz? {
   PositiveHertz.of((try Kilohertz.read(text)).units)
 }
 
-pub Carrier is Shown {
+pub Given is Shown {
   fn text(self) -> Text {
     kilohertz = to_kilohertz(@frequency)
     if @name is some(name) { "{name}={kilohertz}" } else { "{kilohertz}" }
   }
 }
 
-pub Carrier is FromText {
-  fn read(text: Str) -> Carrier? {
+pub Given is FromText {
+  fn read(text: Str) -> Given? {
     claim if result is some(carrier) { spells(text, carrier) }
-    claim every carrier: Carrier {
+    claim every carrier: Given {
       if spells(text, carrier) { result == carrier }
     }
 
     claim never panics
 
     (name, some(kilohertz)) = text.cut('=')
-      else return Carrier { name: none, frequency: try read_frequency(text) }
+      else return Given { name: none, frequency: try read_frequency(text) }
 
     if not is_name(name) { return none }
-    Carrier { name, frequency: try read_frequency(kilohertz) }
+    Given { name, frequency: try read_frequency(kilohertz) }
   }
 }
 
@@ -81,14 +81,14 @@ pub Unreadable is Shown {
   }
 }
 
-pub fn read_all(typed: [Text]) -> List<Carrier> fails Unreadable {
-  claim succeeds == every text in typed { Carrier.read(text) is not none }
+pub fn read_all(typed: [Text]) -> List<Given> fails Unreadable {
+  claim succeeds == every text in typed { Given.read(text) is not none }
   claim if succeeds { result == spelled_by(typed) and result.size == typed.size }
   claim never panics
 
-  var carriers = List<Carrier>()
+  var carriers = List<Given>()
   for at, text in typed {
-    carriers.push(Carrier.read(text) else fail mistake_in(text, at))
+    carriers.push(Given.read(text) else fail mistake_in(text, at))
   }
 
   carriers
@@ -101,7 +101,7 @@ fn mistake_in(text: Str, at: Size) -> Unreadable {
 
 fn default_name(at: Size) -> Name { "f{at + 1}" }
 
-pub spec fn spelled_by(typed: [Text]) -> [Carrier] { typed.filter_map(text => Carrier.read(text)) }
+pub spec fn spelled_by(typed: [Text]) -> [Given] { typed.filter_map(text => Given.read(text)) }
 
 pub data RepeatedName { name: Text }
 
@@ -109,7 +109,7 @@ pub data RepeatedName { name: Text }
 pub data ReservedName { name: Text }
 
 // Returns each carrier's name. One that wasn't given a name is called by its place, as in f2.
-pub fn names_of(carriers: [Carrier]) -> List<Name> fails RepeatedName | ReservedName {
+pub fn names_of(carriers: [Given]) -> List<Name> fails RepeatedName | ReservedName {
   claim succeeds == has_usable_names(carriers)
   claim if succeeds { are_names_of(result, carriers) and are_unambiguous(result) }
   claim never panics
@@ -128,11 +128,11 @@ pub fn names_of(carriers: [Carrier]) -> List<Name> fails RepeatedName | Reserved
   names.keys()
 }
 
-pub spec fn are_names_of(names: [Name], carriers: [Carrier]) -> Bool {
+pub spec fn are_names_of(names: [Name], carriers: [Given]) -> Bool {
   names.size == carriers.size and every at, name in names { name == name_at(carriers, at) }
 }
 
-pub spec fn has_usable_names(carriers: [Carrier]) -> Bool {
+pub spec fn has_usable_names(carriers: [Given]) -> Bool {
   every j in 0..carriers.size {
     not is_reserved(name_at(carriers, j))
       and every i in 0..j { name_at(carriers, i) != name_at(carriers, j) }
@@ -148,7 +148,7 @@ pub spec fn are_unambiguous(names: [Name]) -> Bool {
 
 spec fn is_reserved(name: [u8]) -> Bool { name == "DC" or name == "unexplained" }
 
-spec fn name_at(carriers: [Carrier], at: Int) -> [u8] {
+spec fn name_at(carriers: [Given], at: Int) -> [u8] {
   require 0 <= at < carriers.size
 
   if carriers[at].name is some(name) { name.bytes } else { "f" + signed_decimal(at + 1) }

@@ -4,7 +4,7 @@
 // changes. Combinations that land on or near one another share their steps. So the table stays
 // small where a search is slowest, as when every carrier is a multiple of one spacing.
 import ./hertz { Hertz, max_hertz }
-import ./mixing { Bound, Order, Source, fits, frequency_of, magnitude, nothing_fits, order_of }
+import ./mixing { Bound, Carrier, Order, fits, frequency_of, magnitude, nothing_fits, order_of }
 
 part proofs/exact_table
 
@@ -32,7 +32,7 @@ const steps_per_bucket = 4
 
 // The table never asks for a higher order than some combination of these carriers has. That's all
 // that the search needs, in order to skip a target safely.
-pub spec fn ExactTable.covers(self, carriers: [Source], tolerance: Hertz) -> Bool {
+pub spec fn ExactTable.covers(self, carriers: [Carrier], tolerance: Hertz) -> Bool {
   every target: Target {
     nothing_fits(carriers, tolerance, target.hertz, order_at(@steps, target.hertz) - 1)
   }
@@ -138,7 +138,7 @@ inline fn ExactTable.count_up_to(self, target: Int) -> Size {
 }
 
 // Returns the table with one more carrier, or none if that would take more than max_size steps.
-pub fn ExactTable.with_carrier(self, carrier: Source, max_size: Size) -> ExactTable? {
+pub fn ExactTable.with_carrier(self, carrier: Carrier, max_size: Size) -> ExactTable? {
   proved require @extent() + carrier.reach() <= 2 * max_hertz
   proved require carrier.reach() <= max_hertz
   claim if result is some(made) { made.size() <= max_size }
@@ -335,7 +335,7 @@ fn merge(own: [Step], moved: [Step], shift: Int, extra: Order, max_size: Size) -
 }
 
 // Each entry allows for every multiple of one more carrier, at that multiple's cost.
-pub spec fn ExactTable.extends(self, shorter: ExactTable, carrier: Source) -> Bool {
+pub spec fn ExactTable.extends(self, shorter: ExactTable, carrier: Carrier) -> Bool {
   spreads(@steps, shorter.steps, carrier.frequency, carrier.drift, carrier.bound)
     and spreads(@steps, shorter.steps, -carrier.frequency, carrier.drift, carrier.bound)
 }
@@ -343,7 +343,7 @@ pub spec fn ExactTable.extends(self, shorter: ExactTable, carrier: Source) -> Bo
 pub proof fn extension_covers(
   longer: ExactTable,
   shorter: ExactTable,
-  carriers: [Source],
+  carriers: [Carrier],
   tolerance: Hertz,
 ) {
   require carriers.size > 0, shorter.covers(carriers[1..], tolerance)
@@ -364,7 +364,7 @@ pub proof fn extension_covers(
 // The table's lowest entry within the slack is no higher than a fit that needs that slack.
 pub proof fn covers_with_slack(
   table: ExactTable,
-  carriers: [Source],
+  carriers: [Carrier],
   tolerance: Hertz,
   target: Int,
   slack: Int,

@@ -1,9 +1,9 @@
 import ./hertz { PositiveHertz }
-import ./rig { sources }
+import ./rig { carriers_at }
 
 fn table_of(carriers: [PositiveHertz], max_coefficient: Bound, tolerance: Hertz) -> ExactTable {
   var built = ExactTable(tolerance)
-  for carrier in sources(carriers, max_coefficient) {
+  for carrier in carriers_at(carriers, max_coefficient) {
     built = built.with_carrier(carrier, 10_000) else panic("the table is small")
   }
 
@@ -45,7 +45,7 @@ test "a drifting carrier's multiples are exactly as wide as their windows" (
 ) {
   var built = ExactTable(0)
   for (frequency, drift) in [(7 * a, a_drift), (7 * b + 1, b_drift)] {
-    carrier = Source { frequency, bound, drift }
+    carrier = Carrier { frequency, bound, drift }
     built = built.with_carrier(carrier, 10_000) else panic("the table is small")
   }
 
@@ -85,7 +85,7 @@ test "combinations that land together share their steps" {
 }
 
 test "a table that would be too large isn't made" {
-  expect table_of([], 0, 0).with_carrier(Source { frequency: 10, bound: 3 }, 14) is not none
-  expect table_of([], 0, 0).with_carrier(Source { frequency: 10, bound: 3 }, 13) is none
-  expect table_of([], 0, 0).with_carrier(Source { frequency: 10, bound: 0 }, 1) is none
+  expect table_of([], 0, 0).with_carrier(Carrier { frequency: 10, bound: 3 }, 14) is not none
+  expect table_of([], 0, 0).with_carrier(Carrier { frequency: 10, bound: 3 }, 13) is none
+  expect table_of([], 0, 0).with_carrier(Carrier { frequency: 10, bound: 0 }, 1) is none
 }

@@ -1,7 +1,7 @@
 // The plain search, which tries every combination, lowest order first.
 import ./hertz { Hertz, max_hertz }
 import ./mixing {
-  Bound, Mixer, Order, Source, Window, fits, magnitude, order_of, reach_of, wins_tie,
+  Bound, Carrier, Mixer, Order, Window, fits, magnitude, order_of, reach_of, wins_tie,
 }
 
 pub fn explain(mixer: Mixer, spur: Hertz) -> List<Int>? {
@@ -23,7 +23,12 @@ pub fn explain(mixer: Mixer, spur: Hertz) -> List<Int>? {
 }
 
 // Returns the first combination in the fixed order that fits, of those up to order_left.
-pub fn first_fit(carriers: [Source], window: Window, target: Int, order_left: Order) -> List<Int>? {
+pub fn first_fit(
+  carriers: [Carrier],
+  window: Window,
+  target: Int,
+  order_left: Order,
+) -> List<Int>? {
   proved require magnitude(target) + window + reach_of(carriers) <= 3 * max_hertz
   claim if result is some(found) {
     fits(carriers, window, target, found) and order_of(found) <= order_left

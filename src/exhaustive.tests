@@ -1,5 +1,5 @@
 import ./hertz { PositiveHertz }
-import ./rig { mixer_for, mixer_of, sources }
+import ./rig { carriers_at, mixer_for, mixer_of }
 
 fn explained(carriers: [PositiveHertz], bound: Bound, tolerance: Hertz, spur: Hertz) -> List<Int>? {
   explain(mixer_of(carriers, bound, tolerance), spur)
@@ -33,21 +33,21 @@ test "a spur near 0 Hz needs no carriers" {
 }
 
 test "each carrier keeps to its own bound" {
-  mixer = mixer_for([Source { frequency: 1000, bound: 1 }, Source { frequency: 7, bound: 9 }], 0)
+  mixer = mixer_for([Carrier { frequency: 1000, bound: 1 }, Carrier { frequency: 7, bound: 9 }], 0)
   expect explain(mixer, 1063) == [1, 9]
   expect explain(mixer, 1070) is none and explain(mixer, 2000) is none
 }
 
 test "the highest order is allowed, and limits plain harmonics too" {
-  mixer = mixer_for(sources([1000, 7], 5), 0, 3)
+  mixer = mixer_for(carriers_at([1000, 7], 5), 0, 3)
   expect explain(mixer, 3000) == [3, 0] and explain(mixer, 1993) == [2, -1]
   expect explain(mixer, 4000) is none and explain(mixer, 1986) is none
 }
 
 test "a window counts each drift by its absolute coefficient, and includes its ends" {
   carriers = [
-    Source { frequency: 1000, bound: 2, drift: 3 },
-    Source { frequency: 300, bound: 1, drift: 10 },
+    Carrier { frequency: 1000, bound: 2, drift: 3 },
+    Carrier { frequency: 300, bound: 1, drift: 10 },
   ]
   mixer = mixer_for(carriers, 1)
   expect mixer.window([2, -1]) == 17
@@ -56,12 +56,12 @@ test "a window counts each drift by its absolute coefficient, and includes its e
 }
 
 test "neither a closer frequency nor a narrower window wins" {
-  wide = Source { frequency: 100, bound: 3, drift: 20 }
-  expect explain(mixer_for([wide] + sources([115], 3), 0), 115) == [1, 0]
-  expect explain(mixer_for(sources([55], 3) + [wide], 0), 110) == [0, 1]
+  wide = Carrier { frequency: 100, bound: 3, drift: 20 }
+  expect explain(mixer_for([wide] + carriers_at([115], 3), 0), 115) == [1, 0]
+  expect explain(mixer_for(carriers_at([55], 3) + [wide], 0), 110) == [0, 1]
 }
 
 test "a combination that's stated to be below 0 Hz may really be above it" {
-  mixer = mixer_for([Source { frequency: 100, bound: 1, drift: 9 }] + sources([102], 1), 0)
+  mixer = mixer_for([Carrier { frequency: 100, bound: 1, drift: 9 }] + carriers_at([102], 1), 0)
   expect explain(mixer, 5) == [1, -1]
 }

@@ -6,7 +6,7 @@
 import ./exact_table { ExactTable }
 import ./hertz { Hertz, PositiveHertz, max_hertz }
 import ./mixing {
-  Order, Source, Window, drift_of, fits, frequency_of, is_in_bounds, magnitude, nothing_fits,
+  Carrier, Order, Window, drift_of, fits, frequency_of, is_in_bounds, magnitude, nothing_fits,
   order_of, reach_of,
 }
 import ./rough_table { OrderCeiling, RoughTable }
@@ -19,11 +19,11 @@ pub type Lookup {
   tolerance: Hertz,
   spacing: PositiveHertz,
   table: Frozen<Table>,
-  pub readonly left_out: List<Source>,
+  pub readonly left_out: List<Carrier>,
 }
   claim reach_of(@left_out) <= max_hertz
 
-pub spec fn Lookup.covers(self, carriers: [Source], tolerance: Hertz) -> Bool {
+pub spec fn Lookup.covers(self, carriers: [Carrier], tolerance: Hertz) -> Bool {
   tabled = carriers_where(carriers, @spacing, true)
   @tolerance == tolerance
     and @left_out == carriers_where(carriers, @spacing, false)
@@ -65,7 +65,7 @@ pub fn Lookup.size(self) -> Size {
 
 // Given the lookup for all of these carriers but the first, returns the one for all of them, or
 // none if its table would have more than max_size entries.
-pub fn Lookup.lengthened(self, carriers: [Source], max_size: Size) -> Lookup? {
+pub fn Lookup.lengthened(self, carriers: [Carrier], max_size: Size) -> Lookup? {
   proved require carriers.size > 0 and @covers(carriers[1..], @tolerance)
   proved require reach_of(carriers) <= max_hertz
   claim if result is some(longer) {
@@ -109,7 +109,7 @@ pub fn Lookup.may_fit(self, target: Int, slack: Window, order_left: Order) -> Bo
 // within the order.
 fn is_in_table(
   table: Table,
-  left_out: [Source],
+  left_out: [Carrier],
   target: Int,
   slack: Int,
   order_left: Order,

@@ -1,12 +1,12 @@
 import random
 import ./exhaustive
-import ./rig { any_source }
+import ./rig { any_carrier }
 
 // The search only needs it never to rule out a fit, but it's slow if it lets a miss through.
 test "a lookup is exact, whichever carriers it leaves out" (seed: u32) {
   var rng = random.new(seed)
-  var carriers = List<Source>()
-  for _ in 0..rng.below(5) { carriers.push(any_source(edit rng, 12, 2)) }
+  var carriers = List<Carrier>()
+  for _ in 0..rng.below(5) { carriers.push(any_carrier(edit rng, 12, 2)) }
 
   tolerance = rng.below(2)
   var built = Lookup.exact(tolerance, 1 + rng.below(4))
@@ -24,10 +24,10 @@ test "a lookup is exact, whichever carriers it leaves out" (seed: u32) {
 test "a rough lookup is exact too, if only the carriers that it leaves out drift" (seed: u32) {
   var rng = random.new(seed)
   spacing = 1 + rng.below(4)
-  var carriers = List<Source>()
+  var carriers = List<Carrier>()
   for _ in 0..rng.below(5) {
-    carrier = any_source(edit rng, 12, 2)
-    carriers.push(if carrier.is_on(spacing) { Source { ..carrier, drift: 0 } } else { carrier })
+    carrier = any_carrier(edit rng, 12, 2)
+    carriers.push(if carrier.is_on(spacing) { Carrier { ..carrier, drift: 0 } } else { carrier })
   }
 
   tolerance = rng.below(2)

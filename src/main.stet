@@ -2,9 +2,9 @@
 import cli
 import io
 import system
-import ./carrier { Carrier, Name }
+import ./carrier { Given, Name }
 import ./hertz { Hertz, Kilohertz, to_kilohertz }
-import ./mixing { Bound, Mixer, Order, Source }
+import ./mixing { Bound, Carrier, Mixer, Order }
 import ./report { Columns }
 import ./setup { Choices, name_and_value }
 import ./survey { Spur }
@@ -77,19 +77,19 @@ fn run(options: Options) -> Output {
     == (is_searchable(options)
       and any sweep_file.read(_) returned file { sweep.is_well_formed(file) })
 
-  carriers = carrier.read_all(options.carriers)
-  names = carrier.names_of(carriers)
-  sources = setup.sources_of(carriers, names, options.choices())
-  mixer = Mixer(sources, options.tolerance.units, options.max_order) catch :too_high {
+  given = carrier.read_all(options.carriers)
+  names = carrier.names_of(given)
+  carriers = setup.carriers_of(given, names, options.choices())
+  mixer = Mixer(carriers, options.tolerance.units, options.max_order) catch :too_high {
     prove every same: List<Name> {
-      if carrier.are_names_of(same, carriers) { same == names }
+      if carrier.are_names_of(same, given) { same == names }
     }
 
-    prove every same: List<Source> {
-      if setup.are_sources_of(same, carriers, names, options.choices()) { same == sources }
+    prove every same: List<Carrier> {
+      if setup.are_carriers_of(same, given, names, options.choices()) { same == carriers }
     }
 
-    fail setup.refusal_of_total(sources, names)
+    fail setup.refusal_of_total(carriers, names)
   }
 
   recorded = sweep.decode(sweep_file.read(options.file.path()))
@@ -138,24 +138,24 @@ spec fn is_report(text: Str, options: Options, file: [u8]) -> Bool {
 }
 
 spec fn is_mixer_of(mixer: Mixer, options: Options, names: [Name]) -> Bool {
-  carriers = carrier.spelled_by(options.carriers)
-  carrier.are_names_of(names, carriers)
-    and setup.are_sources_of(mixer.carriers, carriers, names, options.choices())
+  given = carrier.spelled_by(options.carriers)
+  carrier.are_names_of(names, given)
+    and setup.are_carriers_of(mixer.carriers, given, names, options.choices())
     and mixer.tolerance == options.tolerance.units
     and mixer.max_order == options.max_order
 }
 
 spec fn is_searchable(options: Options) -> Bool {
-  carriers = carrier.spelled_by(options.carriers)
-  (every text in options.carriers { Carrier.read(text) is not none })
-    and carrier.has_usable_names(carriers)
-    and carriers.size <= 1000
+  given = carrier.spelled_by(options.carriers)
+  (every text in options.carriers { Given.read(text) is not none })
+    and carrier.has_usable_names(given)
+    and given.size <= 1000
     and any names: List<Name> {
-      carrier.are_names_of(names, carriers)
-        and setup.are_usable(options.choices(), carriers, names)
-        and any sources: List<Source> {
-          setup.are_sources_of(sources, carriers, names, options.choices())
-            and sources.sum(source => source.bound * (source.frequency + source.drift))
+      carrier.are_names_of(names, given)
+        and setup.are_usable(options.choices(), given, names)
+        and any carriers: List<Carrier> {
+          setup.are_carriers_of(carriers, given, names, options.choices())
+            and carriers.sum(carrier => carrier.bound * (carrier.frequency + carrier.drift))
               <= 10.power(18)
         }
     }
@@ -185,7 +185,7 @@ fn main() -> u8 {
   claim after run(_) returned _ { io.write_stdout called }
   claim if sweep.decode failed _ or sweep_file.read failed _ { result == 1 }
   claim if carrier.read_all failed _ or carrier.names_of failed _ { result == 2 }
-  claim if setup.sources_of failed _ or Mixer.new failed _ { result == 2 }
+  claim if setup.carriers_of failed _ or Mixer.new failed _ { result == 2 }
   claim if io.write_stdout failed _ { result == 3 }
 
   // A warning is written once, and only by a run that has a report.

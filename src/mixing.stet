@@ -17,12 +17,12 @@ pub type Order = Int where 0 <= it <= max_hertz
 // The tolerance, and the drift of the coefficients that have been chosen so far.
 pub type Window = Int where 0 <= it <= 3 * max_hertz
 
-// A carrier as the search sees it. The bound is its largest coefficient, and the drift is how far
-// it may be from its stated frequency, either way.
-pub data Source { frequency: PositiveHertz, bound: Bound, drift: Hertz = 0 } where drift < frequency
+// The drift is how far a carrier may be from its stated frequency, either way.
+pub data Carrier { frequency: PositiveHertz, bound: Bound, drift: Hertz = 0 }
+  where drift < frequency
 
 // The most that the carrier can really add to a combination.
-pub spec fn Source.reach(self) -> Int {
+pub spec fn Carrier.reach(self) -> Int {
   claim result >= 0
 
   @bound * (@frequency + @drift)
@@ -30,7 +30,7 @@ pub spec fn Source.reach(self) -> Int {
 
 // Carriers for which no combination's frequency can overflow.
 pub type Mixer {
-  pub readonly carriers: List<Source>,
+  pub readonly carriers: List<Carrier>,
   pub readonly tolerance: Hertz,
   pub readonly max_order: Order?,
 }
@@ -41,7 +41,7 @@ pub table Unsearchable | message: Str {
   too_high             | "the total of bound * (frequency + drift) over the carriers is above 10^15 kHz"
 }
 
-pub fn Mixer.new(take carriers: List<Source>, tolerance: Hertz, max_order: Order? = none) -> Mixer
+pub fn Mixer.new(take carriers: List<Carrier>, tolerance: Hertz, max_order: Order? = none) -> Mixer
     fails Unsearchable {
   claim succeeds == ((old carriers).size <= 1000 and reach_of(old carriers) <= max_hertz)
   claim if succeeds {
@@ -75,7 +75,7 @@ pub fn Mixer.tightened(self) -> Mixer {
   claim never panics
 
   limit = @max_order else return self
-  carriers = @carriers.map(carrier => Source { ..carrier, bound: min(carrier.bound, limit) })
+  carriers = @carriers.map(carrier => Carrier { ..carrier, bound: min(carrier.bound, limit) })
   Mixer { ..self, carriers }
 }
 
@@ -98,12 +98,12 @@ pub fn Mixer.highest_order(self) -> Order {
 }
 
 // Whether the carrier only ever adds multiples of the spacing to a combination.
-pub fn Source.is_on(self, spacing: Hertz) -> Bool {
+pub fn Carrier.is_on(self, spacing: Hertz) -> Bool {
   @bound == 0 or (spacing > 0 and @frequency % spacing == 0)
 }
 
 // How many combinations keep to these carriers' bounds, or the largest Int if there are more.
-pub fn count_combinations(carriers: [Source]) -> Int {
+pub fn count_combinations(carriers: [Carrier]) -> Int {
   claim result >= 1
   claim never panics
 
@@ -176,7 +176,7 @@ pub spec fn Mixer.explains(self, spur: Hertz, combination: [Int]) -> Bool {
 }
 
 // Whether a combination has a coefficient for each carrier, which keeps to that carrier's bound.
-pub spec fn is_in_bounds(carriers: [Source], combination: [Int]) -> Bool {
+pub spec fn is_in_bounds(carriers: [Carrier], combination: [Int]) -> Bool {
   combination.size == carriers.size
     and every at, coefficient in combination { magnitude(coefficient) <= carriers[at].bound }
 }
@@ -196,26 +196,31 @@ pub spec fn Mixer.is_answer(self, spur: Hertz, answer: List<Int>?) -> Bool {
 }
 
 // Whether a combination keeps to the bounds, and lands within its window of the target.
-pub spec fn fits(carriers: [Source], tolerance: Int, target: Int, combination: [Int]) -> Bool {
+pub spec fn fits(carriers: [Carrier], tolerance: Int, target: Int, combination: [Int]) -> Bool {
   is_in_bounds(carriers, combination)
     and magnitude(frequency_of(carriers, combination) - target)
       <= tolerance + drift_of(carriers, combination)
 }
 
 // Whether no combination up to this order fits the target.
-pub spec fn nothing_fits(carriers: [Source], tolerance: Int, target: Int, order_left: Int) -> Bool {
+pub spec fn nothing_fits(
+  carriers: [Carrier],
+  tolerance: Int,
+  target: Int,
+  order_left: Int,
+) -> Bool {
   every combination: List<Int> {
     if fits(carriers, tolerance, target, combination) { order_of(combination) > order_left }
   }
 }
 
-pub spec fn frequency_of(carriers: [Source], combination: [Int]) -> Int {
+pub spec fn frequency_of(carriers: [Carrier], combination: [Int]) -> Int {
   if carriers.size == 0 or combination.size == 0 { return 0 }
   combination[0] * carriers[0].frequency + frequency_of(carriers[1..], combination[1..])
 }
 
 // How far a combination may really be from its frequency.
-pub spec fn drift_of(carriers: [Source], combination: [Int]) -> Int {
+pub spec fn drift_of(carriers: [Carrier], combination: [Int]) -> Int {
   claim result >= 0
 
   if carriers.size == 0 or combination.size == 0 { return 0 }
@@ -236,9 +241,9 @@ pub spec fn wins_tie(a: [Int], b: [Int]) -> Bool {
 }
 
 // The highest frequency that a combination can really have.
-pub spec fn reach_of(carriers: [Source]) -> Int { carriers.sum(carrier => carrier.reach()) }
+pub spec fn reach_of(carriers: [Carrier]) -> Int { carriers.sum(carrier => carrier.reach()) }
 
-pub spec fn are_at_most(carriers: [Source], largest: Hertz) -> Bool {
+pub spec fn are_at_most(carriers: [Carrier], largest: Hertz) -> Bool {
   every carrier in carriers {
     carrier.bound == 0 or carrier.frequency + carrier.drift <= largest
   }
@@ -249,7 +254,7 @@ pub spec fn magnitude(n: Int) -> Int {
 }
 
 // A combination fits if its first coefficient is allowed, and the others fit what that leaves.
-pub proof fn fits_by_first(carriers: [Source], tolerance: Int, target: Int, combination: [Int]) {
+pub proof fn fits_by_first(carriers: [Carrier], tolerance: Int, target: Int, combination: [Int]) {
   require carriers.size > 0, combination.size > 0
   claim fits(carriers, tolerance, target, combination)
     == (magnitude(combination[0]) <= carriers[0].bound
@@ -261,7 +266,7 @@ pub proof fn fits_by_first(carriers: [Source], tolerance: Int, target: Int, comb
       ))
 }
 
-pub proof fn order_is_bounded(carriers: [Source], combination: [Int]) {
+pub proof fn order_is_bounded(carriers: [Carrier], combination: [Int]) {
   require is_in_bounds(carriers, combination)
   claim order_of(combination) <= carriers.sum(carrier => carrier.bound)
   claim order_of(combination) <= reach_of(carriers)
@@ -269,7 +274,7 @@ pub proof fn order_is_bounded(carriers: [Source], combination: [Int]) {
   if carriers.size > 0 { order_is_bounded(carriers[1..], combination[1..]) }
 }
 
-pub proof fn frequency_is_bounded(carriers: [Source], largest: Hertz, combination: [Int]) {
+pub proof fn frequency_is_bounded(carriers: [Carrier], largest: Hertz, combination: [Int]) {
   require are_at_most(carriers, largest)
   require is_in_bounds(carriers, combination)
   claim magnitude(frequency_of(carriers, combination)) + drift_of(carriers, combination)
@@ -284,7 +289,7 @@ pub proof fn frequency_is_bounded(carriers: [Source], largest: Hertz, combinatio
 
 // Choosing the first coefficient moves the target and widens the window by no more than it takes
 // off the reach.
-pub proof fn first_uses_reach(carriers: [Source], coefficient: Int) {
+pub proof fn first_uses_reach(carriers: [Carrier], coefficient: Int) {
   require carriers.size > 0, magnitude(coefficient) <= carriers[0].bound
   claim 0 <= reach_of(carriers[1..])
   claim magnitude(coefficient * carriers[0].frequency)

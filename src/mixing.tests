@@ -1,9 +1,9 @@
-import ./rig { mixer_of, sources }
+import ./rig { carriers_at, mixer_of }
 
 test "a mixer whose sums could overflow is refused" {
   expect mixer_of([max_hertz / 4, max_hertz / 4], 2, 0).highest_order() == 4
-  expect Mixer(sources([max_hertz / 4, max_hertz / 4, 1], 2), 0) fails :too_high
-  expect Mixer(sources([max_hertz], max_hertz), 0) fails :too_high
+  expect Mixer(carriers_at([max_hertz / 4, max_hertz / 4, 1], 2), 0) fails :too_high
+  expect Mixer(carriers_at([max_hertz], max_hertz), 0) fails :too_high
 }
 
 test "a combination's order and frequency, at the largest reach" {
@@ -14,5 +14,5 @@ test "a combination's order and frequency, at the largest reach" {
 
 test "there may be 1,000 carriers, and no more" {
   expect mixer_of(List.filled(1000, 5), 1, 0).highest_order() == 1000
-  expect Mixer(sources(List.filled(1001, 5), 1), 0) fails :too_many_carriers
+  expect Mixer(carriers_at(List.filled(1001, 5), 1), 0) fails :too_many_carriers
 }

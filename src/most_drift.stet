@@ -4,25 +4,25 @@
 // carrier's drift is above it, and the bounds limit those excesses. Trying each carrier's drift as
 // the rate gives the exact answer, which is to spend the order on the carriers that drift most.
 import ./hertz { Hertz, max_hertz }
-import ./mixing { Order, Source, drift_of, is_in_bounds, order_of, reach_of }
+import ./mixing { Carrier, Order, drift_of, is_in_bounds, order_of, reach_of }
 
 pub type MostDrift { total: Hertz, lines: List<Line> }
 
 data Line { rate: Hertz, excess: Hertz }
 
-pub spec fn MostDrift.covers(self, carriers: [Source]) -> Bool {
+pub spec fn MostDrift.covers(self, carriers: [Carrier]) -> Bool {
   @total == excess_of(carriers, 0)
     and every line in @lines { line.excess == excess_of(carriers, line.rate) }
 }
 
-spec fn excess_of(carriers: [Source], rate: Hertz) -> Int {
+spec fn excess_of(carriers: [Carrier], rate: Hertz) -> Int {
   claim 0 <= result <= reach_of(carriers)
 
   if carriers.size == 0 { return 0 }
   carriers[0].bound * max(carriers[0].drift - rate, 0) + excess_of(carriers[1..], rate)
 }
 
-pub fn MostDrift.new(carriers: [Source]) -> MostDrift {
+pub fn MostDrift.new(carriers: [Carrier]) -> MostDrift {
   proved require reach_of(carriers) <= max_hertz
   claim result.covers(carriers)
   claim never panics
@@ -38,7 +38,7 @@ pub fn MostDrift.new(carriers: [Source]) -> MostDrift {
   MostDrift { total: excess_above(carriers, 0), lines }
 }
 
-fn excess_above(carriers: [Source], rate: Hertz) -> Hertz {
+fn excess_above(carriers: [Carrier], rate: Hertz) -> Hertz {
   proved require reach_of(carriers) <= max_hertz
   claim result == excess_of(carriers, rate)
   claim never panics
@@ -67,7 +67,7 @@ pub fn MostDrift.at(self, order_left: Order) -> Hertz {
 
 pub proof fn drift_is_limited(
   most_drift: MostDrift,
-  carriers: [Source],
+  carriers: [Carrier],
   order_left: Order,
   combination: [Int],
 ) {
@@ -84,7 +84,7 @@ pub proof fn drift_is_limited(
   }
 }
 
-proof fn is_below_line(carriers: [Source], rate: Hertz, combination: [Int]) {
+proof fn is_below_line(carriers: [Carrier], rate: Hertz, combination: [Int]) {
   require is_in_bounds(carriers, combination)
   claim drift_of(carriers, combination) <= order_of(combination) * rate + excess_of(carriers, rate)
 

@@ -5,7 +5,7 @@
 import parallel
 import ./hertz { Hertz, PositiveHertz, max_hertz }
 import ./mixing {
-  Bound, Order, Source, fits, is_in_bounds, magnitude, nothing_fits, order_of, reach_of,
+  Bound, Carrier, Order, fits, is_in_bounds, magnitude, nothing_fits, order_of, reach_of,
 }
 import ./most_drift { MostDrift, drift_is_limited }
 import ./spacing { is_spacing_of, lands_on_multiple, multiple_of }
@@ -21,7 +21,7 @@ pub type OrderCeiling = u16 where it >= 1
 // A multiple has the same order as its negative, so `orders` starts from 0 Hz. All that's past its
 // end is at the ceiling.
 pub type RoughTable {
-  pub readonly carriers: List<Source>,
+  pub readonly carriers: List<Carrier>,
   pub readonly tolerance: Hertz,
   pub readonly spacing: PositiveHertz,
   most_drift: MostDrift,
@@ -72,7 +72,7 @@ inline fn entry(orders: [u16], ceiling: OrderCeiling, multiple: Int) -> u16 {
 
 // Returns the table with one more carrier in front, or none if that would take more than max_size
 // entries.
-pub fn RoughTable.with_carrier(self, carrier: Source, max_size: Size) -> RoughTable? {
+pub fn RoughTable.with_carrier(self, carrier: Carrier, max_size: Size) -> RoughTable? {
   proved require carrier.is_on(@spacing) and carrier.reach() + reach_of(@carriers) <= max_hertz
   claim if result is some(made) {
     made.carriers == [carrier] + @carriers

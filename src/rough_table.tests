@@ -1,8 +1,8 @@
 import random
 import ./exhaustive
-import ./rig { any_source }
+import ./rig { any_carrier }
 
-fn table_of(carriers: [Source], tolerance: Hertz, ceiling: OrderCeiling) -> RoughTable {
+fn table_of(carriers: [Carrier], tolerance: Hertz, ceiling: OrderCeiling) -> RoughTable {
   var built = RoughTable(tolerance, 10, ceiling)
   for _, carrier in reverse carriers {
     built = built.with_carrier(carrier, 10_000) else panic("the table is small")
@@ -14,10 +14,10 @@ fn table_of(carriers: [Source], tolerance: Hertz, ceiling: OrderCeiling) -> Roug
 // The search only needs it never to rule out a fit, but it's slow if it lets a miss through.
 test "it never rules out a fit, and is exact below its ceiling if nothing drifts" (seed: u32) {
   var rng = random.new(seed)
-  var carriers = List<Source>()
+  var carriers = List<Carrier>()
   for _ in 0..rng.below(4) {
-    carrier = any_source(edit rng, 12, 5)
-    carriers.push(Source { ..carrier, frequency: 10 * carrier.frequency })
+    carrier = any_carrier(edit rng, 12, 5)
+    carriers.push(Carrier { ..carrier, frequency: 10 * carrier.frequency })
   }
 
   (tolerance, ceiling) = (rng.below(4), u16(1 + rng.below(12)))
@@ -32,14 +32,14 @@ test "it never rules out a fit, and is exact below its ceiling if nothing drifts
 }
 
 test "the ceiling limits its size, however large the bound is" {
-  built = table_of([Source { frequency: 70, bound: 1_000_000_000 }], 0, 5)
+  built = table_of([Carrier { frequency: 70, bound: 1_000_000_000 }], 0, 5)
   expect built.size() == 4 * 7 + 1
   expect built.may_fit(7000, 0, 100) and not built.may_fit(7001, 0, 100)
 }
 
 test "a table that would be too large isn't made" {
-  carrier = Source { frequency: 70, bound: 3 }
+  carrier = Carrier { frequency: 70, bound: 3 }
   expect RoughTable(0, 10, 100).with_carrier(carrier, 22) is not none
   expect RoughTable(0, 10, 100).with_carrier(carrier, 21) is none
-  expect RoughTable(0, 1, 2).with_carrier(Source { frequency: max_hertz, bound: 1 }, 1000) is none
+  expect RoughTable(0, 1, 2).with_carrier(Carrier { frequency: max_hertz, bound: 1 }, 1000) is none
 }

@@ -1,7 +1,7 @@
 // The pruned search. It gives the answers that src/exhaustive.stet does, and skips what can't fit.
 import ./exhaustive
 import ./hertz { Hertz, max_hertz }
-import ./mixing { Mixer, Order, Source, Window, magnitude, reach_of }
+import ./mixing { Carrier, Mixer, Order, Window, magnitude, reach_of }
 import ./tail { Tail, are_tails }
 
 part proofs/search
@@ -52,7 +52,7 @@ pub fn explain(mixer: Mixer, spur: Hertz, tails: [Tail]) -> List<Int>? {
 }
 
 fn first_fit(
-  carriers: [Source],
+  carriers: [Carrier],
   window: Window,
   target: Int,
   order_left: Order,
@@ -97,7 +97,7 @@ fn first_fit(
 }
 
 // The least coefficient for which the carrier may really be at or above the target.
-fn least_to_reach(carrier: Source, target: Int) -> Int {
+fn least_to_reach(carrier: Carrier, target: Int) -> Int {
   drift = if target > 0 { carrier.drift } else { -carrier.drift }
   target.ceil_div(carrier.frequency + drift)
 }

@@ -1,6 +1,6 @@
 import random
 import ./hertz { PositiveHertz }
-import ./rig { any_source, mixer_for, mixer_of, sources }
+import ./rig { any_carrier, carriers_at, mixer_for, mixer_of }
 import ./table_choice
 
 // The room decides how many of the tails have tables.
@@ -12,8 +12,8 @@ fn explained(mixer: Mixer, spur: Hertz, room: table_choice.Room = 1000) -> List<
 test "it finds what exhaustive enumeration does" (seed: u32) {
   var rng = random.new(seed)
   highest = [4, 30, 1000][rng.below(3)]
-  var carriers = List<Source>()
-  for _ in 0..rng.below(5) { carriers.push(any_source(edit rng, highest, 3)) }
+  var carriers = List<Carrier>()
+  for _ in 0..rng.below(5) { carriers.push(any_carrier(edit rng, highest, 3)) }
 
   max_order: Order? = if rng.below(2) == 0 { rng.below(8) } else { none }
   mixer = mixer_for(carriers, rng.below(4), max_order)
@@ -83,13 +83,13 @@ test "a bound of 0, with no room for tables" {
 }
 
 test "a carrier whose bound is 0 doesn't spoil the others' spacing" {
-  mixer = mixer_for(sources([3000, 5000, 7000], 1_000_000_000) + sources([7], 0), 5)
+  mixer = mixer_for(carriers_at([3000, 5000, 7000], 1_000_000_000) + carriers_at([7], 0), 5)
   expect explained(mixer, 20_007) is none
 }
 
 test "the largest drifts don't overflow" {
-  wide = Source { frequency: max_hertz / 8 + 1, bound: 2, drift: max_hertz / 8 - 1 }
-  unused = Source { frequency: max_hertz, bound: 0, drift: max_hertz - 1 }
+  wide = Carrier { frequency: max_hertz / 8 + 1, bound: 2, drift: max_hertz / 8 - 1 }
+  unused = Carrier { frequency: max_hertz, bound: 0, drift: max_hertz - 1 }
   mixer = mixer_for([wide, unused, wide], each(0, max_hertz / 2, max_hertz))
   for spur in [0, 1, 2, max_hertz / 2 + 1, max_hertz - 1, max_hertz] {
     expect explained(mixer, spur, each(0, 1000)) == exhaustive.explain(mixer, spur)
@@ -97,6 +97,6 @@ test "the largest drifts don't overflow" {
 }
 
 test "a drift reaches a spur that's off the spacing, once the multiple is high enough" {
-  mixer = mixer_for([Source { frequency: 1_000_000, bound: 1_000_000_000, drift: 1 }], 0)
+  mixer = mixer_for([Carrier { frequency: 1_000_000, bound: 1_000_000_000, drift: 1 }], 0)
   expect explained(mixer, 400_000_400) == [400] and explained(mixer, 400_000_401) is none
 }

@@ -1,8 +1,8 @@
 // Gives each carrier what the options say about it by name.
-import ./carrier { Carrier, Name }
+import ./carrier { Given, Name }
 import ./drift
 import ./hertz { Hertz, PositiveHertz }
-import ./mixing { Bound, Source, Unsearchable }
+import ./mixing { Bound, Carrier, Unsearchable }
 
 // Bounds and drifts are still text here, so that a refusal can name its carrier.
 pub data Choices { max_coefficient: Bound, bounds: List<(Text, Text)>, drifts: List<(Text, Text)> }
@@ -39,111 +39,111 @@ pub fn name_and_value(typed: Str) -> (Text, Text) {
   (name, value else "")
 }
 
-pub fn sources_of(carriers: [Carrier], names: [Name], choices: Choices) -> List<Source>
-    fails Refusal {
-  proved require names.size == carriers.size
-  claim succeeds == are_usable(choices, carriers, names)
-  claim if succeeds { are_sources_of(result, carriers, names, choices) }
+pub fn carriers_of(given: [Given], names: [Name], choices: Choices) -> List<Carrier> fails Refusal {
+  proved require names.size == given.size
+  claim succeeds == are_usable(choices, given, names)
+  claim if succeeds { are_carriers_of(result, given, names, choices) }
   claim never panics
 
-  check_names("--bound", choices.bounds.map(given => given.0), names)
-  check_names("--drift", choices.drifts.map(given => given.0), names)
+  check_names("--bound", choices.bounds.map(typed => typed.0), names)
+  check_names("--drift", choices.drifts.map(typed => typed.0), names)
 
-  var sources = List<Source>()
-  for at, carrier in carriers {
+  var carriers = List<Carrier>()
+  for at, stated in given {
     bound = bound_for(names[at], choices)
-    hertz = drift_for(names[at], carrier.frequency, choices)
-    sources.push(Source { frequency: carrier.frequency, bound, drift: hertz })
+    hertz = drift_for(names[at], stated.frequency, choices)
+    carriers.push(Carrier { frequency: stated.frequency, bound, drift: hertz })
   }
 
-  sources
+  carriers
 }
 
 // Blames the carrier that adds the most, since it's often too high all by itself.
-pub fn refusal_of_total(sources: [Source], names: [Name]) -> Refusal {
-  proved require names.size == sources.size > 0
+pub fn refusal_of_total(carriers: [Carrier], names: [Name]) -> Refusal {
+  proved require names.size == carriers.size > 0
 
-  at = sources.find_max_by(source => i128(source.bound) * i128(source.frequency + source.drift))
-    else panic("there's a carrier")
+  at = carriers.find_max_by(
+    carrier => i128(carrier.bound) * i128(carrier.frequency + carrier.drift)
+  ) else panic("there's a carrier")
   :total_too_high(names[at])
 }
 
 fn bound_for(name: Name, choices: Choices) -> Bound fails Refusal {
   (_, text) =
-    choices.bounds.first_where(given => given.0 == name) else return choices.max_coefficient
+    choices.bounds.first_where(typed => typed.0 == name) else return choices.max_coefficient
   number = text.to_int() else fail :unreadable_bound(name)
   Bound.of(number) else fail :unreadable_bound(name)
 }
 
 fn drift_for(name: Name, frequency: PositiveHertz, choices: Choices) -> Hertz fails Refusal {
-  (_, text) = choices.drifts.first_where(given => given.0 == name) else return 0
+  (_, text) = choices.drifts.first_where(typed => typed.0 == name) else return 0
   amount = drift.read(text) else fail :unreadable_drift(name)
   hertz = amount.hertz(frequency)
   if hertz >= frequency { fail :drift_too_large(name) }
   Int(hertz)
 }
 
-fn check_names(option: Str, given: [Text], names: [Name]) fails Refusal {
-  claim succeeds == are_known_and_distinct(given, names)
+fn check_names(option: Str, typed: [Text], names: [Name]) fails Refusal {
+  claim succeeds == are_known_and_distinct(typed, names)
 
-  for at, name in given {
+  for at, name in typed {
     if not names.any(known => known == name) { fail :unknown_name(option, name) }
-    if given[..at].has(name) { fail :repeated(option, name) }
+    if typed[..at].has(name) { fail :repeated(option, name) }
   }
 }
 
-pub spec fn are_usable(choices: Choices, carriers: [Carrier], names: [Name]) -> Bool {
-  names.size == carriers.size
-    and are_known_and_distinct(choices.bounds.map(given => given.0), names)
-    and are_known_and_distinct(choices.drifts.map(given => given.0), names)
-    and (every given in choices.bounds { given.1.to_int() is some(n) and 0 <= n <= 10.power(18) })
-    and every at, carrier in carriers {
-      every given in choices.drifts {
-        if given.0 == names[at] {
-          drift.read(given.1) is some(amount)
-            and amount.hertz(carrier.frequency) < carrier.frequency
+pub spec fn are_usable(choices: Choices, given: [Given], names: [Name]) -> Bool {
+  names.size == given.size
+    and are_known_and_distinct(choices.bounds.map(typed => typed.0), names)
+    and are_known_and_distinct(choices.drifts.map(typed => typed.0), names)
+    and (every typed in choices.bounds { typed.1.to_int() is some(n) and 0 <= n <= 10.power(18) })
+    and every at, stated in given {
+      every typed in choices.drifts {
+        if typed.0 == names[at] {
+          drift.read(typed.1) is some(amount) and amount.hertz(stated.frequency) < stated.frequency
         }
       }
     }
 }
 
-spec fn are_known_and_distinct(given: [Text], names: [Name]) -> Bool {
-  every at, name in given {
-    (any known in names { known == name }) and not given[..at].has(name)
+spec fn are_known_and_distinct(typed: [Text], names: [Name]) -> Bool {
+  every at, name in typed {
+    (any known in names { known == name }) and not typed[..at].has(name)
   }
 }
 
-pub spec fn are_sources_of(
-  sources: [Source],
+pub spec fn are_carriers_of(
   carriers: [Carrier],
+  given: [Given],
   names: [Name],
   choices: Choices,
 ) -> Bool {
-  sources.size == carriers.size == names.size and every at, source in sources {
-    source.frequency == carriers[at].frequency
-      and is_bound_of(source.bound, names[at], choices)
-      and has_given_drift(source, names[at], choices)
+  carriers.size == given.size == names.size and every at, carrier in carriers {
+    carrier.frequency == given[at].frequency
+      and is_bound_of(carrier.bound, names[at], choices)
+      and has_given_drift(carrier, names[at], choices)
   }
 }
 
 spec fn is_bound_of(bound: Int, name: Name, choices: Choices) -> Bool {
-  if any given in choices.bounds { given.0 == name } {
-    every given in choices.bounds {
-      if given.0 == name { given.1.to_int() is some(number) and bound == number }
+  if any typed in choices.bounds { typed.0 == name } {
+    every typed in choices.bounds {
+      if typed.0 == name { typed.1.to_int() is some(number) and bound == number }
     }
   } else {
     bound == choices.max_coefficient
   }
 }
 
-spec fn has_given_drift(source: Source, name: Name, choices: Choices) -> Bool {
-  if any given in choices.drifts { given.0 == name } {
-    every given in choices.drifts {
-      if given.0 == name {
-        drift.read(given.1) is some(amount) and amount.rounds_up_to(source.drift, source.frequency)
+spec fn has_given_drift(carrier: Carrier, name: Name, choices: Choices) -> Bool {
+  if any typed in choices.drifts { typed.0 == name } {
+    every typed in choices.drifts {
+      if typed.0 == name {
+        drift.read(typed.1) is some(amount)
+          and amount.rounds_up_to(carrier.drift, carrier.frequency)
       }
     }
   } else {
-    source.drift == 0
+    carrier.drift == 0
   }
 }

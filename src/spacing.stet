@@ -1,15 +1,15 @@
 // Carriers that are all multiples of one spacing only combine into multiples of it. That rules out
 // most targets at once, however large the bound is.
 import ./hertz { Hertz, PositiveHertz, max_hertz }
-import ./mixing { Source, frequency_of, is_in_bounds, magnitude }
+import ./mixing { Carrier, frequency_of, is_in_bounds, magnitude }
 
 // The spacing of no carriers is 0, and those whose bound is 0 don't count.
-pub spec fn is_spacing_of(spacing: Hertz, carriers: [Source]) -> Bool {
+pub spec fn is_spacing_of(spacing: Hertz, carriers: [Carrier]) -> Bool {
   every carrier in carriers { carrier.is_on(spacing) }
 }
 
 // Given the spacing of all of these carriers but the first, returns the spacing of all of them.
-pub fn narrowed_spacing(spacing: Hertz, carriers: [Source]) -> Hertz {
+pub fn narrowed_spacing(spacing: Hertz, carriers: [Carrier]) -> Hertz {
   proved require carriers.size > 0 and is_spacing_of(spacing, carriers[1..])
   claim is_spacing_of(result, carriers)
   claim never panics
@@ -29,7 +29,7 @@ pub fn is_near_multiple(target: Int, spacing: Hertz, window: Int) -> Bool {
 
 pub proof fn fit_is_near(
   spacing: Hertz,
-  carriers: [Source],
+  carriers: [Carrier],
   target: Int,
   window: Int,
   combination: [Int],
@@ -43,13 +43,13 @@ pub proof fn fit_is_near(
 }
 
 // Which multiple of the spacing a combination lands on.
-pub spec fn multiple_of(spacing: PositiveHertz, carriers: [Source], combination: [Int]) -> Int {
+pub spec fn multiple_of(spacing: PositiveHertz, carriers: [Carrier], combination: [Int]) -> Int {
   if carriers.size == 0 or combination.size == 0 { return 0 }
   combination[0] * (carriers[0].frequency / spacing)
     + multiple_of(spacing, carriers[1..], combination[1..])
 }
 
-pub proof fn lands_on_multiple(spacing: PositiveHertz, carriers: [Source], combination: [Int]) {
+pub proof fn lands_on_multiple(spacing: PositiveHertz, carriers: [Carrier], combination: [Int]) {
   require is_spacing_of(spacing, carriers), is_in_bounds(carriers, combination)
   claim frequency_of(carriers, combination) == multiple_of(spacing, carriers, combination) * spacing
 

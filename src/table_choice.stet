@@ -16,7 +16,7 @@
 // only asks it where to start.
 import ./hertz { Hertz, PositiveHertz, max_hertz }
 import ./lookup { Lookup }
-import ./mixing { Bound, Mixer, Source, count_combinations }
+import ./mixing { Bound, Carrier, Mixer, count_combinations }
 import ./rough_table { OrderCeiling }
 
 // How many steps the whole tables may have in all, at 16 bytes each. The partial ones may have
@@ -134,7 +134,7 @@ fn lookups_from(take empty: Lookup, mixer: Mixer, budget: Budget) -> List<Lookup
 }
 
 // How large a table may be for the tail that starts at this carrier, or none if it gets no table.
-fn Budget.max_size(self, carriers: [Source], at: Size, shorter: Lookup) -> Size? {
+fn Budget.max_size(self, carriers: [Carrier], at: Size, shorter: Lookup) -> Size? {
   proved require at < carriers.size <= mixing.max_carriers
 
   match self {
@@ -156,16 +156,16 @@ fn Budget.spend(edit self, lookup: Lookup) -> Bool {
 
 // A table is worth about as many entries as the lookups that it saves. Without it, each spur may
 // take one for every combination of the carriers that have no table.
-fn worthwhile_size(spur_count: Size, untabled: [Source], room: Size) -> Size {
+fn worthwhile_size(spur_count: Size, untabled: [Carrier], room: Size) -> Size {
   min(count_combinations(untabled).checked_mul(spur_count) else room, room)
 }
 
-fn can_leave_out(carriers: [Source]) -> Bool { count_combinations(carriers) <= max_reads }
+fn can_leave_out(carriers: [Carrier]) -> Bool { count_combinations(carriers) <= max_reads }
 
 // For each size of tail, whether its rough lookup takes at most half the work that the search would
 // otherwise do, with coefficients up to `most`. Then even one that rules nothing out costs little.
 fn where_quicker(
-  carriers: [Source],
+  carriers: [Carrier],
   exact: [Lookup?],
   rough: [Lookup?],
   most: Bound,
@@ -193,7 +193,10 @@ fn where_quicker(
 }
 
 fn reads(lookup: Lookup, most: Bound) -> F64 {
-  F64(count_combinations(lookup.left_out.map(odd => Source { ..odd, bound: min(odd.bound, most) })))
+  F64(count_combinations(lookup.left_out.map(odd => Carrier {
+    ..odd,
+    bound: min(odd.bound, most),
+  })))
 }
 
 // Returns the spacing that lets exact tables of `room` steps in all hold the most carriers.
@@ -216,7 +219,7 @@ fn best_exact_spacing(mixer: Mixer, room: Size) -> PositiveHertz {
 
 // An exact table has at most two steps for each multiple of the spacing within its carriers' reach.
 fn carriers_held(mixer: Mixer, spacing: PositiveHertz, room: Size) -> Size {
-  var held: Size = 0, left_out = List<Source>(), multiples: i128 = 1, steps: i128 = 0
+  var held: Size = 0, left_out = List<Carrier>(), multiples: i128 = 1, steps: i128 = 0
   for _, carrier in reverse mixer.carriers {
     if not carrier.is_on(spacing) {
       left_out.push(carrier)
@@ -254,7 +257,7 @@ fn best_rough_spacing(mixer: Mixer, room: Size) -> (PositiveHertz, OrderCeiling)
 }
 
 // Returns each spacing that all but a few of the carriers share, with how many are off it.
-fn spacings_of(carriers: [Source]) -> Map<Hertz, OddCount> {
+fn spacings_of(carriers: [Carrier]) -> Map<Hertz, OddCount> {
   claim never panics
   claim terminates
 
@@ -294,7 +297,7 @@ fn highest_order_held(mixer: Mixer, spacing: PositiveHertz, room: Size) -> u16 {
 }
 
 // Each rough table runs from 0 Hz to as far as its carriers can reach within the order.
-fn is_room_for_order(carriers: [Source], spacing: PositiveHertz, order: u16, room: Size) -> Bool {
+fn is_room_for_order(carriers: [Carrier], spacing: PositiveHertz, order: u16, room: Size) -> Bool {
   claim never panics
 
   var entries: i128 = 0, reach: i128 = 0, largest: Hertz = 0

@@ -4,7 +4,7 @@
 // skip any coefficient of that carrier which leaves the rest something that they can't make up.
 import ./hertz { Hertz, max_hertz }
 import ./lookup { Lookup }
-import ./mixing { Mixer, Order, Source, Window, fits, magnitude, nothing_fits, order_of, reach_of }
+import ./mixing { Carrier, Mixer, Order, Window, fits, magnitude, nothing_fits, order_of, reach_of }
 import ./most_drift { MostDrift, drift_is_limited }
 import ./spacing { fit_is_near, is_near_multiple, is_spacing_of, narrowed_spacing }
 import ./table_choice { Room }
@@ -22,7 +22,7 @@ pub type Tail {
 }
 
 // A tail serves for any window that's at least the tolerance.
-pub spec fn Tail.describes(self, carriers: [Source], window: Int) -> Bool {
+pub spec fn Tail.describes(self, carriers: [Carrier], window: Int) -> Bool {
   @tolerance <= window
     and @reach == reach_of(carriers)
     and @most_drift.covers(carriers)
@@ -32,7 +32,7 @@ pub spec fn Tail.describes(self, carriers: [Source], window: Int) -> Bool {
     and if @rough_lookup is some(rough) { rough.covers(carriers, @tolerance) }
 }
 
-pub spec fn are_tails(tails: [Tail], carriers: [Source], window: Int) -> Bool {
+pub spec fn are_tails(tails: [Tail], carriers: [Carrier], window: Int) -> Bool {
   tails.size == carriers.size + 1
     and every at, tail in tails { tail.describes(carriers[at..], window) }
 }

@@ -146,7 +146,7 @@ proof fn stride_spreads(
 proof fn extension_has(
   longer: ExactTable,
   shorter: ExactTable,
-  carriers: [Source],
+  carriers: [Carrier],
   tolerance: Hertz,
   target: Target,
   combination: List<Int>,

@@ -3,7 +3,11 @@
 part of lookup
 
 // The carriers that are on the spacing, or else those that aren't.
-spec fn carriers_where(carriers: [Source], spacing: PositiveHertz, is_multiple: Bool) -> [Source] {
+spec fn carriers_where(
+  carriers: [Carrier],
+  spacing: PositiveHertz,
+  is_multiple: Bool,
+) -> [Carrier] {
   if carriers.size == 0 { return [] }
 
   later = carriers_where(carriers[1..], spacing, is_multiple)
@@ -13,7 +17,7 @@ spec fn carriers_where(carriers: [Source], spacing: PositiveHertz, is_multiple: 
 // A combination's coefficients for those carriers.
 spec fn coefficients_where(
   combination: [Int],
-  carriers: [Source],
+  carriers: [Carrier],
   spacing: PositiveHertz,
   is_multiple: Bool,
 ) -> [Int] {
@@ -33,7 +37,7 @@ spec fn Table.rules_out(self, target: Int, slack: Int, order_left: Int) -> Bool 
 // Whether the table rules out what a combination of the carriers that were left out leaves it.
 spec fn rules_out_rest(
   table: Table,
-  left_out: [Source],
+  left_out: [Carrier],
   target: Int,
   slack: Int,
   order_left: Int,
@@ -49,7 +53,7 @@ spec fn rules_out_rest(
 
 spec fn rules_out(
   table: Table,
-  left_out: [Source],
+  left_out: [Carrier],
   target: Int,
   slack: Int,
   order_left: Int,
@@ -61,7 +65,7 @@ spec fn rules_out(
   }
 }
 
-proof fn splits(carriers: [Source], spacing: PositiveHertz, combination: [Int]) {
+proof fn splits(carriers: [Carrier], spacing: PositiveHertz, combination: [Int]) {
   spec tabled = carriers_where(carriers, spacing, true)
   spec left_out = carriers_where(carriers, spacing, false)
   spec tabled_part = coefficients_where(combination, carriers, spacing, true)
@@ -82,7 +86,7 @@ proof fn splits(carriers: [Source], spacing: PositiveHertz, combination: [Int]) 
 
 pub proof fn may_fit_is_safe(
   lookup: Lookup,
-  carriers: [Source],
+  carriers: [Carrier],
   tolerance: Hertz,
   target: Int,
   slack: Window,

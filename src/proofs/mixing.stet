@@ -21,7 +21,7 @@ pub proof fn real_product_is_explained(
   prove mixer.explains(spur, product)
 }
 
-spec fn are_within_drift(real: [Int], carriers: [Source], parts: Int) -> Bool {
+spec fn are_within_drift(real: [Int], carriers: [Carrier], parts: Int) -> Bool {
   real.size == carriers.size and every at, carrier in carriers {
     parts * (carrier.frequency - carrier.drift)
       <= real[at]
@@ -34,7 +34,7 @@ spec fn lands_at(real: [Int], product: [Int]) -> Int {
   product[0] * real[0] + lands_at(real[1..], product[1..])
 }
 
-proof fn lands_within_drift(carriers: [Source], parts: Int, real: [Int], product: [Int]) {
+proof fn lands_within_drift(carriers: [Carrier], parts: Int, real: [Int], product: [Int]) {
   require parts >= 1, are_within_drift(real, carriers, parts), product.size == carriers.size
   claim magnitude(lands_at(real, product) - parts * frequency_of(carriers, product))
     <= parts * drift_of(carriers, product)

@@ -12,7 +12,7 @@ spec fn is_never_too_high(
   orders: [u16],
   ceiling: Int,
   spacing: PositiveHertz,
-  carriers: [Source],
+  carriers: [Carrier],
 ) -> Bool {
   every combination: List<Int> {
     if is_in_bounds(carriers, combination) {
@@ -49,7 +49,7 @@ proof fn covers_longer(
   base: [u16],
   ceiling: Int,
   spacing: PositiveHertz,
-  carriers: [Source],
+  carriers: [Carrier],
   bound: Int,
 ) {
   require carriers.size > 0, is_never_too_high(base, ceiling, spacing, carriers[1..])

@@ -3,7 +3,7 @@ part of search
 
 // The plain loop finds nothing in a run of passes whose coefficients leave the rest too far to go.
 proof fn passes_over(
-  carriers: [Source],
+  carriers: [Carrier],
   window: Window,
   target: Int,
   order_left: Order,
@@ -40,7 +40,7 @@ proof fn passes_over(
   }
 }
 
-proof fn falls_short(carrier: Source, target: Int, coefficient: Int) {
+proof fn falls_short(carrier: Carrier, target: Int, coefficient: Int) {
   require magnitude(target) <= 6 * max_hertz
   claim if coefficient < least_to_reach(carrier, target) {
     coefficient * carrier.frequency + magnitude(coefficient) * carrier.drift < target

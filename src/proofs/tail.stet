@@ -3,7 +3,7 @@ part of tail
 
 pub proof fn nothing_fits_further(
   tail: Tail,
-  carriers: [Source],
+  carriers: [Carrier],
   window: Window,
   target: Int,
   order_left: Order,
@@ -23,7 +23,7 @@ pub proof fn nothing_fits_further(
 
 pub proof fn may_fit_is_safe(
   tail: Tail,
-  carriers: [Source],
+  carriers: [Carrier],
   window: Window,
   target: Int,
   order_left: Order,
