@@ -1,5 +1,6 @@
 // A carrier as the user gives it: "LO=2400000", or just "32.768".
 import ./hertz { Kilohertz, PositiveHertz, to_kilohertz }
+import ./refusal { Refusal }
 
 pub type Name = Text where is_name(it)
 
@@ -68,20 +69,7 @@ pub proof fn printed_frequency_reads_back(text: Str, hertz: PositiveHertz) {
   claim read_frequency(text) == hertz
 }
 
-pub type Unreadable = wrong_name(typed: Text) | wrong_frequency(name: Text)
-
-pub Unreadable is Shown {
-  fn text(self) -> Text {
-    match self {
-      :wrong_name(typed) =>
-        "the name in --carrier {typed} must be a letter and then letters, digits or underscores"
-      :wrong_frequency(name) =>
-        "--carrier for {name} must be from 0.001 to 10^15 kHz, with at most 3 decimals"
-    }
-  }
-}
-
-pub fn read_all(typed: [Text]) -> List<Given> fails Unreadable {
+pub fn read_all(typed: [Text]) -> List<Given> fails Refusal {
   claim succeeds == every text in typed { Given.read(text) is not none }
   claim if succeeds { result == spelled_by(typed) and result.size == typed.size }
   claim never panics
@@ -94,7 +82,7 @@ pub fn read_all(typed: [Text]) -> List<Given> fails Unreadable {
   carriers
 }
 
-fn mistake_in(text: Str, at: Size) -> Unreadable {
+fn mistake_in(text: Str, at: Size) -> Refusal {
   (name, some(_)) = text.cut('=') else return :wrong_frequency(default_name(at))
   if is_name(name) { :wrong_frequency(name) } else { :wrong_name(text) }
 }
@@ -103,15 +91,14 @@ fn default_name(at: Size) -> Name { "f{at + 1}" }
 
 pub spec fn spelled_by(typed: [Text]) -> [Given] { typed.filter_map(text => Given.read(text)) }
 
-pub data RepeatedName { name: Text }
-
-// The report has its own meaning for this word, in the column where names appear.
-pub data ReservedName { name: Text }
-
 // Returns each carrier's name. One that wasn't given a name is called by its place, as in f2.
-pub fn names_of(carriers: [Given]) -> List<Name> fails RepeatedName | ReservedName {
+pub fn names_of(carriers: [Given]) -> List<Name> fails Refusal {
   claim succeeds == has_usable_names(carriers)
   claim if succeeds { are_names_of(result, carriers) and are_unambiguous(result) }
+  claim every names: List<Name> {
+    if succeeds and are_names_of(names, carriers) { result == names }
+  }
+
   claim never panics
 
   var names = Set<Name>()
@@ -120,8 +107,8 @@ pub fn names_of(carriers: [Given]) -> List<Name> fails RepeatedName | ReservedNa
     invariant every i in 0..at { names.keys()[i] == name_at(carriers, i) }
 
     name = carrier.name else default_name(at)
-    if name is "DC" | "unexplained" { fail ReservedName { name } }
-    if names.has(name) { fail RepeatedName { name } }
+    if name is "DC" | "unexplained" { fail :reserved_name(name) }
+    if names.has(name) { fail :repeated_name(name) }
     names.add(name)
   }
 

@@ -28,12 +28,12 @@ test "a bad frequency or name is refused" {
 test "carriers are named by their places, and no two alike" {
   unnamed = Given { name: none, frequency: 5 }
   expect names_of([unnamed, Given { name: "LO", frequency: 5 }, unnamed]) == ["f1", "LO", "f3"]
-  expect names_of([Given { name: "f2", frequency: 7 }, unnamed]) fails RepeatedName { name: "f2" }
+  expect names_of([Given { name: "f2", frequency: 7 }, unnamed]) fails :repeated_name("f2")
 }
 
 test "only the report's own words are reserved" {
   for name in ["DC", "unexplained"] {
-    expect names_of([Given { name, frequency: 5 }]) fails ReservedName { .. }
+    expect names_of([Given { name, frequency: 5 }]) fails :reserved_name(_)
   }
 
   for name in ["dc", "DCDC", "Unexplained"] {

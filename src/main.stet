@@ -2,11 +2,12 @@
 import cli
 import io
 import system
-import ./carrier { Given, Name }
+import ./carrier { Name }
 import ./hertz { Hertz, Kilohertz, to_kilohertz }
-import ./mixing { Bound, Carrier, Mixer, Order }
+import ./mixing { Bound, Mixer, Order }
+import ./refusal { Refusal }
 import ./report { Columns }
-import ./setup { Choices, name_and_value }
+import ./setup { Choices, Setup, is_mixer_of, is_searchable, name_and_value }
 import ./survey { Spur }
 import ./sweep { Sweep }
 import ./sweep_file
@@ -50,14 +51,18 @@ Options is cli.Cli {
 }
 
 fn Options.choices(self) -> Choices {
-  claim result.max_coefficient == @max_coefficient
+  claim result.carriers == @carriers and result.max_coefficient == @max_coefficient
   claim result.bounds == @bounds.map(name_and_value)
   claim result.drifts == @drifts.map(name_and_value)
+  claim result.tolerance == @tolerance.units and result.max_order == @max_order
 
   Choices {
+    carriers: @carriers,
     max_coefficient: @max_coefficient,
     bounds: @bounds.map(name_and_value),
     drifts: @drifts.map(name_and_value),
+    tolerance: @tolerance.units,
+    max_order: @max_order,
   }
 }
 
@@ -72,26 +77,12 @@ fn run(options: Options) -> Output {
   }
 
   // Nothing is refused without cause.
-  claim sweep_file.read.calls.size == if is_searchable(options) { 1 } else { 0 }
+  claim sweep_file.read.calls.size == if is_searchable(options.choices()) { 1 } else { 0 }
   claim succeeds
-    == (is_searchable(options)
+    == (is_searchable(options.choices())
       and any sweep_file.read(_) returned file { sweep.is_well_formed(file) })
 
-  given = carrier.read_all(options.carriers)
-  names = carrier.names_of(given)
-  carriers = setup.carriers_of(given, names, options.choices())
-  mixer = Mixer(carriers, options.tolerance.units, options.max_order) catch :too_high {
-    prove every same: List<Name> {
-      if carrier.are_names_of(same, given) { same == names }
-    }
-
-    prove every same: List<Carrier> {
-      if setup.are_carriers_of(same, given, names, options.choices()) { same == carriers }
-    }
-
-    fail setup.refusal_of_total(carriers, names)
-  }
-
+  Setup { mixer, names } = setup.read(options.choices())
   recorded = sweep.decode(sweep_file.read(options.file.path()))
   spurs = survey.find_spurs(recorded, options.floor, options.skirt?.units else 0, mixer)
   columns = Columns {
@@ -127,7 +118,7 @@ spec fn is_report(text: Str, options: Options, file: [u8]) -> Bool {
   columns = Columns { has_ripples: options.skirt is not none, has_windows: options.drifts.size > 0 }
   any mixer: Mixer {
     any names: List<Name> {
-      is_mixer_of(mixer, options, names) and any recorded: Sweep {
+      is_mixer_of(mixer, options.choices(), names) and any recorded: Sweep {
         recorded.is_stored_in(file) and any spurs: List<Spur> {
           survey.are_spurs_of(spurs, recorded, options.floor, skirt, mixer)
             and report.is_table_of(text, spurs, mixer, names, columns)
@@ -135,30 +126,6 @@ spec fn is_report(text: Str, options: Options, file: [u8]) -> Bool {
       }
     }
   }
-}
-
-spec fn is_mixer_of(mixer: Mixer, options: Options, names: [Name]) -> Bool {
-  given = carrier.spelled_by(options.carriers)
-  carrier.are_names_of(names, given)
-    and setup.are_carriers_of(mixer.carriers, given, names, options.choices())
-    and mixer.tolerance == options.tolerance.units
-    and mixer.max_order == options.max_order
-}
-
-spec fn is_searchable(options: Options) -> Bool {
-  given = carrier.spelled_by(options.carriers)
-  (every text in options.carriers { Given.read(text) is not none })
-    and carrier.has_usable_names(given)
-    and given.size <= 1000
-    and any names: List<Name> {
-      carrier.are_names_of(names, given)
-        and setup.are_usable(options.choices(), given, names)
-        and any carriers: List<Carrier> {
-          setup.are_carriers_of(carriers, given, names, options.choices())
-            and carriers.sum(carrier => carrier.bound * (carrier.frequency + carrier.drift))
-              <= 10.power(18)
-        }
-    }
 }
 
 fn report_error(exit_code: u8, message: Str) -> u8 {
@@ -184,8 +151,7 @@ fn main() -> u8 {
 
   claim after run(_) returned _ { io.write_stdout called }
   claim if sweep.decode failed _ or sweep_file.read failed _ { result == 1 }
-  claim if carrier.read_all failed _ or carrier.names_of failed _ { result == 2 }
-  claim if setup.carriers_of failed _ or Mixer.new failed _ { result == 2 }
+  claim if setup.read failed _ { result == 2 }
   claim if io.write_stdout failed _ { result == 3 }
 
   // A warning is written once, and only by a run that has a report.
@@ -200,14 +166,7 @@ fn main() -> u8 {
   options = cli.read<Options>("spurs") catch e { return cli.report(e) }
   output = run(options) catch e {
     return match e {
-      carrier.Unreadable(reason) => report_error(2, reason.text())
-      carrier.RepeatedName(repeated) => report_error(2, "two carriers are called {repeated.name}")
-      carrier.ReservedName(reserved) => report_error(
-        2,
-        "a carrier can't be called {reserved.name}, since the report uses that word",
-      )
-      setup.Refusal(reason) => report_error(2, reason.text())
-      mixing.Unsearchable(reason) => report_error(2, reason.message)
+      Refusal(reason) => report_error(2, reason.text())
       io.Error(reason) => report_error(1, "{reason}")
       sweep.Malformed(reason) => report_error(1, "{options.file}: {reason}")
     }

@@ -36,28 +36,20 @@ pub type Mixer {
 }
   claim @carriers.size <= max_carriers and reach_of(@carriers) <= max_hertz
 
-pub table Unsearchable | message: Str {
-  too_many_carriers    | "there are more than 1,000 carriers"
-  too_high             | "the total of bound * (frequency + drift) over the carriers is above 10^15 kHz"
-}
-
-pub fn Mixer.new(take carriers: List<Carrier>, tolerance: Hertz, max_order: Order? = none) -> Mixer
-    fails Unsearchable {
-  claim succeeds == ((old carriers).size <= 1000 and reach_of(old carriers) <= max_hertz)
-  claim if succeeds {
-    result.carriers == old carriers
-      and result.tolerance == tolerance
-      and result.max_order == max_order
+// Returns none if the total of the carriers' reaches is too high.
+pub fn Mixer.of(take carriers: List<Carrier>, tolerance: Hertz, max_order: Order?) -> Mixer? {
+  require carriers.size <= max_carriers
+  claim (result is not none) == (reach_of(old carriers) <= max_hertz)
+  claim if result is some(mixer) {
+    mixer.carriers == old carriers and mixer.tolerance == tolerance and mixer.max_order == max_order
   }
-
-  if carriers.size > max_carriers { fail :too_many_carriers }
 
   var reach: i128 = 0
   for at, carrier in carriers {
     invariant reach == reach_of(carriers[..at]) and reach <= max_hertz
 
     reach += i128(carrier.bound) * i128(carrier.frequency + carrier.drift)
-    if reach > max_hertz { fail :too_high }
+    if reach > max_hertz { return none }
   }
 
   Mixer { carriers, tolerance, max_order }

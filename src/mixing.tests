@@ -2,17 +2,12 @@ import ./rig { carriers_at, mixer_of }
 
 test "a mixer whose sums could overflow is refused" {
   expect mixer_of([max_hertz / 4, max_hertz / 4], 2, 0).highest_order() == 4
-  expect Mixer(carriers_at([max_hertz / 4, max_hertz / 4, 1], 2), 0) fails :too_high
-  expect Mixer(carriers_at([max_hertz], max_hertz), 0) fails :too_high
+  expect Mixer.of(carriers_at([max_hertz / 4, max_hertz / 4, 1], 2), 0, none) is none
+  expect Mixer.of(carriers_at([max_hertz], max_hertz), 0, none) is none
 }
 
 test "a combination's order and frequency, at the largest reach" {
   mixer = mixer_of([max_hertz / 4 - 1, max_hertz / 4, 1], 2, 0)
   expect mixer.order([2, -1, 0]) == 3 and mixer.frequency([2, -1, 0]) == max_hertz / 4 - 2
   expect mixer.order([-2, -2, -2]) == 6 and mixer.frequency([-2, -2, -2]) == -max_hertz
-}
-
-test "there may be 1,000 carriers, and no more" {
-  expect mixer_of(List.filled(1000, 5), 1, 0).highest_order() == 1000
-  expect Mixer(carriers_at(List.filled(1001, 5), 1), 0) fails :too_many_carriers
 }

@@ -16,7 +16,7 @@ pub fn any_carrier(edit rng: random.Rng, highest: PositiveHertz, max_bound: Size
 }
 
 pub fn mixer_for(carriers: List<Carrier>, tolerance: Hertz, max_order: Order? = none) -> Mixer {
-  Mixer(carriers, tolerance, max_order) catch e { panic("{e.message}") }
+  Mixer.of(carriers, tolerance, max_order) else panic("the total is too high")
 }
 
 pub fn mixer_of(frequencies: [PositiveHertz], bound: Bound, tolerance: Hertz) -> Mixer {

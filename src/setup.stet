@@ -1,52 +1,61 @@
-// Gives each carrier what the options say about it by name.
-import ./carrier { Given, Name }
+// Turns what the options say about the carriers into a mixer, or refuses it.
+import ./carrier { Given, Name, are_unambiguous }
 import ./drift
 import ./hertz { Hertz, PositiveHertz }
-import ./mixing { Bound, Carrier, Unsearchable }
+import ./mixing { Bound, Carrier, Mixer, Order, max_carriers }
+import ./refusal { Refusal }
 
-// Bounds and drifts are still text here, so that a refusal can name its carrier.
-pub data Choices { max_coefficient: Bound, bounds: List<(Text, Text)>, drifts: List<(Text, Text)> }
-
-pub type Refusal =
-  | unknown_name(option: Text, name: Text)
-  | repeated(option: Text, name: Text)
-  | unreadable_bound(name: Text)
-  | unreadable_drift(name: Text)
-  | drift_too_large(name: Text)
-  | total_too_high(largest: Text)
-
-pub Refusal is Shown {
-  fn text(self) -> Text {
-    match self {
-      :unknown_name(option, "") => "{option} takes NAME=VALUE"
-      :unknown_name(option, name) => "{option} names {name}, but no carrier is called that"
-      :repeated(option, name) => "{option} is given twice for {name}"
-      :unreadable_bound(name) => "--bound for {name} must be an integer from 0 to 10^18"
-      :unreadable_drift(name) => "--drift for {name} must be like 43, 20ppm or 2%, "
-        + "with at most 3 decimals, from 0 to less than its frequency"
-      :drift_too_large(name) => "--drift for {name} must be less than its frequency"
-      :total_too_high(largest) => "{Unsearchable.too_high.message}, and {largest} adds the most"
-    }
-  }
+// All that's about one carrier is still text here, so that a refusal can name it.
+pub data Choices {
+  carriers: List<Text>,
+  max_coefficient: Bound,
+  bounds: List<NamedValue>,
+  drifts: List<NamedValue>,
+  tolerance: Hertz,
+  max_order: Order?,
 }
+
+pub data NamedValue { name: Text, value: Text }
+
+// There's a name for each of the mixer's carriers.
+pub data Setup { mixer: Mixer, names: List<Name> }
 
 // Splits NAME=VALUE. A name by itself has an empty value, which is no bound or drift.
-pub fn name_and_value(typed: Str) -> (Text, Text) {
-  claim not result.0.has('=')
-  claim typed == "{result.0}={result.1}" or (typed == result.0 and result.1 == "")
+pub fn name_and_value(typed: Str) -> NamedValue {
+  claim not result.name.has('=')
+  claim typed == "{result.name}={result.value}" or (typed == result.name and result.value == "")
 
   (name, value) = typed.cut('=')
-  (name, value else "")
+  NamedValue { name, value: value else "" }
 }
 
-pub fn carriers_of(given: [Given], names: [Name], choices: Choices) -> List<Carrier> fails Refusal {
+pub fn read(choices: Choices) -> Setup fails Refusal {
+  claim succeeds == is_searchable(choices)
+  claim if succeeds { is_mixer_of(result.mixer, choices, result.names) }
+  claim if succeeds { are_unambiguous(result.names) }
+
+  given = carrier.read_all(choices.carriers)
+  names = carrier.names_of(given)
+  carriers = carriers_of(given, names, choices)
+  if carriers.size > max_carriers { fail :too_many_carriers }
+
+  mixer = Mixer.of(carriers, choices.tolerance, choices.max_order)
+    else fail :total_too_high(names[adds_most(carriers)])
+  Setup { mixer, names }
+}
+
+fn carriers_of(given: [Given], names: [Name], choices: Choices) -> List<Carrier> fails Refusal {
   proved require names.size == given.size
   claim succeeds == are_usable(choices, given, names)
   claim if succeeds { are_carriers_of(result, given, names, choices) }
+  claim every carriers: List<Carrier> {
+    if succeeds and are_carriers_of(carriers, given, names, choices) { result == carriers }
+  }
+
   claim never panics
 
-  check_names("--bound", choices.bounds.map(typed => typed.0), names)
-  check_names("--drift", choices.drifts.map(typed => typed.0), names)
+  check_names("--bound", choices.bounds.map(typed => typed.name), names)
+  check_names("--drift", choices.drifts.map(typed => typed.name), names)
 
   var carriers = List<Carrier>()
   for at, stated in given {
@@ -58,26 +67,21 @@ pub fn carriers_of(given: [Given], names: [Name], choices: Choices) -> List<Carr
   carriers
 }
 
-// Blames the carrier that adds the most, since it's often too high all by itself.
-pub fn refusal_of_total(carriers: [Carrier], names: [Name]) -> Refusal {
-  proved require names.size == carriers.size > 0
-
-  at = carriers.find_max_by(
-    carrier => i128(carrier.bound) * i128(carrier.frequency + carrier.drift)
-  ) else panic("there's a carrier")
-  :total_too_high(names[at])
+// The place of the carrier to blame for the total, since it's often too high all by itself.
+fn adds_most(carriers: [Carrier]) -> Size {
+  carriers.find_max_by(carrier => i128(carrier.bound) * i128(carrier.frequency + carrier.drift))
+    else panic("there's a carrier")
 }
 
 fn bound_for(name: Name, choices: Choices) -> Bound fails Refusal {
-  (_, text) =
-    choices.bounds.first_where(typed => typed.0 == name) else return choices.max_coefficient
-  number = text.to_int() else fail :unreadable_bound(name)
-  Bound.of(number) else fail :unreadable_bound(name)
+  own = choices.bounds.first_where(typed => typed.name == name) else return choices.max_coefficient
+  number = own.value.to_int() else fail :wrong_bound(name)
+  Bound.of(number) else fail :wrong_bound(name)
 }
 
 fn drift_for(name: Name, frequency: PositiveHertz, choices: Choices) -> Hertz fails Refusal {
-  (_, text) = choices.drifts.first_where(typed => typed.0 == name) else return 0
-  amount = drift.read(text) else fail :unreadable_drift(name)
+  own = choices.drifts.first_where(typed => typed.name == name) else return 0
+  amount = drift.read(own.value) else fail :wrong_drift(name)
   hertz = amount.hertz(frequency)
   if hertz >= frequency { fail :drift_too_large(name) }
   Int(hertz)
@@ -88,19 +92,46 @@ fn check_names(option: Str, typed: [Text], names: [Name]) fails Refusal {
 
   for at, name in typed {
     if not names.any(known => known == name) { fail :unknown_name(option, name) }
-    if typed[..at].has(name) { fail :repeated(option, name) }
+    if typed[..at].has(name) { fail :repeated_option(option, name) }
   }
 }
 
-pub spec fn are_usable(choices: Choices, given: [Given], names: [Name]) -> Bool {
+pub spec fn is_mixer_of(mixer: Mixer, choices: Choices, names: [Name]) -> Bool {
+  given = carrier.spelled_by(choices.carriers)
+  carrier.are_names_of(names, given)
+    and are_carriers_of(mixer.carriers, given, names, choices)
+    and mixer.tolerance == choices.tolerance
+    and mixer.max_order == choices.max_order
+}
+
+pub spec fn is_searchable(choices: Choices) -> Bool {
+  given = carrier.spelled_by(choices.carriers)
+  (every text in choices.carriers { Given.read(text) is not none })
+    and carrier.has_usable_names(given)
+    and given.size <= 1000
+    and any names: List<Name> {
+      carrier.are_names_of(names, given)
+        and are_usable(choices, given, names)
+        and any carriers: List<Carrier> {
+          are_carriers_of(carriers, given, names, choices)
+            and carriers.sum(carrier => carrier.bound * (carrier.frequency + carrier.drift))
+              <= 10.power(18)
+        }
+    }
+}
+
+spec fn are_usable(choices: Choices, given: [Given], names: [Name]) -> Bool {
   names.size == given.size
-    and are_known_and_distinct(choices.bounds.map(typed => typed.0), names)
-    and are_known_and_distinct(choices.drifts.map(typed => typed.0), names)
-    and (every typed in choices.bounds { typed.1.to_int() is some(n) and 0 <= n <= 10.power(18) })
+    and are_known_and_distinct(choices.bounds.map(typed => typed.name), names)
+    and are_known_and_distinct(choices.drifts.map(typed => typed.name), names)
+    and (every typed in choices.bounds {
+      typed.value.to_int() is some(n) and 0 <= n <= 10.power(18)
+    })
     and every at, stated in given {
       every typed in choices.drifts {
-        if typed.0 == names[at] {
-          drift.read(typed.1) is some(amount) and amount.hertz(stated.frequency) < stated.frequency
+        if typed.name == names[at] {
+          drift.read(typed.value) is some(amount)
+            and amount.hertz(stated.frequency) < stated.frequency
         }
       }
     }
@@ -112,7 +143,7 @@ spec fn are_known_and_distinct(typed: [Text], names: [Name]) -> Bool {
   }
 }
 
-pub spec fn are_carriers_of(
+spec fn are_carriers_of(
   carriers: [Carrier],
   given: [Given],
   names: [Name],
@@ -126,9 +157,9 @@ pub spec fn are_carriers_of(
 }
 
 spec fn is_bound_of(bound: Int, name: Name, choices: Choices) -> Bool {
-  if any typed in choices.bounds { typed.0 == name } {
+  if any typed in choices.bounds { typed.name == name } {
     every typed in choices.bounds {
-      if typed.0 == name { typed.1.to_int() is some(number) and bound == number }
+      if typed.name == name { typed.value.to_int() is some(number) and bound == number }
     }
   } else {
     bound == choices.max_coefficient
@@ -136,10 +167,10 @@ spec fn is_bound_of(bound: Int, name: Name, choices: Choices) -> Bool {
 }
 
 spec fn has_given_drift(carrier: Carrier, name: Name, choices: Choices) -> Bool {
-  if any typed in choices.drifts { typed.0 == name } {
+  if any typed in choices.drifts { typed.name == name } {
     every typed in choices.drifts {
-      if typed.0 == name {
-        drift.read(typed.1) is some(amount)
+      if typed.name == name {
+        drift.read(typed.value) is some(amount)
           and amount.rounds_up_to(carrier.drift, carrier.frequency)
       }
     }
