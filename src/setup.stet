@@ -35,8 +35,12 @@ pub fn read(choices: Choices) -> Setup fails Refusal {
   claim if succeeds { are_unambiguous(result.names) }
 
   given = carrier.read_all(choices.carriers)
-  names = carrier.names_of(given)
-  carriers = carriers_of(given, names, choices)
+  names = given.map(stated => stated.name)
+  carrier.check_unambiguous(names)
+  check_known("--bound", choices.bounds, names)
+  check_known("--drift", choices.drifts, names)
+
+  carriers = carriers_of(given, choices)
   if carriers.size > max_carriers { fail :too_many_carriers }
 
   mixer = Mixer.of(carriers, choices.tolerance, choices.max_order)
@@ -44,24 +48,21 @@ pub fn read(choices: Choices) -> Setup fails Refusal {
   Setup { mixer, names }
 }
 
-fn carriers_of(given: [Given], names: [Name], choices: Choices) -> List<Carrier> fails Refusal {
-  proved require names.size == given.size
-  claim succeeds == are_usable(choices, given, names)
-  claim if succeeds { are_carriers_of(result, given, names, choices) }
+fn carriers_of(given: [Given], choices: Choices) -> List<Carrier> fails Refusal {
+  proved require are_known_and_distinct(choices.bounds, given.map(stated => stated.name))
+  proved require are_known_and_distinct(choices.drifts, given.map(stated => stated.name))
+  claim succeeds == are_usable(choices, given)
+  claim if succeeds { are_carriers_of(result, given, choices) }
   claim every carriers: List<Carrier> {
-    if succeeds and are_carriers_of(carriers, given, names, choices) { result == carriers }
+    if succeeds and are_carriers_of(carriers, given, choices) { result == carriers }
   }
 
   claim never panics
 
-  check_names("--bound", choices.bounds.map(typed => typed.name), names)
-  check_names("--drift", choices.drifts.map(typed => typed.name), names)
-
   var carriers = List<Carrier>()
-  for at, stated in given {
-    bound = bound_for(names[at], choices)
-    hertz = drift_for(names[at], stated.frequency, choices)
-    carriers.push(Carrier { frequency: stated.frequency, bound, drift: hertz })
+  for stated in given {
+    bound = bound_for(stated, choices)
+    carriers.push(Carrier { frequency: stated.frequency, bound, drift: drift_for(stated, choices) })
   }
 
   carriers
@@ -73,63 +74,74 @@ fn adds_most(carriers: [Carrier]) -> Size {
     else panic("there's a carrier")
 }
 
-fn bound_for(name: Name, choices: Choices) -> Bound fails Refusal {
-  own = choices.bounds.first_where(typed => typed.name == name) else return choices.max_coefficient
-  number = own.value.to_int() else fail :wrong_bound(name)
-  Bound.of(number) else fail :wrong_bound(name)
+fn bound_for(given: Given, choices: Choices) -> Bound fails Refusal {
+  own = choices.bounds.first_where(typed => typed.name == given.name)
+    else return choices.max_coefficient
+  number = own.value.to_int() else fail :wrong_bound(given.name)
+  Bound.of(number) else fail :wrong_bound(given.name)
 }
 
-fn drift_for(name: Name, frequency: PositiveHertz, choices: Choices) -> Hertz fails Refusal {
-  own = choices.drifts.first_where(typed => typed.name == name) else return 0
-  amount = drift.read(own.value) else fail :wrong_drift(name)
-  hertz = amount.hertz(frequency)
-  if hertz >= frequency { fail :drift_too_large(name) }
+fn drift_for(given: Given, choices: Choices) -> Hertz fails Refusal {
+  own = choices.drifts.first_where(typed => typed.name == given.name) else return 0
+  amount = drift.read(own.value) else fail :wrong_drift(given.name)
+  hertz = amount.hertz(given.frequency)
+  if hertz >= given.frequency { fail :drift_too_large(given.name) }
   Int(hertz)
 }
 
-fn check_names(option: Str, typed: [Text], names: [Name]) fails Refusal {
-  claim succeeds == are_known_and_distinct(typed, names)
+// Each value has to be for some carrier, and no carrier may have two.
+fn check_known(option: Str, values: [NamedValue], names: [Name]) fails Refusal {
+  claim succeeds == are_known_and_distinct(values, names)
 
-  for at, name in typed {
-    if not names.any(known => known == name) { fail :unknown_name(option, name) }
-    if typed[..at].has(name) { fail :repeated_option(option, name) }
+  for at, typed in values {
+    if not names.any(known => known == typed.name) { fail :unknown_name(option, typed.name) }
+    if values[..at].any(earlier => earlier.name == typed.name) {
+      fail :repeated_option(option, typed.name)
+    }
   }
 }
 
-pub spec fn is_mixer_of(mixer: Mixer, choices: Choices, names: [Name]) -> Bool {
-  given = carrier.spelled_by(choices.carriers)
-  carrier.are_names_of(names, given)
-    and are_carriers_of(mixer.carriers, given, names, choices)
-    and mixer.tolerance == choices.tolerance
-    and mixer.max_order == choices.max_order
+// Whether there's no cause to refuse these choices.
+pub spec fn is_searchable(choices: Choices) -> Bool {
+  any given: List<Given> {
+    names = given.map(stated => stated.name)
+    carrier.are_spelled_by(given, choices.carriers)
+      and are_unambiguous(names)
+      and are_known_and_distinct(choices.bounds, names)
+      and are_known_and_distinct(choices.drifts, names)
+      and are_usable(choices, given)
+      and given.size <= 1000
+      and any carriers: List<Carrier> {
+        are_carriers_of(carriers, given, choices)
+          and carriers.sum(carrier => carrier.bound * (carrier.frequency + carrier.drift))
+            <= 10.power(18)
+      }
+  }
 }
 
-pub spec fn is_searchable(choices: Choices) -> Bool {
-  given = carrier.spelled_by(choices.carriers)
-  (every text in choices.carriers { Given.read(text) is not none })
-    and carrier.has_usable_names(given)
-    and given.size <= 1000
-    and any names: List<Name> {
-      carrier.are_names_of(names, given)
-        and are_usable(choices, given, names)
-        and any carriers: List<Carrier> {
-          are_carriers_of(carriers, given, names, choices)
-            and carriers.sum(carrier => carrier.bound * (carrier.frequency + carrier.drift))
-              <= 10.power(18)
-        }
+// Whether the mixer and the names are just what was chosen.
+pub spec fn is_mixer_of(mixer: Mixer, choices: Choices, names: [Name]) -> Bool {
+  mixer.tolerance == choices.tolerance
+    and mixer.max_order == choices.max_order
+    and any given: List<Given> {
+      carrier.are_spelled_by(given, choices.carriers)
+        and names == given.map(stated => stated.name)
+        and are_carriers_of(mixer.carriers, given, choices)
     }
 }
 
-spec fn are_usable(choices: Choices, given: [Given], names: [Name]) -> Bool {
-  names.size == given.size
-    and are_known_and_distinct(choices.bounds.map(typed => typed.name), names)
-    and are_known_and_distinct(choices.drifts.map(typed => typed.name), names)
-    and (every typed in choices.bounds {
-      typed.value.to_int() is some(n) and 0 <= n <= 10.power(18)
-    })
-    and every at, stated in given {
+spec fn are_known_and_distinct(values: [NamedValue], names: [Name]) -> Bool {
+  every at, typed in values {
+    (any known in names { known == typed.name })
+      and every earlier in values[..at] { earlier.name != typed.name }
+  }
+}
+
+spec fn are_usable(choices: Choices, given: [Given]) -> Bool {
+  (every typed in choices.bounds { typed.value.to_int() is some(n) and 0 <= n <= 10.power(18) })
+    and every stated in given {
       every typed in choices.drifts {
-        if typed.name == names[at] {
+        if typed.name == stated.name {
           drift.read(typed.value) is some(amount)
             and amount.hertz(stated.frequency) < stated.frequency
         }
@@ -137,22 +149,11 @@ spec fn are_usable(choices: Choices, given: [Given], names: [Name]) -> Bool {
     }
 }
 
-spec fn are_known_and_distinct(typed: [Text], names: [Name]) -> Bool {
-  every at, name in typed {
-    (any known in names { known == name }) and not typed[..at].has(name)
-  }
-}
-
-spec fn are_carriers_of(
-  carriers: [Carrier],
-  given: [Given],
-  names: [Name],
-  choices: Choices,
-) -> Bool {
-  carriers.size == given.size == names.size and every at, carrier in carriers {
+spec fn are_carriers_of(carriers: [Carrier], given: [Given], choices: Choices) -> Bool {
+  carriers.size == given.size and every at, carrier in carriers {
     carrier.frequency == given[at].frequency
-      and is_bound_of(carrier.bound, names[at], choices)
-      and has_given_drift(carrier, names[at], choices)
+      and is_bound_of(carrier.bound, given[at].name, choices)
+      and has_given_drift(carrier, given[at].name, choices)
   }
 }
 
