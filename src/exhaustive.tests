@@ -50,7 +50,7 @@ test "a window counts each drift by its absolute coefficient, and includes its e
     Carrier { frequency: 300, bound: 1, drift: 10 },
   ]
   mixer = mixer_for(carriers, 1)
-  expect mixer.window([2, -1]) == 17
+  expect mixer.measure([2, -1]).window == 17
   expect explain(mixer, 1683) == [2, -1] and explain(mixer, 1717) == [2, -1]
   expect explain(mixer, 1682) is none and explain(mixer, 1718) is none
 }

@@ -107,55 +107,31 @@ pub fn count_combinations(carriers: [Carrier]) -> Int {
   count
 }
 
-pub fn Mixer.order(self, combination: [Int]) -> Int {
+// What the report says of a combination. The window is how far a spur may be from its frequency.
+pub data Measures { order: Int, frequency: Int, window: Int }
+
+pub fn Mixer.measure(self, combination: [Int]) -> Measures {
   proved require @allows(combination)
-  claim result == order_of(combination)
+  claim result.order == order_of(combination)
+  claim result.frequency == frequency_of(@carriers, combination)
+  claim result.window == @tolerance + drift_of(@carriers, combination)
   claim never panics
 
-  var order = 0
+  var order = 0, frequency = 0, window: Int = @tolerance
   for at, coefficient in reverse combination {
     invariant order == order_of(combination[at..])
-
-    proof order_is_bounded(@carriers[at..], combination[at..])
-    order += coefficient.abs()
-  }
-
-  order
-}
-
-pub fn Mixer.frequency(self, combination: [Int]) -> Int {
-  proved require @allows(combination)
-  claim result == frequency_of(@carriers, combination)
-  claim never panics
-
-  var frequency = 0
-  for at, coefficient in reverse combination {
     invariant frequency == frequency_of(@carriers[at..], combination[at..])
-
-    proof first_uses_reach(@carriers[at..], coefficient)
-    proof frequency_is_bounded(@carriers[at..], max_hertz, combination[at..])
-    frequency += coefficient * @carriers[at].frequency
-  }
-
-  frequency
-}
-
-// How far a spur may be from this combination.
-pub fn Mixer.window(self, combination: [Int]) -> Int {
-  proved require @allows(combination)
-  claim result == @tolerance + drift_of(@carriers, combination)
-  claim never panics
-
-  var window: Int = @tolerance
-  for at, coefficient in reverse combination {
     invariant window == @tolerance + drift_of(@carriers[at..], combination[at..])
 
+    proof order_is_bounded(@carriers[at..], combination[at..])
     proof first_uses_reach(@carriers[at..], coefficient)
     proof frequency_is_bounded(@carriers[at..], max_hertz, combination[at..])
+    order += coefficient.abs()
+    frequency += coefficient * @carriers[at].frequency
     window += coefficient.abs() * @carriers[at].drift
   }
 
-  window
+  Measures { order, frequency, window }
 }
 
 pub spec fn Mixer.allows(self, combination: [Int]) -> Bool {

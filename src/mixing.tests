@@ -8,6 +8,6 @@ test "a mixer whose sums could overflow is refused" {
 
 test "a combination's order and frequency, at the largest reach" {
   mixer = mixer_of([max_hertz / 4 - 1, max_hertz / 4, 1], 2, 0)
-  expect mixer.order([2, -1, 0]) == 3 and mixer.frequency([2, -1, 0]) == max_hertz / 4 - 2
-  expect mixer.order([-2, -2, -2]) == 6 and mixer.frequency([-2, -2, -2]) == -max_hertz
+  expect mixer.measure([2, -1, 0]) == Measures { order: 3, frequency: max_hertz / 4 - 2, window: 0 }
+  expect mixer.measure([-2, -2, -2]) == Measures { order: 6, frequency: -max_hertz, window: 0 }
 }

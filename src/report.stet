@@ -60,11 +60,12 @@ fn row_of(spur: Spur, mixer: Mixer, names: [Name], shows_window: Bool) -> List<T
     return [kilohertz, level, "-", "-", "unexplained"]
   }
 
-  order = "{mixer.order(combination)}"
-  offset = to_kilohertz(spur.frequency - mixer.frequency(combination)).text()
+  measures = mixer.measure(combination)
+  order = "{measures.order}"
+  offset = to_kilohertz(spur.frequency - measures.frequency).text()
   sum = formula.write(combination, names)
   if not shows_window { return [kilohertz, level, order, offset, sum] }
-  [kilohertz, level, order, offset, to_kilohertz(mixer.window(combination)).text(), sum]
+  [kilohertz, level, order, offset, to_kilohertz(measures.window).text(), sum]
 }
 
 // The library's layout has no claims, so this says only which cells it was given.
