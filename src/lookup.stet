@@ -10,6 +10,7 @@ import ./mixing {
   order_of, reach_of,
 }
 import ./rough_table { OrderCeiling, RoughTable }
+import ./spacing { is_on_spacing }
 
 part proofs/lookup
 
@@ -75,7 +76,7 @@ pub fn Lookup.lengthened(self, carriers: [Carrier], max_size: Size) -> Lookup? {
   claim never panics
 
   if @size() > max_size { return none }
-  if not carriers[0].is_on(@spacing) {
+  if not is_on_spacing(carriers[0], @spacing) {
     return Lookup { ..self, left_out: [carriers[0]] + @left_out }
   }
 

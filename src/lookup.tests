@@ -27,7 +27,9 @@ test "a rough lookup is exact too, if only the carriers that it leaves out drift
   var carriers = List<Carrier>()
   for _ in 0..rng.below(5) {
     carrier = any_carrier(edit rng, 12, 2)
-    carriers.push(if carrier.is_on(spacing) { Carrier { ..carrier, drift: 0 } } else { carrier })
+    carriers.push(
+      if is_on_spacing(carrier, spacing) { Carrier { ..carrier, drift: 0 } } else { carrier }
+    )
   }
 
   tolerance = rng.below(2)

@@ -8,7 +8,7 @@ import ./mixing {
   Bound, Carrier, Order, fits, is_in_bounds, magnitude, nothing_fits, order_of, reach_of,
 }
 import ./most_drift { MostDrift, drift_is_limited }
-import ./spacing { is_spacing_of, lands_on_multiple, multiple_of }
+import ./spacing { is_on_spacing, is_spacing_of, lands_on_multiple, multiple_of }
 
 part proofs/rough_table
 
@@ -73,7 +73,8 @@ inline fn entry(orders: [u16], ceiling: OrderCeiling, multiple: Int) -> u16 {
 // Returns the table with one more carrier in front, or none if that would take more than max_size
 // entries.
 pub fn RoughTable.with_carrier(self, carrier: Carrier, max_size: Size) -> RoughTable? {
-  proved require carrier.is_on(@spacing) and carrier.reach() + reach_of(@carriers) <= max_hertz
+  proved require is_on_spacing(carrier, @spacing)
+    and carrier.reach() + reach_of(@carriers) <= max_hertz
   claim if result is some(made) {
     made.carriers == [carrier] + @carriers
       and made.tolerance == @tolerance

@@ -1,7 +1,7 @@
 // Turns what the options say about the carriers into a mixer, or refuses it.
 import ./carrier { Given, Name, are_unambiguous }
 import ./drift
-import ./hertz { Hertz, PositiveHertz }
+import ./hertz { Hertz }
 import ./mixing { Bound, Carrier, Mixer, Order, max_carriers }
 import ./refusal { Refusal }
 

@@ -3,9 +3,15 @@
 import ./hertz { Hertz, PositiveHertz, max_hertz }
 import ./mixing { Carrier, frequency_of, is_in_bounds, magnitude }
 
+// Whether the carrier only ever adds multiples of the spacing to a combination. One that's off the
+// others' spacing is called odd.
+pub fn is_on_spacing(carrier: Carrier, spacing: Hertz) -> Bool {
+  carrier.bound == 0 or (spacing > 0 and carrier.frequency % spacing == 0)
+}
+
 // The spacing of no carriers is 0, and those whose bound is 0 don't count.
 pub spec fn is_spacing_of(spacing: Hertz, carriers: [Carrier]) -> Bool {
-  every carrier in carriers { carrier.is_on(spacing) }
+  every carrier in carriers { is_on_spacing(carrier, spacing) }
 }
 
 // Given the spacing of all of these carriers but the first, returns the spacing of all of them.

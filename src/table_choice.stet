@@ -16,8 +16,9 @@
 // only asks it where to start.
 import ./hertz { Hertz, PositiveHertz, max_hertz }
 import ./lookup { Lookup }
-import ./mixing { Bound, Carrier, Mixer, count_combinations }
+import ./mixing { Bound, Carrier, Mixer }
 import ./rough_table { OrderCeiling }
+import ./spacing { is_on_spacing }
 
 // How many steps the whole tables may have in all, at 16 bytes each. The partial ones may have
 // as many again, and the rough ones as much memory. It only affects speed and memory.
@@ -71,7 +72,7 @@ pub fn exact_lookups_of(mixer: Mixer, spur_count: Size, room: Room) -> List<Look
 
   spacing = best_exact_spacing(mixer, room)
   is_spoiled = whole_count < count
-    and mixer.carriers.last_items(whole_count).any(carrier => not carrier.is_on(spacing))
+    and mixer.carriers.last_items(whole_count).any(carrier => not is_on_spacing(carrier, spacing))
   if not is_spoiled { return lookups }
 
   partial = lookups_from(Lookup.exact(mixer.tolerance, spacing), mixer, budget)
@@ -82,7 +83,7 @@ pub fn exact_lookups_of(mixer: Mixer, spur_count: Size, room: Room) -> List<Look
     lookup = partial[size] else break
     untabled = mixer.carriers[count - size..count - whole_count + 1]
     saves_work = count_combinations(lookup.left_out) < count_combinations(untabled)
-      and untabled[0].is_on(spacing)
+      and is_on_spacing(untabled[0], spacing)
     if saves_work { lookups[size] = lookup }
   }
 
@@ -160,6 +161,19 @@ fn worthwhile_size(spur_count: Size, untabled: [Carrier], room: Size) -> Size {
   min(count_combinations(untabled).checked_mul(spur_count) else room, room)
 }
 
+// How many combinations keep to these carriers' bounds, or the largest Int if there are more.
+fn count_combinations(carriers: [Carrier]) -> Int {
+  claim result >= 1
+  claim never panics
+
+  var count = 1
+  for carrier in carriers {
+    count = count.checked_mul(2 * carrier.bound + 1) else return Int.max_value()
+  }
+
+  count
+}
+
 fn can_leave_out(carriers: [Carrier]) -> Bool { count_combinations(carriers) <= max_reads }
 
 // For each size of tail, whether its rough lookup takes at most half the work that the search would
@@ -221,7 +235,7 @@ fn best_exact_spacing(mixer: Mixer, room: Size) -> PositiveHertz {
 fn carriers_held(mixer: Mixer, spacing: PositiveHertz, room: Size) -> Size {
   var held: Size = 0, left_out = List<Carrier>(), multiples: i128 = 1, steps: i128 = 0
   for _, carrier in reverse mixer.carriers {
-    if not carrier.is_on(spacing) {
+    if not is_on_spacing(carrier, spacing) {
       left_out.push(carrier)
       if not can_leave_out(left_out) { break }
     } else {
@@ -302,7 +316,7 @@ fn is_room_for_order(carriers: [Carrier], spacing: PositiveHertz, order: u16, ro
 
   var entries: i128 = 0, reach: i128 = 0, largest: Hertz = 0
   for _, carrier in reverse carriers {
-    if carrier.bound == 0 or not carrier.is_on(spacing) { continue }
+    if carrier.bound == 0 or not is_on_spacing(carrier, spacing) { continue }
 
     own_multiple = carrier.frequency / spacing
     largest = max(largest, own_multiple)

@@ -11,7 +11,7 @@ spec fn carriers_where(
   if carriers.size == 0 { return [] }
 
   later = carriers_where(carriers[1..], spacing, is_multiple)
-  if carriers[0].is_on(spacing) == is_multiple { [carriers[0]] + later } else { later }
+  if is_on_spacing(carriers[0], spacing) == is_multiple { [carriers[0]] + later } else { later }
 }
 
 // A combination's coefficients for those carriers.
@@ -24,7 +24,7 @@ spec fn coefficients_where(
   if carriers.size == 0 or combination.size == 0 { return [] }
 
   later = coefficients_where(combination[1..], carriers[1..], spacing, is_multiple)
-  if carriers[0].is_on(spacing) == is_multiple { [combination[0]] + later } else { later }
+  if is_on_spacing(carriers[0], spacing) == is_multiple { [combination[0]] + later } else { later }
 }
 
 spec fn Table.rules_out(self, target: Int, slack: Int, order_left: Int) -> Bool {
