@@ -6,7 +6,7 @@ import ./carrier { Name }
 import ./hertz { Hertz, Kilohertz, to_kilohertz }
 import ./mixing { Bound, Mixer, Order }
 import ./refusal { Refusal }
-import ./report { Columns }
+import ./report { Layout }
 import ./setup { Choices, Setup, is_mixer_of, is_searchable, name_and_value }
 import ./survey { Spur }
 import ./sweep { Sweep }
@@ -85,14 +85,14 @@ fn run(options: Options) -> Output {
   Setup { mixer, names } = setup.read(options.choices())
   recorded = sweep.decode(sweep_file.read(options.file.path()))
   spurs = survey.find_spurs(recorded, options.floor, options.skirt?.units else 0, mixer)
-  columns = Columns {
+  layout = Layout {
     has_ripples: options.skirt is not none,
     has_windows: not options.drifts.is_empty(),
   }
 
   is_too_tight = mixer.tolerance < recorded.half_bin()
   Output {
-    report: report.table_of(spurs, mixer, names, columns),
+    report: report.table_of(spurs, mixer, names, layout),
     warning: if is_too_tight { tolerance_warning(recorded.half_bin()) } else { none },
   }
 }
@@ -115,13 +115,13 @@ spec fn is_warning(warning: Text?, options: Options, file: [u8]) -> Bool {
 // Whether the text is the table of this file's spurs, for exactly the options that were given.
 spec fn is_report(text: Str, options: Options, file: [u8]) -> Bool {
   skirt = if options.skirt is some(given) { given.units } else { 0 }
-  columns = Columns { has_ripples: options.skirt is not none, has_windows: options.drifts.size > 0 }
+  layout = Layout { has_ripples: options.skirt is not none, has_windows: options.drifts.size > 0 }
   any mixer: Mixer {
     any names: List<Name> {
       is_mixer_of(mixer, options.choices(), names) and any recorded: Sweep {
         recorded.is_stored_in(file) and any spurs: List<Spur> {
           survey.are_spurs_of(spurs, recorded, options.floor, skirt, mixer)
-            and report.is_table_of(text, spurs, mixer, names, columns)
+            and report.is_table_of(text, spurs, mixer, names, layout)
         }
       }
     }

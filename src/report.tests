@@ -2,7 +2,8 @@ import ./rig { mixer_of }
 
 fn level_shown(level: F32) -> Text {
   mixer = mixer_of([5], 0, 0)
-  row_of(Spur { frequency: 5, level, ripples: 0, combination: none }, mixer, ["f1"], false)[1]
+  spur = Spur { frequency: 5, level, ripples: 0, combination: none }
+  row_of(spur, mixer, ["f1"], [:level])[0]
 }
 
 // No claim says what these digits are, since the library's `to_fixed` has none.
