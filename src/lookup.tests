@@ -2,14 +2,16 @@ import random
 import ./exhaustive
 import ./rig { any_carrier }
 
-// The search only needs it never to rule out a fit, but it's slow if it lets a miss through.
-test "a lookup is exact, whichever carriers it leaves out" (seed: u32) {
-  var rng = random.new(seed)
+fn any_carriers(edit rng: random.Rng) -> List<Carrier> {
   var carriers = List<Carrier>()
   for _ in 0..rng.below(5) { carriers.push(any_carrier(edit rng, 12, 2)) }
+  carriers
+}
 
-  tolerance = rng.below(2)
-  var built = Lookup.exact(tolerance, 1 + rng.below(4))
+// The search only needs a lookup never to rule out a fit, but it's slow if one lets a miss through.
+fn expect_no_mistakes(edit rng: random.Rng, take empty: Lookup, carriers: [Carrier]) {
+  tolerance = empty.tolerance
+  var built = empty
   for at in reverse 0..carriers.size {
     built = built.lengthened(carriers[at..], 1000) else panic("the table is small")
   }
@@ -21,26 +23,21 @@ test "a lookup is exact, whichever carriers it leaves out" (seed: u32) {
   }
 }
 
-test "a rough lookup is exact too, if only the carriers that it leaves out drift" (seed: u32) {
+test "an exact lookup makes no mistakes, whichever carriers it leaves out" (seed: u32) {
+  var rng = random.new(seed)
+  carriers = any_carriers(edit rng)
+  empty = Lookup.exact(rng.below(2), 1 + rng.below(4))
+  expect_no_mistakes(edit rng, empty, carriers)
+}
+
+test "nor does a rough lookup, if only the carriers that it leaves out drift" (seed: u32) {
   var rng = random.new(seed)
   spacing = 1 + rng.below(4)
-  var carriers = List<Carrier>()
-  for _ in 0..rng.below(5) {
-    carrier = any_carrier(edit rng, 12, 2)
-    carriers.push(
-      if is_on_spacing(carrier, spacing) { Carrier { ..carrier, drift: 0 } } else { carrier }
-    )
+  var carriers = any_carriers(edit rng)
+  for edit carrier in carriers {
+    if is_on_spacing(carrier, spacing) { carrier.drift = 0 }
   }
 
-  tolerance = rng.below(2)
-  var built = Lookup.rough(tolerance, spacing, 6)
-  for at in reverse 0..carriers.size {
-    built = built.lengthened(carriers[at..], 1000) else panic("the table is small")
-  }
-
-  for _ in 0..10 {
-    (target, slack, order) = (rng.below(81) - 40, rng.below(3), rng.below(6))
-    expected = exhaustive.first_fit(carriers, tolerance + slack, target, order) is not none
-    expect built.may_fit(target, slack, order) == expected
-  }
+  empty = Lookup.rough(rng.below(2), spacing, 6)
+  expect_no_mistakes(edit rng, empty, carriers)
 }
