@@ -3,7 +3,7 @@
 import math
 import random
 
-from timed import expect_formulas, rows
+from harness import expect_formulas, rows, write_demo
 
 
 def television(count):
@@ -14,11 +14,12 @@ def explained(found):
     return {row[0]: row[4] for row in found if row[4] != "unexplained"}
 
 
-found = rows("-t 5 -f -95 -m 3", television(50), seconds=10)
+demo = write_demo()
+found = rows(demo, "-t 5 -f -95 -m 3", television(50), busy_seconds=10)
 assert len(found) == 8
 assert explained(found) == {"26000.000": "2*f50 - f1 - 3*f2 - 2*f3 - 3*f4 - f5", "78000.000": "f50 - f37"}
 
-found = rows("-t 5 -f -100 -m 3 --max-order 7", television(80), seconds=10)
+found = rows(demo, "-t 5 -f -100 -m 3 --max-order 7", television(80), busy_seconds=10)
 assert len(found) == 136 and explained(found)["78000.000"] == "f80 - f67"
 
 expect_formulas("-t 5 -m 3", television(50), {
@@ -78,7 +79,7 @@ for seed in range(18):
     bound, tolerance, highest = rng.randint(2, 6), rng.choice([5, 100]), rng.choice([None, None, 7, 12])
 
     options = f"-t {tolerance} -f -100 -m {bound}" + (f" --max-order {highest}" if highest else "")
-    found = rows(options, carriers, seconds=10)
+    found = rows(demo, options, carriers, busy_seconds=10)
     orders = lowest_orders(carriers, bound, tolerance, [round(float(row[0])) for row in found])
     expected = ["-" if order is None or order > (highest or order) else str(order) for order in orders]
     assert [row[2] for row in found] == expected, seed

@@ -1,24 +1,11 @@
 #!/usr/bin/env python3
 """Runs the built program on a long sweep, a hard search and the most carriers that it takes."""
-import os
-import struct
-import subprocess
-
-QUIET, LOUD = struct.pack("<e", -110), struct.pack("<e", -50)
+from harness import rows, write_spurs
 
 
-def explanations(bins, loud_bins, carriers, options):
+def explanations(bins, spurs, carriers, options):
     """Returns the combination for each spur of a sweep that has 1 kHz bins from 0 Hz."""
-    levels = bytearray(QUIET * bins)
-    for at in loud_bins:
-        levels[2 * at : 2 * at + 2] = LOUD
-    with open("sweep", "wb") as file:
-        file.write(struct.pack("<4sQQI", b"SWP1", 0, 1000, bins) + levels)
-
-    command = [os.environ["PROGRAM"], "sweep", "-f", "-80", *options.split()]
-    command += [f"--carrier={carrier}" for carrier in carriers]
-    report = subprocess.run(command, check=True, capture_output=True, text=True, timeout=60).stdout
-    return [line.split(maxsplit=4)[4] for line in report.splitlines()[1:]]
+    return [row[-1] for row in rows(write_spurs(spurs, bins), f"-f -80 {options}", carriers)]
 
 
 # 20 million bins, with 200,000 spurs.

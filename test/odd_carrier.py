@@ -2,22 +2,18 @@
 """A carrier that's off the others' spacing mustn't make a search slow, wherever it's listed."""
 import random
 
-from timed import expect_formulas, rows
+from harness import expect_formulas, orders, rows, write_demo
 
 BOX = ["RF=915000", "LO=844550", "REF=26000", "DCDC=2150", "USB=48000", "ETH=25000", "WIFI=2437000"]
 
-
-def orders(options, carriers, seconds):
-    return [row[2] for row in rows(options, carriers, seconds)]
-
-
+demo = write_demo()
 for options, shared, odd, seconds in [
     ("-m 1000", ["125000", "156250"], "32.768", 2),
     ("-m 100 -d IF=2ppm -d MAINS=1%", ["DCDC=2150", "IF=10700", "CPU=1200000", "WIFI=2437000"], "MAINS=0.05", 2),
     ("-m 50", BOX, "MAINS=0.05", 10),
 ]:
-    places = range(len(shared) + 1)
-    found = [orders(f"-t 5 -f -100 {options}", [*shared[:at], odd, *shared[at:]], seconds) for at in places]
+    lists = [[*shared[:at], odd, *shared[at:]] for at in range(len(shared) + 1)]
+    found = [orders(demo, f"-t 5 -f -100 {options}", carriers, busy_seconds=seconds) for carriers in lists]
     assert len(found[0]) == 136 and all(other == found[0] for other in found), options
 
 # Ties still go by the order of the list.
@@ -42,11 +38,12 @@ expect_formulas("-t 0.025 -m 50", [*BOX, "MAINS=0.05"], {
     70_450.3: "RF + 6*MAINS - LO",
 })
 
-# A line frequency divides these channels, but there's only room for low orders on a grid that fine.
-rows("-t 5 -f -95 -m 10 --max-order 30", [*range(471_250, 790_000, 8000), 15.625], seconds=10)
+# A line frequency divides these channels, but there's only room for low orders with a spacing that fine.
+rows(demo, "-t 5 -f -95 -m 10 --max-order 30", [*range(471_250, 790_000, 8000), 15.625], busy_seconds=10)
 
 # An odd carrier with a far higher bound than the others has too many multiples to try in each lookup.
-rows("-t 0.1 -f -120 -m 3 -b f1=10 -b f3=2 -b f5=100000", [24_000, 844_550, 25_000, 38_400, 3579.545], seconds=5)
+carriers = [24_000, 844_550, 25_000, 38_400, 3579.545]
+rows(demo, "-t 0.1 -f -120 -m 3 -b f1=10 -b f3=2 -b f5=100000", carriers, busy_seconds=5)
 
 # Usual clocks and oscillators, all on multiples of 50 kHz, and one or two that aren't.
 CLOCKS = [2150, 10_700, 19_200, 25_000, 26_000, 48_000, 125_000, 156_250, 844_550, 915_000, 1_200_000, 2_437_000]
@@ -58,6 +55,6 @@ for seed in range(16):
     odd = rng.sample(ODD, 1 + seed % 2)
     options = f"-t {rng.choice([1, 5])} -f -100 -m {rng.choice([30, 50, 100] + [1000] * (len(odd) == 1))}"
 
-    expected = orders(options, odd + shared, seconds=10)
-    assert orders(options, shared + odd, seconds=10) == expected, seed
-    assert orders(options, rng.sample(shared + odd, len(shared + odd)), seconds=10) == expected, seed
+    expected = orders(demo, options, odd + shared, busy_seconds=10)
+    assert orders(demo, options, shared + odd, busy_seconds=10) == expected, seed
+    assert orders(demo, options, rng.sample(shared + odd, len(shared + odd)), busy_seconds=10) == expected, seed

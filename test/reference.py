@@ -5,12 +5,12 @@ import collections
 import dataclasses
 import itertools
 import math
-import os
 import random
 import struct
-import subprocess
 from decimal import ROUND_HALF_UP, Decimal
 from fractions import Fraction
+
+import harness
 
 MAX_HERTZ = 10**18
 
@@ -156,7 +156,7 @@ def warning(case):
     )
 
 
-def command_for(case, rng):
+def arguments_for(case, sweep, rng):
     def option(short, long, value):
         return rng.choice([[short, str(value)], [long, str(value)], [f"{long}={value}"]])
 
@@ -172,7 +172,7 @@ def command_for(case, rng):
 
     # The carriers keep their order, and the rest go anywhere among them.
     for other in [
-        ["sweep"],
+        [sweep],
         option("-t", "--tolerance", typed(case.tolerance)),
         option("-f", "--floor", case.floor),
         option("-m", "--max-coefficient", case.bound),
@@ -182,14 +182,14 @@ def command_for(case, rng):
         *([["--skirt", typed(case.skirt)]] if case.skirt is not None else []),
     ]:
         arguments.insert(rng.randint(0, len(arguments)), other)
-    return [os.environ["PROGRAM"], *itertools.chain(*arguments)]
+    return list(itertools.chain(*arguments))
 
 
 def small(rng):
-    reference = rng.choice([1, 10, 1000])  # Carriers that share a reference tie often.
-    carriers = [reference * rng.randint(1, 30) + rng.choice([0, 0, 1]) for _ in range(rng.randint(1, 5))]
+    spacing = rng.choice([1, 10, 1000])  # Carriers that share a spacing tie often.
+    carriers = [spacing * rng.randint(1, 30) + rng.choice([0, 0, 1]) for _ in range(rng.randint(1, 5))]
     bound, tolerance = rng.randint(0, 3), rng.choice([0, 1, 7, 300])
-    start, width = rng.choice([0, 17]), rng.choice([1, 3, reference])
+    start, width = rng.choice([0, 17]), rng.choice([1, 3, spacing])
     levels = [rng.choice([-100, -90, -80.5, -40.25]) for _ in range(rng.randint(0, 120))]
     return Case(carriers, [None] * len(carriers), bound, tolerance, rng.choice([-120, -90, -85]), start, width, levels)
 
@@ -224,10 +224,10 @@ def radio(rng):
 
 
 def synthesizer(rng):
-    """Many carriers on one reference, with too many combinations to list."""
-    reference = rng.choice([32_768, 1_000_000, 26_000_000])
-    carriers = [reference * rng.randint(1, 25) for _ in range(rng.randint(6, 12))]
-    return aimed(rng, carriers, rng.randint(4, 10), rng.choice([0, 3000, reference]))
+    """Many carriers on one spacing, with too many combinations to list."""
+    spacing = rng.choice([32_768, 1_000_000, 26_000_000])
+    carriers = [spacing * rng.randint(1, 25) for _ in range(rng.randint(6, 12))]
+    return aimed(rng, carriers, rng.randint(4, 10), rng.choice([0, 3000, spacing]))
 
 
 def extreme(rng):
@@ -301,16 +301,12 @@ def with_skirt(rng):
 def check(kind, seed):
     rng = random.Random(seed)
     case = kind(rng)
-    with open("sweep", "wb") as file:
-        bins = len(case.levels)
-        file.write(struct.pack(f"<4sQQI{bins}e", b"SWP1", case.start, case.width, bins, *case.levels))
-
-    command = command_for(case, rng)
-    run = subprocess.run(command, capture_output=True, text=True, timeout=60)
+    arguments = arguments_for(case, harness.write_sweep(case.start, case.width, case.levels), rng)
+    code, report, errors = harness.run(*arguments)
     rows = list(expected_rows(case))
     expected = table(rows, case.skirt is not None, bool(case.drifts))
-    assert (run.returncode, run.stderr, run.stdout) == (0, warning(case), expected), (
-        f"{kind.__name__}, seed {seed}: {command}\n{run.stderr}{run.stdout}\n{expected}"
+    assert (code, errors, report) == (0, warning(case), expected), (
+        f"{kind.__name__}, seed {seed}: {arguments}\n{errors}{report}\n{expected}"
     )
     return rows
 

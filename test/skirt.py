@@ -1,20 +1,18 @@
 #!/usr/bin/env python3
 """Runs --skirt on a million bins with 290,000 peaks or more, and compares it with a run without."""
-import os
 import random
-import struct
-import subprocess
 import time
+
+import harness
 
 BINS = 1_000_000
 EXTRA_SECONDS = 5  # It takes no longer at all, and a scan of each peak's skirt would take minutes.
 
 
-def timed_rows(*options):
-    command = [os.environ["PROGRAM"], "sweep", "-c", "LO=26000", "-c", "2150", "-t", "3", "-f", "-200", "-m", "20"]
+def timed_rows(sweep, options=""):
     started = time.monotonic()
-    report = subprocess.run([*command, *options], check=True, capture_output=True, text=True, timeout=60).stdout
-    return time.monotonic() - started, [line.split() for line in report.splitlines()[1:]]
+    rows = harness.rows(sweep, f"-t 3 -f -200 -m 20 {options}", ["LO=26000", "2150"])
+    return time.monotonic() - started, rows
 
 
 def comb(height):
@@ -30,15 +28,13 @@ for shape, levels in [
     ("valley", comb(lambda along: abs(200 * along - 100))),
     ("level", comb(lambda along: -50)),
 ]:
-    with open("sweep", "wb") as file:
-        file.write(struct.pack(f"<4sQQI{BINS}e", b"SWP1", 0, 1000, BINS, *levels))
-
-    plain_seconds, plain = timed_rows()
+    sweep = harness.write_sweep(0, 1000, levels)
+    plain_seconds, plain = timed_rows(sweep)
     by_frequency = {row[0]: row for row in plain}
     assert len(plain) >= 290_000, shape
 
     for skirt in ["0", "2", "1000", "300000", "1e15"]:
-        seconds, rows = timed_rows("--skirt", skirt)
+        seconds, rows = timed_rows(sweep, f"--skirt {skirt}")
         assert seconds < plain_seconds + EXTRA_SECONDS, (shape, skirt, seconds, plain_seconds)
 
         # Each peak is reported once, and apart from its count a line is what it was.

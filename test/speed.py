@@ -1,39 +1,33 @@
 #!/usr/bin/env python3
-"""Searches that are easy have to be quick, in whatever way the user happens to ask for them."""
+"""Searches that are easy have to be quick, in whatever way the user happens to ask for them.
+
+Each takes about a second or less, and hours without the pruning that it tests.
+"""
 import math
-import os
 import random
-import struct
-import subprocess
+
+import harness
 
 BINS = 1_000_000
-SECONDS = 60  # Each takes about a second or less, and hours without the pruning that it tests.
 
 
-def orders(spurs, carriers, bound, *options, seconds=SECONDS):
+def orders(spurs, carriers, bound, *options, **limits):
     """Returns each spur's order, or "-". The spurs are in kHz, and the carriers in Hz."""
-    levels = bytearray(struct.pack("<e", -110) * BINS)
-    for at in spurs:
-        levels[2 * at : 2 * at + 2] = struct.pack("<e", -50)
-    with open("sweep", "wb") as file:
-        file.write(struct.pack("<4sQQI", b"SWP1", 0, 1000, BINS) + levels)
-
-    command = [os.environ["PROGRAM"], "sweep", "-t", "3", "-f", "-80", "-m", str(bound), *options]
-    command += [f"--carrier={hertz // 1000}.{hertz % 1000:03}" for hertz in carriers]
-    report = subprocess.run(command, check=True, capture_output=True, text=True, timeout=seconds).stdout
-    return [line.split()[2] for line in report.splitlines()[1:]]
+    typed = [f"{hertz // 1000}.{hertz % 1000:03}" for hertz in carriers]
+    options = " ".join([f"-t 3 -f -80 -m {bound}", *options])
+    return harness.orders(harness.write_spurs(spurs, BINS), options, typed, **limits)
 
 
-def on_reference(rng, count):
-    reference = rng.choice([200_000, 1_000_000, 1_920_000, 3_250_000])
-    return [reference * rng.randint(5, rng.choice([100, 1500])) for _ in range(count)]
+def on_spacing(rng, count):
+    spacing = rng.choice([200_000, 1_000_000, 1_920_000, 3_250_000])
+    return [spacing * rng.randint(5, rng.choice([100, 1500])) for _ in range(count)]
 
 
-# Most carriers share a reference, and one or two don't. A spur's order is the same wherever those
+# Most carriers share a spacing, and one or two don't. A spur's order is the same wherever those
 # are listed.
 for seed in range(8):
     rng = random.Random(seed)
-    shared = on_reference(rng, 12)
+    shared = on_spacing(rng, 12)
     odd = rng.sample([32_768, 12_288_000, 14_318_180, 22_579_200, rng.randint(1, 10**9)], 1 + seed % 2)
     spurs = rng.sample(range(0, BINS, 2), 200)
 
@@ -43,18 +37,18 @@ for seed in range(8):
     assert orders(spurs, rng.sample(shared + odd, len(shared + odd)), 10) == expected, seed
 
 # Raising the bound changes no order that's within the old one, and can't explain a spur that's off
-# the carriers' reference. A clock that's listed first may add to them.
+# the carriers' spacing. A clock that's listed first may add to them.
 for seed in range(12):
     rng = random.Random(seed)
     shared = [1_000_000 * rng.randint(5, 2500) for _ in range(rng.randint(4, 7))]
     clock = [31_250] * (seed % 2)
-    reference = math.gcd(*clock, *shared)
+    spacing = math.gcd(*clock, *shared)
     spurs = sorted({*rng.sample(range(0, BINS, 2), 200), *rng.sample(range(0, BINS, 1000), 20)})
 
     before = orders(spurs, clock + shared, 20)
     after = orders(spurs, clock + shared, [10**3, 10**5, 10**7][seed % 3])
     for spur, old, new in zip(spurs, before, after, strict=True):
-        miss = min(1000 * spur % reference, -1000 * spur % reference)
+        miss = min(1000 * spur % spacing, -1000 * spur % spacing)
         assert (new == "-") == (miss > 3000), (seed, spur)
         assert old == "-" or int(new) == int(old) or 20 < int(new) < int(old), (seed, spur)
 
@@ -82,7 +76,7 @@ for seed, highest in enumerate([3 * 10**7, 10**8, 25 * 10**8, 4 * 10**10]):
     assert all(old == "-" or int(new) <= int(old) for old, new in zip(exact, drifting, strict=True)), seed
     assert limited == [order if order != "-" and int(order) <= 7 else "-" for order in drifting], seed
 
-# Carriers on one reference have many combinations whose windows only just miss a spur.
+# Carriers on one spacing have many combinations whose windows only just miss a spur.
 rng = random.Random(0)
 carriers = [1_000_000 * rng.randint(5, 1000) for _ in range(12)]
 found = orders(rng.sample(range(0, BINS, 2), 200), carriers, 10, *[f"--drift=f{at + 1}=2ppm" for at in range(12)])
