@@ -40,6 +40,11 @@ def write_demo():
     return "demo.swp"
 
 
+def in_kilohertz(carriers):
+    """Returns carriers that are in Hz as they're typed."""
+    return [f"{hertz // 1000}.{hertz % 1000:03}" for hertz in carriers]
+
+
 def command(*arguments):
     return [os.environ["PROGRAM"], *arguments]
 

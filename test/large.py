@@ -19,15 +19,10 @@ near_misses = range(1004, 1_000_000, 1000)
 found = explanations(1_000_000, near_misses, [1000 * m for m in megahertz], "-t 3 -m 10")
 assert found == ["unexplained"] * 999
 
-# The search goes 1,000 carriers deep.
-found = explanations(3000, [1999, 2999], range(1000, 2000), "-t 0 -m 1")
-assert found == ["f1000", "f1 + f1000"]
-
-# A real-time clock that's listed after those twelve doesn't reach the near misses either.
-carriers = [1000 * m for m in megahertz] + [32.768]
-found = explanations(1_000_000, [33, *near_misses], carriers, "-t 3 -m 10")
-assert found == ["f13"] + ["unexplained"] * 999
-
 # Six of the twelve, with a bound that's meant as no limit.
 found = explanations(1_000_000, [16_000, *near_misses], [1000 * m for m in megahertz[:6]], "-t 3 -m 1000000")
 assert found == ["unexplained"] * 15 + ["f4 - f3"] + ["unexplained"] * 984
+
+# The search goes 1,000 carriers deep.
+found = explanations(3000, [1999, 2999], range(1000, 2000), "-t 0 -m 1")
+assert found == ["f1000", "f1 + f1000"]

@@ -2,17 +2,26 @@
 """A carrier that's off the others' spacing mustn't make a search slow, wherever it's listed."""
 import random
 
-from harness import expect_formulas, orders, rows, write_demo
+from harness import expect_formulas, in_kilohertz, orders, rows, write_demo, write_spurs
 
 BOX = ["RF=915000", "LO=844550", "REF=26000", "DCDC=2150", "USB=48000", "ETH=25000", "WIFI=2437000"]
 
+
+def expect_same_orders(rng, sweep, options, spaced, odd, **limits):
+    """Lists the odd carriers first, last and anywhere, and returns the orders, which have to agree."""
+    expected = orders(sweep, options, odd + spaced, **limits)
+    for carriers in [spaced + odd, rng.sample(spaced + odd, len(spaced + odd))]:
+        assert orders(sweep, options, carriers, **limits) == expected, (options, carriers)
+    return expected
+
+
 demo = write_demo()
-for options, shared, odd, seconds in [
+for options, spaced, odd, seconds in [
     ("-m 1000", ["125000", "156250"], "32.768", 2),
     ("-m 100 -d IF=2ppm -d MAINS=1%", ["DCDC=2150", "IF=10700", "CPU=1200000", "WIFI=2437000"], "MAINS=0.05", 2),
     ("-m 50", BOX, "MAINS=0.05", 10),
 ]:
-    lists = [[*shared[:at], odd, *shared[at:]] for at in range(len(shared) + 1)]
+    lists = [[*spaced[:at], odd, *spaced[at:]] for at in range(len(spaced) + 1)]
     found = [orders(demo, f"-t 5 -f -100 {options}", carriers, busy_seconds=seconds) for carriers in lists]
     assert len(found[0]) == 136 and all(other == found[0] for other in found), options
 
@@ -51,10 +60,22 @@ ODD = [0.05, 0.06, 0.4, 32.768, 3579.545, 12_288, 14_318.18, 22_579.2]
 
 for seed in range(16):
     rng = random.Random(seed)
-    shared = rng.sample(CLOCKS, rng.randint(4, 9))
+    spaced = rng.sample(CLOCKS, rng.randint(4, 9))
     odd = rng.sample(ODD, 1 + seed % 2)
     options = f"-t {rng.choice([1, 5])} -f -100 -m {rng.choice([30, 50, 100] + [1000] * (len(odd) == 1))}"
+    expect_same_orders(rng, demo, options, spaced, odd, busy_seconds=10)
 
-    expected = orders(demo, options, odd + shared, busy_seconds=10)
-    assert orders(demo, options, shared + odd, busy_seconds=10) == expected, seed
-    assert orders(demo, options, rng.sample(shared + odd, len(shared + odd)), busy_seconds=10) == expected, seed
+# Twelve carriers on a spacing, and one or two that aren't, on a million bins.
+for seed in range(8):
+    rng = random.Random(seed)
+    spacing = rng.choice([200_000, 1_000_000, 1_920_000, 3_250_000])
+    spaced = [spacing * rng.randint(5, rng.choice([100, 1500])) for _ in range(12)]
+    odd = rng.sample([32_768, 12_288_000, 14_318_180, 22_579_200, rng.randint(1, 10**9)], 1 + seed % 2)
+    sweep = write_spurs(rng.sample(range(0, 1_000_000, 2), 200), 1_000_000)
+    found = expect_same_orders(rng, sweep, "-t 3 -f -80 -m 10", in_kilohertz(spaced), in_kilohertz(odd))
+    assert len(found) == 200, seed
+
+# A real-time clock that's listed after twelve carriers on whole megahertz doesn't reach near misses.
+carriers = [1000 * m for m in [2400, 70, 10, 26, 48, 1575, 125, 433, 100, 25, 27, 900]] + [32.768]
+found = rows(write_spurs([33, *range(1004, 1_000_000, 1000)], 1_000_000), "-t 3 -f -80 -m 10", carriers)
+assert [row[-1] for row in found] == ["f13"] + ["unexplained"] * 999

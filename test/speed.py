@@ -1,5 +1,5 @@
 #!/usr/bin/env python3
-"""Searches that are easy have to be quick, in whatever way the user happens to ask for them.
+"""A generous bound or a drift mustn't make an easy search slow.
 
 Each takes about a second or less, and hours without the pruning that it tests.
 """
@@ -13,40 +13,21 @@ BINS = 1_000_000
 
 def orders(spurs, carriers, bound, *options, **limits):
     """Returns each spur's order, or "-". The spurs are in kHz, and the carriers in Hz."""
-    typed = [f"{hertz // 1000}.{hertz % 1000:03}" for hertz in carriers]
     options = " ".join([f"-t 3 -f -80 -m {bound}", *options])
-    return harness.orders(harness.write_spurs(spurs, BINS), options, typed, **limits)
+    return harness.orders(harness.write_spurs(spurs, BINS), options, harness.in_kilohertz(carriers), **limits)
 
-
-def on_spacing(rng, count):
-    spacing = rng.choice([200_000, 1_000_000, 1_920_000, 3_250_000])
-    return [spacing * rng.randint(5, rng.choice([100, 1500])) for _ in range(count)]
-
-
-# Most carriers share a spacing, and one or two don't. A spur's order is the same wherever those
-# are listed.
-for seed in range(8):
-    rng = random.Random(seed)
-    shared = on_spacing(rng, 12)
-    odd = rng.sample([32_768, 12_288_000, 14_318_180, 22_579_200, rng.randint(1, 10**9)], 1 + seed % 2)
-    spurs = rng.sample(range(0, BINS, 2), 200)
-
-    expected = orders(spurs, odd + shared, 10)
-    assert len(expected) == 200, seed
-    assert orders(spurs, shared + odd, 10) == expected, seed
-    assert orders(spurs, rng.sample(shared + odd, len(shared + odd)), 10) == expected, seed
 
 # Raising the bound changes no order that's within the old one, and can't explain a spur that's off
 # the carriers' spacing. A clock that's listed first may add to them.
 for seed in range(12):
     rng = random.Random(seed)
-    shared = [1_000_000 * rng.randint(5, 2500) for _ in range(rng.randint(4, 7))]
+    spaced = [1_000_000 * rng.randint(5, 2500) for _ in range(rng.randint(4, 7))]
     clock = [31_250] * (seed % 2)
-    spacing = math.gcd(*clock, *shared)
+    spacing = math.gcd(*clock, *spaced)
     spurs = sorted({*rng.sample(range(0, BINS, 2), 200), *rng.sample(range(0, BINS, 1000), 20)})
 
-    before = orders(spurs, clock + shared, 20)
-    after = orders(spurs, clock + shared, [10**3, 10**5, 10**7][seed % 3])
+    before = orders(spurs, clock + spaced, 20)
+    after = orders(spurs, clock + spaced, [10**3, 10**5, 10**7][seed % 3])
     for spur, old, new in zip(spurs, before, after, strict=True):
         miss = min(1000 * spur % spacing, -1000 * spur % spacing)
         assert (new == "-") == (miss > 3000), (seed, spur)
