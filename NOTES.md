@@ -15,13 +15,12 @@ None.
 
 ## Other rules
 Peaks and levels:
-- The first or last bin is a peak when it's above its only neighbor. A flat stretch with a higher bin beside it isn't a peak.
+- An end bin is a peak when it's above its only neighbor. A flat stretch with a higher bin beside it isn't a peak.
 - Only a peak can make another a ripple. The bins on a tone's slope can't.
 - Levels are in dB. A level is compared with the floor in full precision, and printed to two decimals. A half rounds away from zero, so -80.125 is -80.13.
 - An infinite level is an ordinary one. Two infinite levels tie, and so do 0 and -0.
 
 Combinations:
-- The combination with no carriers counts. It has order 0 and lands on 0 Hz, so a spur that's within the tolerance of 0 Hz is explained as `DC`.
 - With drift, a combination whose stated frequency is below 0 Hz may fit, and then its offset is more than the spur's frequency.
 - The warning about the tolerance comes after the search, just before the report, so a report that can't be written has it too.
 
@@ -30,7 +29,8 @@ Sweep files:
 - The sweep may come through a pipe. A file that isn't a sweep, or has the wrong size, is refused without being loaded. A NaN is only found once the whole sweep is in memory.
 
 Options:
-- All options are checked before the sweep is read.
+- All options are checked before the sweep is read. A drift or a bound for a name that no carrier has is refused.
+- A bound or a highest order is an integer from 0 to 10^18, and a carrier is at least 1 Hz.
 - If the tolerance, the floor, `-m`, `--max-order` or `--skirt` is given twice, the last one counts, and the earlier value isn't checked. Two drifts or two bounds for one carrier are refused, even if they're equal.
 - Carriers, the tolerance, the skirt and drifts in kHz are whole hertz, up to 10^15 kHz. A finer value is refused, and never rounded. All of these numbers, and a ppm or a percentage, may be spelled as `1.5000` or `15e-1` too.
 - A carrier's name is an ASCII letter and then letters, digits or underscores. Two carriers may have the same frequency.
