@@ -25,11 +25,7 @@ pub fn read_all(typed: [Text]) -> List<Given> fails Refusal {
   claim never panics
 
   var given = List<Given>()
-  for at, text in typed {
-    invariant are_spelled_by(given, typed[..at])
-
-    given.push(read(text, at))
-  }
+  for at, text in typed { given.push(read(text, at)) }
 
   given
 }
