@@ -6,7 +6,7 @@ pub const max_carriers = 1000
 
 // Returns none if the total of the carriers' reaches is too high.
 pub fn Mixer.of(take carriers: List<Carrier>, tolerance: Hertz, max_order: Order?) -> Mixer? {
-  require carriers.size <= max_carriers
+  proved require carriers.size <= max_carriers
   claim (result is not none) == (reach_of(old carriers) <= max_hertz)
   claim if result is some(mixer) {
     mixer.carriers == old carriers and mixer.tolerance == tolerance and mixer.max_order == max_order

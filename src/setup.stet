@@ -70,6 +70,8 @@ fn carriers_of(given: [Given], choices: Choices) -> List<Carrier> fails Refusal 
 
 // The place of the carrier to blame for the total, since it's often too high all by itself.
 fn adds_most(carriers: [Carrier]) -> Size {
+  proved require carriers.size > 0
+
   carriers.find_max_by(carrier => i128(carrier.bound) * i128(carrier.frequency + carrier.drift))
     else panic("there's a carrier")
 }
